@@ -1,0 +1,54 @@
+// Finds what sits inside quotes, without knowing which language the code is in.
+import ./symbols { class_of }
+
+// These are the letters that Python, Rust and C put right before a string.
+const prefixes: List<Text> = ["b", "br", "f", "fr", "l", "r", "rb", "rf", "u"]
+
+data Mark { char: Char, size: Int }
+
+// Says for each character whether it's between a pair of quote marks. The marks themselves are
+// outside, and a mark that's never closed opens nothing.
+pub fn find_quoted(chars: [Char]) -> List<Bool> {
+  var is_quoted = List.filled(chars.size, false), at = 0
+  while at < chars.size {
+    if opening_mark(chars, at) is some(mark) and closing(chars, at + mark.size, mark) is some(end) {
+      is_quoted[at + mark.size..end].fill(true)
+      at = end + mark.size
+    } else {
+      at += 1
+    }
+  }
+
+  is_quoted
+}
+
+fn opening_mark(chars: [Char], at: Int) -> Mark? {
+  char = chars[at]
+  if char is not ('"' | '\'' | '`') or is_apostrophe(chars, at) { return none }
+  triple = Mark { char, size: 3 }
+  if triple.is_at(chars, at) { triple } else { Mark { char, size: 1 } }
+}
+
+// The mark in "don't" or "users'" opens nothing, but the one in f'{x}' does.
+fn is_apostrophe(chars: [Char], at: Int) -> Bool {
+  if chars[at] != '\'' { return false }
+  var start = at
+  while start > 0 and class_of(chars[start - 1]) == :letter { start -= 1 }
+  start < at and not prefixes.has(Text.from_chars(chars[start..at]).lower_ascii())
+}
+
+fn closing(chars: [Char], from: Int, mark: Mark) -> Int? {
+  spans_lines = mark.size == 3 or mark.char == '`'
+  var at = from
+  while at < chars.size {
+    if mark.is_at(chars, at) { return at }
+    if chars[at] == '\n' and not spans_lines { break }
+    at += if chars[at] == '\\' { 2 } else { 1 }
+  }
+
+  none
+}
+
+fn Mark.is_at(self, chars: [Char], at: Int) -> Bool {
+  at + @size <= chars.size and chars[at..at + @size].all(c => c == @char)
+}

@@ -1,0 +1,22 @@
+// Shows the code with a # for each character that's inside quotes.
+fn masked(code: Str) -> Text {
+  chars = code.char_list()
+  is_quoted = find_quoted(chars)
+  Text.from_chars(List.filled_by(chars.size, at => if is_quoted[at] { '#' } else { chars[at] }))
+}
+
+expect masked(`f("a,b", 'c') + ""`) == `f("###", '#') + ""`
+expect masked(`"a\"b" + "c\\" + d`) == `"####" + "###" + d`
+expect masked(`"it's" + 'say "hi"'`) == `"####" + '########'`
+
+test "an apostrophe or a mark that's never closed opens nothing" {
+  expect masked("// don't, won't") == "// don't, won't"
+  expect masked("&'a str;\nx = 'b'") == "&'a str;\nx = '#'"
+  expect masked("a ` b\nc") == "a ` b\nc"
+  expect masked("f'a' + rb'c'") == "f'#' + rb'#'"
+}
+
+test "backticks and triple quotes go on over several lines" {
+  expect masked("`a\nb`;") == "`###`;"
+  expect masked("'''a\n'b'\n''';") == "'''######''';"
+}

@@ -1,0 +1,87 @@
+// What each character is called when it's spoken.
+import unicode
+
+pub type Class = letter | digit | blank | symbol
+
+// Whatever isn't plainly a letter, a digit, a space or a tab is a symbol, so that an invisible
+// character can't hide inside a name.
+pub fn class_of(c: Char) -> Class {
+  match c {
+    'a'..='z' | 'A'..='Z' => :letter
+    '0'..='9' => :digit
+    ' ' | '\t' => :blank
+    '\u{0}'..='\u{7f}' => :symbol
+    _ if unicode.is_word_char(c) and not unicode.is_default_ignorable(c) => :letter
+    else => :symbol
+  }
+}
+
+// The words for a symbol that no clause covers.
+pub fn full_name(symbol: Char) -> List<Text> {
+  claim not result.is_empty()
+
+  words = split(names(symbol).0)
+  if words.is_empty() { ["symbol", Int(u32(symbol)).hex(4)] } else { words }
+}
+
+// The words for a symbol that a clause shortens. Both halves of a pair get the same one.
+pub fn short_name(symbol: Char) -> List<Text> {
+  claim not result.is_empty()
+
+  words = split(names(symbol).1)
+  if words.is_empty() { ["symbol"] } else { words }
+}
+
+fn split(name: Str) -> List<Text> { name.words().list().map(word => "{word}") }
+
+// Each row has the full name and then the short one.
+table names(symbol: Char) -> (Str, Str) {
+  '!'        => ("exclamation mark", "bang")
+  '"'        => ("double quote", "quote")
+  '#'        => ("number sign", "hash")
+  '$'        => ("dollar sign", "dollar")
+  '%'        => ("percent", "mod")
+  '&'        => ("ampersand", "amp")
+  '\''       => ("single quote", "quote")
+  '('        => ("left paren", "paren")
+  ')'        => ("right paren", "paren")
+  '*'        => ("asterisk", "star")
+  '+'        => ("plus", "plus")
+  ','        => ("comma", "com")
+  '-'        => ("minus", "dash")
+  '.'        => ("dot", "dot")
+  '/'        => ("slash", "slash")
+  ':'        => ("colon", "col")
+  ';'        => ("semicolon", "semi")
+  '<'        => ("less than", "less")
+  '='        => ("equals", "is")
+  '>'        => ("greater than", "greater")
+  '?'        => ("question mark", "query")
+  '@'        => ("at sign", "at")
+  '['        => ("left bracket", "bracket")
+  '\\'       => ("backslash", "back")
+  ']'        => ("right bracket", "bracket")
+  '^'        => ("caret", "hat")
+  '_'        => ("underscore", "under")
+  '`'        => ("backtick", "tick")
+  '{'        => ("left brace", "brace")
+  '|'        => ("vertical bar", "bar")
+  '}'        => ("right brace", "brace")
+  '~'        => ("tilde", "wave")
+  '\u{a0}'   => ("nonbreaking space", "space")
+  '\u{200b}' => ("zero width space", "space")
+  '–'        => ("en dash", "dash")
+  '—'        => ("em dash", "dash")
+  '‘'        => ("left curly apostrophe", "quote")
+  '’'        => ("right curly apostrophe", "quote")
+  '“'        => ("left curly quote", "quote")
+  '”'        => ("right curly quote", "quote")
+  '…'        => ("ellipsis", "dots")
+  '£'        => ("pound sign", "pound")
+  '€'        => ("euro sign", "euro")
+  '°'        => ("degree sign", "degree")
+  '×'        => ("times sign", "times")
+  '←'        => ("left arrow", "arrow")
+  '→'        => ("right arrow", "arrow")
+  else       => ("", "")
+}
