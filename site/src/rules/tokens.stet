@@ -1,0 +1,117 @@
+// Splits a line into tokens, which are the smallest things that a clause can speak for.
+import unicode
+import ./symbols { class_of, full_name }
+
+// A name is split into its parts, so `userId` is the name `user`, a capital and the name `Id`.
+pub type Kind = symbol(Char) | name | number | capital | spaces | indent
+
+pub data Token {
+  kind: Kind,
+  column: Int,
+  written: Text,      // It's empty for a capital, whose letters belong to the name after it.
+  words: List<Text>,  // What's spoken if no clause covers the token.
+  is_quoted: Bool,
+}
+
+pub spec fn Token.speaks(self, symbol: Char, column: Int) -> Bool {
+  @kind == :symbol(symbol) and @column == column and @words == full_name(symbol)
+}
+
+pub fn tokenize(chars: [Char], is_quoted: [Bool]) -> List<Token> {
+  // No symbol is skipped or swallowed by a longer token.
+  claim every column, c in chars {
+    if class_of(c) == :symbol {
+      any token in result { token.speaks(c, column) }
+    }
+  }
+
+  var tokens = List<Token>(), at = 0
+  while at < chars.size {
+    (kind, end) = next_span(chars, at)
+    written = Text.from_chars(chars[at..end])
+    words = match kind {
+      :symbol(symbol) => full_name(symbol)
+      :spaces if is_pause(chars, at, end, is_quoted[at]) => []
+      :spaces | :indent => blank_words(chars[at..end])
+      else => [unicode.lower(written)]
+    }
+
+    token = Token { kind, column: at, written, words, is_quoted: is_quoted[at] }
+    if capital_before(token) is some(capital) { tokens.push(capital) }
+    tokens.push(token)
+    at = end
+  }
+
+  tokens
+}
+
+// Returns the kind of the token that starts at `at`, and where it ends.
+fn next_span(chars: [Char], at: Int) -> (Kind, Int) {
+  require 0 <= at < chars.size
+
+  match class_of(chars[at]) {
+    :symbol => (:symbol(chars[at]), at + 1)
+    :letter => (:name, name_end(chars, at))
+    :digit => (:number, run_end(chars, at))
+    :blank => (if at == 0 { :indent } else { :spaces }, run_end(chars, at))
+  }
+}
+
+// `parseHTTPHeader` has the parts parse, HTTP and Header, and `URLs` has URL and s.
+fn name_end(chars: [Char], at: Int) -> Int {
+  require 0 <= at < chars.size
+
+  end = run_end(chars, at)
+  goes_on = unicode.is_upper(chars[at]) and end < chars.size and class_of(chars[end]) == :letter
+  if not goes_on { return end }
+  lowercase_end = run_end(chars, end)
+  if end == at + 1 { return lowercase_end }
+  if chars[end..lowercase_end] == ['s'] { end } else { end - 1 }
+}
+
+// A run's characters all have the same class and the same case.
+fn run_end(chars: [Char], at: Int) -> Int {
+  require 0 <= at < chars.size
+  claim at < result <= chars.size
+  claim every i in at..result { class_of(chars[i]) == class_of(chars[at]) }
+
+  var end = at + 1
+  while end < chars.size and are_alike(chars[at], chars[end]) { end += 1 }
+  end
+}
+
+fn are_alike(a: Char, b: Char) -> Bool {
+  class_of(a) == class_of(b) and unicode.is_upper(a) == unicode.is_upper(b)
+}
+
+// One space between two things is only the gap between their words. Inside quotes it's part of the
+// data, so there it's spoken unless it has a letter or a digit on each side.
+fn is_pause(chars: [Char], at: Int, end: Int, is_quoted: Bool) -> Bool {
+  if chars[at..end] != [' '] or end == chars.size { return false }
+  not is_quoted or (class_of(chars[at - 1]) != :symbol and class_of(chars[end]) != :symbol)
+}
+
+// Counts each run of spaces or of tabs, as in "tab 2 spaces".
+pub fn blank_words(blanks: [Char]) -> List<Text> {
+  var words = List<Text>(), count = 0
+  for at, blank in blanks {
+    count += 1
+    if blanks.get(at + 1) == blank { continue }
+    noun = if blank == '\t' { "tab" } else { "space" }
+    words += if count == 1 { [noun] } else { ["{count}", "{noun}s"] }
+    count = 0
+  }
+
+  words
+}
+
+fn capital_before(name: Token) -> Token? {
+  if name.kind != :name { return none }
+  words: List<Text> = match name.written.char_list().count(unicode.is_upper) {
+    0 => return none
+    1 => ["cap"]
+    else => ["all", "caps"]
+  }
+
+  Token { ..name, kind: :capital, written: "", words }
+}
