@@ -13,6 +13,8 @@ pub data Token {
   is_quoted: Bool,
 }
 
+pub fn Token.is_visible(self) -> Bool { @kind is :symbol(_) | :name | :number }
+
 pub spec fn Token.speaks(self, symbol: Char, column: Int) -> Bool {
   @kind == :symbol(symbol) and @column == column and @words == full_name(symbol)
 }

@@ -1,0 +1,9 @@
+import ./clauses { Clause, Effect, Snippets, parse_snippets, parse_words }
+
+pub fn snippets(typed: Str) -> Snippets { parse_snippets(typed) else panic("no snippets") }
+
+pub fn say(typed: Str) -> Effect { :rename(parse_words(typed) else panic("no words")) }
+
+pub fn clause(typed: Str, take effect: Effect) -> Clause {
+  Clause { target: :written(snippets(typed)), effect }
+}
