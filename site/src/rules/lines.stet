@@ -9,7 +9,17 @@ pub const tab_width = 4
 // wide, but has a different mix of tabs and spaces.
 pub type Step = same | deeper | shallower | respelled
 
-pub data Line { written: Text, tokens: List<Token>, indent_width: Int, step: Step }
+pub type Line {
+  pub readonly written: Text,
+  pub readonly tokens: List<Token>,
+  pub readonly indent_width: Int,
+  pub readonly step: Step,
+}
+  claim every column, c in @written.char_list() {
+    if class_of(c) == :symbol {
+      any token in @tokens { token.speaks(c, column) }
+    }
+  }
 
 pub fn split_lines(code: Str) -> List<Line> {
   texts = code.lines()

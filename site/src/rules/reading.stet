@@ -1,0 +1,128 @@
+// Applies the clauses to a line, which gives the words that would be spoken.
+import ./clauses { Clause, Effect }
+import ./lines { Line }
+import ./matching { match_end }
+import ./symbols { class_of, full_name, short_name }
+import ./tokens { Token }
+
+const short_name_letters = 4
+
+// A run of tokens that's spoken as one. `clause` is the position of the clause that covers it.
+pub data Piece { tokens: List<Token>, words: List<Text>, clause: Int? }
+
+pub fn Piece.written(self) -> Text { @tokens.map(token => token.written).join("") }
+
+pub fn Piece.full_words(self) -> List<Text> { @tokens.flat_map(token => token.words) }
+
+pub data Reading { written: Text, pieces: List<Piece> }
+
+pub fn Reading.words(self) -> List<Text> { @pieces.flat_map(piece => piece.words) }
+
+// Whether any clause matches a run of tokens that has the one at `column` in it.
+spec fn is_covered(line: Line, column: Int, clauses: [Clause]) -> Bool {
+  any clause in clauses {
+    any start in 0..line.tokens.size {
+      match_end(clause, line, start) is some(end)
+        and any at in start..end { line.tokens[at].column == column }
+    }
+  }
+}
+
+spec fn Piece.is_plain(self, token: Token) -> Bool {
+  @tokens.size == 1 and @tokens[0] == token and @words == token.words
+}
+
+pub fn read_line(line: Line, clauses: [Clause]) -> Reading {
+  claim result.written == line.written
+
+  // A symbol that no clause covers is always spoken, by its full name.
+  claim every column, c in line.written.char_list() {
+    if class_of(c) == :symbol and not is_covered(line, column, clauses) {
+      any piece in result.pieces {
+        piece.tokens.size == 1 and piece.tokens[0].column == column and piece.words == full_name(c)
+      }
+    }
+  }
+
+  Reading { written: line.written, pieces: cut_into_pieces(line, clauses) }
+}
+
+fn cut_into_pieces(line: Line, clauses: [Clause]) -> List<Piece> {
+  // No token is dropped, repeated or moved.
+  claim result.flat_map(piece => piece.tokens) == line.tokens
+  claim every token in line.tokens {
+    is_covered(line, token.column, clauses) or any piece in result { piece.is_plain(token) }
+  }
+
+  // Nothing goes quiet unless a clause that's turned on asks for just that.
+  claim every piece in result { piece.is_heard_or_silenced(clauses) }
+
+  var pieces = List<Piece>(), at = 0
+  while at < line.tokens.size {
+    piece = next_piece(line, at, clauses)
+    at += piece.tokens.size
+    pieces.push(piece)
+  }
+
+  pieces
+}
+
+spec fn Piece.is_heard_or_silenced(self, clauses: [Clause]) -> Bool {
+  if @words.is_empty() and any token in @tokens { not token.words.is_empty() } {
+    any at, clause in clauses { @clause == at and clause.is_on and clause.effect is :silence }
+  } else {
+    true
+  }
+}
+
+fn next_piece(line: Line, at: Int, clauses: [Clause]) -> Piece {
+  require 0 <= at < line.tokens.size
+
+  (position, end) = winner(line, at, clauses)
+    else return Piece { tokens: [line.tokens[at]], words: line.tokens[at].words, clause: none }
+
+  tokens = line.tokens[at..end]
+  Piece { tokens, words: speak(clauses[position].effect, tokens, line), clause: position }
+}
+
+// The clause that covers the most wins, and then the one that's later in the list. Returns its
+// position, and where its run of tokens ends.
+fn winner(line: Line, at: Int, clauses: [Clause]) -> (Int, Int)? {
+  require 0 <= at < line.tokens.size
+  claim if result is some((position, end)) {
+    0 <= position < clauses.size and match_end(clauses[position], line, at) == end
+  }
+
+  var best: (Int, Int)? = none
+  for position, clause in clauses {
+    end = match_end(clause, line, at) else continue
+    if end >= (best?.1 else 0) { best = (position, end) }
+  }
+
+  best
+}
+
+fn speak(effect: Effect, tokens: [Token], line: Line) -> List<Text> {
+  match effect {
+    :rename(words) => words
+    :shorten => tokens.flat_map(token => shortened(token, line))
+    :silence => []
+    :in_full => tokens.flat_map(in_full)
+  }
+}
+
+fn shortened(token: Token, line: Line) -> List<Text> {
+  match token.kind {
+    :symbol(symbol) => short_name(symbol)
+    :name => token.words.map(word => "{word.first_chars(short_name_letters)}")
+    :number => token.words
+    :capital => ["cap"]
+    :spaces => if token.words.is_empty() { [] } else { ["space"] }
+    :indent => ["{line.indent_width}"]
+  }
+}
+
+// This is how a lone space, which is usually just a pause, can be heard.
+fn in_full(token: Token) -> List<Text> {
+  if token.words.is_empty() { ["space"] } else { token.words }
+}

@@ -1,0 +1,32 @@
+import ./clauses { Target }
+import ./helpers { clause, say }
+import ./lines { split_lines }
+
+fn spoken(code: Str, clauses: [Clause]) -> Text {
+  read_line(split_lines(code)[0], clauses).words().join(" ")
+}
+
+test "a clause renames, shortens or silences what it covers, and nothing else" {
+  expect spoken("x => y;", [clause("=>", say("maps to"))]) == "x maps to y semicolon"
+  expect spoken("function(a)", [clause("function (", :shorten)]) == "func paren a right paren"
+  expect spoken("self.a.b", [clause("self.", :silence)]) == "a dot b"
+}
+
+test "capitals and blanks can be shortened" {
+  clauses =
+    [Target.capitals, :spaces, :indentation].map(target => Clause { target, effect: :shorten })
+  expect spoken("\t  MAX a   b", clauses) == "6 cap max a space b"
+}
+
+test "the clause that covers the most wins, wherever it is in the list" {
+  (one, two) = (clause("=", say("gets")), clause("==", say("is")))
+  expect spoken("a = b == c", each([one, two], [two, one])) == "a gets b is c"
+}
+
+test "a later clause is an exception to an earlier one" {
+  (rule, exception) = (clause(",", :silence), Clause { ..clause(",", :in_full), quoting: :inside })
+  expect spoken(",`,`", [rule, exception]) == "backtick comma backtick"
+  expect spoken(",`,`", [exception, rule]) == "backtick backtick"
+}
+
+expect spoken("a -b", [Clause { target: :spaces, effect: :in_full }]) == "a space minus b"
