@@ -1,4 +1,6 @@
 import ./clauses { Clause, Effect, Snippets, parse_snippets, parse_words }
+import ./lines { split_lines }
+import ./reading { Reading, read_line }
 
 pub fn snippets(typed: Str) -> Snippets { parse_snippets(typed) else panic("no snippets") }
 
@@ -6,4 +8,8 @@ pub fn say(typed: Str) -> Effect { :rename(parse_words(typed) else panic("no wor
 
 pub fn clause(typed: Str, take effect: Effect) -> Clause {
   Clause { target: :written(snippets(typed)), effect }
+}
+
+pub fn read_all(code: Str, clauses: [Clause]) -> List<Reading> {
+  split_lines(code).map(line => read_line(line, clauses))
 }

@@ -2,6 +2,7 @@
 import ./clauses { Clause, Effect }
 import ./lines { Line }
 import ./matching { match_end }
+import ./sounds { sound_of }
 import ./symbols { class_of, full_name, short_name }
 import ./tokens { Token }
 
@@ -17,6 +18,8 @@ pub fn Piece.full_words(self) -> List<Text> { @tokens.flat_map(token => token.wo
 pub data Reading { written: Text, pieces: List<Piece> }
 
 pub fn Reading.words(self) -> List<Text> { @pieces.flat_map(piece => piece.words) }
+
+pub fn Reading.sound(self) -> List<Text> { sound_of(@words()) }
 
 // Whether any clause matches a run of tokens that has the one at `column` in it.
 spec fn is_covered(line: Line, column: Int, clauses: [Clause]) -> Bool {
