@@ -1,0 +1,91 @@
+// Explains a clash: where its lines differ, and which clauses keep that from being heard.
+import diff
+import ./clashes { Clash }
+import ./reading { Piece, Reading }
+import ./sounds { sound_of }
+
+// `clauses` has the positions of those that are responsible. It's empty if the lines would sound
+// the same with no clauses at all.
+pub data Finding { spellings: List<Spelling>, clauses: List<Int> }
+
+pub data Spelling {
+  lines: List<Int>,
+  reading: Reading,
+  differences: List<Difference>,  // These are from the finding's first spelling.
+  marked: Set<Int> = Set(),       // The pieces that some other spelling lacks.
+}
+
+// One place where two spellings part ways, as the positions of the pieces that each has there.
+pub data Difference { first: List<Int> = [], other: List<Int> = [] }
+
+// Pieces of two lines correspond if they're alike and come after the same number of words.
+data Placed { words_before: Int, written: Text, words: List<Text>, full_words: List<Text> }
+
+pub fn explain(clash: Clash, readings: [Reading]) -> Finding {
+  groups = clash.spellings.values()
+  first = place(readings[groups[0][0]])
+  var spellings = groups.map(lines => {
+    reading = readings[lines[0]]
+    Spelling { lines, reading, differences: compare(first, place(reading)) }
+  })
+
+  mark_differences(edit spellings)
+  Finding { clauses: responsible(spellings), spellings }
+}
+
+fn place(reading: Reading) -> List<Placed> {
+  var placed = List<Placed>(), words_before = 0
+  for piece in reading.pieces {
+    (written, full_words) = (piece.written(), piece.full_words())
+    placed.push(Placed { words_before, written, words: piece.words, full_words })
+    words_before += piece.words.size
+  }
+
+  placed
+}
+
+fn compare(first: [Placed], other: [Placed]) -> List<Difference> {
+  var differences = List<Difference>(), open = Difference {}
+  for change in diff.items(first, other) {
+    match change {
+      :removed(at) => open.first.push(at)
+      :added(at) => open.other.push(at)
+      :same(_, _) => differences.push(replace(edit open, Difference {}))
+    }
+  }
+
+  differences.push(open)
+  differences.filter(difference => difference != Difference {})
+}
+
+fn mark_differences(edit spellings: List<Spelling>) {
+  for edit spelling in spellings {
+    spelling.marked = Set.of(spelling.differences.flat_map(difference => difference.other))
+  }
+
+  all = spellings.flat_map(spelling => spelling.differences)
+  spellings[0].marked = Set.of(all.flat_map(difference => difference.first))
+}
+
+// A clause is responsible if it changed the words of a piece that would tell two spellings apart.
+fn responsible(spellings: [Spelling]) -> List<Int> {
+  telling = Set.of(spellings.flat_map(other => telling_pieces(spellings[0], other)))
+  var clauses = List<Int>()
+  for spelling in spellings {
+    for at, placed in place(spelling.reading) {
+      clause = spelling.reading.pieces[at].clause else continue
+      is_hiding = telling.has(placed) and placed.words != placed.full_words
+      if is_hiding and not clauses.has(clause) { clauses.push(clause) }
+    }
+  }
+
+  clauses.sorted()
+}
+
+fn telling_pieces(first: Spelling, other: Spelling) -> List<Placed> {
+  if sound_of(first.reading.full_words()) == sound_of(other.reading.full_words()) { return [] }
+  (in_first, in_other) = (place(first.reading), place(other.reading))
+  other.differences.flat_map(difference => {
+    difference.first.map(at => in_first[at]) + difference.other.map(at => in_other[at])
+  })
+}
