@@ -1,0 +1,151 @@
+// Puts clauses and results into sentences. Symbols are always named in words, since a screen reader
+// may be set to skip them.
+import ./clauses { Clause, Depth, Neighbor, Quoting, Target }
+import ./findings { Spelling }
+import ./lines { split_lines }
+import ./reading { Piece }
+import ./review { Review, Usage }
+
+pub fn clause_sentence(clause: Clause) -> Text {
+  target = target_phrase(clause.target)
+  action = match clause.effect {
+    :rename(words) => "Say {quoted(words)} for {target}"
+    :shorten => "Shorten {target}"
+    :silence => "Silence {target}"
+    :in_full => "Speak {target} in full"
+  }
+
+  phrases: List<Text> = [
+    action,
+    neighbor_phrase(clause.previous, "after", "start"),
+    neighbor_phrase(clause.next, "before", "end"),
+    depth_phrase(clause.depth),
+    quoting_phrase(clause.quoting),
+  ]
+  "{phrases.filter(phrase => not phrase.is_empty()).join(", ")}."
+}
+
+fn target_phrase(target: Target) -> Text {
+  match target {
+    :written(snippets) => snippets_phrase(snippets)
+    :capitals => "capitals"
+    :spaces => "spaces"
+    :indentation => "indentation"
+  }
+}
+
+fn snippets_phrase(snippets: [Text]) -> Text {
+  listed(snippets.map(snippet => snippet_phrase(snippet)), "or")
+}
+
+// A name goes in quotes, or the name `plus` would look like the symbol.
+fn snippet_phrase(snippet: Str) -> Text {
+  // The empty first line keeps a byte order mark from being dropped as the start of a file.
+  tokens = split_lines("\n{snippet}").flat_map(line => line.tokens)
+  words = tokens.flat_map(token => token.words)
+  if tokens.any(token => token.kind == :name) { quoted(words) } else { words.join(" ") }
+}
+
+fn neighbor_phrase(neighbor: Neighbor, relation: Str, edge: Str) -> Text {
+  match neighbor {
+    :anything => ""
+    :edge => "at the {edge} of a line"
+    :name => "{relation} a name"
+    :number => "{relation} a number"
+    :symbol => "{relation} a symbol"
+    :space => "{relation} a space"
+    :no_space => "right {relation} something with no space"
+    :written(snippets) => "{relation} {snippets_phrase(snippets)}"
+  }
+}
+
+fn depth_phrase(depth: Depth) -> Text {
+  match depth {
+    :any_depth => ""
+    :flush => "on a line that isn't indented"
+    :indented => "on an indented line"
+    :at_least(columns) => "on a line indented by at least {columns.with_noun("column", "columns")}"
+    :same => "on a line indented like the one above"
+    :deeper => "on a line indented more than the one above"
+    :shallower => "on a line indented less than the one above"
+  }
+}
+
+table quoting_phrase(quoting: Quoting) -> Str {
+  :anywhere => ""
+  :inside   => "inside quotes"
+  :outside  => "outside quotes"
+}
+
+pub fn usage_sentence(usage: Usage) -> Text {
+  if usage.times == 0 { return "Applies nowhere in this code." }
+  "Applies {usage.times.with_noun("time", "times")} and {saving_phrase(usage.saved)}."
+}
+
+pub fn saving_phrase(saved: Int) -> Text {
+  if saved == 0 { return "saves no words" }
+  "{if saved > 0 { "saves" } else { "adds" }} {word_count(saved.abs())}"
+}
+
+pub fn summary(review: Review) -> Text {
+  if review.readings.is_empty() { return "There's no code to read yet." }
+  change = "{word_count(review.saved().abs())} {if review.saved() < 0 { "added" } else { "saved" }}"
+  "{change}, {review.spoken_count.with_commas()} spoken. {clash_count(review.clashes.size)}."
+}
+
+pub fn clash_count(count: Int) -> Text {
+  if count == 0 {
+    "No lines sound alike"
+  } else {
+    "{count.with_noun("set of lines sounds", "sets of lines sound")} alike"
+  }
+}
+
+// Says what each of two spellings has that the other lacks.
+pub fn difference_sentence(first: Spelling, other: Spelling) -> Text {
+  (a, b) = (first.lines[0] + 1, other.lines[0] + 1)
+  only_first = runs_phrase(first, other.differences.map(difference => difference.first))
+  only_other = runs_phrase(other, other.differences.map(difference => difference.other))
+  if only_other.is_empty() {
+    return "Line {a} has {only_first} where line {b} has nothing."
+  }
+
+  if only_first.is_empty() {
+    return "Line {b} has {only_other} where line {a} has nothing."
+  }
+
+  if only_first == only_other {
+    return "Lines {a} and {b} have {only_first} in different places."
+  }
+
+  "Line {a} has {only_first}, but line {b} has {only_other}."
+}
+
+fn runs_phrase(spelling: Spelling, runs: [List<Int>]) -> Text {
+  filled = runs.filter(run => not run.is_empty())
+  listed(filled.map(run => pieces_phrase(run.map(at => spelling.reading.pieces[at]))), "and")
+}
+
+// Only a lone space has no words of its own.
+fn pieces_phrase(pieces: [Piece]) -> Text {
+  words = pieces.flat_map(piece => piece.full_words())
+  if words.is_empty() { "a space" } else { quoted(words) }
+}
+
+// Gives "Line 3" or "Lines 3, 5 and 9" for positions that count from 0.
+pub fn lines_phrase(lines: [Int]) -> Text {
+  "{if lines.size == 1 { "Line" } else { "Lines" }} {listed(lines.map(line => "{line + 1}"), "and")}"
+}
+
+pub fn wording(words: [Text]) -> Text {
+  if words.is_empty() { "(nothing is spoken)" } else { words.join(" ") }
+}
+
+pub fn word_count(count: Int) -> Text { count.with_noun("word", "words") }
+
+fn quoted(words: [Text]) -> Text { "“{words.join(" ")}”" }
+
+fn listed(items: [Text], conjunction: Str) -> Text {
+  if items.size < 2 { return items.join("") }
+  "{items[..items.size - 1].join(", ")} {conjunction} {items[items.size - 1]}"
+}
