@@ -15,6 +15,9 @@ pub fn Piece.written(self) -> Text { @tokens.map(token => token.written).join(""
 
 pub fn Piece.full_words(self) -> List<Text> { @tokens.flat_map(token => token.words) }
 
+// This is the unspoken gap between two words.
+pub fn Piece.is_pause(self) -> Bool { @words.is_empty() and @full_words().is_empty() }
+
 pub data Reading { written: Text, pieces: List<Piece> }
 
 pub fn Reading.words(self) -> List<Text> { @pieces.flat_map(piece => piece.words) }

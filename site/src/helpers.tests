@@ -1,0 +1,13 @@
+import json
+import test_tabs { BrowserTab, open_blank_tab }
+import ./rules/clauses { Clause }
+import ./rules/rulebook { Rulebook }
+
+// Opens the page as someone would find it who had left this code and these clauses there.
+pub fn open_with(code: Str, clauses: [Clause]) -> BrowserTab {
+  tab = open_blank_tab()
+  tab.store(:local, "code", code)
+  tab.store(:local, "clauses", json.encode(Rulebook(clauses)))
+  tab.visit("/")
+  tab
+}

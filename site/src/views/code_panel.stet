@@ -1,0 +1,59 @@
+// The field that code is pasted into.
+import extra/code_view
+import widgets/dialog
+import widgets/menus
+import ../rules/examples { Example }
+
+pub var code: Text = Storage.get(:local, "code") else Example.javascript.code
+
+var is_saved = true
+
+task save_code {
+  restart on @code
+
+  @is_saved = Storage.set(:local, "code", @code)
+}
+
+pub action load_example(example: Example) {
+  skip if running
+
+  is_her_own = not @code.is_blank() and Example.all.all(it => it.code != @code)
+  question = "Replace your code with the {example.label} example?"
+  if is_her_own and not await dialog.confirm(question, accept: "Replace", is_destructive: true) {
+    return
+  }
+
+  @code = example.code
+}
+
+pub view CodePanel() {
+  live language = Example.all.first_where(it => it.code == @code)?.name else ""
+
+  <section class="stack" aria-labelledby="code-heading">
+    <div class="row">
+      <h2 id="code-heading">"Code"</h2>
+      <menus.Menu class="ghost end">
+        view label() { "Load an example" }
+        for example in Example.all {
+          <menus.MenuItem on.click={load_example(example)}>{example.label}</menus.MenuItem>
+        }
+      </menus.Menu>
+    </div>
+    <code_view.CodeField
+      id="code"
+      aria-label="Code to read"
+      aria-describedby="code-hint"
+      placeholder="Paste some code here"
+      language={@language}
+      value={edit @code}
+    />
+    <p id="code-hint" class="hint">
+      "Paste code in any language. Tab indents, so to leave press Escape and then Tab."
+    </p>
+    if not @is_saved {
+      <p class="alert warning" role="alert">
+        "This browser couldn't save the code, so a reload will lose it."
+      </p>
+    }
+  </section>
+}

@@ -1,0 +1,37 @@
+#lines {
+  max-height: max(20rem, 100dvh - 22rem);
+  margin: 0;
+  padding: 0;
+  overflow-y: auto;
+  border: 1px solid var(--border);
+  border-radius: var(--radius);
+  background: var(--card);
+  list-style: none;
+}
+
+.line {
+  position: relative;
+  display: grid;
+  grid-template-columns: 2rem minmax(0, 1fr) auto;
+  align-items: center;
+  gap: 0 0.6rem;
+  min-height: 2rem;
+  margin: 0;
+  padding: 0.35rem 0.75rem 0.35rem 0.25rem;
+  border-bottom: 1px solid var(--border);
+}
+
+.line-number { color: var(--muted-foreground); font: 0.8rem var(--font-code); text-align: end }
+
+.twin {
+  padding: 0.1rem 0.6rem;
+  border-radius: 1rem;
+  background: var(--alike);
+  color: var(--alike-text);
+  font-size: 0.8rem;
+  font-weight: 600;
+}
+
+@media (max-width: 40rem) {
+  .twin { grid-column: 2; justify-self: start; margin-top: 0.25rem }
+}

@@ -1,0 +1,23 @@
+// The count of words saved, and whether anything is hidden.
+import ../rules/sentences { clash_count, word_count }
+import ../workspace
+
+pub view Totals() {
+  live saved = workspace.outcome.saved()
+  live percent = workspace.outcome.percent_saved()
+  live clashes = workspace.outcome.clashes.size
+
+  <section class="totals" aria-labelledby="totals-heading">
+    <h2 id="totals-heading" class="sr-only">"Totals"</h2>
+    <p class="saved">"{word_count(@saved.abs())} {if @saved < 0 { "added" } else { "saved" }}"</p>
+    <p class="verdict" class.is-alike={@clashes > 0}>{clash_count(@clashes)}</p>
+    <div class="bar" aria-hidden="true"><div style.width="{min(100 - @percent, 100)}%"></div></div>
+    <p class="counts">
+      "{word_count(workspace.outcome.full_count)} in full, "
+      "and {workspace.outcome.spoken_count.with_commas()} with your clauses."
+      if @percent != 0 {
+        " That's {@percent.abs()}% {if @saved < 0 { "more" } else { "less" }} to listen to."
+      }
+    </p>
+  </section>
+}
