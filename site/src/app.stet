@@ -1,4 +1,6 @@
 import widgets/dialog
+import widgets/toasts
+import ./views/clause_list { ClauseList }
 import ./views/code_panel { CodePanel }
 import ./views/reader { Reader }
 import ./views/totals { Totals }
@@ -13,12 +15,13 @@ view Page() {
       </hgroup>
     </header>
     <main>
-      <div class="side"><CodePanel/></div>
+      <div class="side"><CodePanel/><ClauseList/></div>
       <div class="side">
         <Totals/>
         <Reader/>
       </div>
     </main>
     <dialog.ConfirmDialog/>
+    <toasts.ToastList/>
   </div>
 }

@@ -1,5 +1,5 @@
 import json
-import test_tabs { BrowserTab, open_blank_tab }
+import test_tabs { BrowserTab, css, open_blank_tab }
 import ./rules/clauses { Clause }
 import ./rules/rulebook { Rulebook }
 
@@ -11,3 +11,9 @@ pub fn open_with(code: Str, clauses: [Clause]) -> BrowserTab {
   tab.visit("/")
   tab
 }
+
+pub fn spoken(tab: BrowserTab) -> List<Text> { tab.texts(css(".spoken")) }
+
+pub fn sentences(tab: BrowserTab) -> List<Text> { tab.texts(css(".clause .sentence")) }
+
+pub fn announced(tab: BrowserTab, news: Str) -> Bool { tab.has_text(css(".toasts"), news) }
