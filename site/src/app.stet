@@ -2,6 +2,7 @@ import widgets/dialog
 import widgets/toasts
 import ./views/clause_list { ClauseList }
 import ./views/code_panel { CodePanel }
+import ./views/editor { Editor }
 import ./views/reader { Reader }
 import ./views/totals { Totals }
 
@@ -21,6 +22,7 @@ view Page() {
         <Reader/>
       </div>
     </main>
+    <Editor/>
     <dialog.ConfirmDialog/>
     <toasts.ToastList/>
   </div>

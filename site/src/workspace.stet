@@ -26,6 +26,15 @@ pub live outcome = Review(@sample, @book.clauses)
 pub live can_undo = @history.can_undo()
 pub live can_redo = @history.can_redo()
 
+pub fn save(clause: Clause) {
+  news = match @book.position(clause.id) {
+    some(at) => "Clause {at + 1} saved"
+    none => "Clause {@book.clauses.size + 1} added"
+  }
+
+  change(news, it => it.put(clause))
+}
+
 pub fn set_on(id: Int, is_on: Bool) {
   at = @book.position(id) else return
   clause = Clause { ..@book.clauses[at], is_on }

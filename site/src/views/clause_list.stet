@@ -2,9 +2,11 @@
 import icons { Icon }
 import extra/sortable { Sortable }
 import ../rules/clauses { Clause, Target }
+import ../rules/draft { Draft }
 import ../rules/review { Usage }
 import ../rules/sentences { clause_sentence, usage_sentence }
 import ../workspace
+import ./editor
 
 pub view ClauseList() {
   live usage = workspace.outcome.usage()
@@ -18,6 +20,9 @@ pub view ClauseList() {
       </button>
       <button class="ghost" aria-disabled={not workspace.can_redo} on.click={workspace.redo()}>
         "Redo"
+      </button>
+      <button class="primary" on.click={editor.open(Draft {})}>
+        <Icon name={icons.plus}/>"New clause"
       </button>
     </div>
     if workspace.is_unreadable {
@@ -66,6 +71,13 @@ view Row(clause: Clause, number: Int, usage: Usage) {
       checked={clause.is_on}
       on.change={workspace.set_on(clause.id, checked)}
     />
+    <button
+      class="ghost icon small"
+      aria-label="Edit clause {number}"
+      on.click={editor.open(Draft.from(clause))}
+    >
+      <Icon name={icons.pencil}/>
+    </button>
     <button
       class="ghost icon small"
       aria-label="Delete clause {number}"

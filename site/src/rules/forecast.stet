@@ -1,0 +1,62 @@
+// Says what a clause would do to the sample, before it's saved.
+import ./clashes { Clash }
+import ./clauses { Clause }
+import ./lines { Line }
+import ./review { Review, Usage }
+import ./rulebook { Rulebook }
+import ./sentences { lines_phrase, summary, usage_sentence, wording }
+
+const most_warnings = 3
+
+pub data Forecast { notes: List<Text>, warnings: List<Text> }
+
+// `now` is the review of these lines with the book as it is.
+pub fn foresee(clause: Clause, book: Rulebook, lines: [Line], now: Review) -> Forecast {
+  var trial = copy book
+  trial.put(Clause { ..clause, is_on: true })
+  position = book.position(clause.id) else book.clauses.size
+  then = Review(lines, trial.clauses)
+
+  var notes = List<Text>()
+  if not clause.is_on {
+    notes.push("This clause is turned off. Here is what it does when it's on.")
+  }
+
+  notes.push(usage_sentence(then.usage().get(position) else Usage {}))
+  if then.readings.find_where(it => it.pieces.any(piece => piece.clause == position))
+      is some(line) {
+    notes.push("Line {line + 1} would be: {wording(then.readings[line].words())}.")
+  } else if Review(lines, [trial.clauses[position]]).usage().has(0) {
+    notes.push("Wherever it matches, a longer or a later clause wins.")
+  }
+
+  notes.push("In all: {summary(then)}")
+  Forecast { notes, warnings: warnings(then.clashes.filter_map(clash => new_pair(clash, now))) }
+}
+
+fn warnings(pairs: [List<Int>]) -> List<Text> {
+  shown = pairs[..min(pairs.size, most_warnings)]
+  var texts = shown.map(pair => "{lines_phrase(pair)} would start to sound alike.")
+  if pairs.size > shown.size {
+    texts.push("So would {(pairs.size - shown.size).with_noun("more set", "more sets")}.")
+  }
+
+  texts
+}
+
+// Finds two distinct lines in the clash that can be told apart now. If there are any, some such
+// pair has the first line of one of the first two spellings in it, so only those are tried.
+fn new_pair(clash: Clash, now: Review) -> List<Int>? {
+  spellings = clash.spellings.values()
+  for anchor in [spellings[0][0], spellings[1][0]] {
+    (written, sound) = (now.readings[anchor].written, now.readings[anchor].sound())
+    for other, lines in clash.spellings {
+      if other != written
+          and lines.first_where(at => now.readings[at].sound() != sound) is some(line) {
+        return [anchor, line].sorted()
+      }
+    }
+  }
+
+  none
+}

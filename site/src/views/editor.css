@@ -1,0 +1,24 @@
+.editor { width: min(44rem, 100vw - 1.5rem); max-width: none }
+
+.pair {
+  display: grid;
+  grid-template-columns: repeat(auto-fill, minmax(min(16rem, 100%), 1fr));
+  align-items: start;
+  gap: 0.75rem 1.25rem;
+}
+
+.field { display: grid; gap: 0.35rem }
+input { font-family: var(--font-code); font-variant-ligatures: none }
+select { width: 100% }
+legend { font: 600 1.1rem var(--font-heading) }
+
+.preview {
+  min-height: 7.5rem;
+  padding: 0.75rem 1rem;
+  border-radius: var(--radius);
+  background: var(--muted);
+  overflow-wrap: anywhere;
+}
+
+.preview p:first-child:not(:only-child) { font-weight: 600 }
+.caution { color: var(--alike-text); font-weight: 600 }

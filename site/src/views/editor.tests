@@ -1,0 +1,77 @@
+import test_tabs { css, role, wait }
+import ../helpers { announced, open_with, sentences, spoken }
+import ../rules/helpers as rules { clause, say }
+
+with test_tabs
+
+test "a clause is built with the keyboard alone" {
+  tab = open_with("a + b", [])
+  tab.press_in("New clause", "enter")
+  for key in ["tab", "a", "tab", "tab", "x", "enter"] { tab.press(key) }
+  expect spoken(tab) == ["Line 1: x plus b."]
+  expect announced(tab, "Clause 1 added.") and tab.is_focused("New clause")
+}
+
+test "every condition in the form reaches the clause" {
+  tab = open_with("  'a.1 b.1 a.b' a.1\n'a.1'", [])
+  tab.click("New clause")
+  tab.type("Which symbols or names", ".")
+  tab.type("Words to say", "Point")
+  tab.type("What comes before is", "Certain symbols or names")
+  tab.type("Symbols or names before", "a")
+  tab.type("What comes after is", "A number")
+  tab.type("The line's indentation is", "At least so many columns")
+  tab.type("Columns", "2")
+  tab.type("Quotes", "Inside quotes")
+  tab.click("Save clause")
+  expect spoken(tab) == [
+    "Line 1: 2 spaces single quote a point 1 b dot 1 a dot b single quote a dot 1.",
+    "Line 2: single quote a dot 1 single quote.",
+  ]
+}
+
+test "she's warned of what a clause would hide before she saves it" {
+  tab = open_with("ok\n!ok", [clause("!", say("not"))])
+  tab.click("Edit clause 1")
+  tab.type("What to do", "Silence")
+  wait(1s)
+  expect tab.texts(css(".preview p")) == [
+    "Silence exclamation mark.",
+    "Applies 1 time and saves 2 words.",
+    "Line 2 would be: ok.",
+    "In all: 2 words saved, 2 spoken. 1 set of lines sounds alike.",
+    "Lines 1 and 2 would start to sound alike.",
+  ]
+  (button, kept) = each(
+    ("Cancel", "1. Say “not” for exclamation mark."),
+    ("Save clause", "1. Silence exclamation mark."),
+  )
+  tab.click(button)
+  expect sentences(tab) == [kept]
+}
+
+test "a half-filled form isn't saved, and the focus goes to what's missing" {
+  tab = open_with("a", [])
+  tab.click("New clause")
+  tab.click("Save clause")
+  expect tab.is_focused("Which symbols or names")
+  tab.type("Which symbols or names", "a")
+  tab.click("Save clause")
+  expect tab.is_focused("Words to say")
+  expect tab.texts(css("form [role=alert]")) == [Problem.words.message]
+}
+
+test "Escape asks before it discards what she has typed" {
+  tab = open_with("a", [])
+  tab.click("New clause")
+  tab.type("Words to say", "half")
+  tab.press("escape")
+  tab.click("Keep editing")
+  expect tab.value("Words to say") == "half"
+  tab.press("escape")
+  tab.click("Discard")
+  tab.click("New clause")
+  expect tab.value("Words to say") == ""
+  tab.press("escape")
+  expect tab.count(role(:dialog)) == 0 and sentences(tab).is_empty()
+}
