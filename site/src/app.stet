@@ -3,7 +3,7 @@ import widgets/toasts
 import ./views/clause_list { ClauseList }
 import ./views/code_panel { CodePanel }
 import ./views/editor { Editor }
-import ./views/reader { Reader }
+import ./views/results { Results }
 import ./views/totals { Totals }
 
 view Page() {
@@ -19,7 +19,7 @@ view Page() {
       <div class="side"><CodePanel/><ClauseList/></div>
       <div class="side">
         <Totals/>
-        <Reader/>
+        <Results/>
       </div>
     </main>
     <Editor/>

@@ -4,6 +4,8 @@ import ./reading { Reading }
 // Lines that all sound the same. For each way that they're written, it has their positions.
 pub data Clash { spellings: Map<Text, List<Int>> = Map() }
 
+pub fn Clash.lines(self) -> List<Int> { @spellings.values().flat_map(lines => lines).sorted() }
+
 pub spec fn Clash.lists(self, readings: [Reading], line: Int) -> Bool {
   0 <= line < readings.size
     and @spellings.get(readings[line].written) is some(lines)

@@ -6,6 +6,9 @@ import ./lines { split_lines }
 import ./reading { Piece }
 import ./review { Review, Usage }
 
+pub const no_clause_sentence =
+  "No clause is responsible. These sound alike even with every clause turned off."
+
 pub fn clause_sentence(clause: Clause) -> Text {
   target = target_phrase(clause.target)
   action = match clause.effect {

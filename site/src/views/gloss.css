@@ -17,3 +17,13 @@ code { padding: 0; border: 0; background: none; color: var(--muted-foreground); 
 .is-changed code { color: var(--foreground) }
 .is-silent { padding-inline: 0.1rem; background: none }
 .is-silent code { padding-inline: 0.15rem; border-radius: 0.25rem; outline: 1px dashed var(--input) }
+
+.source { color: var(--foreground); font-size: 0.95rem; white-space: pre-wrap }
+
+mark {
+  padding: 0;
+  background: var(--alike);
+  box-shadow: 0 2px var(--alike-text);
+  color: var(--alike-text);
+  font-weight: bold;
+}

@@ -1,7 +1,8 @@
-// A line of code with the spoken words under each piece. It's only for the eye, so whatever draws
-// it has to give the wording as text too.
+// Two ways to draw a line of code.
 import ../rules/reading { Piece, Reading }
 
+// The spoken words are under each piece. This is only for the eye, so whatever draws it has to give
+// the wording as text too.
 pub view Gloss(reading: Reading) {
   <div class="gloss" aria-hidden="true">
     for at, piece in reading.pieces key at {
@@ -16,6 +17,20 @@ pub view Gloss(reading: Reading) {
       </span>
     }
   </div>
+}
+
+// The line as it's written, with some of its pieces highlighted.
+pub view Marked(reading: Reading, marked: Set<Int>) {
+  if reading.written.is_empty() {
+    <em>"a blank line"</em>
+    return
+  }
+
+  <code class="source">
+    for at, piece in reading.pieces key at {
+      if marked.has(at) { <mark>{piece.written()}</mark> } else { {piece.written()} }
+    }
+  </code>
 }
 
 // Gives a shape to the pieces that have none.

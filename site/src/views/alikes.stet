@@ -1,0 +1,106 @@
+// The lines that differ in writing but sound the same, with the clauses that are responsible.
+import extra/data_table/pagination
+import ../rules/clashes { Clash }
+import ../rules/draft { Draft }
+import ../rules/findings { Spelling, explain }
+import ../rules/sentences {
+  clause_sentence, difference_sentence, lines_phrase, no_clause_sentence, wording,
+}
+import ../workspace
+import ./editor
+import ./gloss { Marked }
+
+const page_size = 10
+
+pub view Alikes() {
+  var chosen_page = 1
+  live clashes = workspace.outcome.clashes
+  live page_count = max(@clashes.size.ceil_div(page_size), 1)
+  live page = min(@chosen_page, @page_count)
+
+  fn turn_to(page: Int) {
+    @chosen_page = page
+    Window.focus("alikes")
+  }
+
+  // This gets the focus when a finding is mended and its buttons go.
+  <div id="alikes" class="stack" role="group" aria-label="Lines that sound alike" tabindex="-1">
+    if @clashes.is_empty() {
+      <p class="empty">
+        "No two different lines of this code sound alike. The more code you paste, the more this can catch."
+      </p>
+    }
+    for clash in @clashes[(@page - 1) * page_size..min(@page * page_size, @clashes.size)]
+        key clash.lines()[0] {
+      <Card clash={clash}/>
+    }
+    if @page_count > 1 {
+      <pagination.Pagination
+        label="Pages of sound-alikes"
+        page={@page}
+        page_count={@page_count}
+        on.change={turn_to(value)}
+      />
+    }
+  </div>
+}
+
+view Card(clash: Clash) {
+  finding = explain(clash, workspace.outcome.readings)
+  first = finding.spellings[0]
+
+  <article class="finding">
+    <div class="top">
+      <h3>"{lines_phrase(clash.lines())} sound alike"</h3>
+      <p class="heard">{wording(first.reading.words())}</p>
+    </div>
+    <div class="body">
+      <div class="spellings">
+        for spelling in finding.spellings key spelling.lines[0] { <Written spelling={spelling}/> }
+      </div>
+      for other in finding.spellings[1..] key other.lines[0] {
+        <div class="entry">
+          <p class="difference">{difference_sentence(first, other)}</p>
+        </div>
+      }
+      <Causes positions={finding.clauses}/>
+    </div>
+  </article>
+}
+
+view Written(spelling: Spelling) {
+  <p class="written">
+    <span class="hint">"{lines_phrase(spelling.lines)} "</span>
+    <Marked reading={spelling.reading} marked={spelling.marked}/>
+  </p>
+}
+
+view Causes(positions: [Int]) {
+  <div class="causes">
+    if positions.is_empty() {
+      <p class="cause">{no_clause_sentence}</p>
+    } else {
+      <h4>"Clauses responsible"</h4>
+    }
+    for at in positions {
+      clause = workspace.book.clauses[at]
+      <div class="entry">
+        <p class="cause">"{at + 1}. {clause_sentence(clause)}"</p>
+        <button
+          class="small"
+          aria-label="Edit responsible clause {at + 1}"
+          on.click={editor.open(Draft.from(clause))}
+        >
+          "Edit"
+        </button>
+        <button
+          class="small"
+          aria-label="Turn off clause {at + 1}"
+          on.click={workspace.set_on(clause.id, false)}
+        >
+          "Turn off"
+        </button>
+      </div>
+    }
+  </div>
+}

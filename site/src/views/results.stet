@@ -1,0 +1,36 @@
+// The tabs that hold the results.
+import widgets/tabs
+import ../workspace
+import ./alikes { Alikes }
+import ./reader { Reader }
+
+pub table Tab | label: Str {
+  reading     | "Reading"
+  alikes      | "Sound-alikes"
+}
+
+var selected = Tab.reading
+
+pub view Results() {
+  <section class="stack" aria-labelledby="results-heading">
+    <h2 id="results-heading" class="sr-only">"Results"</h2>
+    <tabs.Tabs
+      id="results"
+      aria-label="Results"
+      items={Tab.all}
+      selected={@selected}
+      on.select={@selected = value}
+    >
+      view label(tab) {
+        {tab.label}
+        if tab == :alikes { " ({workspace.outcome.clashes.size})" }
+      }
+    </tabs.Tabs>
+    <tabs.Panel id="results">
+      match @selected {
+        :reading => <Reader/>
+        :alikes => <Alikes/>
+      }
+    </tabs.Panel>
+  </section>
+}
