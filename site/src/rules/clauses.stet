@@ -29,7 +29,8 @@ pub data Clause {
 pub Clause is Json
 
 pub fn parse_snippets(typed: Str) -> Snippets? {
-  Snippets.of(typed.words().list().map(snippet => "{snippet}"))
+  parts = unicode.split_where(typed, c => class_of(c) == :blank)
+  Snippets.of(parts.filter(is_snippet).map(snippet => "{snippet}"))
 }
 
 // Punctuation is dropped, since a voice wouldn't say it, and it would make two wordings look

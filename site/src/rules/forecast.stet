@@ -12,8 +12,7 @@ pub data Forecast { notes: List<Text>, warnings: List<Text> }
 
 // `now` is the review of these lines with the book as it is.
 pub fn foresee(clause: Clause, book: Rulebook, lines: [Line], now: Review) -> Forecast {
-  var trial = copy book
-  trial.put(Clause { ..clause, is_on: true })
+  trial = book.with_clause(Clause { ..clause, is_on: true })
   position = book.position(clause.id) else book.clauses.size
   then = Review(lines, trial.clauses)
 

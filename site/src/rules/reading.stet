@@ -1,5 +1,5 @@
 // Applies the clauses to a line, which gives the words that would be spoken.
-import ./clauses { Clause, Effect }
+import ./clauses { Clause, Effect, Target, parse_snippets }
 import ./lines { Line }
 import ./matching { match_end }
 import ./sounds { sound_of }
@@ -14,6 +14,16 @@ pub data Piece { tokens: List<Token>, words: List<Text>, clause: Int? }
 pub fn Piece.written(self) -> Text { @tokens.map(token => token.written).join("") }
 
 pub fn Piece.full_words(self) -> List<Text> { @tokens.flat_map(token => token.words) }
+
+// What a clause would have to apply to, to cover this piece.
+pub fn Piece.target(self) -> Target {
+  if parse_snippets(@written()) is some(snippets) { return :written(snippets) }
+  match @tokens[0].kind {
+    :indent => :indentation
+    :spaces => :spaces
+    else => :capitals
+  }
+}
 
 // This is the unspoken gap between two words.
 pub fn Piece.is_pause(self) -> Bool { @words.is_empty() and @full_words().is_empty() }

@@ -4,29 +4,26 @@ import ./clauses { Clause }
 import ./lines { Line }
 import ./reading { Reading, read_line }
 
-pub data Review {
-  readings: List<Reading>,
-  clashes: List<Clash>,
-  full_count: Int,
-  spoken_count: Int,
+pub type Review {
+  pub readonly readings: List<Reading>,
+  pub readonly clashes: List<Clash>,
+  pub readonly full_count: Int,
+  pub readonly spoken_count: Int,
 }
+  // Two different lines never read the same without a warning.
+  claim every a, first in @readings {
+    every b, second in @readings {
+      first.written == second.written
+        or first.words() != second.words()
+        or any clash in @clashes { clash.lists(@readings, a) and clash.lists(@readings, b) }
+    }
+  }
 
 // How often a clause applies, and the words that it saves, which are negative if it adds some.
 pub data Usage { times: Int = 0, saved: Int = 0 }
 
 pub fn Review.new(lines: [Line], clauses: [Clause]) -> Review {
-  claim result.readings.size == lines.size
-
-  // Two different lines of the sample never read the same without a warning.
-  claim every a, first in lines {
-    every b, second in lines {
-      first.written == second.written
-        or result.readings[a].words() != result.readings[b].words()
-        or any clash in result.clashes {
-          clash.lists(result.readings, a) and clash.lists(result.readings, b)
-        }
-    }
-  }
+  claim result.readings == lines.map(line => read_line(line, clauses))
 
   readings = lines.map(line => read_line(line, clauses))
   Review {

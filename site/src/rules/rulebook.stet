@@ -31,6 +31,12 @@ pub fn Rulebook.put(edit self, clause: Clause) {
   if @position(clause.id) is some(at) { @clauses[at] = clause } else { @add(clause) }
 }
 
+pub fn Rulebook.with_clause(self, clause: Clause) -> Rulebook {
+  var changed = self
+  changed.put(clause)
+  changed
+}
+
 pub fn Rulebook.remove(edit self, id: Int) {
   if @position(id) is some(at) { _ = @clauses.remove(at) }
 }

@@ -1,0 +1,125 @@
+// Searches for small changes to the clauses that would tell two lines apart.
+import ./clashes { Clash }
+import ./clauses { Clause, Neighbor, parse_snippets }
+import ./findings { Spelling }
+import ./lines { Line }
+import ./reading { Piece, Reading, read_line }
+import ./review { Review }
+import ./rulebook { Rulebook }
+import ./tokens { Token }
+
+// Each candidate is tried on the whole sample, so only a line's first few differences give any.
+const most_pieces = 4
+const most_repairs = 5
+
+// The clause is either a new exception, or one of hers that's now turned off. `cost` is the number
+// of words that it adds to the sample.
+pub data Repair { clause: Clause, cost: Int }
+
+// Returns the cheapest first. `now` is the review of these lines with the book as it is.
+pub fn suggest_repairs(
+  first: Spelling,
+  other: Spelling,
+  book: Rulebook,
+  lines: [Line],
+  now: Review,
+) -> List<Repair> {
+  (a, b) = (first.lines[0], other.lines[0])
+  candidates = candidates_for(
+    first.reading,
+    other.differences.flat_map(it => it.first),
+    lines[a],
+    book,
+  ) + candidates_for(other.reading, other.differences.flat_map(it => it.other), lines[b], book)
+
+  var repairs = List<Repair>()
+  for clause in Set.of(candidates) {
+    trial = book.with_clause(clause).clauses
+    if read_line(lines[a], trial).sound() == read_line(lines[b], trial).sound() { continue }
+    then = Review(lines, trial)
+    if adds_no_clash(then, now) {
+      repairs.push(Repair { clause, cost: then.spoken_count - now.spoken_count })
+    }
+  }
+
+  best_few(repairs)
+}
+
+fn adds_no_clash(then: Review, now: Review) -> Bool {
+  require then.readings.size == now.readings.size
+
+  // No two distinct lines end up with the same wording, unless they already sound alike.
+  claim if result {
+    every a, first in then.readings {
+      every b, second in then.readings {
+        first.written == second.written
+          or first.words() != second.words()
+          or now.readings[a].sound() == now.readings[b].sound()
+      }
+    }
+  }
+
+  then.clashes.all(clash => is_known(clash, now))
+}
+
+fn is_known(clash: Clash, now: Review) -> Bool {
+  sound = now.readings[clash.lines()[0]].sound()
+  clash.spellings.all((_, lines) => lines.all(line => now.readings[line].sound() == sound))
+}
+
+fn candidates_for(reading: Reading, differing: [Int], line: Line, book: Rulebook) -> List<Clause> {
+  var candidates = List<Clause>()
+  for at in differing[..min(differing.size, most_pieces)] {
+    candidates += exceptions(reading.pieces, at, line)
+    if reading.pieces[at].clause is some(position) {
+      candidates.push(Clause { ..book.clauses[position], is_on: false })
+    }
+  }
+
+  candidates
+}
+
+// These all speak the piece at `at` in full, under conditions that hold where it is.
+fn exceptions(pieces: [Piece], at: Int, line: Line) -> List<Clause> {
+  wide = Clause { target: pieces[at].target(), effect: :in_full }
+  previous = neighbor(pieces[..at].flat_map(it => it.tokens).last_where(it => it.is_visible()))
+  next = neighbor(pieces[at + 1..].flat_map(it => it.tokens).first_where(it => it.is_visible()))
+  var found: List<Clause> = [
+    wide,
+    Clause { ..wide, previous },
+    Clause { ..wide, next },
+    Clause { ..wide, previous, next },
+  ]
+  if pieces[at].tokens.all(it => it.is_quoted) { found.push(Clause { ..wide, quoting: :inside }) }
+  if wide.target == :indentation {
+    found.push(Clause { ..wide, depth: :at_least(line.indent_width) })
+  }
+
+  found
+}
+
+// It's any name, and not just this one, so that the exception also helps with other code.
+fn neighbor(token: read Token?) -> Neighbor {
+  beside = token else return :edge
+  match beside.kind {
+    :name => :name
+    :number => :number
+    else => :written(parse_snippets(beside.written) else panic("a symbol is never blank"))
+  }
+}
+
+// Of several repairs that cost the same and are about the same thing, this keeps the simplest.
+fn best_few(repairs: [Repair]) -> List<Repair> {
+  var best = List<Repair>()
+  for repair in repairs.sorted_by(it => (it.cost, intricacy(it.clause))) {
+    is_repeat = best.any(it => it.cost == repair.cost and it.clause.target == repair.clause.target)
+    if not is_repeat and best.size < most_repairs { best.push(repair) }
+  }
+
+  best
+}
+
+fn intricacy(clause: Clause) -> Int {
+  if not clause.is_on { return 0 }
+  1 + [clause.previous, clause.next].count(it => it != :anything)
+}

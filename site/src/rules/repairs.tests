@@ -1,0 +1,44 @@
+import ./findings { explain }
+import ./helpers { Part, Recipe, clause, code_of, say }
+import ./lines { split_lines }
+import ./sentences { clause_sentence }
+
+fn suggested(code: Str, clauses: [Clause]) -> List<Text> {
+  (lines, book) = (split_lines(code), Rulebook(clauses))
+  now = Review(lines, clauses)
+  spellings = explain(now.clashes[0], now.readings).spellings
+  suggest_repairs(spellings[0], spellings[1], book, lines, now).map(it => {
+    "{it.cost}: {if it.clause.is_on { clause_sentence(it.clause) } else { "off {it.clause.id}" }}"
+  })
+}
+
+test "a narrow exception comes before turning the clause off" {
+  expect suggested("x = !a\nx = a\nf!\ng!", [clause("!", :silence)])
+    == ["2: Speak exclamation mark in full, after equals.", "6: off 1"]
+}
+
+test "a space that was only a pause can be spoken" {
+  expect suggested("rm /tmp\nrm / tmp", [])[0] == "1: Speak spaces in full, after slash."
+}
+
+test "a repair isn't offered if it would make other lines sound alike" {
+  expect suggested("a+\na\na plus", [clause("+", :silence)]).is_empty()
+}
+
+expect suggested("a\u{c}\na", [clause("\u{c}", :silence)]) == ["2: off 1"]
+expect suggested("sum\nsome", []).is_empty()
+
+test "a repair mends its lines, at the cost that it says" (
+  parts: [(Part, Part?, Part?, Part?)],
+  recipes: [Recipe],
+) {
+  (lines, book) = (split_lines(code_of(parts)), Rulebook(recipes.map(it => it.clause())))
+  now = Review(lines, book.clauses)
+  spellings = explain(now.clashes.first() else return, now.readings).spellings
+  for repair in suggest_repairs(spellings[0], spellings[1], book, lines, now) {
+    then = Review(lines, book.with_clause(repair.clause).clauses)
+    expect then.readings[spellings[0].lines[0]].sound()
+      != then.readings[spellings[1].lines[0]].sound()
+    expect now.saved() - then.saved() == repair.cost
+  }
+}
