@@ -108,11 +108,11 @@ fn neighbor(token: read Token?) -> Neighbor {
   }
 }
 
-// Of several repairs that cost the same and are about the same thing, this keeps the simplest.
+// Keeps the cheapest exception for each target, unless turning a clause off does as well.
 fn best_few(repairs: [Repair]) -> List<Repair> {
   var best = List<Repair>()
   for repair in repairs.sorted_by(it => (it.cost, intricacy(it.clause))) {
-    is_repeat = best.any(it => it.cost == repair.cost and it.clause.target == repair.clause.target)
+    is_repeat = repair.clause.is_on and best.any(it => it.clause.target == repair.clause.target)
     if not is_repeat and best.size < most_repairs { best.push(repair) }
   }
 

@@ -85,7 +85,7 @@ pub fn usage_sentence(usage: Usage) -> Text {
   "Applies {usage.times.with_noun("time", "times")} and {saving_phrase(usage.saved)}."
 }
 
-pub fn saving_phrase(saved: Int) -> Text {
+fn saving_phrase(saved: Int) -> Text {
   if saved == 0 { return "saves no words" }
   "{if saved > 0 { "saves" } else { "adds" }} {word_count(saved.abs())}"
 }

@@ -9,6 +9,7 @@ import ../rules/sentences {
 import ../workspace
 import ./editor
 import ./gloss { Marked }
+import ./repair_dialog { RepairDialog }
 
 const page_size = 10
 
@@ -59,9 +60,7 @@ view Card(clash: Clash) {
         for spelling in finding.spellings key spelling.lines[0] { <Written spelling={spelling}/> }
       </div>
       for other in finding.spellings[1..] key other.lines[0] {
-        <div class="entry">
-          <p class="difference">{difference_sentence(first, other)}</p>
-        </div>
+        <Contrast first={first} other={other}/>
       }
       <Causes positions={finding.clauses}/>
     </div>
@@ -73,6 +72,20 @@ view Written(spelling: Spelling) {
     <span class="hint">"{lines_phrase(spelling.lines)} "</span>
     <Marked reading={spelling.reading} marked={spelling.marked}/>
   </p>
+}
+
+view Contrast(first: Spelling, other: Spelling) {
+  var is_repairing = false
+
+  <div class="entry">
+    <p class="difference">{difference_sentence(first, other)}</p>
+    <button class="small primary" on.click={@is_repairing = true}>
+      "Tell lines {first.lines[0] + 1} and {other.lines[0] + 1} apart"
+    </button>
+    if @is_repairing {
+      <RepairDialog first={first} other={other} on.close={@is_repairing = false}/>
+    }
+  </div>
 }
 
 view Causes(positions: [Int]) {
