@@ -79,6 +79,10 @@ pub fn Draft.from(clause: Clause) -> Draft {
   }
 }
 
+pub fn Draft.about(take target: Target) -> Draft {
+  Draft { ..Draft.from(Clause { target, effect: :silence }), effect: :rename }
+}
+
 // Fails with the first problem, in the order of the form.
 pub fn Draft.clause(self) -> Clause fails Problem {
   target: Target = match @target {

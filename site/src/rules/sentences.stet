@@ -104,6 +104,13 @@ pub fn clash_count(count: Int) -> Text {
   }
 }
 
+pub fn piece_sentence(piece: Piece) -> Text {
+  what = "{pieces_phrase([piece])}{if piece.tokens[0].is_quoted { ", inside quotes," } else { "" }}"
+  number = 1 + (piece.clause else return "{what} is spoken in full, since no clause covers it.")
+  if piece.words.is_empty() { return "{what} is silenced by clause {number}." }
+  "{what} is spoken as {quoted(piece.words)} by clause {number}."
+}
+
 // Says what each of two spellings has that the other lacks.
 pub fn difference_sentence(first: Spelling, other: Spelling) -> Text {
   (a, b) = (first.lines[0] + 1, other.lines[0] + 1)

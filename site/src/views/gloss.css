@@ -7,6 +7,7 @@
   min-height: 2.6rem;
   padding: 0.1rem 0.22rem;
   border-radius: 0.3rem;
+  cursor: pointer;
   line-height: 1.25;
   overflow-wrap: anywhere;
 }
@@ -17,6 +18,7 @@ code { padding: 0; border: 0; background: none; color: var(--muted-foreground); 
 .is-changed code { color: var(--foreground) }
 .is-silent { padding-inline: 0.1rem; background: none }
 .is-silent code { padding-inline: 0.15rem; border-radius: 0.25rem; outline: 1px dashed var(--input) }
+.is-current { outline: 2px solid var(--primary-text) }
 
 .source { color: var(--foreground); font-size: 0.95rem; white-space: pre-wrap }
 

@@ -3,7 +3,7 @@ import ../rules/reading { Piece, Reading }
 
 // The spoken words are under each piece. This is only for the eye, so whatever draws it has to give
 // the wording as text too.
-pub view Gloss(reading: Reading) {
+pub view Gloss(reading: Reading, current: Size?, on.pick: Size) {
   <div class="gloss" aria-hidden="true">
     for at, piece in reading.pieces key at {
       if piece.is_pause() { continue }
@@ -11,6 +11,11 @@ pub view Gloss(reading: Reading) {
         class="piece"
         class.is-changed={piece.clause is not none}
         class.is-silent={piece.words.is_empty()}
+        class.is-current={current == at}
+        on.click={
+          event.stop_propagation()
+          on.pick(at)
+        }
       >
         <code>{glyphs(piece)}</code>
         <span class="words">{piece.words.join(" ")}</span>

@@ -1,12 +1,13 @@
+.reader { --gap: 0.5rem }
+.inspector { min-height: 2.25rem }
+#piece { flex: 1 1 14rem; font-weight: 600; overflow-wrap: anywhere }
+
 #lines {
-  max-height: max(20rem, 100dvh - 22rem);
-  margin: 0;
-  padding: 0;
+  max-height: max(20rem, 100dvh - 26rem);
   overflow-y: auto;
   border: 1px solid var(--border);
   border-radius: var(--radius);
   background: var(--card);
-  list-style: none;
 }
 
 .line {
@@ -16,11 +17,11 @@
   align-items: center;
   gap: 0 0.6rem;
   min-height: 2rem;
-  margin: 0;
   padding: 0.35rem 0.75rem 0.35rem 0.25rem;
   border-bottom: 1px solid var(--border);
 }
 
+.line[aria-selected="true"] { background: var(--muted); box-shadow: inset 4px 0 var(--primary) }
 .line-number { color: var(--muted-foreground); font: 0.8rem var(--font-code); text-align: end }
 
 .twin {

@@ -1,7 +1,9 @@
-// The code as it would be spoken, a line at a time.
+// The code as it would be spoken, to walk through by line and by piece.
+import widgets/list_keys
 import ../rules/reading { Reading }
-import ../rules/sentences { wording }
+import ../rules/sentences { piece_sentence, wording }
 import ../workspace
+import ./cursor
 import ./gloss { Gloss }
 
 pub view Reader() {
@@ -14,18 +16,77 @@ pub view Reader() {
     return
   }
 
-  <ol id="lines" aria-label="Spoken lines">
-    for at, reading in workspace.outcome.readings key at row_height 54 {
-      <Row at={at} reading={reading} twin={@twins.get(at)}/>
-    }
-  </ol>
+  <div class="stack reader">
+    <div
+      id="lines"
+      role="listbox"
+      tabindex="0"
+      aria-label="Spoken lines"
+      aria-describedby="lines-hint"
+      aria-activedescendant="line-{cursor.line}"
+      on.keydown={press(event)}
+    >
+      for at, reading in workspace.outcome.readings key at row_height 54 {
+        <Row at={at} reading={reading} twin={@twins.get(at)}/>
+      }
+    </div>
+    <Inspector/>
+    <p id="lines-hint" class="hint">
+      "Up and Down move by line, and Left and Right by piece. Enter changes how a piece is spoken."
+    </p>
+  </div>
 }
 
-view Row(at: Int, reading: Reading, twin: Int?) {
-  <li class="line">
+fn press(event: KeyEvent) {
+  if event.alt or event.ctrl or event.meta { return }
+  if list_keys.move_for(event.key, :column) is some(move) {
+    cursor.move_by_line(move)
+  } else if list_keys.move_for(event.key, :row) is some(move) {
+    cursor.move_by_piece(move)
+  } else {
+    match event.key {
+      "Enter" if cursor.piece is none => cursor.move_by_piece(:first)
+      "Enter" => cursor.edit_clause()
+      else => return
+    }
+  }
+
+  event.prevent_default()
+}
+
+view Row(at: Size, reading: Reading, twin: Int?) {
+  live is_current = at == cursor.line
+
+  <div
+    id="line-{at}"
+    class="line"
+    role="option"
+    aria-selected={@is_current}
+    on.click={cursor.go_to(at, none)}
+  >
     <span class="line-number" aria-hidden="true">{at + 1}</span>
     <span class="spoken sr-only">"Line {at + 1}: {wording(reading.words())}."</span>
-    <Gloss reading={reading}/>
+    <Gloss
+      reading={reading}
+      current={if @is_current { cursor.piece_at } else { none }}
+      on.pick={cursor.go_to(at, value)}
+    />
     if twin is some(other) { <span class="twin">"Sounds like line {other + 1}"</span> }
-  </li>
+  </div>
+}
+
+view Inspector() {
+  <div class="row inspector">
+    <p id="piece" role="status">
+      if cursor.piece is some(piece) {
+        <span key={cursor.piece_at}>{piece_sentence(piece)}</span>
+      }
+    </p>
+    if cursor.piece is some(piece) {
+      if piece.clause is some(at) {
+        <button class="small" on.click={cursor.edit_clause()}>"Edit that clause"</button>
+      }
+      <button class="small" on.click={cursor.new_clause()}>"New clause for this"</button>
+    }
+  </div>
 }

@@ -1,0 +1,49 @@
+import test_tabs { css }
+import ../helpers { open_with, spoken }
+import ../rules/helpers as rules { clause, say }
+
+with test_tabs
+
+test "the arrows walk through a line's pieces, and each says why it sounds as it does" {
+  tab = open_with("x\n; => 'a'", [clause("=>", say("to")), clause(";", :silence)])
+  tab.press_in("Spoken lines", "down")
+  var heard = List<Text>()
+  for _ in 0..4 {
+    tab.press("right")
+    heard += tab.texts(css("#piece"))
+  }
+
+  expect heard == [
+    "“semicolon” is silenced by clause 2.",
+    "“equals greater than” is spoken as “to” by clause 1.",
+    "“single quote” is spoken in full, since no clause covers it.",
+    "“a”, inside quotes, is spoken in full, since no clause covers it.",
+  ]
+}
+
+test "Enter starts a clause for the piece, and later edits that clause" {
+  tab = open_with("a*b", [])
+  for key in ["right", "right", "enter"] { tab.press_in("Spoken lines", key) }
+  tab.type("Words to say", "times")
+  tab.press("enter")
+  expect spoken(tab) == ["Line 1: a times b."] and tab.is_focused("Spoken lines")
+  tab.press("enter")
+  expect tab.texts(css("#editor-heading")) == ["Edit clause 1"]
+}
+
+test "a click picks a piece" {
+  tab = open_with("a\nb;", [clause(";", :silence)])
+  tab.click(css(".piece.is-silent"))
+  tab.click("New clause for this")
+  expect tab.value("Which symbols or names") == ";"
+}
+
+test "End reaches the last of many lines, and the cursor stays in code that shrinks" {
+  tab = open_with(List.filled_by(300, n => "x + {n}").join("\n"), [])
+  for key in ["end", "left"] { tab.press_in("Spoken lines", key) }
+  current = css("[aria-selected=true] .spoken")
+  expect tab.texts(current) == ["Line 300: x plus 299."]
+  expect tab.attribute("Spoken lines", "aria-activedescendant") == "line-299"
+  tab.type("Code to read", "a\nb")
+  expect tab.texts(current) == ["Line 2: b."] and tab.count(css("#piece span")) == 0
+}
