@@ -5,6 +5,9 @@ import ./views/code_panel { CodePanel }
 import ./views/editor { Editor }
 import ./views/results { Results }
 import ./views/totals { Totals }
+import ./voice { BrowserVoice, Voice }
+
+with Voice = BrowserVoice {}
 
 view Page() {
   <div class="page">

@@ -1,7 +1,9 @@
 // The code as it would be spoken, to walk through by line and by piece.
+import icons { Icon }
 import widgets/list_keys
 import ../rules/reading { Reading }
 import ../rules/sentences { piece_sentence, wording }
+import ../voice { Voice }
 import ../workspace
 import ./cursor
 import ./gloss { Gloss }
@@ -32,7 +34,8 @@ pub view Reader() {
     </div>
     <Inspector/>
     <p id="lines-hint" class="hint">
-      "Up and Down move by line, and Left and Right by piece. Enter changes how a piece is spoken."
+      "Up and Down move by line, and Left and Right by piece. Enter changes how a piece is spoken. "
+      "Space plays the line, Shift+Space plays it in full, and Escape stops."
     </p>
   </div>
 }
@@ -47,11 +50,18 @@ fn press(event: KeyEvent) {
     match event.key {
       "Enter" if cursor.piece is none => cursor.move_by_piece(:first)
       "Enter" => cursor.edit_clause()
+      " " => play(in_full: event.shift)
+      "Escape" => Voice.stop()
       else => return
     }
   }
 
   event.prevent_default()
+}
+
+fn play(in_full: Bool = false) {
+  reading = workspace.outcome.readings[cursor.line]
+  voice.play(if in_full { reading.full_words() } else { reading.words() })
 }
 
 view Row(at: Size, reading: Reading, twin: Int?) {
@@ -83,10 +93,15 @@ view Inspector() {
       }
     </p>
     if cursor.piece is some(piece) {
-      if piece.clause is some(at) {
+      if piece.clause is not none {
         <button class="small" on.click={cursor.edit_clause()}>"Edit that clause"</button>
       }
       <button class="small" on.click={cursor.new_clause()}>"New clause for this"</button>
+    } else {
+      <button class="small" on.click={play()}>
+        <Icon name={icons.volume_2}/>"Play line {cursor.line + 1}"
+      </button>
+      <button class="small" on.click={play(in_full: true)}>"Play it in full"</button>
     }
   </div>
 }

@@ -1,6 +1,7 @@
 import test_tabs { css }
-import ../helpers { open_with, spoken }
+import ../helpers { announced, open_with, spoken }
 import ../rules/helpers as rules { clause, say }
+import ../voice { Voice }
 
 with test_tabs
 
@@ -46,4 +47,28 @@ test "End reaches the last of many lines, and the cursor stays in code that shri
   expect tab.attribute("Spoken lines", "aria-activedescendant") == "line-299"
   tab.type("Code to read", "a\nb")
   expect tab.texts(current) == ["Line 2: b."] and tab.count(css("#piece span")) == 0
+}
+
+type FakeVoice { is_there: Bool }
+
+FakeVoice is Voice {
+  fn start(self, _text: Str) -> Voice.start {
+    if @is_there { :started } else { :no_voice }
+  }
+
+  fn stop(self) {}
+}
+
+test "Space plays the line by the clauses, and Shift+Space in full"
+    with Voice = FakeVoice { is_there: true } {
+  tab = open_with("a\nb;\n;", [clause(";", :silence)])
+  for key in ["down", "space", "shift+space", "down", "space"] { tab.press_in("Spoken lines", key) }
+  expect Voice.start.calls.map(call => call.args.text) == ["b", "b semicolon"]
+  expect announced(tab, "Nothing is spoken for this line.")
+}
+
+test "she's told if the browser has no voice" with Voice = FakeVoice { is_there: false } {
+  tab = open_with("a", [])
+  tab.click("Play line 1")
+  expect announced(tab, "This browser has no voice to play it with.")
 }
