@@ -28,7 +28,7 @@ pub fn clause_sentence(clause: Clause) -> Text {
   "{phrases.filter(phrase => not phrase.is_empty()).join(", ")}."
 }
 
-fn target_phrase(target: Target) -> Text {
+pub fn target_phrase(target: Target) -> Text {
   match target {
     :written(snippets) => snippets_phrase(snippets)
     :capitals => "capitals"

@@ -3,10 +3,12 @@ import widgets/tabs
 import ../workspace
 import ./alikes { Alikes }
 import ./reader { Reader }
+import ./wordiest { Wordiest }
 
 pub table Tab | label: Str {
   reading     | "Reading"
   alikes      | "Sound-alikes"
+  wordiest    | "Wordiest"
 }
 
 var selected = Tab.reading
@@ -30,6 +32,7 @@ pub view Results() {
       match @selected {
         :reading => <Reader/>
         :alikes => <Alikes/>
+        :wordiest => <Wordiest/>
       }
     </tabs.Panel>
   </section>

@@ -1,0 +1,17 @@
+import test_tabs { css }
+import ../helpers { open_with }
+import ../rules/helpers as rules { clause, say }
+
+with test_tabs
+
+test "the wordiest punctuation comes first, and goes once it's silenced" {
+  tab = open_with("a.b.c => d.e;\nf(g(", [clause(";", :silence), clause("=>", say("to"))])
+  tab.click("Wordiest")
+  cells = css("tbody tr > :nth-child(-n+3)")
+  expect tab.texts(cells).join(", ") == "left paren, 2, 4, dot, 3, 3, equals greater than, 1, 1"
+  tab.press_in("New clause for dot", "enter")
+  tab.type("What to do", "Silence")
+  tab.click("Save clause")
+  expect tab.texts(cells).join(", ") == "left paren, 2, 4, equals greater than, 1, 1"
+  expect tab.count(css("[role=tabpanel]:focus-within")) == 1
+}
