@@ -9,6 +9,7 @@ pub view Gloss(reading: Reading, current: Size?, on.pick: Size) {
       if piece.is_pause() { continue }
       <span
         class="piece"
+        role="presentation"
         class.is-changed={piece.clause is not none}
         class.is-silent={piece.words.is_empty()}
         class.is-current={current == at}

@@ -3,12 +3,14 @@ import widgets/tabs
 import ../workspace
 import ./alikes { Alikes }
 import ./reader { Reader }
+import ./report_panel { ReportPanel }
 import ./wordiest { Wordiest }
 
 pub table Tab | label: Str {
   reading     | "Reading"
   alikes      | "Sound-alikes"
   wordiest    | "Wordiest"
+  report      | "Report"
 }
 
 var selected = Tab.reading
@@ -33,6 +35,7 @@ pub view Results() {
         :reading => <Reader/>
         :alikes => <Alikes/>
         :wordiest => <Wordiest/>
+        :report => <ReportPanel/>
       }
     </tabs.Panel>
   </section>

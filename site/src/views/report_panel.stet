@@ -1,0 +1,30 @@
+// The report, in a field where the arrow keys can move through it.
+import browser
+import icons { Icon }
+import widgets/toasts
+import ../rules/report { write_report }
+import ../workspace
+
+pub view ReportPanel() {
+  live text = write_report(workspace.outcome, workspace.book.clauses)
+
+  action copy_report() {
+    skip if running
+
+    if await Clipboard.write(@text) {
+      toasts.show("The report was copied.")
+    } else {
+      toasts.show("This browser wouldn't copy it.", kind: :error)
+    }
+  }
+
+  <div class="stack">
+    <textarea aria-label="Report as plain text" readonly value={@text}></textarea>
+    <div class="row">
+      <button on.click={copy_report()}><Icon name={icons.clipboard}/>"Copy report"</button>
+      <button on.click={Files.download(File([@text], "spoken-code-report.txt"))}>
+        <Icon name={icons.download}/>"Download report"
+      </button>
+    </div>
+  </div>
+}
