@@ -51,6 +51,8 @@ pub fn move(id: Int, to: Size) {
   change("Clause {at + 1} moved to number {to + 1}", it => it.move(id, to))
 }
 
+pub fn replace_all(with_book: Rulebook, news: Str) { change(news, it => it = with_book) }
+
 pub fn undo() {
   var version = Version { book: @book, made_by: @last_change }
   if not @history.undo(edit version) { return toasts.show("There's nothing to undo.") }
@@ -66,6 +68,7 @@ pub fn redo() {
 fn change(news: Str, make_change: fn(edit Rulebook)) {
   var changed = copy @book
   make_change(edit changed)
+  if changed == @book { return toasts.show("Nothing changed.") }
   @history.record(Version { book: @book, made_by: @last_change })
   go_to(Version { book: changed, made_by: news }, news)
 }

@@ -6,6 +6,7 @@ import ../rules/draft { Draft }
 import ../rules/review { Usage }
 import ../rules/sentences { clause_sentence, usage_sentence }
 import ../workspace
+import ./book_buttons { BookButtons }
 import ./editor
 
 pub view ClauseList() {
@@ -50,6 +51,7 @@ pub view ClauseList() {
         "Where two clauses match, the one that covers more wins, and then the later one."
       </p>
     }
+    <BookButtons/>
   </section>
 }
 

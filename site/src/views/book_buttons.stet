@@ -1,0 +1,59 @@
+// The buttons that act on all the clauses at once.
+import browser
+import json
+import uploads
+import widgets/toasts
+import ../rules/clauses { Clause }
+import ../rules/examples { starter_clauses }
+import ../rules/rulebook { Rulebook }
+import ../workspace
+
+pub view BookButtons() {
+  <div class="row" role="group" aria-label="All the clauses">
+    <button class="small" on.click={download()}>"Export"</button>
+    <uploads.FileButton
+      class="small"
+      accept=".json"
+      multiple={false}
+      on.files={for file in value { load(file) }}
+    >
+      "Import"
+    </uploads.FileButton>
+    <button
+      class="small ghost end"
+      on.click={workspace.replace_all(starter_clauses(), "Starter clauses restored")}
+    >
+      "Restore starters"
+    </button>
+    <button
+      class="small ghost"
+      on.click={workspace.replace_all(Rulebook([]), "All clauses deleted")}
+    >
+      "Delete all"
+    </button>
+  </div>
+}
+
+fn download() {
+  Files.download(
+    File([json.pretty(json.encode(workspace.book.clauses))], "spoken-code-clauses.json")
+  )
+}
+
+action load(file: File) {
+  queue if running
+
+  text = await Files.read_text(file) else return refuse("it isn't text")
+
+  // A misspelled condition has to be refused, or its clause would silence more than was meant.
+  loaded = json.decode_strict<List<Clause>>(text) catch error { return refuse("{error}") }
+  workspace.replace_all(Rulebook(loaded), "{loaded.size.with_noun("clause", "clauses")} imported")
+}
+
+fn refuse(reason: Str) {
+  toasts.show(
+    "Nothing was imported, since that isn't a file of clauses: {reason}",
+    kind: :error,
+    duration: 15s,
+  )
+}
