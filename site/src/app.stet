@@ -1,5 +1,6 @@
 import widgets/dialog
 import widgets/toasts
+import ./commands { CommandButtons }
 import ./views/clause_list { ClauseList }
 import ./views/code_panel { CodePanel }
 import ./views/editor { Editor }
@@ -10,13 +11,14 @@ import ./voice { BrowserVoice, Voice }
 with Voice = BrowserVoice {}
 
 view Page() {
-  <div class="page">
+  <div class="page" on.keydown={commands.press(event)}>
     <header class="masthead row">
       <span class="logo wide-only" aria-hidden="true">"\{;}"</span>
       <hgroup>
         <h1>"Spoken Code Rule Editor"</h1>
         <p>"Have your screen reader say less, and find out what that would hide."</p>
       </hgroup>
+      <CommandButtons/>
     </header>
     <main>
       <div class="side"><CodePanel/><ClauseList/></div>

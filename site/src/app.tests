@@ -60,3 +60,8 @@ test "an example replaces her own code only if she agrees" {
   tab.click(answer)
   expect tab.value("Code to read") == code
 }
+
+test "nothing panics, whatever is pressed" {
+  set_time_limit(120s)
+  open_tab("/").run_random_steps(150)
+}

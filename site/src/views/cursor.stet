@@ -23,7 +23,7 @@ pub live piece: Piece? = @piece_at.map(at => @pieces[at])
 pub fn go_to(to_line: Size, to_piece: Size?) {
   @chosen_line = to_line
   @chosen_piece = to_piece
-  Window.reveal_row("lines", "{to_line}")
+  Window.reveal_row("reading", "{to_line}")
 }
 
 pub fn move_by_line(move: Move) {

@@ -2,7 +2,7 @@
 .inspector { min-height: 2.25rem }
 #piece { flex: 1 1 14rem; font-weight: 600; overflow-wrap: anywhere }
 
-#lines {
+#reading[role="listbox"] {
   max-height: max(20rem, 100dvh - 26rem);
   overflow-y: auto;
   border: 1px solid var(--border);

@@ -12,7 +12,7 @@ pub view Reader() {
   live twins = workspace.outcome.twins()
 
   if workspace.sample.is_empty() {
-    <p class="empty">
+    <p id="reading" class="empty" tabindex="-1">
       "Paste some code, or load an example, to get the words that would be spoken."
     </p>
     return
@@ -20,7 +20,7 @@ pub view Reader() {
 
   <div class="stack reader">
     <div
-      id="lines"
+      id="reading"
       role="listbox"
       tabindex="0"
       aria-label="Spoken lines"

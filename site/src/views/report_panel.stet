@@ -19,7 +19,7 @@ pub view ReportPanel() {
   }
 
   <div class="stack">
-    <textarea aria-label="Report as plain text" readonly value={@text}></textarea>
+    <textarea id="report" aria-label="Report as plain text" readonly value={@text}></textarea>
     <div class="row">
       <button on.click={copy_report()}><Icon name={icons.clipboard}/>"Copy report"</button>
       <button on.click={Files.download(File([@text], "spoken-code-report.txt"))}>

@@ -15,6 +15,12 @@ pub table Tab | label: Str {
 
 var selected = Tab.reading
 
+// Selects a tab, and puts the focus where she'd start to read it.
+pub fn go_to(tab: Tab) {
+  @selected = tab
+  Window.focus(tab.name)
+}
+
 pub view Results() {
   <section class="stack" aria-labelledby="results-heading">
     <h2 id="results-heading" class="sr-only">"Results"</h2>

@@ -1,6 +1,7 @@
 // The count of words saved, and whether anything is hidden.
-import ../rules/sentences { clash_count, word_count }
+import ../rules/sentences { clash_count, summary, word_count }
 import ../workspace
+import ./code_panel
 
 pub view Totals() {
   live saved = workspace.outcome.saved()
@@ -19,5 +20,24 @@ pub view Totals() {
         " That's {@percent.abs()}% {if @saved < 0 { "more" } else { "less" }} to listen to."
       }
     </p>
+    <Announcer/>
   </section>
+}
+
+// Tells a screen reader the totals once the code has stopped changing. The text is then removed, so
+// that she never comes across an old one.
+view Announcer() {
+  var news = ""
+
+  task announce {
+    restart on code_panel.code
+
+    @news = ""
+    await sleep(1s)
+    @news = summary(workspace.outcome)
+    await sleep(5s)
+    @news = ""
+  }
+
+  <div id="announcer" class="sr-only" role="status">{@news}</div>
 }

@@ -21,7 +21,7 @@ pub view Wordiest() {
   ]
   live table = data_table.table(@rows, row => row.name, @columns)
 
-  <div class="stack">
+  <div id="wordiest" class="stack" role="group" aria-label="Where the words go" tabindex="-1">
     <p class="muted">
       "This is the punctuation that's still spoken. A clause for what takes the most words will save the most."
     </p>

@@ -1,0 +1,46 @@
+import test_tabs { css, open_tab, wait }
+import ./helpers { announced, sentences }
+
+with test_tabs
+
+test "each part of the page is one shortcut away, even from the code field" {
+  tab = open_tab("/")
+  tab.type("Code to read", each("a;\na", ""))
+  places = [
+    ("r", "#reading"), ("a", "#alikes"), ("w", "#wordiest"), ("p", "#report"),
+    ("l", "#clauses-heading"), ("c", "#code"),
+  ]
+  for (letter, place) in places {
+    tab.press("alt+{letter}")
+    expect tab.is_focused(css(place))
+  }
+}
+
+test "the totals are announced after a paste, and when she asks" {
+  tab = open_tab("/")
+  tab.type("Code to read", "a;\na")
+  totals = "1 word saved, 2 spoken. 1 set of lines sounds alike."
+  wait(2s)
+  expect tab.texts(css("#announcer")) == [totals]
+  tab.press("alt+t")
+  expect announced(tab, totals)
+}
+
+test "Ctrl+Z leaves the clauses alone while she's in the code" {
+  tab = open_tab("/")
+  tab.click("Delete clause 1")
+  tab.press_in("Code to read", "ctrl+z")
+  expect sentences(tab).size == 6
+  for key in ["escape", "tab", "ctrl+z"] { tab.press(key) }
+  expect sentences(tab).size == 7
+}
+
+test "the palette runs a command, and F1 opens the help" {
+  tab = open_tab("/")
+  for key in ["ctrl+k", "a", "l", "i", "k", "e", "enter"] { tab.press(key) }
+  expect tab.is_focused(css("#alikes"))
+  tab.press("f1")
+  expect tab.is_visible("Announce the totals")
+  for key in ["escape", "alt+n"] { tab.press(key) }
+  expect tab.is_focused("Applies to")
+}
