@@ -27,3 +27,7 @@ main {
 @media (max-width: 60rem) {
   main { grid-template-columns: minmax(0, 1fr) }
 }
+
+@media (max-width: 32rem) {
+  .logo { display: none }
+}

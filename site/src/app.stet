@@ -13,7 +13,7 @@ with Voice = BrowserVoice {}
 view Page() {
   <div class="page" on.keydown={commands.press(event)}>
     <header class="masthead row">
-      <span class="logo wide-only" aria-hidden="true">"\{;}"</span>
+      <span class="logo" aria-hidden="true">"\{;}"</span>
       <hgroup>
         <h1>"Spoken Code Rule Editor"</h1>
         <p>"Have your screen reader say less, and find out what that would hide."</p>

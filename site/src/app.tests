@@ -65,3 +65,20 @@ test "nothing panics, whatever is pressed" {
   set_time_limit(120s)
   open_tab("/").run_random_steps(150)
 }
+
+test "every tab fits a narrow window, even with a very long name" {
+  name = "abc".repeat(60)
+  tab = open_with("{name};\n{name}", [clause(";", :silence), clause(name, say(name))])
+  tab.resize(340, 700)
+  for label in ["Reading", "Sound-alikes (1)", "Wordiest", "Report"] {
+    tab.click(label)
+    expect not tab.overflows_horizontally(css("html"))
+  }
+}
+
+test "the bar and the words under the code agree with the text" {
+  tab = open_with(" aB;", [clause(";", :silence)])
+  expect tab.texts(css(".piece code")) == ["·", "a", "⇧", "B", ";"]
+  expect tab.texts(css(".piece:not(.is-silent) .words")) == ["space", "a", "cap", "b"]
+  expect tab.attribute(css(".totals .bar div"), "style") == "width: 20%;"
+}

@@ -20,3 +20,8 @@ h4 { margin: 0; color: var(--muted-foreground); font: 600 0.85rem var(--font-san
 .causes { display: grid; gap: 0.3rem; padding-top: 0.7rem; border-top: 1px solid var(--border) }
 .entry { display: flex; flex-wrap: wrap; align-items: center; gap: 0.4rem }
 .entry p { flex: 1 1 16rem }
+
+@media (max-width: 32rem) {
+  .written { grid-template-columns: minmax(0, 1fr); gap: 0 }
+  .entry p { flex-basis: 100% }
+}

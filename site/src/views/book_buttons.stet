@@ -9,7 +9,7 @@ import ../rules/rulebook { Rulebook }
 import ../workspace
 
 pub view BookButtons() {
-  <div class="row" role="group" aria-label="All the clauses">
+  <div class="row" style.gap="0.25rem" role="group" aria-label="All the clauses">
     <button class="small" on.click={download()}>"Export"</button>
     <uploads.FileButton
       class="small"
@@ -20,7 +20,7 @@ pub view BookButtons() {
       "Import"
     </uploads.FileButton>
     <button
-      class="small ghost end"
+      class="small ghost"
       on.click={workspace.replace_all(starter_clauses(), "Starter clauses restored")}
     >
       "Restore starters"

@@ -20,3 +20,7 @@ section { --gap: 0.5rem }
 
 .is-off { color: var(--muted-foreground) }
 .is-off .target { background: var(--muted) }
+
+@media (max-width: 32rem) {
+  .target { display: none }
+}

@@ -16,13 +16,21 @@ pub view ClauseList() {
     <div class="row">
       <h2 id="clauses-heading" tabindex="-1">"Clauses"</h2>
       // These are never `disabled`, which would drop the focus at the last step.
-      <button class="ghost end" aria-disabled={not workspace.can_undo} on.click={workspace.undo()}>
+      <button
+        class="ghost small end"
+        aria-disabled={not workspace.can_undo}
+        on.click={workspace.undo()}
+      >
         "Undo"
       </button>
-      <button class="ghost" aria-disabled={not workspace.can_redo} on.click={workspace.redo()}>
+      <button
+        class="ghost small"
+        aria-disabled={not workspace.can_redo}
+        on.click={workspace.redo()}
+      >
         "Redo"
       </button>
-      <button class="primary" on.click={editor.open(Draft {})}>
+      <button class="primary small" on.click={editor.open(Draft {})}>
         <Icon name={icons.plus}/>"New clause"
       </button>
     </div>

@@ -1,4 +1,5 @@
 // The field that code is pasted into.
+import icons { Icon }
 import extra/code_view
 import widgets/dialog
 import widgets/menus
@@ -33,7 +34,7 @@ pub view CodePanel() {
     <div class="row">
       <h2 id="code-heading">"Code"</h2>
       <menus.Menu class="ghost end">
-        view label() { "Load an example" }
+        view label() { "Load an example" <Icon name={icons.chevron_down}/> }
         for example in Example.all {
           <menus.MenuItem on.click={load_example(example)}>{example.label}</menus.MenuItem>
         }

@@ -1,6 +1,6 @@
 .reader { --gap: 0.5rem }
 .inspector { min-height: 2.25rem }
-#piece { flex: 1 1 14rem; font-weight: 600; overflow-wrap: anywhere }
+#piece { flex: auto; font-weight: 600; overflow-wrap: anywhere }
 
 #reading[role="listbox"] {
   max-height: max(20rem, 100dvh - 26rem);
@@ -35,4 +35,9 @@
 
 @media (max-width: 40rem) {
   .twin { grid-column: 2; justify-self: start; margin-top: 0.25rem }
+}
+
+/* A high-contrast theme drops the background and the shadow that mark the current line. */
+@media (forced-colors: active) {
+  .line[aria-selected="true"] { outline: 2px solid Highlight; outline-offset: -2px }
 }

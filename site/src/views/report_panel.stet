@@ -19,7 +19,14 @@ pub view ReportPanel() {
   }
 
   <div class="stack">
-    <textarea id="report" aria-label="Report as plain text" readonly value={@text}></textarea>
+    <textarea
+      id="report"
+      aria-label="Report as plain text"
+      readonly
+      value={@text}
+      key={@text}
+      on.mount={rewind(element)}
+    ></textarea>
     <div class="row">
       <button on.click={copy_report()}><Icon name={icons.clipboard}/>"Copy report"</button>
       <button on.click={Files.download(File([@text], "spoken-code-report.txt"))}>
@@ -27,4 +34,10 @@ pub view ReportPanel() {
       </button>
     </div>
   </div>
+}
+
+// The caret would otherwise be at the end, and a screen reader reads on from there.
+fn rewind(field: HTMLTextAreaElement) {
+  field.set_selection_range(0, 0)
+  field.scroll_top = 0
 }

@@ -12,7 +12,7 @@ pub view Totals() {
     <h2 id="totals-heading" class="sr-only">"Totals"</h2>
     <p class="saved">"{word_count(@saved.abs())} {if @saved < 0 { "added" } else { "saved" }}"</p>
     <p class="verdict" class.is-alike={@clashes > 0}>{clash_count(@clashes)}</p>
-    <div class="bar" aria-hidden="true"><div style.width="{min(100 - @percent, 100)}%"></div></div>
+    <div class="bar" aria-hidden="true"><div style.width="{max(@percent, 0)}%"></div></div>
     <p class="counts">
       "{word_count(workspace.outcome.full_count)} in full, "
       "and {workspace.outcome.spoken_count.with_commas()} with your clauses."

@@ -23,7 +23,7 @@ pub view Wordiest() {
 
   <div id="wordiest" class="stack" role="group" aria-label="Where the words go" tabindex="-1">
     <p class="muted">
-      "This is the punctuation that's still spoken. A clause for what takes the most words will save the most."
+      "This is the punctuation that's still spoken. A clause for what takes the most words can save the most."
     </p>
     <data_table.Table table={@table} label="Wordiest punctuation" empty="No punctuation is spoken.">
       view cell(row, field) {
