@@ -4,7 +4,8 @@ import ./reading { Reading }
 // Lines that all sound the same. For each way that they're written, it has their positions.
 pub data Clash { spellings: Map<Text, List<Int>> = Map() }
 
-pub fn Clash.lines(self) -> List<Int> { @spellings.values().flat_map(lines => lines).sorted() }
+// Returns the line on which each spelling first appears.
+pub fn Clash.first_lines(self) -> List<Int> { @spellings.map((_, lines) => lines[0]) }
 
 pub spec fn Clash.lists(self, readings: [Reading], line: Int) -> Bool {
   0 <= line < readings.size

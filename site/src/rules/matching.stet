@@ -40,10 +40,10 @@ fn spelled_end(snippet: Str, tokens: [Token], from: Int) -> Int? {
   none
 }
 
-fn ends_with_snippet(tokens: [Token], snippet: Str) -> Bool {
+fn is_spelled_up_to(snippet: Str, tokens: [Token], last: Int) -> Bool {
   var rest = snippet
-  for token in reverse tokens {
-    rest = rest.strip_suffix(token.written) else return false
+  for at in reverse 0..=last {
+    rest = rest.strip_suffix(tokens[at].written) else return false
     if rest.is_empty() { return true }
   }
 
@@ -52,8 +52,8 @@ fn ends_with_snippet(tokens: [Token], snippet: Str) -> Bool {
 
 fn fits_place(clause: Clause, tokens: [Token], start: Int, end: Int) -> Bool {
   fits_quoting(clause.quoting, tokens[start..end])
-    and fits_neighbor(clause.previous, tokens[..start], :left)
-    and fits_neighbor(clause.next, tokens[end..], :right)
+    and fits_neighbor(clause.previous, tokens, start - 1, :left)
+    and fits_neighbor(clause.next, tokens, end, :right)
 }
 
 fn fits_depth(depth: Depth, line: Line) -> Bool {
@@ -72,11 +72,11 @@ fn fits_quoting(quoting: Quoting, covered: [Token]) -> Bool {
   quoting == :anywhere or covered.all(token => token.is_quoted == (quoting == :inside))
 }
 
-// `beside` is all of the line that's on this side.
-fn fits_neighbor(neighbor: Neighbor, beside: [Token], side: Side) -> Bool {
-  touching = closest(beside, side, token => token.kind != :capital).map(at => beside[at].kind)
-  visible = closest(beside, side, token => token.is_visible())
-  kind = visible.map(at => beside[at].kind)
+// Looks from the token at `from` toward that side of the line.
+fn fits_neighbor(neighbor: Neighbor, tokens: [Token], from: Int, side: Side) -> Bool {
+  touching = closest(tokens, from, side, token => token.kind != :capital).map(at => tokens[at].kind)
+  visible = closest(tokens, from, side, token => token.is_visible())
+  kind = visible.map(at => tokens[at].kind)
   match neighbor {
     :anything => true
     :edge => visible is none
@@ -86,15 +86,17 @@ fn fits_neighbor(neighbor: Neighbor, beside: [Token], side: Side) -> Bool {
     :space => touching is some(:spaces)
     :no_space => touching is some(:name | :number | :symbol(_))
     :written(snippets) => visible is some(at) and snippets.any(snippet => match side {
-      :left => ends_with_snippet(beside[..at + 1], snippet)
-      :right => spelled_end(snippet, beside, at) is not none
+      :left => is_spelled_up_to(snippet, tokens, at)
+      :right => spelled_end(snippet, tokens, at) is not none
     })
   }
 }
 
-fn closest(beside: [Token], side: Side, counts: fn(Token) -> Bool) -> Int? {
-  match side {
-    :left => beside.find_last_where(counts)
-    :right => beside.find_where(counts)
+fn closest(tokens: [Token], from: Int, side: Side, counts: fn(Token) -> Bool) -> Int? {
+  var at = from
+  while not counts(try tokens.get(at)) {
+    at += if side == :left { -1 } else { 1 }
   }
+
+  at
 }

@@ -63,7 +63,7 @@ fn adds_no_clash(then: Review, now: Review) -> Bool {
 }
 
 fn is_known(clash: Clash, now: Review) -> Bool {
-  sound = now.readings[clash.lines()[0]].sound()
+  sound = now.readings[clash.first_lines()[0]].sound()
   clash.spellings.all((_, lines) => lines.all(line => now.readings[line].sound() == sound))
 }
 

@@ -19,7 +19,7 @@ pub fn write_report(review: Review, clauses: [Clause]) -> Text {
 fn clash_part(clash: Clash, review: Review, clauses: [Clause]) -> Text {
   finding = explain(clash, review.readings)
   first = finding.spellings[0]
-  var text = "{lines_phrase(clash.lines())} sound alike: {wording(first.reading.words())}"
+  var text = "{lines_phrase(clash.first_lines())} sound alike: {wording(first.reading.words())}"
   for spelling in finding.spellings {
     text += "\n{lines_phrase(spelling.lines)}: {spelling.reading.written}"
   }

@@ -16,6 +16,8 @@ h4 { margin: 0; color: var(--muted-foreground); font: 600 0.85rem var(--font-san
 .body { display: grid; gap: 0.7rem; padding: 0.9rem 1.1rem }
 .spellings { display: grid; gap: 0.25rem }
 .written { display: grid; grid-template-columns: 5rem minmax(0, 1fr); align-items: baseline; gap: 0.5rem }
+details { margin-inline-start: 5.5rem; padding: 0; border: 0 }
+summary { width: fit-content; min-height: 0; padding: 0; font-weight: normal }
 
 .causes { display: grid; gap: 0.3rem; padding-top: 0.7rem; border-top: 1px solid var(--border) }
 .entry { display: flex; flex-wrap: wrap; align-items: center; gap: 0.4rem }
@@ -23,5 +25,6 @@ h4 { margin: 0; color: var(--muted-foreground); font: 600 0.85rem var(--font-san
 
 @media (max-width: 32rem) {
   .written { grid-template-columns: minmax(0, 1fr); gap: 0 }
+  details { margin: 0 }
   .entry p { flex-basis: 100% }
 }

@@ -32,7 +32,7 @@ pub view Alikes() {
       </p>
     }
     for clash in @clashes[(@page - 1) * page_size..min(@page * page_size, @clashes.size)]
-        key clash.lines()[0] {
+        key clash.first_lines()[0] {
       <Card clash={clash}/>
     }
     if @page_count > 1 {
@@ -52,7 +52,7 @@ view Card(clash: Clash) {
 
   <article class="finding">
     <div class="top">
-      <h3>"{lines_phrase(clash.lines())} sound alike"</h3>
+      <h3>"{lines_phrase(clash.first_lines())} sound alike"</h3>
       <p class="heard">{wording(first.reading.words())}</p>
     </div>
     <div class="body">
@@ -69,9 +69,19 @@ view Card(clash: Clash) {
 
 view Written(spelling: Spelling) {
   <p class="written">
-    <span class="hint">"{lines_phrase(spelling.lines)} "</span>
+    <span class="hint">"Line {spelling.lines[0] + 1} "</span>
     <Marked reading={spelling.reading} marked={spelling.marked}/>
   </p>
+
+  // A blank line may have hundreds of repeats, which nobody should have to listen to.
+  repeats = spelling.lines[1..]
+
+  if not repeats.is_empty() {
+    <details class="hint">
+      <summary>"Repeated on {repeats.size.with_noun("more line", "more lines")}"</summary>
+      <p>{lines_phrase(repeats)}</p>
+    </details>
+  }
 }
 
 view Contrast(first: Spelling, other: Spelling) {

@@ -26,7 +26,9 @@ test "lines that sound alike are listed with their difference and the clauses re
 test "turning off the responsible clause mends the finding, and the focus isn't lost" {
   tab = open_with("}\n\n}", [clause(";", :silence), clause("}", :silence)])
   tab.click("Sound-alikes (1)")
-  expect tab.texts(css(".written")) == ["Lines 1 and 3 }", "Line 2 a blank line"]
+  expect tab.texts(css(".written")) == ["Line 1 }", "Line 2 a blank line"]
+  tab.press_in("Repeated on 1 more line", "enter")
+  expect tab.texts(css("details p")) == ["Line 3"]
   tab.press_in("Turn off clause 2", "enter")
   expect tab.is_visible("Sound-alikes (0)") and tab.is_focused(css("#alikes"))
 }

@@ -1,11 +1,18 @@
 // Two ways to draw a line of code.
 import ../rules/reading { Piece, Reading }
 
+// A line of minified code is drawn a stretch at a time, which follows the cursor.
+const stretch = 300
+
 // The spoken words are under each piece. This is only for the eye, so whatever draws it has to give
 // the wording as text too.
 pub view Gloss(reading: Reading, current: Size?, on.pick: Size) {
+  start = (current else 0) / stretch * stretch
+  end = min(start + stretch, reading.pieces.size)
+
   <div class="gloss" aria-hidden="true">
-    for at, piece in reading.pieces key at {
+    for at in start..end {
+      piece = reading.pieces[at]
       if piece.is_pause() { continue }
       <span
         class="piece"
@@ -21,6 +28,9 @@ pub view Gloss(reading: Reading, current: Size?, on.pick: Size) {
         <code>{glyphs(piece)}</code>
         <span class="words">{piece.words.join(" ")}</span>
       </span>
+    }
+    if reading.pieces.size > stretch {
+      <span class="hint">"This is part of a long line. Left and Right reach the rest."</span>
     }
   </div>
 }

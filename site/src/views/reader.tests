@@ -49,6 +49,13 @@ test "End reaches the last of many lines, and the cursor stays in code that shri
   expect tab.texts(current) == ["Line 2: b."] and tab.count(css("#piece span")) == 0
 }
 
+test "a very long line is read whole, and drawn where the cursor is" {
+  tab = open_with("{"a;".repeat(5000)}z", [clause(";", :silence)])
+  expect spoken(tab) == ["Line 1: {"a ".repeat(5000)}z."] and tab.count(css(".piece")) == 300
+  tab.press_in("Spoken lines", "left")
+  expect tab.texts(css(".is-current .words")) == ["z"]
+}
+
 type FakeVoice { is_there: Bool }
 
 FakeVoice is Voice {
