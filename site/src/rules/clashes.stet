@@ -13,7 +13,7 @@ pub spec fn Clash.lists(self, readings: [Reading], line: Int) -> Bool {
     and lines.has(line)
 }
 
-spec fn Clash.all_sound_like(self, sound: [Text], readings: [Reading]) -> Bool {
+spec fn Clash.all_sound_like(self, sound: Str, readings: [Reading]) -> Bool {
   every written, lines in @spellings {
     not lines.is_empty() and every line in lines {
       0 <= line < readings.size
@@ -42,7 +42,7 @@ pub fn find_clashes(readings: [Reading]) -> List<Clash> {
   group_by_sound(readings).values().filter(clash => clash.spellings.size >= 2)
 }
 
-fn group_by_sound(readings: [Reading]) -> Map<List<Text>, Clash> {
+fn group_by_sound(readings: [Reading]) -> Map<Text, Clash> {
   claim every line, reading in readings {
     result.get(reading.sound()) is some(group) and group.lists(readings, line)
   }
@@ -51,7 +51,7 @@ fn group_by_sound(readings: [Reading]) -> Map<List<Text>, Clash> {
     group.all_sound_like(sound, readings) and any reading in readings { reading.sound() == sound }
   }
 
-  var groups = Map<List<Text>, Clash>()
+  var groups = Map<Text, Clash>()
   for line, reading in readings {
     edit group = groups.get_or_insert(reading.sound(), Clash {})
     group.spellings.get_or_insert(reading.written, []).push(line)

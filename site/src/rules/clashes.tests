@@ -23,3 +23,12 @@ test "lines can sound the same with no clause at all" {
 }
 
 expect clashes("a -> b\na 2 b", [clause("->", say("to"))]) == [[[0], [1]]]
+
+test "words run together, but letters and numbers don't" {
+  code = "file_name\nfilename\na_b\nab\n12_34\n1234\n1_2\n12"
+  expect clashes(code, [clause("_", :silence)]) == [[[0], [1]]]
+}
+
+test "a capital in an imported clause's words doesn't hide a clash" {
+  expect clashes("a == b\na is b", [clause("==", :rename(["Is"]))]) == [[[0], [1]]]
+}

@@ -18,8 +18,8 @@ pub data Spelling {
 // One place where two spellings part ways, as the positions of the pieces that each has there.
 pub data Difference { first: List<Int> = [], other: List<Int> = [] }
 
-// Pieces of two lines correspond if they're alike and come after the same number of words.
-data Placed { words_before: Int, written: Text, words: List<Text>, full_words: List<Text> }
+// Pieces of two lines correspond if they're alike and come at the same point in the sound.
+data Placed { sound_before: Int, written: Text, words: List<Text>, full_words: List<Text> }
 
 pub fn explain(clash: Clash, readings: [Reading]) -> Finding {
   groups = clash.spellings.values()
@@ -34,11 +34,11 @@ pub fn explain(clash: Clash, readings: [Reading]) -> Finding {
 }
 
 fn place(reading: Reading) -> List<Placed> {
-  var placed = List<Placed>(), words_before = 0
+  var placed = List<Placed>(), sound_before = 0
   for piece in reading.pieces {
     (written, full_words) = (piece.written(), piece.full_words())
-    placed.push(Placed { words_before, written, words: piece.words, full_words })
-    words_before += piece.words.size
+    placed.push(Placed { sound_before, written, words: piece.words, full_words })
+    sound_before += sound_of(piece.words).size
   }
 
   placed

@@ -42,6 +42,11 @@ test "a clause is blamed even if it only matters between the second spelling and
   expect blamed("a;\na ;\na", clauses) == [[0, 1]]
 }
 
+test "the right clause is blamed where words run together" {
+  clauses = [clause("_", :silence), clause(";", :silence)]
+  expect blamed(each("file_name;\nfilename;", "file_name\nfilename_"), clauses) == [[0]]
+}
+
 expect blamed("a -b\na- b", [clause("-", :silence)]) == [[]]
 
 test "the findings agree with comparing every pair of lines" (

@@ -34,7 +34,7 @@ pub fn Reading.words(self) -> List<Text> { @pieces.flat_map(piece => piece.words
 
 pub fn Reading.full_words(self) -> List<Text> { @pieces.flat_map(piece => piece.full_words()) }
 
-pub fn Reading.sound(self) -> List<Text> { sound_of(@words()) }
+pub fn Reading.sound(self) -> Text { sound_of(@words()) }
 
 // Whether any clause matches a run of tokens that has the one at `column` in it.
 spec fn is_covered(line: Line, column: Int, clauses: [Clause]) -> Bool {

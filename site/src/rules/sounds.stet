@@ -1,8 +1,17 @@
 // Words that are spelled differently can still be the same to the ear.
 import unicode
 
-// Two wordings sound the same if this gives the same list for both.
-pub fn sound_of(words: [Text]) -> List<Text> { words.map(word => one_spelling(word)) }
+// Two wordings sound the same if this gives the same text for both. A voice runs words together, so
+// "file name" is "filename". But "a b" isn't "ab", and "12 34" isn't "1234".
+pub fn sound_of(words: [Text]) -> Text {
+  words
+    .map(word => {
+      spelled = one_spelling(unicode.lower(word))
+      stands_alone = spelled.char_count() < 2 or spelled[0].is_digit()
+      if stands_alone { " {spelled} " } else { spelled }
+    })
+    .join("")
+}
 
 fn one_spelling(word: Str) -> Text {
   if homophone(word) is some(other) { other } else { unicode.nfc(word) }
@@ -10,38 +19,38 @@ fn one_spelling(word: Str) -> Text {
 
 // These are the ones that turn up in code, or in the words that people choose for symbols.
 table homophone(word: Str) -> Literal? {
-  "zero"                 => "0"
-  "one" or "won"         => "1"
-  "two" or "to" or "too" => "2"
-  "three"                => "3"
-  "four" or "for"        => "4"
-  "five"                 => "5"
-  "six"                  => "6"
-  "seven"                => "7"
-  "eight" or "ate"       => "8"
-  "nine"                 => "9"
-  "ten"                  => "10"
-  "be" or "bee"          => "b"
-  "see" or "sea"         => "c"
-  "eye"                  => "i"
-  "queue" or "cue"       => "q"
-  "are"                  => "r"
-  "you"                  => "u"
-  "why"                  => "y"
-  "bite"                 => "byte"
-  "brake"                => "break"
-  "buy" or "bye"         => "by"
-  "carrot"               => "caret"
-  "cash"                 => "cache"
-  "knew"                 => "new"
-  "knot"                 => "not"
-  "sell"                 => "cell"
-  "sign"                 => "sine"
-  "sink"                 => "sync"
-  "some"                 => "sum"
-  "peak"                 => "peek"
-  "weak"                 => "week"
-  "weight"               => "wait"
-  "write"                => "right"
-  else                   => none
+  "0"                   => "zero"
+  "1" or "won"          => "one"
+  "2" or "two" or "too" => "to"
+  "3"                   => "three"
+  "4" or "four"         => "for"
+  "5"                   => "five"
+  "6"                   => "six"
+  "7"                   => "seven"
+  "8" or "ate"          => "eight"
+  "9"                   => "nine"
+  "10"                  => "ten"
+  "be" or "bee"         => "b"
+  "see" or "sea"        => "c"
+  "eye"                 => "i"
+  "queue" or "cue"      => "q"
+  "are"                 => "r"
+  "you"                 => "u"
+  "why"                 => "y"
+  "bite"                => "byte"
+  "brake"               => "break"
+  "buy" or "bye"        => "by"
+  "carrot"              => "caret"
+  "cash"                => "cache"
+  "knew"                => "new"
+  "knot"                => "not"
+  "sell"                => "cell"
+  "sine"                => "sign"
+  "sink"                => "sync"
+  "some"                => "sum"
+  "peak"                => "peek"
+  "weak"                => "week"
+  "weight"              => "wait"
+  "right"               => "write"
+  else                  => none
 }

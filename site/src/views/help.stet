@@ -23,7 +23,7 @@ pub view Help(children: view(), on.close) {
         <h3>"Sound-alikes"</h3>
         <p>
           "Lines that differ in writing but have the same words are always listed. "
-          "Some common homophones count too, such as “for” and “4”. "
+          "Some common homophones count too, such as “for” and “4”, or “file name” and “filename”. "
           "Only the code that you paste is checked, so paste plenty."
         </p>
         <p>"Your code and clauses are saved in this browser."</p>
