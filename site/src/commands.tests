@@ -26,12 +26,20 @@ test "the totals are announced after a paste, and when she asks" {
   expect announced(tab, totals)
 }
 
+test "Tab passes through the code without changing it" {
+  tab = open_tab("/")
+  tab.type("Code to read", "a")
+  (key, next) = each(("tab", "Undo"), ("shift+tab", "Load an example"))
+  tab.press(key)
+  expect tab.is_focused(next) and tab.value("Code to read") == "a"
+}
+
 test "Ctrl+Z leaves the clauses alone while she's in the code" {
   tab = open_tab("/")
   tab.click("Delete clause 1")
   tab.press_in("Code to read", "ctrl+z")
   expect sentences(tab).size == 6
-  for key in ["escape", "tab", "ctrl+z"] { tab.press(key) }
+  for key in ["tab", "ctrl+z"] { tab.press(key) }
   expect sentences(tab).size == 7
 }
 

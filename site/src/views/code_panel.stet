@@ -1,4 +1,5 @@
 // The field that code is pasted into.
+import browser
 import icons { Icon }
 import extra/code_view
 import widgets/dialog
@@ -40,21 +41,29 @@ pub view CodePanel() {
         }
       </menus.Menu>
     </div>
-    <code_view.CodeField
-      id="code"
-      aria-label="Code to read"
-      aria-describedby="code-hint"
-      placeholder="Paste some code here"
-      language={@language}
-      value={edit @code}
-    />
-    <p id="code-hint" class="hint">
-      "Paste code in any language. Tab indents, so to leave press Escape and then Tab."
-    </p>
+    <div on.mount={let_tab_leave(element)}>
+      <code_view.CodeField
+        id="code"
+        aria-label="Code to read"
+        aria-describedby="code-hint"
+        placeholder="Paste some code here"
+        language={@language}
+        value={edit @code}
+      />
+    </div>
+    <p id="code-hint" class="hint">"Paste code in any language. It stays in this browser."</p>
     if not @is_saved {
       <p class="alert warning" role="alert">
         "This browser couldn't save the code, so a reload will lose it."
       </p>
     }
   </section>
+}
+
+// The field would indent at Tab, and so change the code of someone who's only passing through.
+fn let_tab_leave(around_field: HTMLElement) {
+  around_field.on_keydown(
+    press => if press.key == "Tab" { press.stop_propagation() },
+    capture: true,
+  )
 }
