@@ -22,6 +22,9 @@ pub type Line {
   }
 
 pub fn split_lines(code: Str) -> List<Line> {
+  claim result.size == code.lines().size
+  claim every at, line in result { line.written == code.lines()[at] }
+
   texts = code.lines()
   is_quoted = find_quoted(texts.join("\n").char_list())
   var lines = List<Line>(), start = 0, last_indent = List<Char>()

@@ -3,7 +3,7 @@ import json { Json }
 import ./clauses { Clause }
 
 pub type Rulebook { pub readonly clauses: List<Clause> }
-  // Each clause has an id of its own, so an edit can't land on the wrong one.
+  // Each clause has an id of its own, which stays with it when it's moved.
   // allow(slow-guard): Clauses are written by hand, so there are only dozens.
   claim every i, a in @clauses {
     every j, b in @clauses { i == j or a.id != b.id }

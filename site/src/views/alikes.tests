@@ -49,3 +49,12 @@ test "every finding can be reached, even when the last page goes" {
   tab.type("Code to read", "a\na;")
   expect tab.texts(css(".finding h3")) == ["Lines 1 and 2 sound alike"]
 }
+
+test "the responsible clause can be narrowed from its finding" {
+  tab = open_with("'a,b'\n'a b'", [clause(";", :silence), clause(",", :silence)])
+  tab.click("Sound-alikes (1)")
+  tab.press_in("Edit responsible clause 2", "enter")
+  tab.type("Quotes", "Outside quotes")
+  tab.press_in("Save clause", "enter")
+  expect tab.is_visible("Sound-alikes (0)") and tab.is_focused(css("#alikes"))
+}

@@ -53,3 +53,11 @@ test "she's told if her saved clauses are damaged" {
   tab.reload()
   expect tab.is_visible("Your saved clauses couldn't be read, so these are the starter ones.")
 }
+
+test "a change that can't be saved still applies, and she's told" {
+  tab = open()
+  tab.set_storage_full(true)
+  tab.click("Use clause 2")
+  expect spoken(tab) == ["Line 1: f of a right paren of b right paren."]
+  expect tab.texts(css("[role=alert]")).any(text => text.contains("save"))
+}

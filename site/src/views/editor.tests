@@ -1,4 +1,4 @@
-import test_tabs { css, role, wait }
+import test_tabs { css, open_tab, role, wait }
 import ../helpers { announced, open_with, sentences, spoken }
 import ../rules/helpers as rules { clause, say }
 
@@ -74,4 +74,13 @@ test "Escape asks before it discards what she has typed" {
   expect tab.value("Words to say") == ""
   tab.press("escape")
   expect tab.count(role(:dialog)) == 0 and sentences(tab).is_empty()
+}
+
+test "an edit isn't lost if another tab deletes the clause meanwhile" {
+  tab = open_with("a", [clause("a", say("one"))])
+  tab.click("Edit clause 1")
+  tab.type("Words to say", "two")
+  open_tab("/").click("Delete clause 1")
+  tab.click("Save clause")
+  expect sentences(tab) == ["1. Say “two” for “a”."]
 }
