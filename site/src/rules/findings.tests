@@ -47,6 +47,10 @@ test "the right clause is blamed where words run together" {
   expect blamed(each("file_name;\nfilename;", "file_name\nfilename_"), clauses) == [[0]]
 }
 
+test "a clause that leaves the words as they were isn't blamed" {
+  expect blamed("a + b;\na plus b", [clause("+", :in_full), clause(";", :silence)]) == [[1]]
+}
+
 expect blamed("a -b\na- b", [clause("-", :silence)]) == [[]]
 
 test "the findings agree with comparing every pair of lines" (

@@ -21,3 +21,11 @@ test "a clause that always loses is told so" {
   expect forecast("a == b", [clause("==", :shorten)], clause("=", :silence)).notes[..2]
     == ["Applies nowhere in this code.", "Wherever it matches, a longer or a later clause wins."]
 }
+
+test "a clause that's turned off is tried as if it were on" {
+  off = Clause { ..clause(";", :silence), id: 1, is_on: false }
+  expect forecast("a;", [off], off).notes[..2] == [
+    "This clause is turned off. Here is what it does when it's on.",
+    "Applies 1 time and saves 1 word.",
+  ]
+}

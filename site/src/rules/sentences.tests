@@ -17,6 +17,14 @@ test "a clause is described with no symbols" {
       + "on a line indented by at least 4 columns, outside quotes."
 }
 
+test "each condition has a phrase of its own" {
+  depths: List<Depth> = [:any_depth, :flush, :indented, :at_least(1), :same, :deeper, :shallower]
+  expect Set.of(depths.map(depth_phrase)).size == depths.size
+  expect depth_phrase(:deeper) == "on a line indented more than the one above"
+  sides = [Neighbor.anything, :edge, :name, :number, :symbol, :space, :no_space]
+  expect Set.of(sides.map(it => neighbor_phrase(it, "after", "start"))).size == sides.size
+}
+
 test "the summary says when clauses add words" {
   review = Review(split_lines("a = b"), [clause("=", say("is now"))])
   expect summary(review) == "1 word added, 4 spoken. No lines sound alike."

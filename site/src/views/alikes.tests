@@ -58,3 +58,16 @@ test "the responsible clause can be narrowed from its finding" {
   tab.press_in("Save clause", "enter")
   expect tab.is_visible("Sound-alikes (0)") and tab.is_focused(css("#alikes"))
 }
+
+test "each of three spellings is explained, by a clause that has been renumbered" {
+  tab = open_with("a\n!a\na?", [clause(";", :silence), clause("! ?", :silence)])
+  tab.click("Delete clause 1")
+  tab.click("Sound-alikes (1)")
+  expect tab.texts(css(".finding h3, .difference")) == [
+    "Lines 1, 2 and 3 sound alike",
+    "Line 2 has “exclamation mark” where line 1 has nothing.",
+    "Line 3 has “question mark” where line 1 has nothing.",
+  ]
+  tab.press_in("Turn off clause 1", "enter")
+  expect tab.is_visible("Sound-alikes (0)")
+}

@@ -23,13 +23,13 @@ test "the arrows walk through a line's pieces, and each says why it sounds as it
 }
 
 test "Enter starts a clause for the piece, and later edits that clause" {
-  tab = open_with("a*b", [])
+  tab = open_with("a*b", [clause(";", :silence)])
   for key in ["right", "right", "enter"] { tab.press_in("Spoken lines", key) }
   tab.type("Words to say", "times")
   tab.press("enter")
   expect spoken(tab) == ["Line 1: a times b."] and tab.is_focused("Spoken lines")
   tab.press("enter")
-  expect tab.texts(css("#editor-heading")) == ["Edit clause 1"]
+  expect tab.texts(css("#editor-heading")) == ["Edit clause 2"]
 }
 
 test "a click picks a piece" {
@@ -72,6 +72,8 @@ test "Space plays the line by the clauses, and Shift+Space in full"
   for key in ["down", "space", "shift+space", "down", "space"] { tab.press_in("Spoken lines", key) }
   expect Voice.start.calls.map(call => call.args.text) == ["b", "b semicolon"]
   expect announced(tab, "Nothing is spoken for this line.")
+  tab.press("escape")
+  expect Voice.stop.calls.size == 4
 }
 
 test "she's told if the browser has no voice" with Voice = FakeVoice { is_there: false } {
