@@ -22,3 +22,7 @@ legend { font: 600 1.1rem var(--font-heading) }
 
 .preview p:first-child:not(:only-child) { font-weight: 600 }
 .caution { color: var(--alike-text); font-weight: 600 }
+
+/* The buttons stay in view when the dialog has to scroll. */
+.editor { padding-bottom: 0; scroll-padding-bottom: 5rem }
+footer { position: sticky; bottom: 0; margin-bottom: 0; padding-block: 1rem; background: var(--popover) }
