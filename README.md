@@ -50,7 +50,7 @@ The brief leaves these open, so they were decided here.
   their words break ("file name" and "filename"). That's a rough guess at what a voice does.
 - Quotes are found without knowing the language. Marks pair up within a line, or across lines for
   backticks and triple quotes. Comments and regular expressions aren't recognized.
-- Tabs share the clauses. Each has its own code, and the last that was changed is kept.
+- Browser tabs share the clauses. Each has its own code, and the last that was changed is kept.
 
 ## What's proved
 

@@ -30,7 +30,15 @@ pub fn Piece.is_pause(self) -> Bool { @words.is_empty() and @full_words().is_emp
 
 pub data Reading { written: Text, pieces: List<Piece> }
 
-pub fn Reading.words(self) -> List<Text> { @pieces.flat_map(piece => piece.words) }
+pub fn Reading.words(self) -> List<Text> {
+  // No piece's words are left out of the line's.
+  claim result.size == @pieces.sum(piece => piece.words.size)
+  claim every piece in @pieces {
+    every word in piece.words { result.has(word) }
+  }
+
+  @pieces.flat_map(piece => piece.words)
+}
 
 pub fn Reading.full_words(self) -> List<Text> { @pieces.flat_map(piece => piece.full_words()) }
 

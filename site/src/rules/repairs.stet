@@ -25,12 +25,10 @@ pub fn suggest_repairs(
   now: Review,
 ) -> List<Repair> {
   (a, b) = (first.lines[0], other.lines[0])
-  candidates = candidates_for(
-    first.reading,
-    other.differences.flat_map(it => it.first),
-    lines[a],
-    book,
-  ) + candidates_for(other.reading, other.differences.flat_map(it => it.other), lines[b], book)
+  in_first = other.differences.flat_map(it => it.first)
+  in_other = other.differences.flat_map(it => it.other)
+  var candidates = candidates_for(first.reading, in_first, lines[a], book)
+  candidates += candidates_for(other.reading, in_other, lines[b], book)
 
   var repairs = List<Repair>()
   for clause in Set.of(candidates) {
