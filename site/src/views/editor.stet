@@ -188,8 +188,8 @@ view Preview(draft: Draft) {
   }
 
   <div class="preview" role="status" aria-label="What it would do" tabindex="0">
-    for at, note in @forecast.notes key at { <p>{note}</p> }
     for at, warning in @forecast.warnings key at { <p class="caution">{warning}</p> }
+    for at, note in @forecast.notes key at { <p>{note}</p> }
   </div>
 }
 

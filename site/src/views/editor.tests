@@ -36,11 +36,11 @@ test "she's warned of what a clause would hide before she saves it" {
   tab.type("What to do", "Silence")
   wait(1s)
   expect tab.texts(css(".preview p")) == [
+    "Lines 1 and 2 would start to sound alike.",
     "Silence exclamation mark.",
     "Applies 1 time and saves 2 words.",
     "Line 2 would be: ok.",
     "In all: 2 words saved, 2 spoken. 1 set of lines sounds alike.",
-    "Lines 1 and 2 would start to sound alike.",
   ]
   (button, kept) = each(
     ("Cancel", "1. Say “not” for exclamation mark."),
