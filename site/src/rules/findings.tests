@@ -1,6 +1,7 @@
 import ./clashes { find_clashes }
 import ./clauses { Clause }
-import ./helpers { Part, Recipe, clause, code_of, read_all, say }
+import ./generated
+import ./helpers { clause, read_all, say }
 
 fn findings(code: Str, clauses: [Clause]) -> List<Finding> {
   readings = read_all(code, clauses)
@@ -53,11 +54,8 @@ test "a clause that leaves the words as they were isn't blamed" {
 
 expect blamed("a -b\na- b", [clause("-", :silence)]) == [[]]
 
-test "the findings agree with comparing every pair of lines" (
-  lines: [(Part, Part?, Part?, Part?)],
-  recipes: [Recipe],
-) {
-  (code, clauses) = (code_of(lines), recipes.map(recipe => recipe.clause()))
+test "the findings agree with comparing every pair of lines" (seed: u64) {
+  (code, clauses) = generated.sample(seed)
   (readings, plain, found) = (read_all(code, clauses), read_all(code, []), findings(code, clauses))
   for a, first in readings {
     for b, second in readings[..a] {

@@ -1,5 +1,6 @@
 import ./findings { explain }
-import ./helpers { Part, Recipe, clause, code_of, say }
+import ./generated
+import ./helpers { clause }
 import ./lines { split_lines }
 import ./sentences { clause_sentence }
 
@@ -28,11 +29,9 @@ test "a repair isn't offered if it would make other lines sound alike" {
 expect suggested("a\u{c}\na", [clause("\u{c}", :silence)]) == ["2: off 1"]
 expect suggested("sum\nsome", []).is_empty()
 
-test "a repair mends its lines, at the cost that it says" (
-  parts: [(Part, Part?, Part?, Part?)],
-  recipes: [Recipe],
-) {
-  (lines, book) = (split_lines(code_of(parts)), Rulebook(recipes.map(it => it.clause())))
+test "a repair mends its lines, at the cost that it says" (seed: u64) {
+  (code, clauses) = generated.sample(seed)
+  (lines, book) = (split_lines(code), Rulebook(clauses))
   now = Review(lines, book.clauses)
   spellings = explain(now.clashes.first() else return, now.readings).spellings
   for repair in suggest_repairs(spellings[0], spellings[1], book, lines, now) {

@@ -1,4 +1,5 @@
-import ./helpers { Part, Recipe, clause, code_of, say }
+import ./generated
+import ./helpers { clause, say }
 import ./lines { split_lines }
 
 test "words are counted against the reading with no clauses" {
@@ -13,12 +14,10 @@ test "words are counted against the reading with no clauses" {
 expect Review([], []).percent_saved() == 0
 expect Review(split_lines("a("), [clause("(", :silence)]).percent_saved() == 66
 
-test "the clauses' savings add up to the total" (
-  lines: [(Part, Part?, Part?, Part?)],
-  recipes: [Recipe],
-) {
-  sample = split_lines(code_of(lines))
-  review = Review(sample, recipes.map(recipe => recipe.clause()))
+test "the clauses' savings add up to the total" (seed: u64) {
+  (code, clauses) = generated.sample(seed)
+  sample = split_lines(code)
+  review = Review(sample, clauses)
   expect review.usage().values().sum(usage => usage.saved) == review.saved()
   expect review.full_count == Review(sample, []).spoken_count
 }
