@@ -1,0 +1,261 @@
+// A slow, plain reader that's written from README.md, and works on characters. It shares only the
+// classes and names of characters with the real one, so keep the two apart.
+import unicode
+import ./clauses { Clause, Effect, Neighbor }
+import ./generated
+import ./helpers { read_all }
+import ./symbols { class_of, full_name, short_name }
+
+// What's said for one stretch of a line, and by which clause.
+pub data Said { written: Text, words: List<Text>, clause: Int? }
+
+data Row { chars: List<Char>, quoted: List<Bool>, indent: List<Char>, indent_above: List<Char> }
+
+// A symbol, a number, some blanks or one word of a name. An empty one is the capital of the next.
+data Unit { from: Int, to: Int }
+
+pub fn read_aloud(code: Str, clauses: [Clause]) -> List<List<Said>> {
+  quoted = quoted_chars(code)
+  var rows = List<Row>(), start = 0
+  for text in code.split('\n') {
+    if start == quoted.size { break }
+    chars = text.char_list()
+    indent = chars[..chars.find_where(c => c is not (' ' | '\t')) else chars.size]
+    indent_above = rows.last_where(row => row.indent != row.chars)?.indent else []
+    rows.push(Row { chars, quoted: quoted[start..start + chars.size], indent, indent_above })
+    start += chars.size + 1
+  }
+
+  rows.map(row => row.read_aloud(clauses))
+}
+
+fn quoted_chars(code: Str) -> List<Bool> {
+  chars = code.char_list()
+  var quoted = List<Bool>()
+  while quoted.size < chars.size {
+    (before, rest) = (chars[..quoted.size], Text.from_chars(chars[quoted.size..]))
+    word = before[(before.find_last_where(c => class_of(c) != :letter) else -1) + 1..]
+    is_prefix = Text.from_chars(word).lower_ascii() is "" | "b" | "br" | "f" | "fr" | "l" | "r"
+      | "rb" | "rf" | "u"
+    if ["\"\"\"", "'''", "```", "\"", "'", "`"].first_where(it => rest.starts_with(it))
+          is some(mark)
+        and (is_prefix or not mark.starts_with("'"))
+        and size_inside(rest[mark.size..].char_list(), mark) is some(size) {
+      quoted += List.filled(mark.size, false)
+        + List.filled(size, true)
+        + List.filled(mark.size, false)
+    } else {
+      quoted.push(false)
+    }
+  }
+
+  quoted
+}
+
+fn size_inside(rest: [Char], mark: Str) -> Int? {
+  var is_escaped = false
+  for at, c in rest {
+    if not is_escaped and Text.from_chars(rest[at..]).starts_with(mark) { return at }
+    if not is_escaped and c == '\n' and mark is "\"" | "'" { return none }
+    is_escaped = c == '\\' and not is_escaped
+  }
+
+  none
+}
+
+fn Row.read_aloud(self, clauses: [Clause]) -> List<Said> {
+  units = @units()
+  var said = List<Said>(), at = 0
+  while at < units.size {
+    var matches = List<(Int, Int)>()
+    for end in at + 1..=units.size {
+      for position, clause in clauses {
+        if @matches(clause, units[at..end]) { matches.push((end, position)) }
+      }
+    }
+
+    best = matches.max()
+    run = units[at..best?.0 else (at + 1)]
+    words = match best {
+      some((_, position)) => @words_by(clauses[position].effect, run)
+      none => @words(run[0])
+    }
+
+    said.push(Said { written: run.map(unit => @text(unit)).join(""), words, clause: best?.1 })
+    at += run.size
+  }
+
+  said
+}
+
+fn Row.units(self) -> List<Unit> {
+  var units = List<Unit>(), from = 0
+  for to in 1..=@chars.size {
+    if not @breaks_at(to) { continue }
+    if @is_upper(from) { units.push(Unit { from, to: from }) }
+    units.push(Unit { from, to })
+    from = to
+  }
+
+  units
+}
+
+fn Row.breaks_at(self, at: Int) -> Bool {
+  if at == 0 or at == @chars.size { return true }
+  class = class_of(@chars[at])
+  if class == :symbol or class != class_of(@chars[at - 1]) { return true }
+  if @is_upper(at) {
+    return @is_lower(at - 1) or (@is_lower(at + 1) and not @is_plural(at + 1))
+  }
+
+  @is_plural(at)
+}
+
+// The s of URLs.
+fn Row.is_plural(self, at: Int) -> Bool {
+  @is_upper(at - 2) and @is_upper(at - 1) and @chars[at] == 's' and not @is_lower(at + 1)
+}
+
+fn Row.is_upper(self, at: Int) -> Bool {
+  @chars.get(at) is some(c) and class_of(c) == :letter and unicode.is_upper(c)
+}
+
+fn Row.is_lower(self, at: Int) -> Bool {
+  @chars.get(at) is some(c) and class_of(c) == :letter and not unicode.is_upper(c)
+}
+
+fn Row.text(self, unit: Unit) -> Text { Text.from_chars(@chars[unit.from..unit.to]) }
+
+fn Row.matches(self, clause: Clause, run: [Unit]) -> Bool {
+  last = run[run.size - 1]
+  (from, to) = (run[0].from, last.to)
+  is_blank = run.size == 1 and class_of(@chars[from]) == :blank
+  is_target = match clause.target {
+    :written(snippets) => snippets.has(@text(Unit { from, to })) and last.from < last.to
+    :capitals => from == to
+    :spaces => is_blank and from > 0
+    :indentation => is_blank and from == 0
+  }
+
+  is_at_depth = match clause.depth {
+    :any_depth => true
+    :flush => @indent.is_empty()
+    :indented => not @indent.is_empty()
+    :at_least(columns) => width(@indent) >= columns
+    :same => @indent == @indent_above
+    :deeper => width(@indent) > width(@indent_above)
+    :shallower => width(@indent) < width(@indent_above)
+  }
+
+  quoted = @quoted[from..max(to, from + 1)]
+  has_quoting = match clause.quoting {
+    :anywhere => true
+    :inside => not quoted.has(false)
+    :outside => not quoted.has(true)
+  }
+
+  clause.is_on
+    and is_target
+    and is_at_depth
+    and has_quoting
+    and @is_beside(clause.previous, from - 1, -1)
+    and @is_beside(clause.next, to, 1)
+}
+
+fn width(indent: [Char]) -> Int {
+  var columns = 0
+  for blank in indent {
+    columns += 1
+    while blank == '\t' and columns % 4 != 0 { columns += 1 }
+  }
+
+  columns
+}
+
+// `touching` is the character next to the run, and `step` leads away from the run.
+fn Row.is_beside(self, neighbor: Neighbor, touching: Int, step: Int) -> Bool {
+  var at = touching
+  while @chars.get(at) is some(' ' | '\t') { at += step }
+  class = @chars.get(at).map(c => class_of(c))
+  match neighbor {
+    :anything => true
+    :edge => class is none
+    :name => class is some(:letter)
+    :number => class is some(:digit)
+    :symbol => class is some(:symbol)
+    :space => at != touching and at >= 0  // Indentation isn't a space.
+    :no_space => at == touching and class is not none
+    :written(snippets) => snippets.any(snippet => {
+      from = if step > 0 { at } else { at + 1 - snippet.char_count() }
+      to = from + snippet.char_count()
+      0 <= from
+        and to <= @chars.size
+        and @text(Unit { from, to }) == snippet
+        and @breaks_at(from)
+        and @breaks_at(to)
+    })
+  }
+}
+
+fn Row.words(self, unit: Unit) -> List<Text> {
+  if unit.from == unit.to {
+    is_all_caps = @is_upper(unit.from + 1) and not @breaks_at(unit.from + 1)
+    return if is_all_caps { ["all", "caps"] } else { ["cap"] }
+  }
+
+  match class_of(@chars[unit.from]) {
+    :symbol => full_name(@chars[unit.from])
+    :letter | :digit => [unicode.lower(@text(unit))]
+    :blank if @is_pause(unit) => []
+    :blank =>
+      @text(unit).replace(" \t", " ,\t").replace("\t ", "\t, ").split(',').list().flat_map(counted)
+  }
+}
+
+fn Row.is_pause(self, unit: Unit) -> Bool {
+  if @text(unit) != " " or unit.from == 0 or unit.to == @chars.size { return false }
+  is_by_symbol = @chars[unit.from - 1..unit.to + 1].any(c => class_of(c) == :symbol)
+  not (@quoted[unit.from] and is_by_symbol)
+}
+
+fn counted(blanks: Str) -> List<Text> {
+  match blanks {
+    " " => ["space"]
+    "\t" => ["tab"]
+    else => ["{blanks.size}", if blanks.has(' ') { "spaces" } else { "tabs" }]
+  }
+}
+
+fn Row.words_by(self, effect: Effect, run: [Unit]) -> List<Text> {
+  match effect {
+    :rename(words) => words
+    :silence => []
+    :shorten => run.flat_map(unit => @short_words(unit))
+    :in_full => run.flat_map(unit => if @text(unit) == " " { counted(" ") } else { @words(unit) })
+  }
+}
+
+fn Row.short_words(self, unit: Unit) -> List<Text> {
+  if unit.from == unit.to { return ["cap"] }
+  match class_of(@chars[unit.from]) {
+    :symbol => short_name(@chars[unit.from])
+    :letter => ["{unicode.lower(@text(unit)).first_chars(4)}"]
+    :digit => [@text(unit)]
+    :blank if unit.from == 0 => ["{width(@indent)}"]
+    :blank => if @is_pause(unit) { [] } else { ["space"] }
+  }
+}
+
+test "every piece has the text, the words and the clause that the plain reader gives" (seed: u64) {
+  (code, clauses) = generated.sample(seed)
+  expected = read_aloud(code, clauses)
+  readings = read_all(code, clauses)
+  expect readings.size == expected.size
+  for at, reading in readings {
+    expect reading.pieces.map(it => Said {
+      written: it.written(),
+      words: it.words,
+      clause: it.clause,
+    }) == expected[at]
+  }
+}
