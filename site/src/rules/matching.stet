@@ -1,5 +1,6 @@
 // Decides which tokens a clause covers.
 import ./clauses { Clause, Depth, Neighbor, Quoting, Target }
+import ./coverage { comes_after, comes_before, ends_at, is_target, matches, spells, text_of }
 import ./lines { Line }
 import ./tokens { Token }
 
@@ -8,7 +9,12 @@ type Side = left | right
 // Returns where the run of tokens ends that this clause covers from `at`, if it covers one.
 pub fn match_end(clause: Clause, line: Line, at: Int) -> Int? {
   require 0 <= at < line.tokens.size
-  claim if result is some(end) { clause.is_on and at < end <= line.tokens.size }
+
+  // It covers only a run that meets every condition, and the longest such run.
+  claim if result is some(end) { matches(clause, line, at, end) }
+  claim every end in at + 1..=line.tokens.size {
+    if matches(clause, line, at, end) { result is some(longest) and end <= longest }
+  }
 
   if not clause.is_on or not fits_depth(clause.depth, line) { return none }
   target_ends(clause.target, line.tokens, at)
@@ -18,7 +24,10 @@ pub fn match_end(clause: Clause, line: Line, at: Int) -> Int? {
 
 fn target_ends(target: Target, tokens: [Token], at: Int) -> List<Int> {
   require 0 <= at < tokens.size
-  claim every end in result { at < end <= tokens.size }
+  claim every end in result { is_target(target, tokens, at, end) }
+  claim every end in at + 1..=tokens.size {
+    if is_target(target, tokens, at, end) { result.has(end) }
+  }
 
   match (target, tokens[at].kind) {
     (:written(snippets), _) => snippets.filter_map(snippet => spelled_end(snippet, tokens, at))
@@ -29,10 +38,23 @@ fn target_ends(target: Target, tokens: [Token], at: Int) -> List<Int> {
 
 // A snippet has to be made of whole tokens, so `in` isn't found in `index`.
 fn spelled_end(snippet: Str, tokens: [Token], from: Int) -> Int? {
-  claim if result is some(end) { from < end <= tokens.size }
+  proved require 0 <= from <= tokens.size and not snippet.is_empty()
+  claim if result is some(end) { spells(snippet, tokens, from, end) }
+  claim every end in from + 1..=tokens.size {
+    if spells(snippet, tokens, from, end) { result == end }
+  }
 
   var rest = snippet
   for at in from..tokens.size {
+    invariant rest.size > 0 and text_of(tokens[from..at]) + rest.bytes == snippet.bytes
+    invariant every end in from + 1..=tokens.size {
+      if spells(snippet, tokens, from, end) { at < end and text_of(tokens[at..end]) == rest.bytes }
+    }
+
+    prove every end in at + 1..=tokens.size {
+      text_of(tokens[at..end]) == tokens[at].written.bytes + text_of(tokens[at + 1..end])
+    }
+
     rest = try rest.strip_prefix(tokens[at].written)
     if rest.is_empty() { return at + 1 }
   }
@@ -41,8 +63,22 @@ fn spelled_end(snippet: Str, tokens: [Token], from: Int) -> Int? {
 }
 
 fn is_spelled_up_to(snippet: Str, tokens: [Token], last: Int) -> Bool {
+  proved require 0 <= last < tokens.size
+  claim result == ends_at(snippet, tokens, last)
+
   var rest = snippet
-  for at in reverse 0..=last {
+  for at in reverse 0..last + 1 {
+    invariant rest.bytes + text_of(tokens[at..last + 1]) == snippet.bytes
+    invariant every first in 0..=last {
+      if text_of(tokens[first..last + 1]) == snippet.bytes {
+        first < at and text_of(tokens[first..at]) == rest.bytes
+      }
+    }
+
+    prove every first in 0..=at {
+      text_of(tokens[first..at + 1]) == text_of(tokens[first..at]) + tokens[at].written.bytes
+    }
+
     rest = rest.strip_suffix(tokens[at].written) else return false
     if rest.is_empty() { return true }
   }
@@ -74,6 +110,10 @@ fn fits_quoting(quoting: Quoting, covered: [Token]) -> Bool {
 
 // Looks from the token at `from` toward that side of the line.
 fn fits_neighbor(neighbor: Neighbor, tokens: [Token], from: Int, side: Side) -> Bool {
+  proved require if side == :left { -1 <= from < tokens.size } else { 0 <= from <= tokens.size }
+  claim if side == :left { result == comes_before(neighbor, tokens, from + 1) }
+  claim if side == :right { result == comes_after(neighbor, tokens, from) }
+
   touching = closest(tokens, from, side, token => token.kind != :capital).map(at => tokens[at].kind)
   visible = closest(tokens, from, side, token => token.is_visible())
   kind = visible.map(at => tokens[at].kind)
@@ -93,8 +133,31 @@ fn fits_neighbor(neighbor: Neighbor, tokens: [Token], from: Int, side: Side) -> 
 }
 
 fn closest(tokens: [Token], from: Int, side: Side, counts: fn(Token) -> Bool) -> Int? {
+  proved require if side == :left { -1 <= from < tokens.size } else { 0 <= from <= tokens.size }
+  claim if result is some(near) {
+    0 <= near < tokens.size
+      and counts(tokens[near])
+      and if side == :left { near <= from } else { near >= from }
+  }
+
+  claim if side == :left {
+    every at in (result else -1) + 1..=from { not counts(tokens[at]) }
+  }
+
+  claim if side == :right {
+    every at in from..(result else tokens.size) { not counts(tokens[at]) }
+  }
+
   var at = from
   while not counts(try tokens.get(at)) {
+    invariant if side == :left {
+      -1 <= at <= from and every past in at + 1..=from { not counts(tokens[past]) }
+    }
+
+    invariant if side == :right {
+      from <= at <= tokens.size and every past in from..at { not counts(tokens[past]) }
+    }
+
     at += if side == :left { -1 } else { 1 }
   }
 

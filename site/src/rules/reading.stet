@@ -1,5 +1,6 @@
 // Applies the clauses to a line, which gives the words that would be spoken.
 import ./clauses { Clause, Effect, Target, parse_snippets }
+import ./coverage { matches }
 import ./lines { Line }
 import ./matching { match_end }
 import ./sounds { sound_of }
@@ -48,8 +49,10 @@ pub fn Reading.sound(self) -> Text { sound_of(@words()) }
 spec fn is_covered(line: Line, column: Int, clauses: [Clause]) -> Bool {
   any clause in clauses {
     any start in 0..line.tokens.size {
-      match_end(clause, line, start) is some(end)
-        and any at in start..end { line.tokens[at].column == column }
+      any end in start + 1..=line.tokens.size {
+        matches(clause, line, start, end)
+          and any at in start..end { line.tokens[at].column == column }
+      }
     }
   }
 }

@@ -16,7 +16,10 @@ pub data Token {
 pub fn Token.is_visible(self) -> Bool { @kind is :symbol(_) | :name | :number }
 
 pub spec fn Token.speaks(self, symbol: Char, column: Int) -> Bool {
-  @kind == :symbol(symbol) and @column == column and @words == full_name(symbol)
+  @kind == :symbol(symbol)
+    and @column == column
+    and @written.char_list() == [symbol]
+    and @words == full_name(symbol)
 }
 
 pub fn tokenize(chars: [Char], is_quoted: [Bool]) -> List<Token> {
