@@ -15,6 +15,25 @@ pub spec fn matches(clause: Clause, line: Line, start: Int, end: Int) -> Bool {
     and comes_after(clause.next, line.tokens, end)
 }
 
+// Of all the matches from `start`, this one covers the most, and no later clause covers as much.
+pub spec fn wins(clauses: [Clause], position: Int, line: Line, start: Int, end: Int) -> Bool {
+  0 <= position < clauses.size
+    and matches(clauses[position], line, start, end)
+    and every other, rival in clauses {
+      every other_end in start + 1..=line.tokens.size {
+        if matches(rival, line, start, other_end) {
+          other_end < end or (other_end == end and other <= position)
+        }
+      }
+    }
+}
+
+pub spec fn is_unmatched(clauses: [Clause], line: Line, start: Int) -> Bool {
+  every clause in clauses {
+    every end in start + 1..=line.tokens.size { not matches(clause, line, start, end) }
+  }
+}
+
 // Whatever its conditions, a clause never reaches a symbol, a name or a number that she didn't type
 // into it.
 pub proof fn matches_only_what_it_names(clause: Clause, line: Line, start: Int, end: Int, at: Int) {

@@ -1,6 +1,6 @@
 // Applies the clauses to a line, which gives the words that would be spoken.
 import ./clauses { Clause, Effect, Target, parse_snippets }
-import ./coverage { matches }
+import ./coverage { is_unmatched, matches, wins }
 import ./lines { Line }
 import ./matching { match_end }
 import ./sounds { sound_of }
@@ -61,8 +61,35 @@ spec fn Piece.is_plain(self, token: Token) -> Bool {
   @tokens.size == 1 and @tokens[0] == token and @words == token.words
 }
 
+// Whether this is the piece that the clauses ask for at the line's token `start`.
+pub spec fn Piece.follows(self, clauses: [Clause], line: Line, start: Int) -> Bool {
+  end = start + @tokens.size
+  0 <= start < end <= line.tokens.size and @tokens == line.tokens[start..end] and match @clause {
+    none => is_unmatched(clauses, line, start) and @is_plain(line.tokens[start])
+    some(position) => wins(clauses, position, line, start, end)
+      and @says_what_is_asked(clauses[position].effect, line)
+  }
+}
+
+spec fn Piece.says_what_is_asked(self, effect: Effect, line: Line) -> Bool {
+  match effect {
+    :rename(words) => @words == words
+    :silence => @words.is_empty()
+    :shorten => @words == @tokens.flat_map(token => shortened(token, line))
+    :in_full => @words == @tokens.flat_map(in_full)
+  }
+}
+
+pub spec fn token_count(pieces: [Piece]) -> Int { pieces.sum(piece => piece.tokens.size) }
+
 pub fn read_line(line: Line, clauses: [Clause]) -> Reading {
   claim result.written == line.written
+
+  // The pieces make up the whole line, and each has the words that the winning clause asks for.
+  claim result.pieces.flat_map(piece => piece.tokens) == line.tokens
+  claim every at, piece in result.pieces {
+    piece.follows(clauses, line, token_count(result.pieces[..at]))
+  }
 
   // A symbol that no clause covers is always spoken, by its full name.
   claim every column, c in line.written.char_list() {
@@ -79,6 +106,7 @@ pub fn read_line(line: Line, clauses: [Clause]) -> Reading {
 fn cut_into_pieces(line: Line, clauses: [Clause]) -> List<Piece> {
   // No token is dropped, repeated or moved.
   claim result.flat_map(piece => piece.tokens) == line.tokens
+  claim every at, piece in result { piece.follows(clauses, line, token_count(result[..at])) }
   claim every token in line.tokens {
     is_covered(line, token.column, clauses) or any piece in result { piece.is_plain(token) }
   }
@@ -88,6 +116,8 @@ fn cut_into_pieces(line: Line, clauses: [Clause]) -> List<Piece> {
 
   var pieces = List<Piece>(), at = 0
   while at < line.tokens.size {
+    invariant at == token_count(pieces)
+
     piece = next_piece(line, at, clauses)
     at += piece.tokens.size
     pieces.push(piece)
@@ -106,6 +136,7 @@ spec fn Piece.is_heard_or_silenced(self, clauses: [Clause]) -> Bool {
 
 fn next_piece(line: Line, at: Int, clauses: [Clause]) -> Piece {
   require 0 <= at < line.tokens.size
+  claim result.follows(clauses, line, at)
 
   (position, end) = winner(line, at, clauses)
     else return Piece { tokens: [line.tokens[at]], words: line.tokens[at].words, clause: none }
@@ -118,9 +149,8 @@ fn next_piece(line: Line, at: Int, clauses: [Clause]) -> Piece {
 // position, and where its run of tokens ends.
 fn winner(line: Line, at: Int, clauses: [Clause]) -> (Int, Int)? {
   require 0 <= at < line.tokens.size
-  claim if result is some((position, end)) {
-    0 <= position < clauses.size and match_end(clauses[position], line, at) == end
-  }
+  claim if result is some((position, end)) { wins(clauses, position, line, at, end) }
+  claim if result is none { is_unmatched(clauses, line, at) }
 
   var best: (Int, Int)? = none
   for position, clause in clauses {
@@ -141,6 +171,11 @@ fn speak(effect: Effect, tokens: [Token], line: Line) -> List<Text> {
 }
 
 fn shortened(token: Token, line: Line) -> List<Text> {
+  claim if token.kind is :symbol(symbol) { result == short_name(symbol) }
+
+  // No digit of a number is lost.
+  claim if token.kind == :number { result == token.words }
+
   match token.kind {
     :symbol(symbol) => short_name(symbol)
     :name => token.words.map(word => "{word.first_chars(short_name_letters)}")
@@ -153,5 +188,8 @@ fn shortened(token: Token, line: Line) -> List<Text> {
 
 // This is how a lone space, which is usually just a pause, can be heard.
 fn in_full(token: Token) -> List<Text> {
+  claim not result.is_empty()
+    and (result == token.words or (token.words.is_empty() and result == ["space"]))
+
   if token.words.is_empty() { ["space"] } else { token.words }
 }
