@@ -32,3 +32,7 @@ test "words run together, but letters and numbers don't" {
 test "a capital in an imported clause's words doesn't hide a clash" {
   expect clashes("a == b\na is b", [clause("==", :rename(["Is"]))]) == [[[0], [1]]]
 }
+
+test "a byte order mark at the start of the code makes its line distinct" {
+  expect clashes("\u{feff}a\na", [clause("\u{feff}", :silence)]) == [[[0], [1]]]
+}

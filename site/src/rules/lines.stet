@@ -22,10 +22,12 @@ pub type Line {
   }
 
 pub fn split_lines(code: Str) -> List<Line> {
-  claim result.size == code.lines().size
-  claim every at, line in result { line.written == code.lines()[at] }
+  claim result.size == code.line_list().size
+  claim every at, line in result { line.written.bytes == code.line_list()[at] }
 
-  texts = code.lines()
+  // `lines` drops a byte order mark from the start of a text, and that's a symbol like any other.
+  padded = "\n{code}"
+  texts = padded.lines()[1..]
   is_quoted = find_quoted(texts.join("\n").char_list())
   var lines = List<Line>(), start = 0, last_indent = List<Char>()
   for written in texts {

@@ -7,6 +7,10 @@ expect in_full("parseHTTPHeader") == "parse all caps http cap header"
 expect in_full("MAX_URLs2") == "all caps max underscore all caps url s 2"
 expect in_full("Größe\u{200b}名前") == "cap größe zero width space 名前"
 
+test "a byte order mark is spoken like any other symbol, even at the start of the code" {
+  expect in_full("\u{feff}#!") == "symbol feff number sign exclamation mark"
+}
+
 test "a lone space is a pause, and all other blanks are counted" {
   expect in_full("\t  a b  c ") == "tab 2 spaces a b 2 spaces c space"
   expect in_full(" a\tb") == "space a tab b"

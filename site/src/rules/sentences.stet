@@ -43,8 +43,7 @@ fn snippets_phrase(snippets: [Text]) -> Text {
 
 // A name goes in quotes, or the name `plus` would look like the symbol.
 fn snippet_phrase(snippet: Str) -> Text {
-  // The empty first line keeps a byte order mark from being dropped as the start of a file.
-  tokens = split_lines("\n{snippet}").flat_map(line => line.tokens)
+  tokens = split_lines(snippet).flat_map(line => line.tokens)
   words = tokens.flat_map(token => token.words)
   if tokens.any(token => token.kind == :name) { quoted(words) } else { words.join(" ") }
 }
