@@ -21,9 +21,42 @@ pub type Line {
     }
   }
 
+spec fn indent_of(chars: [Char]) -> [Char] {
+  chars[..chars.find_where(c => c != ' ' and c != '\t') else chars.size]
+}
+
+// A tab goes to the next multiple of four.
+spec fn columns_of(indent: [Char]) -> Int {
+  claim result >= 0
+
+  blank = indent.last() else return 0
+  before = columns_of(indent[..indent.size - 1])
+  if blank == '\t' { (before / 4 + 1) * 4 } else { before + 1 }
+}
+
+// The indentation of the last of these lines that isn't blank.
+spec fn last_indent_of(lines: [Line]) -> [Char] {
+  line = lines.last() else return []
+  chars = line.written.char_list()
+  if indent_of(chars).size < chars.size {
+    indent_of(chars)
+  } else {
+    last_indent_of(lines[..lines.size - 1])
+  }
+}
+
+spec fn Line.is_measured_from(self, above: [Char]) -> Bool {
+  indent = indent_of(@written.char_list())
+  @indent_width == columns_of(indent)
+    and (@step == :same) == (indent == above)
+    and (@step == :deeper) == (columns_of(indent) > columns_of(above))
+    and (@step == :shallower) == (columns_of(indent) < columns_of(above))
+}
+
 pub fn split_lines(code: Str) -> List<Line> {
   claim result.size == code.line_list().size
   claim every at, line in result { line.written.bytes == code.line_list()[at] }
+  claim every at, line in result { line.is_measured_from(last_indent_of(result[..at])) }
 
   // `lines` drops a byte order mark from the start of a text, and that's a symbol like any other.
   padded = "\n{code}"
@@ -31,6 +64,8 @@ pub fn split_lines(code: Str) -> List<Line> {
   is_quoted = find_quoted(texts.join("\n").char_list())
   var lines = List<Line>(), start = 0, last_indent = List<Char>()
   for written in texts {
+    invariant last_indent == last_indent_of(lines)
+
     chars = written.char_list()
     tokens = tokenize(chars, is_quoted[start..start + chars.size])
     indent = chars[..chars.find_where(c => class_of(c) != :blank) else chars.size]
@@ -49,6 +84,8 @@ pub fn split_lines(code: Str) -> List<Line> {
 }
 
 fn width(indent: [Char]) -> Int {
+  claim result == columns_of(indent)
+
   var columns = 0
   for blank in indent {
     columns += if blank == '\t' { tab_width - columns % tab_width } else { 1 }
