@@ -14,7 +14,13 @@ pub data Piece { tokens: List<Token>, words: List<Text>, clause: Int? }
 
 pub fn Piece.written(self) -> Text { @tokens.map(token => token.written).join("") }
 
-pub fn Piece.full_words(self) -> List<Text> { @tokens.flat_map(token => token.words) }
+pub fn Piece.full_words(self) -> List<Text> {
+  claim result.size == full_word_count(@tokens)
+
+  @tokens.flat_map(token => token.words)
+}
+
+pub spec fn full_word_count(tokens: [Token]) -> Int { tokens.sum(token => token.words.size) }
 
 // What a clause would have to apply to, to cover this piece.
 pub fn Piece.target(self) -> Target {
@@ -41,7 +47,11 @@ pub fn Reading.words(self) -> List<Text> {
   @pieces.flat_map(piece => piece.words)
 }
 
-pub fn Reading.full_words(self) -> List<Text> { @pieces.flat_map(piece => piece.full_words()) }
+pub fn Reading.full_words(self) -> List<Text> {
+  claim result.size == @pieces.sum(piece => full_word_count(piece.tokens))
+
+  @pieces.flat_map(piece => piece.full_words())
+}
 
 pub fn Reading.sound(self) -> Text { sound_of(@words()) }
 
@@ -89,6 +99,11 @@ pub fn read_line(line: Line, clauses: [Clause]) -> Reading {
   claim result.pieces.flat_map(piece => piece.tokens) == line.tokens
   claim every at, piece in result.pieces {
     piece.follows(clauses, line, token_count(result.pieces[..at]))
+  }
+
+  claim result.pieces.sum(piece => full_word_count(piece.tokens)) == full_word_count(line.tokens)
+  claim if every clause in clauses { not clause.is_on } {
+    result.pieces.sum(piece => piece.words.size) == full_word_count(line.tokens)
   }
 
   // A symbol that no clause covers is always spoken, by its full name.

@@ -2,7 +2,7 @@
 import ./clashes { Clash, find_clashes }
 import ./clauses { Clause }
 import ./lines { Line }
-import ./reading { Reading, read_line }
+import ./reading { Piece, Reading, full_word_count, read_line }
 
 pub type Review {
   pub readonly readings: List<Reading>,
@@ -10,6 +10,9 @@ pub type Review {
   pub readonly full_count: Int,
   pub readonly spoken_count: Int,
 }
+  claim @spoken_count == @readings.sum(reading => reading.pieces.sum(piece => piece.words.size))
+  claim @full_count
+    == @readings.sum(reading => reading.pieces.sum(piece => full_word_count(piece.tokens)))
   // Two different lines never read the same without a warning.
   claim every a, first in @readings {
     every b, second in @readings {
@@ -25,6 +28,10 @@ pub data Usage { times: Int = 0, saved: Int = 0 }
 pub fn Review.new(lines: [Line], clauses: [Clause]) -> Review {
   claim result.readings == lines.map(line => read_line(line, clauses))
 
+  // What the savings are counted against comes from the code alone, so no clause can inflate it.
+  claim result.full_count == lines.sum(line => full_word_count(line.tokens))
+  claim if every clause in clauses { not clause.is_on } { result.spoken_count == result.full_count }
+
   readings = lines.map(line => read_line(line, clauses))
   Review {
     clashes: find_clashes(readings),
@@ -34,18 +41,72 @@ pub fn Review.new(lines: [Line], clauses: [Clause]) -> Review {
   }
 }
 
-pub fn Review.saved(self) -> Int { @full_count - @spoken_count }
+pub fn Review.saved(self) -> Int {
+  claim @spoken_count + result == @full_count
+
+  @full_count - @spoken_count
+}
 
 // It's rounded toward zero, so that 100 means that nothing is spoken.
 pub fn Review.percent_saved(self) -> Int {
+  spec hundredfold = (@full_count - @spoken_count) * 100
+  claim if hundredfold > 0 {
+    result * @full_count <= hundredfold < (result + 1) * @full_count
+  }
+
+  claim if hundredfold < 0 and @full_count > 0 {
+    (result - 1) * @full_count < hundredfold <= result * @full_count
+  }
+
+  claim if hundredfold == 0 { result == 0 }
+  claim if result >= 100 { @spoken_count == 0 }
+
   if @full_count == 0 { 0 } else { @saved() * 100 / @full_count }
+}
+
+spec fn times_used(pieces: [Piece], position: Int) -> Int {
+  pieces.count(piece => piece.clause == position)
+}
+
+spec fn saved_by(pieces: [Piece], position: Int) -> Int {
+  pieces.sum(piece => if piece.clause == position {
+    full_word_count(piece.tokens) - piece.words.size
+  } else {
+    0
+  })
 }
 
 // Returns the usage of each clause that applies anywhere, by its position.
 pub fn Review.usage(self) -> Map<Int, Usage> {
+  claim every position: Int {
+    (result.get(position)?.times else 0)
+      == @readings.sum(reading => times_used(reading.pieces, position))
+  }
+
+  claim every position: Int {
+    (result.get(position)?.saved else 0)
+      == @readings.sum(reading => saved_by(reading.pieces, position))
+  }
+
   var by_clause = Map<Int, Usage>()
-  for reading in @readings {
-    for piece in reading.pieces {
+  for line, reading in @readings {
+    invariant every position: Int {
+      (by_clause.get(position)?.times else 0)
+          == @readings[..line].sum(it => times_used(it.pieces, position))
+        and (by_clause.get(position)?.saved else 0)
+          == @readings[..line].sum(it => saved_by(it.pieces, position))
+    }
+
+    for at, piece in reading.pieces {
+      invariant every position: Int {
+        (by_clause.get(position)?.times else 0)
+            == @readings[..line].sum(it => times_used(it.pieces, position))
+              + times_used(reading.pieces[..at], position)
+          and (by_clause.get(position)?.saved else 0)
+            == @readings[..line].sum(it => saved_by(it.pieces, position))
+              + saved_by(reading.pieces[..at], position)
+      }
+
       edit usage = by_clause.get_or_insert(piece.clause else continue, Usage {})
       usage.times += 1
       usage.saved += piece.full_words().size - piece.words.size
