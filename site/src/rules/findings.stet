@@ -1,5 +1,6 @@
 // Explains a clash: where its lines differ, and which clauses keep that from being heard.
 import diff
+import ./blame { responsible }
 import ./clashes { Clash }
 import ./reading { Piece, Reading }
 import ./sounds { sound_of }
@@ -30,7 +31,7 @@ pub fn explain(clash: Clash, readings: [Reading]) -> Finding {
   })
 
   mark_differences(edit spellings)
-  Finding { clauses: responsible(spellings), spellings }
+  Finding { clauses: responsible(groups.flatten(), readings), spellings }
 }
 
 fn place(reading: Reading) -> List<Placed> {
@@ -65,27 +66,4 @@ fn mark_differences(edit spellings: List<Spelling>) {
 
   all = spellings.flat_map(spelling => spelling.differences)
   spellings[0].marked = Set.of(all.flat_map(difference => difference.first))
-}
-
-// A clause is responsible if it changed the words of a piece that would tell two spellings apart.
-fn responsible(spellings: [Spelling]) -> List<Int> {
-  telling = Set.of(spellings.flat_map(other => telling_pieces(spellings[0], other)))
-  var clauses = List<Int>()
-  for spelling in spellings {
-    for at, placed in place(spelling.reading) {
-      clause = spelling.reading.pieces[at].clause else continue
-      is_hiding = telling.has(placed) and placed.words != placed.full_words
-      if is_hiding and not clauses.has(clause) { clauses.push(clause) }
-    }
-  }
-
-  clauses.sorted()
-}
-
-fn telling_pieces(first: Spelling, other: Spelling) -> List<Placed> {
-  if sound_of(first.reading.full_words()) == sound_of(other.reading.full_words()) { return [] }
-  (in_first, in_other) = (place(first.reading), place(other.reading))
-  other.differences.flat_map(difference => {
-    difference.first.map(at => in_first[at]) + difference.other.map(at => in_other[at])
-  })
 }

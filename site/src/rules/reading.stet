@@ -55,6 +55,8 @@ pub fn Reading.full_words(self) -> List<Text> {
 
 pub fn Reading.sound(self) -> Text { sound_of(@words()) }
 
+pub fn Reading.full_sound(self) -> Text { sound_of(@full_words()) }
+
 // Whether any clause matches a run of tokens that has the one at `column` in it.
 spec fn is_covered(line: Line, column: Int, clauses: [Clause]) -> Bool {
   any clause in clauses {
