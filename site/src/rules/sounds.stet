@@ -4,13 +4,21 @@ import unicode
 // Two wordings sound the same if this gives the same text for both. A voice runs words together, so
 // "file name" is "filename". But "a b" isn't "ab", and "12 34" isn't "1234".
 pub fn sound_of(words: [Text]) -> Text {
-  words
-    .map(word => {
-      spelled = one_spelling(unicode.lower(word))
-      stands_alone = spelled.char_count() < 2 or spelled[0].is_digit()
-      if stands_alone { " {spelled} " } else { spelled }
-    })
-    .join("")
+  claim result.bytes == word_by_word(words)
+
+  var sound = ""
+  for word in words { sound.add(sound_of_word(word)) }
+  sound
+}
+
+pub spec fn word_by_word(words: [Text]) -> [u8] {
+  words.flat_map(word => sound_of_word(word).bytes)
+}
+
+fn sound_of_word(word: Str) -> Text {
+  spelled = one_spelling(unicode.lower(word))
+  stands_alone = spelled.char_count() < 2 or spelled[0].is_digit()
+  if stands_alone { " {spelled} " } else { spelled }
 }
 
 fn one_spelling(word: Str) -> Text {
