@@ -1,6 +1,6 @@
 // Decides which clauses are responsible for a set of lines sounding the same.
-import ./reading { Piece, Reading }
-import ./sounds { sound_of, word_by_word }
+import ./reading { Piece, Reading, full_sound_of, spoken_sound_of }
+import ./sounds { sound_of }
 
 // A piece that's heard as `spoken` in place of `full`, after so much of its line's sound.
 data Change { sound_before: Int, full: Text, spoken: Text }
@@ -52,7 +52,9 @@ spec fn is_out_of_step(clause: Int, line: [Made], other: [Made]) -> Bool {
 pub fn responsible(lines: [Int], readings: [Reading]) -> List<Int> {
   require not lines.is_empty() and lines.all(line => 0 <= line < readings.size)
   spec are_alike_anyway = every a in lines {
-    every b in lines { readings[a].full_sound() == readings[b].full_sound() }
+    every b in lines {
+      full_sound_of(readings[a].pieces) == full_sound_of(readings[b].pieces)
+    }
   }
 
   claim if are_alike_anyway { result.is_empty() }
@@ -67,9 +69,27 @@ pub fn responsible(lines: [Int], readings: [Reading]) -> List<Int> {
     any line in lines { changes_words(clause, readings[line]) }
   }
 
+  // She's never told that no clause is responsible for lines that only the clauses make alike.
+  claim if result.is_empty() and every line in lines {
+    spoken_sound_of(readings[line].pieces) == spoken_sound_of(readings[lines[0]].pieces)
+  } {
+    are_alike_anyway
+  }
+
   in_full = readings[lines[0]].full_sound()
   if lines.all(line => readings[line].full_sound() == in_full) { return [] }
-  makers_of_unshared(lines.map(line => changes_in(readings[line]))).keys().sorted()
+  changes = lines.map(line => changes_in(readings[line]))
+  makers = makers_of_unshared(changes)
+  prove every at, line in lines {
+    undone(spoken_sound_of(readings[line].pieces), changes_of(changes[at]))
+      == full_sound_of(readings[line].pieces)
+  }
+
+  prove if makers.is_empty() {
+    every at in 0..lines.size { changes_of(changes[at]) == changes_of(changes[0]) }
+  }
+
+  makers.keys().sorted()
 }
 
 spec fn changes_words(clause: Int, reading: Reading) -> Bool {
@@ -86,15 +106,19 @@ spec fn Made.describes(self, pieces: [Piece], at: Int) -> Bool {
     and @change.sound_before == spoken_sound_of(pieces[..at]).size
 }
 
-spec fn spoken_sound_of(pieces: [Piece]) -> [u8] {
-  pieces.flat_map(piece => word_by_word(piece.words))
+// What the sound would be if these changes were taken back.
+spec fn undone(sound: [u8], changes: [Change]) -> [u8] {
+  last = changes.last() else return sound
+  end = last.sound_before + last.spoken.size
+  if last.sound_before < 0 or end > sound.size { return [] }
+  undone(sound[..last.sound_before], changes[..changes.size - 1]) + last.full.bytes + sound[end..]
 }
 
-spec fn full_sound_of(pieces: [Piece]) -> [u8] {
-  pieces.flat_map(piece => word_by_word(piece.tokens.flat_map(token => token.words)))
-}
+spec fn changes_of(line: [Made]) -> [Change] { line.map(made => made.change) }
 
 fn changes_in(reading: Reading) -> List<Made> {
+  // The changes account for all that the clauses did to the line's sound.
+  claim undone(spoken_sound_of(reading.pieces), changes_of(result)) == full_sound_of(reading.pieces)
   claim every made in result { changes_words(made.clause, reading) }
   claim every made in result {
     made.change.full != made.change.spoken
@@ -111,6 +135,17 @@ fn changes_in(reading: Reading) -> List<Made> {
   for at, piece in reading.pieces {
     invariant sound_before == spoken_sound_of(reading.pieces[..at]).size
 
+    invariant if changes.last() is some(last) {
+      0 <= last.change.sound_before <= sound_before - last.change.spoken.size
+    }
+
+    invariant undone(spoken_sound_of(reading.pieces[..at]), changes_of(changes))
+      == full_sound_of(reading.pieces[..at])
+
+    prove spoken_sound_of(reading.pieces[..at + 1])
+      == spoken_sound_of(reading.pieces[..at]) + spoken_sound_of([piece])
+    prove full_sound_of(reading.pieces[..at + 1])
+      == full_sound_of(reading.pieces[..at]) + full_sound_of([piece])
     spoken = sound_of(piece.words)
     if piece.clause is some(clause) {
       full = sound_of(piece.full_words())
@@ -134,13 +169,36 @@ fn makers_of_unshared(lines: [List<Made>]) -> Set<Int> {
     }
   }
 
+  claim if result.is_empty() {
+    every line in lines { changes_of(line) == changes_of(lines[0]) }
+  }
+
   uneven = uneven_changes(lines)
   rests = lines.map(line => line.filter(made => not uneven.has(made.change)))
   prove every at, line in lines { rests[at] == even_part(line, lines) }
   (by_count, by_order) = (makers_of(uneven, lines), makers_out_of_step(rests))
   prove every clause: Int { by_count.has(clause) == makes_unevenly(clause, lines) }
   prove every clause: Int { by_order.has(clause) == makes_out_of_order(clause, lines) }
+  prove if by_count.is_empty() {
+    every at, line in lines { rests[at] == line }
+  }
+
+  prove every rest in rests {
+    if by_order.is_empty() { changes_of(rest) == changes_of(rests[0]) }
+  } by {
+    in_step_is_same(rest, rests[0])
+  }
+
   Set.of(by_count + by_order)
+}
+
+proof fn in_step_is_same(a: [Made], b: [Made]) {
+  require every at, made in a { b.get(at)?.change == made.change }
+  require every at, made in b { a.get(at)?.change == made.change }
+  claim changes_of(a) == changes_of(b)
+
+  if a.size > b.size { prove b.get(b.size)?.change == a[b.size].change }
+  if b.size > a.size { prove a.get(a.size)?.change == b[a.size].change }
 }
 
 fn makers_of(changes: Set<Change>, lines: [List<Made>]) -> List<Int> {

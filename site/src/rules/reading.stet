@@ -3,14 +3,19 @@ import ./clauses { Clause, Effect, Target, parse_snippets }
 import ./coverage { is_unmatched, matches, wins }
 import ./lines { Line }
 import ./matching { match_end }
-import ./sounds { sound_of }
+import ./sounds { sound_of, word_by_word }
 import ./symbols { class_of, full_name, short_name }
 import ./tokens { Token }
 
 const short_name_letters = 4
 
 // A run of tokens that's spoken as one. `clause` is the position of the clause that covers it.
-pub data Piece { tokens: List<Token>, words: List<Text>, clause: Int? }
+pub type Piece {
+  pub readonly tokens: List<Token>,
+  pub readonly words: List<Text>,
+  pub readonly clause: Int?,
+}
+  claim if @clause is none { @words == @tokens.flat_map(token => token.words) }
 
 pub fn Piece.written(self) -> Text { @tokens.map(token => token.written).join("") }
 
@@ -49,13 +54,43 @@ pub fn Reading.words(self) -> List<Text> {
 
 pub fn Reading.full_words(self) -> List<Text> {
   claim result.size == @pieces.sum(piece => full_word_count(piece.tokens))
+  claim result == @pieces.flat_map(piece => piece.tokens.flat_map(token => token.words))
 
   @pieces.flat_map(piece => piece.full_words())
 }
 
-pub fn Reading.sound(self) -> Text { sound_of(@words()) }
+pub fn Reading.sound(self) -> Text {
+  claim result.bytes == spoken_sound_of(@pieces)
 
-pub fn Reading.full_sound(self) -> Text { sound_of(@full_words()) }
+  proof word_by_word_of_parts(@pieces, piece => piece.words)
+  sound_of(@words())
+}
+
+pub fn Reading.full_sound(self) -> Text {
+  claim result.bytes == full_sound_of(@pieces)
+
+  proof word_by_word_of_parts(@pieces, piece => piece.tokens.flat_map(token => token.words))
+  sound_of(@full_words())
+}
+
+pub spec fn spoken_sound_of(pieces: [Piece]) -> [u8] {
+  pieces.flat_map(piece => word_by_word(piece.words))
+}
+
+pub spec fn full_sound_of(pieces: [Piece]) -> [u8] {
+  pieces.flat_map(piece => word_by_word(piece.tokens.flat_map(token => token.words)))
+}
+
+proof fn word_by_word_of_parts(pieces: [Piece], words_of: fn(Piece) -> [Text]) {
+  claim word_by_word(pieces.flat_map(words_of))
+    == pieces.flat_map(piece => word_by_word(words_of(piece)))
+
+  if pieces.last() is some(last) {
+    before = pieces[..pieces.size - 1]
+    word_by_word_of_parts(before, words_of)
+    prove pieces.flat_map(words_of) == before.flat_map(words_of) + words_of(last)
+  }
+}
 
 // Whether any clause matches a run of tokens that has the one at `column` in it.
 spec fn is_covered(line: Line, column: Int, clauses: [Clause]) -> Bool {
