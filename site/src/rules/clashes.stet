@@ -23,6 +23,10 @@ spec fn Clash.all_sound_like(self, sound: Str, readings: [Reading]) -> Bool {
   }
 }
 
+pub spec fn Clash.is_real(self, readings: [Reading]) -> Bool {
+  @spellings.size >= 2 and any reading in readings { @all_sound_like(reading.sound(), readings) }
+}
+
 pub fn find_clashes(readings: [Reading]) -> List<Clash> {
   // Any two distinct lines with the same wording are reported together.
   claim every a, first in readings {
@@ -34,10 +38,7 @@ pub fn find_clashes(readings: [Reading]) -> List<Clash> {
   }
 
   // There are no false alarms.
-  claim every clash in result {
-    clash.spellings.size >= 2
-      and any reading in readings { clash.all_sound_like(reading.sound(), readings) }
-  }
+  claim every clash in result { clash.is_real(readings) }
 
   group_by_sound(readings).values().filter(clash => clash.spellings.size >= 2)
 }

@@ -22,7 +22,23 @@ pub data Difference { first: List<Int> = [], other: List<Int> = [] }
 // Pieces of two lines correspond if they're alike and come at the same point in the sound.
 data Placed { sound_before: Int, written: Text, words: List<Text>, full_words: List<Text> }
 
+// Whether this line's number is given, beside its own text.
+pub spec fn Finding.shows(self, readings: [Reading], line: Int) -> Bool {
+  0 <= line < readings.size and any spelling in @spellings {
+    spelling.lines.has(line) and spelling.reading.written == readings[line].written
+  }
+}
+
 pub fn explain(clash: Clash, readings: [Reading]) -> Finding {
+  claim result.spellings.map(spelling => spelling.lines) == clash.spellings.values()
+  claim if clash.is_real(readings) {
+    every line in 0..readings.size {
+      if clash.lists(readings, line) { result.shows(readings, line) }
+    }
+  }
+
+  claim result.clauses == responsible(clash.spellings.values().flatten(), readings)
+
   groups = clash.spellings.values()
   first = place(readings[groups[0][0]])
   var spellings = groups.map(lines => {
@@ -60,6 +76,11 @@ fn compare(first: [Placed], other: [Placed]) -> List<Difference> {
 }
 
 fn mark_differences(edit spellings: List<Spelling>) {
+  claim spellings.size == old spellings.size
+  claim every at, spelling in old spellings {
+    spellings[at].lines == spelling.lines and spellings[at].reading == spelling.reading
+  }
+
   for edit spelling in spellings {
     spelling.marked = Set.of(spelling.differences.flat_map(difference => difference.other))
   }

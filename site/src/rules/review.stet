@@ -13,6 +13,7 @@ pub type Review {
   claim @spoken_count == @readings.sum(reading => reading.pieces.sum(piece => piece.words.size))
   claim @full_count
     == @readings.sum(reading => reading.pieces.sum(piece => full_word_count(piece.tokens)))
+  claim every clash in @clashes { clash.is_real(@readings) }
   // Two different lines never read the same without a warning.
   claim every a, first in @readings {
     every b, second in @readings {

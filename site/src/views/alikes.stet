@@ -3,6 +3,7 @@ import extra/data_table/pagination
 import ../rules/clashes { Clash }
 import ../rules/draft { Draft }
 import ../rules/findings { Spelling, explain }
+import ../rules/paging { count_pages, on_page }
 import ../rules/sentences {
   clause_sentence, difference_sentence, lines_phrase, no_clause_sentence, wording,
 }
@@ -11,12 +12,10 @@ import ./editor
 import ./gloss { Marked }
 import ./repair_dialog { RepairDialog }
 
-const page_size = 10
-
 pub view Alikes() {
   var chosen_page = 1
   live clashes = workspace.outcome.clashes
-  live page_count = max(@clashes.size.ceil_div(page_size), 1)
+  live page_count = count_pages(@clashes)
   live page = min(@chosen_page, @page_count)
 
   fn turn_to(page: Int) {
@@ -31,8 +30,7 @@ pub view Alikes() {
         "No two different lines of this code sound alike. The more code you paste, the more this can catch."
       </p>
     }
-    for clash in @clashes[(@page - 1) * page_size..min(@page * page_size, @clashes.size)]
-        key clash.first_lines()[0] {
+    for clash in on_page(@clashes, @page) key clash.first_lines()[0] {
       <Card clash={clash}/>
     }
     if @page_count > 1 {
