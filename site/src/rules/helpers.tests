@@ -13,3 +13,8 @@ pub fn clause(typed: Str, take effect: Effect) -> Clause {
 pub fn read_all(code: Str, clauses: [Clause]) -> List<Reading> {
   split_lines(code).map(line => read_line(line, clauses))
 }
+
+// Reads the numbers back from a phrase such as "Lines 3, 5 and 9".
+pub fn numbers_in(phrase: Str) -> List<Int> {
+  phrase.replace(",", " ").words().list().filter_map(word => word.to_int())
+}

@@ -1,9 +1,10 @@
-// A slow, plain reader that's written from README.md, and works on characters. It shares only the
-// classes and names of characters with the real one, so keep the two apart.
+// A slow, plain reader that works on characters. It shares only the classes and names of characters
+// and the sounds of words with the real one, so keep the two apart.
 import unicode
 import ./clauses { Clause, Effect, Neighbor }
 import ./generated
 import ./helpers { read_all }
+import ./sounds { sound_of }
 import ./symbols { class_of, full_name, short_name }
 
 // What's said for one stretch of a line, and by which clause.
@@ -27,6 +28,23 @@ pub fn read_aloud(code: Str, clauses: [Clause]) -> List<List<Said>> {
   }
 
   rows.map(row => row.read_aloud(clauses))
+}
+
+// One way that some lines are written, and their numbers, which count from 1.
+pub data Written { text: Text, numbers: List<Int> }
+
+// Finds the sets of sound-alikes by comparing every pair of lines.
+pub fn sound_alikes(code: Str, clauses: [Clause]) -> List<List<Written>> {
+  lines = read_aloud(code, clauses)
+  texts = lines.map(line => line.map(said => said.written).join(""))
+  sounds = lines.map(line => sound_of(line.flat_map(said => said.words)))
+  positions = List.filled_by(lines.size, at => at)
+  sets = Set.of(positions.map(a => positions.filter(b => sounds[a] == sounds[b]))).keys()
+  sets
+    .map(set => Set.of(set.map(at => texts[at])).keys().map(text => {
+      Written { text, numbers: set.filter(at => texts[at] == text).map(at => at + 1) }
+    }))
+    .filter(set => set.size > 1)
 }
 
 fn quoted_chars(code: Str) -> List<Bool> {

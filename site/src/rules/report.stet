@@ -8,44 +8,64 @@ import ./sentences {
   wording,
 }
 
+type Paragraph = List<Text>
+
+// Whether the paragraph has a row for each way that the set's lines are written, with their
+// numbers.
+spec fn lists_set(paragraph: Paragraph, clash: Clash) -> Bool {
+  every written, lines in clash.spellings {
+    any row in paragraph { row == "{lines_phrase(lines)}: {written}" }
+  }
+}
+
 pub fn write_report(review: Review, clauses: [Clause]) -> Text {
-  var parts: List<Text> = [summary(review)]
-  parts += review.clashes.map(clash => clash_part(clash, review, clauses))
+  claim result == paragraphs(review, clauses).map(rows => rows.join("\n")).join("\n\n") + "\n"
+
+  "{paragraphs(review, clauses).map(rows => rows.join("\n")).join("\n\n")}\n"
+}
+
+fn paragraphs(review: Review, clauses: [Clause]) -> List<Paragraph> {
+  claim every clash in review.clashes {
+    any paragraph in result { lists_set(paragraph, clash) }
+  }
+
+  var parts: List<Paragraph> = [[summary(review)]]
+  for clash in review.clashes { parts.push(clash_part(clash, review, clauses)) }
   if not clauses.is_empty() { parts.push(clauses_part(review, clauses)) }
   if not review.readings.is_empty() { parts.push(reading_part(review)) }
-  "{parts.join("\n\n")}\n"
+  parts
 }
 
-fn clash_part(clash: Clash, review: Review, clauses: [Clause]) -> Text {
+fn clash_part(clash: Clash, review: Review, clauses: [Clause]) -> Paragraph {
+  claim lists_set(result, clash)
+
   finding = explain(clash, review.readings)
   first = finding.spellings[0]
-  var text = "{lines_phrase(clash.first_lines())} sound alike: {wording(first.reading.words())}"
-  for spelling in finding.spellings {
-    text += "\n{lines_phrase(spelling.lines)}: {spelling.reading.written}"
-  }
-
-  for other in finding.spellings[1..] { text += "\n{difference_sentence(first, other)}" }
-  for at in finding.clauses {
-    text += "\nClause {at + 1} is responsible: {clause_sentence(clauses[at])}"
-  }
-
-  if finding.clauses.is_empty() { text += "\n{no_clause_sentence}" }
-  text
+  heading = "{lines_phrase(clash.first_lines())} sound alike: {wording(first.reading.words())}"
+  spellings = clash.spellings.map((written, lines) => "{lines_phrase(lines)}: {written}")
+  prove lists_set(spellings, clash)
+  differences = finding.spellings[1..].map(other => difference_sentence(first, other))
+  [heading] + spellings + differences + causes(finding.clauses, clauses)
 }
 
-fn clauses_part(review: Review, clauses: [Clause]) -> Text {
+fn causes(positions: [Int], clauses: [Clause]) -> List<Text> {
+  if positions.is_empty() { return [no_clause_sentence] }
+  positions.map(at => "Clause {at + 1} is responsible: {clause_sentence(clauses[at])}")
+}
+
+fn clauses_part(review: Review, clauses: [Clause]) -> Paragraph {
   usage = review.usage()
-  var text = "Clauses"
+  var rows: Paragraph = ["Clauses"]
   for at, clause in clauses {
     note = if clause.is_on { usage_sentence(usage.get(at) else Usage {}) } else { "Turned off." }
-    text += "\n{at + 1}. {clause_sentence(clause)} {note}"
+    rows.push("{at + 1}. {clause_sentence(clause)} {note}")
   }
 
-  text
+  rows
 }
 
-fn reading_part(review: Review) -> Text {
-  var text = "Reading"
-  for at, reading in review.readings { text += "\nLine {at + 1}: {wording(reading.words())}" }
-  text
+fn reading_part(review: Review) -> Paragraph {
+  var rows: Paragraph = ["Reading"]
+  for at, reading in review.readings { rows.push("Line {at + 1}: {wording(reading.words())}") }
+  rows
 }

@@ -1,0 +1,44 @@
+import ./generated
+import ./helpers { numbers_in }
+import ./lines { split_lines }
+import ./model { Written }
+
+expect write_report(Review([], []), []) == "There's no code to read yet.\n"
+
+fn read_back(code: Str, clauses: [Clause]) -> List<Paragraph> {
+  report = write_report(Review(split_lines(code), clauses), clauses)
+  report.split_text("\n\n").list().map(part => part.lines().map(row => "{row}"))
+}
+
+test "the report has each set, each of its lines and each clause responsible" (seed: u64) {
+  (code, clauses) = generated.sample(seed)
+  (sets, review) = (model.sound_alikes(code, clauses), Review(split_lines(code), clauses))
+  reported = read_back(code, clauses).filter(rows => rows[0].starts_with("Lines "))
+  expect reported.size == sets.size
+  for at, set in sets {
+    rows = reported[at]
+    expect numbers_in(rows[0].cut(':').0) == set.map(written => written.numbers[0])
+    expect set == rows[1..=set.size].map(row => {
+      (numbers, some(text)) = row.cut_text(": ") else panic("not a line")
+      Written { text, numbers: numbers_in(numbers) }
+    })
+
+    // Each spelling after the first has a row for its difference, and then come the causes.
+    (listed, blamed) = (rows[2 * set.size..], explain(review.clashes[at], review.readings).clauses)
+    expect listed.flat_map(row => numbers_in(row.cut(':').0)) == blamed.map(clause => clause + 1)
+    expect (listed == [no_clause_sentence]) == blamed.is_empty()
+  }
+}
+
+test "the report has the plain reader's words for each line, and its totals" (seed: u64) {
+  (code, clauses) = generated.sample(seed)
+  spoken = model.read_aloud(code, clauses).map(line => line.flat_map(said => said.words))
+  spoken_count = spoken.flatten().size
+  saved = model.read_aloud(code, []).flatten().sum(said => said.words.size) - spoken_count
+
+  report = read_back(code, clauses)
+  expect numbers_in(report[0][0])[..2] == [saved.abs(), spoken_count]
+  expect report[0][0].contains(if saved < 0 { "added" } else { "saved" })
+  expect report[report.size - 1][1..]
+    == List.filled_by(spoken.size, at => "Line {at + 1}: {wording(spoken[at])}")
+}
