@@ -1,6 +1,10 @@
-import test_tabs { css, open_tab }
+import test_tabs { BrowserTab, css, open_tab }
 import ../helpers { open_with }
-import ../rules/helpers as rules { clause }
+import ../rules/blame { responsible }
+import ../rules/clauses { Clause }
+import ../rules/generated
+import ../rules/helpers as rules { clause, numbers_in, read_all }
+import ../rules/model
 
 with test_tabs
 
@@ -70,4 +74,60 @@ test "each of three spellings is explained, by a clause that has been renumbered
   ]
   tab.press_in("Turn off clause 1", "enter")
   expect tab.is_visible("Sound-alikes (0)")
+}
+
+// Pages through the tab, and compares each card with what the plain reader finds.
+fn expect_every_set(code: Str, clauses: [Clause]) {
+  (sets, readings) = (model.sound_alikes(code, clauses), read_all(code, clauses))
+  tab = open_with(code, clauses)
+  tab.click("Sound-alikes ({sets.size})")
+  for page, shown in sets.chunks(10).list() {
+    if page > 0 { tab.press_in("Next page", "enter") }
+    expect tab.count(css(".finding")) == shown.size
+    for at, set in shown {
+      card = ".finding:nth-of-type({at + 1})"
+      expect_lines(tab, card, set)
+      lines = set.flat_map(written => written.numbers.map(number => number - 1))
+      expect tab.texts(css("{card} .cause")).flat_map(cause => numbers_in(cause.cut('.').0))
+        == responsible(lines, readings).map(position => position + 1)
+    }
+  }
+
+  tab.close()
+}
+
+fn expect_lines(tab: BrowserTab, card: Str, set: [model.Written]) {
+  expect tab.texts(css("{card} h3")).flat_map(numbers_in) == set.map(written => written.numbers[0])
+  expect tab.count(css("{card} .difference")) == set.size - 1
+
+  // `texts` gives each run of blanks as one space, and takes a byte order mark for a blank.
+  expect tab.texts(css("{card} .written")) == set.map(written => {
+    text = if written.text.is_empty() { "a blank line" } else { written.text }
+    "Line {written.numbers[0]} {text}".replace("\u{feff}", " ").words().list().join(" ")
+  })
+
+  for at, written in set.filter(it => it.numbers.size > 1) {
+    repeats = "{card} details:nth-of-type({at + 1})"
+    tab.press_in(css("{repeats} summary"), "enter")
+    expect tab.texts(css("{repeats} p")).flat_map(numbers_in) == written.numbers[1..]
+  }
+}
+
+test "each set of generated code is shown, with all its lines and clauses" {
+  set_time_limit(120s)
+  for seed in 0..20 {
+    (code, clauses) = generated.sample(u64(seed))
+    expect_every_set(code, clauses)
+  }
+}
+
+test "nothing is cut off from many sets, many spellings or many repeats" {
+  set_time_limit(120s)
+  lines = each(
+    List.filled_by(20, n => "{n}\n{n};"),
+    List.filled_by(21, n => "{n}\n{n};"),
+    List.filled_by(30, n => "a{";".repeat(n)}"),
+    List.filled_by(300, n => "a{";".repeat(n % 2)}"),
+  )
+  expect_every_set(lines.join("\n"), [clause(";", :silence)])
 }
