@@ -19,3 +19,7 @@ h3 { font-size: 1.1rem }
 code { font-family: var(--font-code); font-variant-ligatures: none }
 
 .hint { color: var(--muted-foreground); font-size: 0.875rem }
+
+/* A toast's × sends the focus back to where it came from, so Tab could never get past it. Every
+   toast here goes by itself, and the × is only for the pointer. */
+.toast:not(:hover) .toast-dismiss { visibility: hidden }

@@ -26,6 +26,19 @@ test "the totals are announced after a paste, and when she asks" {
   expect announced(tab, totals)
 }
 
+test "an announcement goes by itself, or when its × is clicked" {
+  tab = open_tab("/")
+  tab.press("alt+t")
+  expect tab.count(css(".toast")) == 1
+  wait(6s)
+  expect tab.count(css(".toast")) == 0
+  tab.press("alt+t")
+  tab.hover(css(".toast"))
+  tab.click("Dismiss")
+  wait(1s)
+  expect tab.count(css(".toast")) == 0
+}
+
 test "Tab passes through the code without changing it" {
   tab = open_tab("/")
   tab.type("Code to read", "a")

@@ -2,6 +2,7 @@ import json
 import test_tabs { BrowserTab, css, open_blank_tab }
 import ./rules/clauses { Clause }
 import ./rules/rulebook { Rulebook }
+import ./voice { Voice }
 
 // Opens the page as someone would find it who had left this code and these clauses there.
 pub fn open_with(code: Str, clauses: [Clause]) -> BrowserTab {
@@ -17,3 +18,13 @@ pub fn spoken(tab: BrowserTab) -> List<Text> { tab.texts(css(".spoken")) }
 pub fn sentences(tab: BrowserTab) -> List<Text> { tab.texts(css(".clause .sentence")) }
 
 pub fn announced(tab: BrowserTab, news: Str) -> Bool { tab.has_text(css(".toasts"), news) }
+
+pub data FakeVoice { is_there: Bool }
+
+pub FakeVoice is Voice {
+  fn start(self, _text: Str) -> Voice.start {
+    if @is_there { :started } else { :no_voice }
+  }
+
+  fn stop(self) {}
+}

@@ -1,5 +1,5 @@
 import test_tabs { css }
-import ../helpers { announced, open_with, spoken }
+import ../helpers { FakeVoice, announced, open_with, spoken }
 import ../rules/helpers as rules { clause, say }
 import ../voice { Voice }
 
@@ -54,16 +54,6 @@ test "a very long line is read whole, and drawn where the cursor is" {
   expect spoken(tab) == ["Line 1: {"a ".repeat(5000)}z."] and tab.count(css(".piece")) == 300
   tab.press_in("Spoken lines", "left")
   expect tab.texts(css(".is-current .words")) == ["z"]
-}
-
-type FakeVoice { is_there: Bool }
-
-FakeVoice is Voice {
-  fn start(self, _text: Str) -> Voice.start {
-    if @is_there { :started } else { :no_voice }
-  }
-
-  fn stop(self) {}
 }
 
 test "Space plays the line by the clauses, and Shift+Space in full"
