@@ -1,4 +1,5 @@
-import ./helpers { clause }
+import ./generated
+import ./helpers { clause, numbers_in, read_all }
 import ./lines { split_lines }
 
 fn forecast(code: Str, clauses: [Clause], added: Clause) -> Forecast {
@@ -28,4 +29,22 @@ test "a clause that's turned off is tried as if it were on" {
     "This clause is turned off. Here is what it does when it's on.",
     "Applies 1 time and saves 1 word.",
   ]
+}
+
+test "she's warned just when some pair of lines would start to sound alike" (seed: u64) {
+  (code, clauses) = generated.sample(seed)
+  added = clauses.first() else return
+  now = read_all(code, clauses[1..])
+  then = read_all(code, clauses[1..] + [Clause { ..added, is_on: true }])
+  var pairs = List<List<Int>>()
+  for b in 0..now.size {
+    for a in 0..b {
+      is_told_apart = now[a].written != now[b].written and now[a].sound() != now[b].sound()
+      if is_told_apart and then[a].sound() == then[b].sound() { pairs.push([a + 1, b + 1]) }
+    }
+  }
+
+  warned = forecast(code, clauses[1..], added).warnings.filter(it => it.starts_with("Lines"))
+  expect warned.is_empty() == pairs.is_empty()
+  expect warned.all(warning => pairs.has(numbers_in(warning)))
 }

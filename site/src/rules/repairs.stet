@@ -16,6 +16,23 @@ const most_repairs = 5
 // of words that it adds to the sample.
 pub data Repair { clause: Clause, cost: Int }
 
+spec fn Repair.keeps_its_word(
+  self,
+  a: Int,
+  b: Int,
+  book: Rulebook,
+  lines: [Line],
+  now: Review,
+) -> Bool {
+  then = Review(lines, book.with_clause(@clause).clauses)
+  0 <= a < then.readings.size
+    and 0 <= b < then.readings.size
+    and then.readings.size == now.readings.size
+    and then.readings[a].sound() != then.readings[b].sound()
+    and then.spoken_count == now.spoken_count + @cost
+    and adds_no_clash(then, now)
+}
+
 // Returns the cheapest first. `now` is the review of these lines with the book as it is.
 pub fn suggest_repairs(
   first: Spelling,
@@ -24,6 +41,11 @@ pub fn suggest_repairs(
   lines: [Line],
   now: Review,
 ) -> List<Repair> {
+  require not first.lines.is_empty() and not other.lines.is_empty()
+  claim every repair in result {
+    repair.keeps_its_word(first.lines[0], other.lines[0], book, lines, now)
+  }
+
   (a, b) = (first.lines[0], other.lines[0])
   in_first = other.differences.flat_map(it => it.first)
   in_other = other.differences.flat_map(it => it.other)
@@ -108,6 +130,8 @@ fn neighbor(token: read Token?) -> Neighbor {
 
 // Keeps the cheapest exception for each target, unless turning a clause off does as well.
 fn best_few(repairs: [Repair]) -> List<Repair> {
+  claim every repair in result { repairs.has(repair) }
+
   var best = List<Repair>()
   for repair in repairs.sorted_by(it => (it.cost, intricacy(it.clause))) {
     is_repeat = repair.clause.is_on and best.any(it => it.clause.target == repair.clause.target)

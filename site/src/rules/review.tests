@@ -1,6 +1,7 @@
 import ./generated
 import ./helpers { clause, say }
 import ./lines { split_lines }
+import ./model
 
 test "words are counted against the reading with no clauses" {
   clauses = [clause("( )", :silence), clause("?", :silence), clause("=", say("is set to"))]
@@ -20,4 +21,17 @@ test "the clauses' savings add up to the total" (seed: u64) {
   review = Review(sample, clauses)
   expect review.usage().values().sum(usage => usage.saved) == review.saved()
   expect review.full_count == Review(sample, []).spoken_count
+}
+
+test "each line of a set points to the first line that's written differently" (seed: u64) {
+  (code, clauses) = generated.sample(seed)
+  var expected = Map<Int, Int>()
+  for set in model.sound_alikes(code, clauses) {
+    for written in set {
+      twin = set.filter(other => other != written)[0].numbers[0]
+      for number in written.numbers { expected[number - 1] = twin - 1 }
+    }
+  }
+
+  expect Review(split_lines(code), clauses).twins() == expected
 }
