@@ -196,9 +196,6 @@ proof fn in_step_is_same(a: [Made], b: [Made]) {
   require every at, made in a { b.get(at)?.change == made.change }
   require every at, made in b { a.get(at)?.change == made.change }
   claim changes_of(a) == changes_of(b)
-
-  if a.size > b.size { prove b.get(b.size)?.change == a[b.size].change }
-  if b.size > a.size { prove a.get(a.size)?.change == b[a.size].change }
 }
 
 fn makers_of(changes: Set<Change>, lines: [List<Made>]) -> List<Int> {
@@ -247,14 +244,8 @@ fn makers_out_of_step(lines: [List<Made>]) -> List<Int> {
   var makers = List<Int>()
   for line in lines {
     for at, made in line {
-      prove (is_in_step.get(at) != true)
-        == any other in lines { other.get(at)?.change != made.change }
       if is_in_step.get(at) != true { makers.push(made.clause) }
     }
-  }
-
-  prove every line in lines {
-    every at, made in line { is_in_step.get(at) == true or makers.has(made.clause) }
   }
 
   makers

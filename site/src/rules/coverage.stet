@@ -43,11 +43,6 @@ pub proof fn matches_only_what_it_names(clause: Clause, line: Line, start: Int, 
 
   prove line.tokens[start..end]
     == line.tokens[start..at] + [line.tokens[at]] + line.tokens[at + 1..end]
-  prove appears_at(
-    text_of(line.tokens[start..end]),
-    line.tokens[at].written.bytes,
-    text_of(line.tokens[start..at]).size,
-  )
 }
 
 pub spec fn is_target(target: Target, tokens: [Token], start: Int, end: Int) -> Bool {

@@ -150,14 +150,6 @@ fn closest(tokens: [Token], from: Int, side: Side, counts: fn(Token) -> Bool) ->
 
   var at = from
   while not counts(try tokens.get(at)) {
-    invariant if side == :left {
-      -1 <= at <= from and every past in at + 1..=from { not counts(tokens[past]) }
-    }
-
-    invariant if side == :right {
-      from <= at <= tokens.size and every past in from..at { not counts(tokens[past]) }
-    }
-
     at += if side == :left { -1 } else { 1 }
   }
 

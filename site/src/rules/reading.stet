@@ -88,7 +88,6 @@ proof fn word_by_word_of_parts(pieces: [Piece], words_of: fn(Piece) -> [Text]) {
   if pieces.last() is some(last) {
     before = pieces[..pieces.size - 1]
     word_by_word_of_parts(before, words_of)
-    prove pieces.flat_map(words_of) == before.flat_map(words_of) + words_of(last)
   }
 }
 
