@@ -34,6 +34,23 @@ JSON, and doesn't configure a screen reader.
 1. Any two distinct lines of the sample with the same wording are reported.
 2. A symbol that no clause covers is always spoken.
 3. Everything can be built and reviewed by keyboard, and every result is given as text.
+4. Each set of sound-alikes comes with the clauses responsible, and no others.
+5. The words saved are the words of the reading with no clauses, less those that are spoken.
+
+**A clause is responsible** for a set if it changes how something in one of its lines sounds, and the
+set's other lines, repeats included, don't all share that change. To share it, a line has to have the
+same change at the same point in the sound, as many times, and at the same place in the order of such
+changes. So with `!`, `;` and the parentheses silenced by three clauses:
+
+| Lines | Responsible |
+|-|-|
+| `!ok;` and `ok;` | The clause for `!`. Both lines lose the same semicolon. |
+| `(a+b)*c` and `a+(b*c)` | The one for parentheses, which are at different points. |
+| `(!a)` and `!(a)` | Both of those, since the order is the only difference. |
+| `a - b;` and `a -b;` | None, as for any lines that would sound alike with no clauses. |
+
+Turning off a responsible clause may not be enough, since another that it overrode can take its place.
+That one is then listed.
 
 The brief leaves these open, so they were decided here.
 
@@ -42,10 +59,12 @@ The brief leaves these open, so they were decided here.
 - One space between two things is only a pause, unless it's next to a symbol inside quotes. So
   `a - b` and `a -b` are reported, with no clause responsible. Other blanks are spoken.
 - Names are split into words, so `userId` is "user cap id". A clause matches whole words, by case.
-- Of the clauses that match at one place, the one that covers more wins, and then the later one.
+- A neighbor is the nearest symbol, name or number on that side, past any blanks. "A space" and "no
+  space" are about what touches it, and indentation is neither.
+- A line is read from the left. Of the clauses that match at one place, the one that covers more wins,
+  and then the later one.
 - A blank line has no words, so a line that's silenced altogether sounds like it.
 - "The line above" skips blank lines, and a tab stop is four columns.
-- Words saved are counted against this page's reading with no clauses.
 - Lines are also reported if they differ only by some English homophones ("for" and "4"), or in where
   their words break ("file name" and "filename"). That's a rough guess at what a voice does.
 - Quotes are found without knowing the language. Marks pair up within a line, or across lines for
@@ -57,22 +76,64 @@ The brief leaves these open, so they were decided here.
 These hold for all code and all clauses, whenever the reading finishes. The claims are in
 site/src/rules/.
 
-- Every pasted line is read. Two that differ in writing and have the same words are always in one set
-  of sound-alikes (lines, review, clashes).
-- Each set has at least two different lines, which all sound the same by the page's own measure. That
-  measure, with its homophones, is only tested (clashes).
+**Reading** (lines, coverage, matching, reading)
+
+- A clause matches just where it's turned on and its target, neighbors, indentation and quotes all fit.
+  coverage.stet says what that means without using the matcher. Each line's indentation is proved too.
+  Finding the quotes, and splitting names, numbers and blanks, are only tested.
+- A clause never reaches a symbol, a name or a number that wasn't typed into it.
 - A symbol that no clause matches is spoken by its full name, which has at least one word. Which
-  characters are symbols, what they're called and where a clause matches are only tested (reading).
-- Nothing that has words loses them all, except by a Silence clause that's turned on (reading).
-- The check that each suggested repair goes through passes no repair that would give two distinct
-  lines the same words, unless they already sound alike. That a repair mends its own pair, and its
-  cost, are only tested (repairs).
+  characters are symbols, and what they're called, are only tested.
+- The clause that covers more wins, and then the later one. Rename gives exactly its words, Silence none,
+  Speak in full the full ones, and Shorten a symbol's short name and all of a number. How it shortens
+  names, capitals and blanks is only tested.
+- Nothing that has words loses them all, except by a Silence clause that's turned on.
+
+**Words saved** (review)
+
+- The words saved are the code's words in full, less those of the reading. The first doesn't depend on
+  the clauses, and nothing is saved if none is on.
+- The percentage is rounded toward zero, and is 100 only if nothing is spoken.
+- Each clause's uses and savings are those of the pieces that it won.
+
+**Sound-alikes** (lines, review, clashes, paging, findings, report)
+
+- Every pasted line is read. Two that differ in writing and have the same words are always in one set.
+- Each set has at least two different lines, which all sound the same by the page's own measure. What
+  each word sounds like, with its homophones, is only tested.
+- Every set is on one of the tab's pages, and what its card is drawn from has each of its lines, with
+  that line's text. Drawing the cards is only tested.
+- The report has a paragraph for every set, with a row for each way that its lines are written. Putting
+  a row's line numbers into words is only tested, as is the rest of the report.
+
+**The clauses responsible** (blame, findings)
+
+- The clauses found for a set are exactly those that the definition above gives. Showing them is only
+  tested.
+- Each has changed some words in one of the set's lines.
+- None is found only if all of the set's lines sound alike in full.
+
+**Repairs** (repairs)
+
+- Each repair that's offered tells its two lines apart, and costs the words that it says. It gives no two
+  distinct lines the same words, unless they already sound alike. That any repair is found, and that the
+  cheapest comes first, are only tested.
 
 ## What's only tested
 
-Which clauses are responsible, the word counts, finding quotes, saving, and all that the page draws
-and does, including its keys and focus. Sound-alikes are also compared with a search of every pair, on
-generated code and clauses.
+Besides the parts named above: the sentences, the marked differences, the editor's warnings, Wordiest,
+saving, and all that the page draws and does. Clauses are checked at run time as they're loaded or
+imported.
+
+- **A plain reader** (rules/model.tests) works on characters, and finds sound-alikes by trying every
+  pair. The reading, the report and the Sound-alikes tab are compared with it on generated samples, which
+  have every kind of clause, and code with digits, tabs, quotes and other scripts.
+- **The definition of responsible** is compared with really turning five simple clauses off, in every
+  combination, for every pair of some short lines.
+- **The keyboard** (keyboard.tests) is tested with no clicks: Tab reaches every control on each tab and in
+  the editor, help and repair dialogs, and the page's own buttons work by their keys. Import is only
+  followed as far as its button, since a test can't work the browser's file chooser. A notice's × is only
+  for the pointer, because it trapped Tab, and every notice goes by itself.
 
 The page has been tried in Chromium, but **not with a real screen reader**. Playing aloud is tested
 with a fake voice.
@@ -80,8 +141,8 @@ with a fake voice.
 ## The code
 
 site/src/rules/ has plain functions. Code becomes `lines` of `tokens`, then a `reading`, then
-`clashes`, which `findings` explains and `repairs` mends. workspace.stet holds the clauses and their
-history, and site/src/views/ draws them.
+`clashes`, which `findings` and `blame` explain and `repairs` mends. workspace.stet holds the clauses and
+their history, and site/src/views/ draws them.
 
 It uses Stet's look, dialogs, toasts, tabs, menus, shortcuts, list keys, sortable list, data table, code
 field, file button and undo. These parts were left out:

@@ -54,6 +54,18 @@ test "a clause that leaves the words as they were isn't blamed" {
 
 expect blamed("a -b\na- b", [clause("-", :silence)]) == [[]]
 
+test "the README's examples of who's responsible" {
+  (code, expected) = each(
+    ("!ok;\nok;", "0"),
+    ("(a+b)*c\na+(b*c)", "2"),
+    ("(!a)\n!(a)", "0 2"),
+    ("a - b;\na -b;", ""),
+  )
+  [found] = blamed(code, [clause("!", :silence), clause(";", :silence), clause("( )", :silence)])
+    else panic("not one")
+  expect found.map(at => "{at}").join(" ") == expected
+}
+
 test "two silent symbols that have changed places are both blamed" {
   clauses = [clause("( )", :silence), clause("!", :silence), clause(";", :silence)]
   expect blamed(each("(!a);\n!(a);", "!(a);\n(!a);"), clauses) == [[0, 1]]
