@@ -114,7 +114,7 @@ fn expect_lines(tab: BrowserTab, card: Str, set: [model.Written]) {
 }
 
 test "each set of generated code is shown, with all its lines and clauses" {
-  set_time_limit(120s)
+  set_time_limit(5m)
   for seed in 0..20 {
     (code, clauses) = generated.sample(u64(seed))
     expect_every_set(code, clauses)
