@@ -84,3 +84,16 @@ test "an edit isn't lost if another tab deletes the clause meanwhile" {
   tab.click("Save clause")
   expect sentences(tab) == ["1. Say “two” for “a”."]
 }
+
+test "saving doesn't erase a clause that another tab has made meanwhile" {
+  tab = open_with("a", [clause("a", say("one"))])
+  tab.click("Edit clause 1")
+  tab.type("Words to say", "two")
+  other = open_tab("/")
+  for button in ["Delete clause 1", "New clause"] { other.click(button) }
+  other.type("Which symbols or names", ";")
+  other.type("Words to say", "stop")
+  other.click("Save clause")
+  tab.click("Save clause")
+  expect sentences(tab) == ["1. Say “stop” for semicolon.", "2. Say “two” for “a”."]
+}
