@@ -28,6 +28,10 @@ pub data Clause {
 
 pub Clause is Json
 
+pub fn Clause.says_the_same_as(self, other: Clause) -> Bool {
+  Clause { ..self, id: other.id, is_on: other.is_on } == other
+}
+
 pub fn parse_snippets(typed: Str) -> Snippets? {
   parts = unicode.split_where(typed, c => class_of(c) == :blank)
   Snippets.of(parts.filter(is_snippet).map(snippet => "{snippet}"))

@@ -37,6 +37,26 @@ pub fn Rulebook.with_clause(self, clause: Clause) -> Rulebook {
   changed
 }
 
+// Another tab may change the book while a clause is being edited. Returns the clause to put in the
+// book as it now is. `opened` is what she started from, or none if she's writing a new one.
+pub fn Rulebook.reconciled(self, edited: Clause, opened: Clause?) -> Clause {
+  // Her edit is saved, and the only clause that it can replace is the one that she saw.
+  claim any saved in @with_clause(result).clauses { saved.says_the_same_as(edited) }
+  claim every clause in @clauses {
+    @with_clause(result).clauses.has(clause)
+      or (opened is some(seen) and clause.id == seen.id and clause.says_the_same_as(seen))
+  }
+
+  // If that one is still there, the edit takes its place, and leaves it on or off.
+  claim every clause in @clauses {
+    if opened is some(seen) and clause.id == seen.id and clause.says_the_same_as(seen) {
+      result.id == clause.id and result.is_on == clause.is_on
+    }
+  }
+
+  edited
+}
+
 pub fn Rulebook.remove(edit self, id: Int) {
   if @position(id) is some(at) { _ = @clauses.remove(at) }
 }

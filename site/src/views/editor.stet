@@ -1,6 +1,6 @@
 // The dialog in which a clause is made or changed.
 import widgets/dialog
-import ../rules/clauses { Quoting }
+import ../rules/clauses { Clause, Quoting }
 import ../rules/draft as drafts {
   DepthChoice, Draft, EffectChoice, NeighborChoice, NeighborDraft, Problem, TargetChoice,
 }
@@ -21,6 +21,7 @@ pub view Editor() {
 
 view Form(initial: Draft) {
   var draft = initial
+  var original: Clause? = workspace.book.clauses.first_where(clause => clause.id == initial.id)
   var was_submitted = false
   live problem = if @was_submitted { problem_with(@draft) } else { none }
   live position = workspace.book.position(initial.id)
@@ -28,7 +29,7 @@ view Form(initial: Draft) {
   fn save() {
     @was_submitted = true
     clause = @draft.clause() catch found { return Window.focus("field-{found.name}") }
-    workspace.save(clause)
+    workspace.save(workspace.book.reconciled(clause, @original))
     @opened = none
   }
 

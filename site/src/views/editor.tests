@@ -97,3 +97,29 @@ test "saving doesn't erase a clause that another tab has made meanwhile" {
   tab.click("Save clause")
   expect sentences(tab) == ["1. Say “stop” for semicolon.", "2. Say “two” for “a”."]
 }
+
+test "whatever another tab does meanwhile, an edit replaces only the clause that she opened" {
+  set_time_limit(120s)
+  tab = open_with("a", [clause("a", say("one"))])
+  tab.click("Edit clause 1")
+  other = open_tab("/")
+  button = each("Restore starters", "Use clause 1", "Edit clause 1", "New clause", "Delete all")
+  other.click(button)
+  if other.count(role(:dialog)) == 1 {
+    other.type("Which symbols or names", ";")
+    other.type("Words to say", "stop")
+    other.click("Save clause")
+  }
+
+  var expected = sentences(other).map(sentence => sentence.replace("“one”", "“number two”"))
+  if expected == sentences(other) {
+    expected.push("{expected.size + 1}. Say “number two” for “a”.")
+  }
+
+  tab.type("Words to say", "number two")
+  wait(1s)
+  is_on = button != "Use clause 1"
+  expect tab.has_text(css(".preview"), "This clause is turned off.") == not is_on
+  tab.click("Save clause")
+  expect sentences(tab) == expected and tab.is_checked("Use clause 1") == is_on
+}
