@@ -69,7 +69,9 @@ The brief leaves these open, so they were decided here.
   their words break ("file name" and "filename"). That's a rough guess at what a voice does.
 - Quotes are found without knowing the language. Marks pair up within a line, or across lines for
   backticks and triple quotes. Comments and regular expressions aren't recognized.
-- Browser tabs share the clauses. Each has its own code, and the last that was changed is kept.
+- Browser tabs share the clauses. If one rewrites or deletes a clause that another is editing, the edit
+  is saved as a new clause.
+- Each tab has its own code, and the last that was changed is kept.
 
 ## What's proved
 
@@ -118,6 +120,11 @@ site/src/rules/.
 - Each repair that's offered tells its two lines apart, and costs the words that it says. It gives no two
   distinct lines the same words, unless they already sound alike. That any repair is found, and that the
   cheapest comes first, are only tested.
+
+**Editing** (rulebook)
+
+- Saving an edit replaces no clause but the one that was opened, whatever has happened to the others
+  since. That the editor saves by this rule is only tested.
 
 ## What's only tested
 

@@ -54,7 +54,15 @@ pub fn Rulebook.reconciled(self, edited: Clause, opened: Clause?) -> Clause {
     }
   }
 
-  edited
+  at = @position_if_unchanged(opened) else return Clause { ..edited, id: 0 }
+  Clause { ..edited, id: @clauses[at].id, is_on: @clauses[at].is_on }
+}
+
+// An id alone isn't enough, since it's used again after a deletion or an import.
+pub fn Rulebook.position_if_unchanged(self, opened: Clause?) -> Int? {
+  seen = try opened
+  at = try @position(seen.id)
+  if @clauses[at].says_the_same_as(seen) { at } else { none }
 }
 
 pub fn Rulebook.remove(edit self, id: Int) {

@@ -24,7 +24,7 @@ view Form(initial: Draft) {
   var original: Clause? = workspace.book.clauses.first_where(clause => clause.id == initial.id)
   var was_submitted = false
   live problem = if @was_submitted { problem_with(@draft) } else { none }
-  live position = workspace.book.position(initial.id)
+  live position = workspace.book.position_if_unchanged(@original)
 
   fn save() {
     @was_submitted = true
@@ -53,7 +53,7 @@ view Form(initial: Draft) {
       </h2>
       <Subject draft={edit @draft} problem={@problem}/>
       <Conditions draft={edit @draft} problem={@problem}/>
-      <Preview draft={@draft}/>
+      <Preview draft={@draft} original={@original} key={initial.id}/>
       <footer>
         <button class="primary">"Save clause"</button>
         <button type="button" on.click={@opened = none}>"Cancel"</button>
@@ -178,14 +178,14 @@ view Field(label: Str, about: Problem, problem: Problem?, edit text: Text, hint:
   </div>
 }
 
-view Preview(draft: Draft) {
-  var forecast = forecast_for(draft)
+view Preview(draft: Draft, original: Clause?) {
+  var forecast = forecast_for(draft, original)
 
   task follow_draft {
     restart on draft
 
     await sleep(typing_lull)
-    @forecast = forecast_for(draft)
+    @forecast = forecast_for(draft, original)
   }
 
   <div class="preview" role="status" aria-label="What it would do" tabindex="0">
@@ -194,7 +194,7 @@ view Preview(draft: Draft) {
   </div>
 }
 
-fn forecast_for(draft: Draft) -> Forecast {
+fn forecast_for(draft: Draft, original: Clause?) -> Forecast {
   clause = draft.clause() catch _ {
     return Forecast {
       notes: ["Once the clause is filled in, this says what it would do."],
@@ -202,6 +202,7 @@ fn forecast_for(draft: Draft) -> Forecast {
     }
   }
 
-  found = foresee(clause, workspace.book, workspace.sample, workspace.outcome)
+  saved = workspace.book.reconciled(clause, original)
+  found = foresee(saved, workspace.book, workspace.sample, workspace.outcome)
   Forecast { ..found, notes: [clause_sentence(clause)] + found.notes }
 }
