@@ -35,6 +35,14 @@ test "the code is still there after a reload, even if there's none" {
   expect tab.count(css("p.empty")) == if code.is_empty() { 1 } else { 0 }
 }
 
+test "a reload doesn't replace her code with another tab's" {
+  tab = open_tab("/")
+  tab.type("Code to read", "mine")
+  open_tab("/").type("Code to read", "other")
+  tab.reload()
+  expect tab.value("Code to read") == "mine"
+}
+
 test "code that can't be saved is still read, with a warning" {
   tab = open_tab("/")
   tab.set_storage_full(true)
