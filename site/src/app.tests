@@ -1,3 +1,4 @@
+import random
 import test_tabs { css, open_tab }
 import ./helpers { open_with }
 import ./rules/examples { Example }
@@ -41,6 +42,26 @@ test "a reload doesn't replace her code with another tab's" {
   open_tab("/").type("Code to read", "other")
   tab.reload()
   expect tab.value("Code to read") == "mine"
+}
+
+test "in any order of edits and reloads, each tab keeps its code, and a new one gets the latest" {
+  set_time_limit(120s)
+  tabs = [open_with("first", []), open_tab("/")]
+  var dice = random.new(u64(each(0..4))), codes: List<Text> = ["first", "first"], latest = 0
+  for step in 0..6 {
+    at = dice.below(2)
+    if dice.below(2) == 0 {
+      tabs[at].reload()
+    } else {
+      codes[at] = "code {step}"
+      tabs[at].type("Code to read", codes[at])
+      latest = at
+    }
+
+    expect tabs.map(tab => tab.value("Code to read")) == codes
+  }
+
+  expect open_tab("/").value("Code to read") == codes[latest]
 }
 
 test "code that can't be saved is still read, with a warning" {
