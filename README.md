@@ -71,7 +71,7 @@ The brief leaves these open, so they were decided here.
   backticks and triple quotes. Comments and regular expressions aren't recognized.
 - Browser tabs share the clauses. If one rewrites or deletes a clause that another is editing, the edit
   is saved as a new clause.
-- Each tab has its own code, and the last that was changed is kept.
+- Each tab has its own code until it's closed. A new tab starts with the last that was changed.
 
 ## What's proved
 

@@ -6,14 +6,24 @@ import widgets/dialog
 import widgets/menus
 import ../rules/examples { Example }
 
-pub var code: Text = Storage.get(:local, "code") else Example.javascript.code
+// A tab keeps its own code through a reload, and a new one starts with the last that was changed.
+pub var code: Text = Storage.get(:session, "code") else Storage.get(:local, "code") else Example.javascript.code
 
 var is_saved = true
 
 task save_code {
   restart on @code
 
-  @is_saved = Storage.set(:local, "code", @code)
+  // A reload isn't a change, and mustn't save over another tab's newer code.
+  @is_saved = Storage.get(:session, "code") == @code or save(@code)
+}
+
+fn save(text: Str) -> Bool {
+  if not Storage.set(:local, "code", text) { return false }
+
+  // An older copy in this tab would hide the one that was just saved.
+  if not Storage.set(:session, "code", text) { _ = Storage.set(:session, "code", none) }
+  true
 }
 
 pub action load_example(example: Example) {
