@@ -1,5 +1,6 @@
 import test_tabs { BrowserTab, css, open_tab }
-import ../helpers { announced, sentences }
+import ../helpers { announced, open_with, sentences }
+import ../rules/helpers as rules { clause }
 
 with test_tabs
 
@@ -30,4 +31,11 @@ test "one Undo takes back a button that was pressed twice" {
   expect sentences(tab).size == 7
   tab.click("Undo")
   expect sentences(tab).is_empty()
+}
+
+test "an import doesn't drop her own clauses unasked" {
+  tab = open_with("a", [clause("!", :silence)])
+  import_file(tab, `[{"target":"spaces","effect":"silence"}]`)
+  tab.reload()
+  expect sentences(tab) == ["1. Silence exclamation mark."]
 }
