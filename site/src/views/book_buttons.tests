@@ -1,5 +1,6 @@
 import test_tabs { BrowserTab, css, open_tab }
 import ../helpers { announced, open_with, sentences }
+import ../rules/clauses { Clause }
 import ../rules/helpers as rules { clause }
 
 with test_tabs
@@ -38,4 +39,24 @@ test "an import doesn't drop her own clauses unasked" {
   import_file(tab, `[{"target":"spaces","effect":"silence"}]`)
   tab.reload()
   expect sentences(tab) == ["1. Silence exclamation mark."]
+}
+
+test "she's asked just when new clauses would replace one that she wrote" {
+  set_time_limit(120s)
+  (mine, theirs) = (clause("!", :silence), clause("?", :silence))
+  (hers, in_file): (List<Clause>, List<Clause>) = (each([], [theirs], [theirs, mine]), [theirs])
+  tab = open_with("a", starter_clauses().clauses[..1] + hers)
+  before = sentences(tab)
+  is_import = each(true, false)
+  if is_import { import_file(tab, json.encode(in_file)) } else { tab.click("Restore starters") }
+
+  is_asked = hers.size > if is_import { 1 } else { 0 }
+  expect tab.is_visible("Replace") == is_asked
+  answer = if is_asked { each("Cancel", "Replace") } else { "" }
+  if is_asked { tab.press_in(answer, "enter") }
+  if answer == "Cancel" {
+    expect sentences(tab) == before
+  } else {
+    expect sentences(tab).size == if is_import { 1 } else { 7 }
+  }
 }
