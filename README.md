@@ -27,7 +27,8 @@ and Ctrl+K finds a command. On a Mac, the Option shortcuts don't work inside a t
 - **Report** (Alt+P) has the totals, sound-alikes, clauses and reading as plain text.
 
 Clauses can be turned off, reordered, undone, exported and imported. The export is this page's own
-JSON, and doesn't configure a screen reader.
+JSON, and doesn't configure a screen reader. Import and Restore starters replace the whole list, and ask
+first if that would delete a clause of your own. Undo doesn't outlast a reload.
 
 ## The rules that it keeps
 

@@ -2,6 +2,7 @@
 import browser
 import json
 import uploads
+import widgets/dialog
 import widgets/toasts
 import ../rules/clauses { Clause }
 import ../rules/examples { starter_clauses }
@@ -21,7 +22,7 @@ pub view BookButtons() {
     </uploads.FileButton>
     <button
       class="small ghost"
-      on.click={workspace.replace_all(starter_clauses(), "Starter clauses restored")}
+      on.click={await replace_with(starter_clauses(), "Starter clauses restored")}
     >
       "Restore starters"
     </button>
@@ -47,7 +48,17 @@ action load(file: File) {
 
   // A misspelled condition has to be refused, or its clause would silence more than was meant.
   loaded = json.decode_strict<List<Clause>>(text) catch error { return refuse("{error}") }
-  workspace.replace_all(Rulebook(loaded), "{loaded.size.with_noun("clause", "clauses")} imported")
+  await replace_with(Rulebook(loaded), "{loaded.size.with_noun("clause", "clauses")} imported")
+}
+
+// Undo doesn't outlast a reload, so she's asked before a clause that she wrote is dropped.
+fn replace_with(book: Rulebook, news: Str) {
+  available = book.clauses + starter_clauses().clauses
+  lost = workspace.book.clauses.count(hers => not available.any(it => it.says_the_same_as(hers)))
+  question = "Replace all the clauses? That deletes {lost} of your own."
+  if lost == 0 or await dialog.confirm(question, accept: "Replace", is_destructive: true) {
+    workspace.replace_all(book, news)
+  }
 }
 
 fn refuse(reason: Str) {
