@@ -30,3 +30,15 @@ test "a later clause is an exception to an earlier one" {
 }
 
 expect spoken("a -b", [Clause { target: :spaces, effect: :in_full }]) == "a space minus b"
+
+test "a combining mark is spoken, unless it's a letter's accent" {
+  expect spoken("a =\u{338} b", []) == "a equals symbol 0338 b"
+  expect spoken("v\u{20d7}", []) == "v symbol 20d7"
+  expect spoken("cafe\u{301}", []) == "cafe\u{301}"
+}
+
+test "digits of another script make a number, and not a name" {
+  between_names = Clause { ..clause(".", :silence), previous: :name, next: :name }
+  expect spoken("a.b ３.５", [between_names]) == "a b ３ dot ５"
+  expect spoken("１２３４５", [clause("１２３４５", :shorten)]) == "１２３４５"
+}
