@@ -1,6 +1,6 @@
 // Turns pasted code into lines, with all that a clause can ask about each.
 import ./quotes { find_quoted }
-import ./symbols { class_of }
+import ./symbols { class_of, is_symbol_at }
 import ./tokens { Token, tokenize }
 
 pub const tab_width = 4
@@ -16,7 +16,7 @@ pub type Line {
   pub readonly step: Step,
 }
   claim every column, c in @written.char_list() {
-    if class_of(c) == :symbol {
+    if is_symbol_at(@written.char_list(), column) {
       any token in @tokens { token.speaks(c, column) }
     }
   }

@@ -1,3 +1,5 @@
+import unicode
+
 fn in_full(code: Str) -> Text {
   split_lines(code)[0].tokens.flat_map(token => token.words).join(" ")
 }
@@ -31,5 +33,37 @@ test "quotes carry over to the next line" {
 test "the tokens spell out the whole line" (code: Text) {
   for line in split_lines(code) {
     expect line.tokens.map(token => token.written).join("") == line.written
+  }
+}
+
+// This goes by Unicode's categories, and not by `class_of`, which the claims share with the code.
+test "a name is letters with their accents, a number is digits, and all else is a symbol" {
+  chars = "aAéÉǅʰ名Ⅷ4٣３²=_＿☃Ⓐ€«( \u{a0}\u{301}\u{338}\u{93e}\u{488}\u{20d7}\u{20e3}".char_list()
+  for first in chars {
+    for line in chars.flat_map(second => chars.map(third => [first, second, third])) {
+      var expected = ""
+      for c in line {
+        category = unicode.category(c).label
+        is_accent = category is "Mn" | "Mc" and c != '\u{20d7}' and expected.ends_with("n")
+        expected += match category {
+          _ if is_accent or category.starts_with("L") or category == "Nl" => "n"
+          "Nd" => "9"
+          else => if c == ' ' { " " } else { "#" }
+        }
+      }
+
+      found = split_lines(Text.from_chars(line))[0].tokens.map(token => {
+        letter = match token.kind {
+          :name | :capital => "n"
+          :number => "9"
+          :spaces | :indent => " "
+          :symbol(_) => "#"
+        }
+
+        letter.repeat(token.written.char_count())
+      })
+
+      expect (line, found.join("")) == (line, expected)
+    }
   }
 }

@@ -4,7 +4,7 @@ import ./coverage { is_unmatched, matches, wins }
 import ./lines { Line }
 import ./matching { match_end }
 import ./sounds { sound_of, word_by_word }
-import ./symbols { class_of, full_name, short_name }
+import ./symbols { full_name, is_symbol_at, short_name }
 import ./tokens { Token }
 
 const short_name_letters = 4
@@ -144,7 +144,7 @@ pub fn read_line(line: Line, clauses: [Clause]) -> Reading {
 
   // A symbol that no clause covers is always spoken, by its full name.
   claim every column, c in line.written.char_list() {
-    if class_of(c) == :symbol and not is_covered(line, column, clauses) {
+    if is_symbol_at(line.written.char_list(), column) and not is_covered(line, column, clauses) {
       any piece in result.pieces {
         piece.tokens.size == 1 and piece.tokens[0].column == column and piece.words == full_name(c)
       }

@@ -16,6 +16,17 @@ pub fn class_of(c: Char) -> Class {
   }
 }
 
+pub fn is_mark(c: Char) -> Bool { unicode.mark_category(c) is not none }
+
+// A combining mark is only part of a name if it has a letter to sit on.
+pub spec fn is_symbol_at(chars: [Char], at: Int) -> Bool {
+  require 0 <= at < chars.size
+
+  class_of(chars[at]) == :symbol or (class_of(chars[at]) == :letter and not any base in 0..=at {
+    not is_mark(chars[base]) and every i in base..=at { class_of(chars[i]) == :letter }
+  })
+}
+
 // The words for a symbol that no clause covers.
 pub fn full_name(symbol: Char) -> List<Text> {
   claim not result.is_empty()

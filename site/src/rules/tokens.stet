@@ -1,6 +1,6 @@
 // Splits a line into tokens, which are the smallest things that a clause can speak for.
 import unicode
-import ./symbols { class_of, full_name }
+import ./symbols { class_of, full_name, is_symbol_at }
 
 // A name is split into its parts, so `userId` is the name `user`, a capital and the name `Id`.
 pub type Kind = symbol(Char) | name | number | capital | spaces | indent
@@ -25,7 +25,7 @@ pub spec fn Token.speaks(self, symbol: Char, column: Int) -> Bool {
 pub fn tokenize(chars: [Char], is_quoted: [Bool]) -> List<Token> {
   // No symbol is skipped or swallowed by a longer token.
   claim every column, c in chars {
-    if class_of(c) == :symbol {
+    if is_symbol_at(chars, column) {
       any token in result { token.speaks(c, column) }
     }
   }
