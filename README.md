@@ -56,7 +56,8 @@ That one is then listed.
 The brief leaves these open, so they were decided here.
 
 - A symbol is any character but a letter, a digit, a space or a tab. Invisible characters count, and
-  one that has no name is spoken by its code, as in "symbol 2603".
+  one that has no name is spoken by its code, as in "symbol 2603". A combining mark is a symbol too,
+  unless it's a letter's accent. Letters and digits may be of any script.
 - One space between two things is only a pause, unless it's next to a symbol inside quotes. So
   `a - b` and `a -b` are reported, with no clause responsible. Other blanks are spoken.
 - Names are split into words, so `userId` is "user cap id". A clause matches whole words, by case.

@@ -1,7 +1,7 @@
 // A clause says what it covers, where, and how that's spoken.
 import json { Json }
 import unicode
-import ./symbols { class_of }
+import ./symbols { class_of, is_mark }
 
 // Bits of code such as `=>` or `ctx`, any one of which will do.
 pub type Snippets = List<Text> where not it.is_empty() and it.all(is_snippet)
@@ -42,7 +42,8 @@ pub fn parse_snippets(typed: Str) -> Snippets? {
 pub fn parse_words(typed: Str) -> Words? {
   lowered = unicode.lower(typed).replace("’", "'")
   parts = unicode.split_where(lowered, c => not is_voiced(c) and c != '\'')
-  Words.of(parts.map(part => "{unicode.trim_where(part, c => c == '\'')}").filter(is_word))
+  words = parts.map(part => "{unicode.trim_where(part, c => c == '\'')}")
+  Words.of(words.filter(word => is_word(word) and not word.char_list().all(is_mark)))
 }
 
 fn is_snippet(text: Str) -> Bool {
@@ -54,4 +55,7 @@ fn is_word(text: Str) -> Bool {
   chars.any(is_voiced) and chars.all(c => is_voiced(c) or c == '\'')
 }
 
-fn is_voiced(c: Char) -> Bool { class_of(c) is :letter | :digit }
+// Saved clauses are checked by this, so to narrow it would make some of them unreadable.
+fn is_voiced(c: Char) -> Bool {
+  unicode.is_word_char(c) and not unicode.is_default_ignorable(c)
+}

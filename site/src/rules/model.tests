@@ -5,7 +5,7 @@ import ./clauses { Clause, Effect, Neighbor }
 import ./generated
 import ./helpers { read_all }
 import ./sounds { sound_of }
-import ./symbols { class_of, full_name, short_name }
+import ./symbols { Class, class_of, full_name, short_name }
 
 // What's said for one stretch of a line, and by which clause.
 pub data Said { written: Text, words: List<Text>, clause: Int? }
@@ -52,7 +52,8 @@ fn quoted_chars(code: Str) -> List<Bool> {
   var quoted = List<Bool>()
   while quoted.size < chars.size {
     (before, rest) = (chars[..quoted.size], Text.from_chars(chars[quoted.size..]))
-    word = before[(before.find_last_where(c => class_of(c) != :letter) else -1) + 1..]
+    classes = List.filled_by(before.size, at => class_at(before, at))
+    word = before[(classes.find_last_where(class => class != :letter) else -1) + 1..]
     is_prefix = Text.from_chars(word).lower_ascii() is "" | "b" | "br" | "f" | "fr" | "l" | "r"
       | "rb" | "rf" | "u"
     if ["\"\"\"", "'''", "```", "\"", "'", "`"].first_where(it => rest.starts_with(it))
@@ -106,6 +107,14 @@ fn Row.read_aloud(self, clauses: [Clause]) -> List<Said> {
   said
 }
 
+fn Row.class(self, at: Int) -> Class { class_at(@chars, at) }
+
+fn class_at(chars: [Char], at: Int) -> Class {
+  is_mark = unicode.category(chars[at]).label.starts_with("M")
+  if is_mark and (at == 0 or class_at(chars, at - 1) != :letter) { return :symbol }
+  class_of(chars[at])
+}
+
 fn Row.units(self) -> List<Unit> {
   var units = List<Unit>(), from = 0
   for to in 1..=@chars.size {
@@ -120,8 +129,8 @@ fn Row.units(self) -> List<Unit> {
 
 fn Row.breaks_at(self, at: Int) -> Bool {
   if at == 0 or at == @chars.size { return true }
-  class = class_of(@chars[at])
-  if class == :symbol or class != class_of(@chars[at - 1]) { return true }
+  class = @class(at)
+  if class == :symbol or class != @class(at - 1) { return true }
   if @is_upper(at) {
     return @is_lower(at - 1) or (@is_lower(at + 1) and not @is_plural(at + 1))
   }
@@ -135,11 +144,11 @@ fn Row.is_plural(self, at: Int) -> Bool {
 }
 
 fn Row.is_upper(self, at: Int) -> Bool {
-  @chars.get(at) is some(c) and class_of(c) == :letter and unicode.is_upper(c)
+  @chars.get(at) is some(c) and @class(at) == :letter and unicode.is_upper(c)
 }
 
 fn Row.is_lower(self, at: Int) -> Bool {
-  @chars.get(at) is some(c) and class_of(c) == :letter and not unicode.is_upper(c)
+  @chars.get(at) is some(c) and @class(at) == :letter and not unicode.is_upper(c)
 }
 
 fn Row.text(self, unit: Unit) -> Text { Text.from_chars(@chars[unit.from..unit.to]) }
@@ -147,7 +156,7 @@ fn Row.text(self, unit: Unit) -> Text { Text.from_chars(@chars[unit.from..unit.t
 fn Row.matches(self, clause: Clause, run: [Unit]) -> Bool {
   last = run[run.size - 1]
   (from, to) = (run[0].from, last.to)
-  is_blank = run.size == 1 and class_of(@chars[from]) == :blank
+  is_blank = run.size == 1 and @class(from) == :blank
   is_target = match clause.target {
     :written(snippets) => snippets.has(@text(Unit { from, to })) and last.from < last.to
     :capitals => from == to
@@ -194,7 +203,7 @@ fn width(indent: [Char]) -> Int {
 fn Row.is_beside(self, neighbor: Neighbor, touching: Int, step: Int) -> Bool {
   var at = touching
   while @chars.get(at) is some(' ' | '\t') { at += step }
-  class = @chars.get(at).map(c => class_of(c))
+  class = @chars.get(at).map(_ => @class(at))
   match neighbor {
     :anything => true
     :edge => class is none
@@ -221,7 +230,7 @@ fn Row.words(self, unit: Unit) -> List<Text> {
     return if is_all_caps { ["all", "caps"] } else { ["cap"] }
   }
 
-  match class_of(@chars[unit.from]) {
+  match @class(unit.from) {
     :symbol => full_name(@chars[unit.from])
     :letter | :digit => [unicode.lower(@text(unit))]
     :blank if @is_pause(unit) => []
@@ -232,7 +241,7 @@ fn Row.words(self, unit: Unit) -> List<Text> {
 
 fn Row.is_pause(self, unit: Unit) -> Bool {
   if @text(unit) != " " or unit.from == 0 or unit.to == @chars.size { return false }
-  is_by_symbol = @chars[unit.from - 1..unit.to + 1].any(c => class_of(c) == :symbol)
+  is_by_symbol = @class(unit.from - 1) == :symbol or @class(unit.to) == :symbol
   not (@quoted[unit.from] and is_by_symbol)
 }
 
@@ -255,7 +264,7 @@ fn Row.words_by(self, effect: Effect, run: [Unit]) -> List<Text> {
 
 fn Row.short_words(self, unit: Unit) -> List<Text> {
   if unit.from == unit.to { return ["cap"] }
-  match class_of(@chars[unit.from]) {
+  match @class(unit.from) {
     :symbol => short_name(@chars[unit.from])
     :letter => ["{unicode.lower(@text(unit)).first_chars(4)}"]
     :digit => [@text(unit)]

@@ -1,5 +1,5 @@
 // Finds what sits inside quotes, without knowing which language the code is in.
-import ./symbols { class_of }
+import ./symbols { class_of, is_mark }
 
 // These are the letters that Python, Rust and C put right before a string.
 const prefixes: List<Text> = ["b", "br", "f", "fr", "l", "r", "rb", "rf", "u"]
@@ -34,6 +34,7 @@ fn is_apostrophe(chars: [Char], at: Int) -> Bool {
   if chars[at] != '\'' { return false }
   var start = at
   while start > 0 and class_of(chars[start - 1]) == :letter { start -= 1 }
+  while start < at and is_mark(chars[start]) { start += 1 }
   start < at and not prefixes.has(Text.from_chars(chars[start..at]).lower_ascii())
 }
 

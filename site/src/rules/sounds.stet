@@ -17,7 +17,7 @@ pub spec fn word_by_word(words: [Text]) -> [u8] {
 
 fn sound_of_word(word: Str) -> Text {
   spelled = one_spelling(unicode.lower(word))
-  stands_alone = spelled.char_count() < 2 or spelled[0].is_digit()
+  stands_alone = spelled.char_count() < 2 or unicode.is_digit(spelled.char_list()[0])
   if stands_alone { " {spelled} " } else { spelled }
 }
 

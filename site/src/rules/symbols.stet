@@ -11,6 +11,9 @@ pub fn class_of(c: Char) -> Class {
     '0'..='9' => :digit
     ' ' | '\t' => :blank
     '\u{0}'..='\u{7f}' => :symbol
+    '\u{20d0}'..='\u{20ff}' => :symbol  // These marks are arrows, rings and strokes, not accents.
+    _ if unicode.mark_category(c) is some(:enclosing_mark) => :symbol
+    _ if unicode.is_digit(c) => :digit
     _ if unicode.is_word_char(c) and not unicode.is_default_ignorable(c) => :letter
     else => :symbol
   }
@@ -22,9 +25,10 @@ pub fn is_mark(c: Char) -> Bool { unicode.mark_category(c) is not none }
 pub spec fn is_symbol_at(chars: [Char], at: Int) -> Bool {
   require 0 <= at < chars.size
 
-  class_of(chars[at]) == :symbol or (class_of(chars[at]) == :letter and not any base in 0..=at {
-    not is_mark(chars[base]) and every i in base..=at { class_of(chars[i]) == :letter }
-  })
+  class_of(chars[at]) == :symbol
+    or (class_of(chars[at]) == :letter and not any base in 0..=at {
+      not is_mark(chars[base]) and every i in base..=at { class_of(chars[i]) == :letter }
+    })
 }
 
 // The words for a symbol that no clause covers.

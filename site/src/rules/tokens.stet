@@ -1,6 +1,6 @@
 // Splits a line into tokens, which are the smallest things that a clause can speak for.
 import unicode
-import ./symbols { class_of, full_name, is_symbol_at }
+import ./symbols { class_of, full_name, is_mark, is_symbol_at }
 
 // A name is split into its parts, so `userId` is the name `user`, a capital and the name `Id`.
 pub type Kind = symbol(Char) | name | number | capital | spaces | indent
@@ -36,7 +36,7 @@ pub fn tokenize(chars: [Char], is_quoted: [Bool]) -> List<Token> {
     written = Text.from_chars(chars[at..end])
     words = match kind {
       :symbol(symbol) => full_name(symbol)
-      :spaces if is_pause(chars, at, end, is_quoted[at]) => []
+      :spaces if is_pause(chars, at, end, is_quoted[at], tokens.last()?.kind) => []
       :spaces | :indent => blank_words(chars[at..end])
       else => [unicode.lower(written)]
     }
@@ -56,6 +56,7 @@ fn next_span(chars: [Char], at: Int) -> (Kind, Int) {
 
   match class_of(chars[at]) {
     :symbol => (:symbol(chars[at]), at + 1)
+    :letter if is_mark(chars[at]) => (:symbol(chars[at]), at + 1)
     :letter => (:name, name_end(chars, at))
     :digit => (:number, run_end(chars, at))
     :blank => (if at == 0 { :indent } else { :spaces }, run_end(chars, at))
@@ -91,9 +92,10 @@ fn are_alike(a: Char, b: Char) -> Bool {
 
 // One space between two things is only the gap between their words. Inside quotes it's part of the
 // data, so there it's spoken unless it has a letter or a digit on each side.
-fn is_pause(chars: [Char], at: Int, end: Int, is_quoted: Bool) -> Bool {
+fn is_pause(chars: [Char], at: Int, end: Int, is_quoted: Bool, previous: Kind?) -> Bool {
   if chars[at..end] != [' '] or end == chars.size { return false }
-  not is_quoted or (class_of(chars[at - 1]) != :symbol and class_of(chars[end]) != :symbol)
+  not is_quoted
+    or (previous is some(:name | :number) and next_span(chars, end).0 is :name | :number)
 }
 
 // Counts each run of spaces or of tabs, as in "tab 2 spaces".
