@@ -45,4 +45,10 @@ test "a difference is spelled out in words" {
     == "Line 1 has “left paren right paren”, but line 2 has “left bracket”."
 }
 
+test "different things that sound the same are spelled, and aren't said to have moved" {
+  expect difference("a + b\na plus b") == "Line 1 has “plus”, but line 2 has “p l u s”."
+  expect difference("sum\nsome") == "Line 1 has “s u m”, but line 2 has “s o m e”."
+  expect difference("K\n\u{212a}") == "Line 1 has “cap k”, but line 2 has “character 212a”."
+}
+
 expect lines_phrase([2]) == "Line 3" and lines_phrase([2, 4, 8]) == "Lines 3, 5 and 9"
