@@ -1,5 +1,6 @@
 import ./findings { explain }
 import ./helpers { clause, say, snippets }
+import ./sounds
 
 test "a clause is described with no symbols" {
   expect clause_sentence(clause("=> -> plus", say("to")))
@@ -49,6 +50,57 @@ test "different things that sound the same are spelled, and aren't said to have 
   expect difference("a + b\na plus b") == "Line 1 has “plus”, but line 2 has “p l u s”."
   expect difference("sum\nsome") == "Line 1 has “s u m”, but line 2 has “s o m e”."
   expect difference("K\n\u{212a}") == "Line 1 has “cap k”, but line 2 has “character 212a”."
+}
+
+// Whether deleting some of the whole's characters leaves the part.
+fn is_within(part: Str, whole: Str) -> Bool {
+  var rest = part
+  for c in whole.chars { rest = rest.strip_prefix("{c}") else rest }
+  rest.is_empty()
+}
+
+fn heard(phrase: Str) -> Text {
+  words = phrase.replace("“", "").replace("”", "").replace(".", "")
+  sounds.sound_of(words.words().list().map(word => "{word}"))
+}
+
+fn is_true_and_audible(sentence: Str, first: Str, second: Str) -> Bool {
+  if sentence.ends_with("line 1 has nothing.") { return is_within(first, second) }
+  if sentence.ends_with("line 2 has nothing.") { return is_within(second, first) }
+  if sentence.ends_with("in different places.") {
+    return first.char_list().sorted() == second.char_list().sorted()
+  }
+
+  (one, some(other)) =
+    sentence["Line 1 has ".size..].cut_text(", but line 2 has ") else return false
+  heard(one) != heard(other)
+}
+
+test "for every pair of short lines that sound alike, the difference is true and can be heard" {
+  set_time_limit(120s)
+  clauses: List<Clause> = each(
+    [],
+    [clause("+ ++", :shorten), Clause { target: :capitals, effect: :silence }],
+    [clause("+ ++", :silence), Clause { target: :spaces, effect: :silence }],
+  )
+  parts = "| |+|plus|space|4|for|k|K|\u{212a}|é|e\u{301}".split('|').list()
+  lines = Set.of(parts.flat_map(a => parts.flat_map(b => parts.map(c => "({a}{b}{c}")))).keys()
+  var wrong = List<Text>()
+  for clash in Review(split_lines(lines.join("\n")), clauses).clashes {
+    alike = clash.spellings.keys()
+    for at, first in alike {
+      for second in alike[..at] {
+        review = Review(split_lines("{first}\n{second}"), clauses)
+        spellings = explain(review.clashes[0], review.readings).spellings
+        sentence = difference_sentence(spellings[0], spellings[1])
+        if not is_true_and_audible(sentence, first, second) {
+          wrong.push("{first} | {second}: {sentence}")
+        }
+      }
+    }
+  }
+
+  expect wrong == []
 }
 
 expect lines_phrase([2]) == "Line 3" and lines_phrase([2, 4, 8]) == "Lines 3, 5 and 9"
