@@ -69,6 +69,7 @@ The brief leaves these open, so they were decided here.
 - "The line above" skips blank lines, and a tab stop is four columns.
 - Lines are also reported if they differ only by some English homophones ("for" and "4"), or in where
   their words break ("file name" and "filename"). That's a rough guess at what a voice does.
+- Where two lines differ by things that sound the same, those are spelled out, as in "s u m".
 - Quotes are found without knowing the language. Marks pair up within a line, or across lines for
   backticks and triple quotes. Comments and regular expressions aren't recognized.
 - Browser tabs share the clauses. If one rewrites or deletes a clause that another is editing, the edit

@@ -5,6 +5,8 @@ import ./findings { Spelling }
 import ./lines { split_lines }
 import ./reading { Piece }
 import ./review { Review, Usage }
+import ./sounds { sound_of }
+import ./symbols { spelling_name }
 
 pub const no_clause_sentence =
   "No clause is responsible. These sound alike even with every clause turned off."
@@ -113,26 +115,42 @@ pub fn piece_sentence(piece: Piece) -> Text {
 // Says what each of two spellings has that the other lacks.
 pub fn difference_sentence(first: Spelling, other: Spelling) -> Text {
   (a, b) = (first.lines[0] + 1, other.lines[0] + 1)
-  only_first = runs_phrase(first, other.differences.map(difference => difference.first))
-  only_other = runs_phrase(other, other.differences.map(difference => difference.other))
-  if only_other.is_empty() {
+  in_first = runs(first, other.differences.map(difference => difference.first))
+  in_other = runs(other, other.differences.map(difference => difference.other))
+  (only_first, only_other) = (runs_phrase(in_first), runs_phrase(in_other))
+  if in_other.is_empty() {
     return "Line {a} has {only_first} where line {b} has nothing."
   }
 
-  if only_first.is_empty() {
+  if in_first.is_empty() {
     return "Line {b} has {only_other} where line {a} has nothing."
   }
 
-  if only_first == only_other {
+  if written(in_first.flatten()) == written(in_other.flatten()) {
     return "Lines {a} and {b} have {only_first} in different places."
+  }
+
+  if full_sound(in_first.flatten()) == full_sound(in_other.flatten()) {
+    return "Line {a} has {spelled_out(in_first)}, but line {b} has {spelled_out(in_other)}."
   }
 
   "Line {a} has {only_first}, but line {b} has {only_other}."
 }
 
-fn runs_phrase(spelling: Spelling, runs: [List<Int>]) -> Text {
-  filled = runs.filter(run => not run.is_empty())
-  listed(filled.map(run => pieces_phrase(run.map(at => spelling.reading.pieces[at]))), "and")
+fn runs(spelling: Spelling, positions: [List<Int>]) -> List<List<Piece>> {
+  positions.filter(run => not run.is_empty()).map(run => run.map(at => spelling.reading.pieces[at]))
+}
+
+fn written(pieces: [Piece]) -> Text { pieces.map(piece => piece.written()).join("") }
+
+fn full_sound(pieces: [Piece]) -> Text { sound_of(pieces.flat_map(piece => piece.full_words())) }
+
+fn runs_phrase(found: [List<Piece>]) -> Text { listed(found.map(run => pieces_phrase(run)), "and") }
+
+// This is how “sum” is told from “some” by ear, or the name “plus” from the symbol.
+fn spelled_out(found: [List<Piece>]) -> Text {
+  texts = found.map(run => written(run)).filter(text => not text.is_empty())
+  listed(texts.map(text => quoted(text.char_list().flat_map(spelling_name))), "and")
 }
 
 // Only a lone space has no words of its own.

@@ -1,6 +1,5 @@
 import ./findings { explain }
 import ./helpers { clause, say, snippets }
-import ./sounds
 
 test "a clause is described with no symbols" {
   expect clause_sentence(clause("=> -> plus", say("to")))
@@ -61,7 +60,7 @@ fn is_within(part: Str, whole: Str) -> Bool {
 
 fn heard(phrase: Str) -> Text {
   words = phrase.replace("“", "").replace("”", "").replace(".", "")
-  sounds.sound_of(words.words().list().map(word => "{word}"))
+  sound_of(words.words().list().map(word => "{word}"))
 }
 
 fn is_true_and_audible(sentence: Str, first: Str, second: Str) -> Bool {

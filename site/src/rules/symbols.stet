@@ -47,6 +47,19 @@ pub fn short_name(symbol: Char) -> List<Text> {
   if words.is_empty() { ["symbol"] } else { words }
 }
 
+// The words for any character when a text is spelled out. A letter outside ASCII goes by its code,
+// since it may look and sound just like another.
+pub fn spelling_name(c: Char) -> List<Text> {
+  match c {
+    'a'..='z' | '0'..='9' => ["{c}"]
+    'A'..='Z' => ["cap", "{unicode.lower_char(c)}"]
+    ' ' => ["space"]
+    '\t' => ["tab"]
+    _ if class_of(c) == :symbol => full_name(c)
+    else => ["character", Int(u32(c)).hex(4)]
+  }
+}
+
 fn split(name: Str) -> List<Text> { name.words().list().map(word => "{word}") }
 
 // Each row has the full name and then the short one.
