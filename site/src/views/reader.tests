@@ -49,6 +49,12 @@ test "End reaches the last of many lines, and the cursor stays in code that shri
   expect tab.texts(current) == ["Line 2: b."] and tab.count(css("#piece span")) == 0
 }
 
+test "her line is still there when she comes back from the sound-alikes" {
+  tab = open_with(List.filled_by(300, n => "x + {n}").join("\n"), [])
+  for key in ["alt+r", "end", "alt+a", "alt+r"] { tab.press(key) }
+  expect tab.texts(css("[aria-selected=true] .spoken")) == ["Line 300: x plus 299."]
+}
+
 test "a very long line is read whole, and drawn where the cursor is" {
   tab = open_with("{"a;".repeat(5000)}z", [clause(";", :silence)])
   expect spoken(tab) == ["Line 1: {"a ".repeat(5000)}z."] and tab.count(css(".piece")) == 300
