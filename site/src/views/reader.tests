@@ -1,4 +1,5 @@
-import test_tabs { css }
+import random
+import test_tabs { BrowserTab, css }
 import ../helpers { FakeVoice, announced, open_with, spoken }
 import ../rules/helpers as rules { clause, say }
 import ../voice { Voice }
@@ -53,6 +54,44 @@ test "her line is still there when she comes back from the sound-alikes" {
   tab = open_with(List.filled_by(300, n => "x + {n}").join("\n"), [])
   for key in ["alt+r", "end", "alt+a", "alt+r"] { tab.press(key) }
   expect tab.texts(css("[aria-selected=true] .spoken")) == ["Line 300: x plus 299."]
+}
+
+fn expect_cursor_in_view(tab: BrowserTab) {
+  cursor = if tab.count(css("#piece span")) == 1 {
+    ".is-current"
+  } else {
+    ".line[aria-selected=true]"
+  }
+
+  (list, box) = (tab.bounding_box("Spoken lines"), tab.bounding_box(css(cursor)))
+  in_view = min(list.y + list.height, box.y + box.height) - max(list.y, box.y)
+  expect in_view >= 40.0
+}
+
+test "after any key, her line or piece is in view, wherever the list was scrolled to" {
+  set_time_limit(120s)
+  lines = List.filled_by(200, n => "f({n});".repeat(if n % 199 == 0 { 55 } else { 1 }))
+  tab = open_with(lines.join("\n"), [])
+  tab.press("alt+r")
+  moves = [
+    "home", "end", "up", "down", "left", "right", "enter escape", "alt+a alt+r", "shift+tab tab",
+  ]
+  var dice = random.new(u64(each(0..3)))
+  for _ in 0..15 {
+    if dice.below(3) == 0 {
+      tab.scroll_by("Spoken lines", 0, [-4000.0, 4000.0][dice.below(2)])
+    }
+
+    for key in moves[dice.below(moves.size)].words() { tab.press(key) }
+    expect_cursor_in_view(tab)
+  }
+}
+
+test "a click picks the line that's under it, however far that is from the cursor" {
+  tab = open_with(List.filled_by(300, n => "x + {n}").join("\n"), [])
+  tab.scroll_by("Spoken lines", 0, 100_000)
+  tab.click(css("#line-298"))
+  expect tab.texts(css("[aria-selected=true] .spoken")) == ["Line 299: x plus 298."]
 }
 
 test "a very long line is read whole, and drawn where the cursor is" {
