@@ -23,7 +23,12 @@ pub live piece: Piece? = @piece_at.map(at => @pieces[at])
 pub fn go_to(to_line: Size, to_piece: Size?) {
   @chosen_line = to_line
   @chosen_piece = to_piece
-  Window.reveal_row("reading", "{to_line}")
+}
+
+// Only the lines near those in view are drawn, so a screen reader needs this as much as the eye does.
+pub fn bring_into_view() {
+  Window.reveal_row("reading", "{@line}")
+  if @piece is not none { Window.scroll_into_view("current-piece") }
 }
 
 pub fn move_by_line(move: Move) {

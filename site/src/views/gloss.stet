@@ -15,6 +15,7 @@ pub view Gloss(reading: Reading, current: Size?, on.pick: Size) {
       piece = reading.pieces[at]
       if piece.is_pause() { continue }
       <span
+        id={if current == at { "current-piece" } else { none }}
         class="piece"
         role="presentation"
         class.is-changed={piece.clause is not none}

@@ -27,6 +27,7 @@ pub view Reader() {
       aria-describedby="lines-hint"
       aria-activedescendant="line-{cursor.line}"
       on.keydown={press(event)}
+      on.focus={arrive()}
     >
       for at, reading in workspace.outcome.readings key at row_height 54 {
         <Row at={at} reading={reading} twin={@twins.get(at)}/>
@@ -38,6 +39,11 @@ pub view Reader() {
       "Space plays the line, Shift+Space plays it in full, and Escape stops."
     </p>
   </div>
+}
+
+// A click gives the list the focus too, and then it mustn't move under the pointer.
+fn arrive() {
+  if not Window.find("#reading:focus-visible", "id").is_empty() { cursor.bring_into_view() }
 }
 
 fn press(event: KeyEvent) {
@@ -56,6 +62,7 @@ fn press(event: KeyEvent) {
     }
   }
 
+  cursor.bring_into_view()
   event.prevent_default()
 }
 
