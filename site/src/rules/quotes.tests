@@ -16,6 +16,11 @@ test "an apostrophe or a mark that's never closed opens nothing" {
   expect masked("f'a' + rb'c'") == "f'#' + rb'#'"
 }
 
+test "a long line of escaped JSON that was cut from its string doesn't take long" {
+  code = `\"id\":1,`.repeat(50_000)
+  expect not find_quoted(code.char_list()).has(true)
+}
+
 test "backticks and triple quotes go on over several lines" {
   expect masked("`a\nb`;") == "`###`;"
   expect masked("'''a\n'b'\n''';") == "'''######''';"
