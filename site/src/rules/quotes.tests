@@ -21,6 +21,15 @@ test "a long line of escaped JSON that was cut from its string doesn't take long
   expect not find_quoted(code.char_list()).has(true)
 }
 
+// A search that grew with the square of the size would run out of steps.
+test "no pattern of marks and escapes takes long" {
+  parts: List<Text> = ["\\", "\"", "'", "`", "'''", "a", "\n"]
+  for pattern in parts.flat_map(a => parts.flat_map(b => parts.map(c => "{a}{b}{c}"))) {
+    chars = pattern.repeat(20_000).char_list()
+    expect find_quoted(chars).size == chars.size
+  }
+}
+
 test "backticks and triple quotes go on over several lines" {
   expect masked("`a\nb`;") == "`###`;"
   expect masked("'''a\n'b'\n''';") == "'''######''';"
