@@ -4,6 +4,7 @@ import unicode
 import ./clauses { Clause, Effect, Neighbor }
 import ./generated
 import ./helpers { read_all }
+import ./quotes { find_quoted }
 import ./sounds { sound_of }
 import ./symbols { Class, class_of, full_name, short_name }
 
@@ -285,4 +286,14 @@ test "every piece has the text, the words and the clause that the plain reader g
       clause: it.clause,
     }) == expected[at]
   }
+}
+
+test "the quotes in every short run of marks and escapes are those that the plain reader finds" {
+  parts: List<Text> = ["\\", "\"", "'", "'''", "a", "\n"]
+  var codes: List<Text> = [""]
+  for _ in 0..6 {
+    codes = codes.flat_map(code => parts.map(part => code + part))
+  }
+
+  for code in codes { expect find_quoted(code.char_list()) == quoted_chars(code) }
 }

@@ -10,13 +10,22 @@ data Mark { char: Char, size: Int }
 // outside, and a mark that's never closed opens nothing.
 pub fn find_quoted(chars: [Char]) -> List<Bool> {
   var is_quoted = List.filled(chars.size, false), at = 0
+
+  // Where the last search for each mark gave up. One that started before there would fail too.
+  var gave_up = Map<Mark, Int>()
   while at < chars.size {
-    if opening_mark(chars, at) is some(mark) and closing(chars, at + mark.size, mark) is some(end) {
-      is_quoted[at + mark.size..end].fill(true)
-      at = end + mark.size
-    } else {
-      at += 1
+    if opening_mark(chars, at) is some(mark) and at >= (gave_up.get(mark) else 0) {
+      end = quote_end(chars, at + mark.size, mark)
+      if mark.is_at(chars, end) {
+        is_quoted[at + mark.size..end].fill(true)
+        at = end + mark.size
+        continue
+      }
+
+      gave_up[mark] = end
     }
+
+    at += 1
   }
 
   is_quoted
@@ -38,16 +47,16 @@ fn is_apostrophe(chars: [Char], at: Int) -> Bool {
   start < at and not prefixes.has(Text.from_chars(chars[start..at]).lower_ascii())
 }
 
-fn closing(chars: [Char], from: Int, mark: Mark) -> Int? {
+// Returns where the closing mark is, or else where it's too late for one.
+fn quote_end(chars: [Char], from: Int, mark: Mark) -> Int {
   spans_lines = mark.size == 3 or mark.char == '`'
   var at = from
   while at < chars.size {
-    if mark.is_at(chars, at) { return at }
-    if chars[at] == '\n' and not spans_lines { break }
+    if mark.is_at(chars, at) or (chars[at] == '\n' and not spans_lines) { break }
     at += if chars[at] == '\\' { 2 } else { 1 }
   }
 
-  none
+  at
 }
 
 fn Mark.is_at(self, chars: [Char], at: Int) -> Bool {
