@@ -16,6 +16,11 @@ test "an apostrophe or a mark that's never closed opens nothing" {
   expect masked("f'a' + rb'c'") == "f'#' + rb'#'"
 }
 
+test "two of Rust's lifetimes don't make a string" {
+  code = "fn first<'a>(items: &'a [Item]) -> Option<&'a Item>"
+  expect masked(code) == code
+}
+
 test "a long line of escaped JSON that was cut from its string doesn't take long" {
   code = `\"id\":1,`.repeat(50_000)
   expect not find_quoted(code.char_list()).has(true)
