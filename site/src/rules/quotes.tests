@@ -21,6 +21,17 @@ test "two of Rust's lifetimes don't make a string" {
   expect masked(code) == code
 }
 
+test "a bit of code has the same quotes, whichever others share its line" {
+  bits: List<(Text, Text)> = [
+    ("f<'a>", "f<'a>"), ("x: &'a T", "x: &'a T"), ("&'static str", "&'static str"),
+    ("c == 'x'", "c == '#'"), ("c<'z'", "c<'#'"), ("'a&'", "'##'"), ("s<'a b'", "s<'###'"),
+    ("f<'a, 'b>(&'b T)", "f<'a, 'b>(&'b T)"), (`"a"`, `"#"`),
+  ]
+  for (a, b, c) in bits.flat_map(a => bits.flat_map(b => bits.map(c => (a, b, c)))) {
+    expect masked("{a.0}, {b.0}, {c.0}") == "{a.1}, {b.1}, {c.1}"
+  }
+}
+
 test "a long line of escaped JSON that was cut from its string doesn't take long" {
   code = `\"id\":1,`.repeat(50_000)
   expect not find_quoted(code.char_list()).has(true)
