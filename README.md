@@ -71,7 +71,9 @@ The brief leaves these open, so they were decided here.
   their words break ("file name" and "filename"). That's a rough guess at what a voice does.
 - Where two lines differ by things that sound the same, those are spelled out, as in "s u m".
 - Quotes are found without knowing the language. Marks pair up within a line, or across lines for
-  backticks and triple quotes. Comments and regular expressions aren't recognized.
+  backticks and triple quotes. Comments and regular expressions aren't recognized, so a stray backtick in
+  one swaps inside and outside from there on. Rust's lifetimes are guessed at, and one can still pair up
+  with a literal such as `'('` later in its line.
 - Browser tabs share the clauses. If one rewrites or deletes a clause that another is editing, the edit
   is saved as a new clause.
 - Each tab has its own code until it's closed. A new tab starts with the last that was changed.

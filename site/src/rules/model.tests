@@ -48,6 +48,7 @@ pub fn sound_alikes(code: Str, clauses: [Clause]) -> List<List<Written>> {
     .filter(set => set.size > 1)
 }
 
+// It knows nothing of lifetimes, which need a `&` or a `<`. quotes.tests has those.
 fn quoted_chars(code: Str) -> List<Bool> {
   chars = code.char_list()
   var quoted = List<Bool>()

@@ -16,7 +16,7 @@ pub fn find_quoted(chars: [Char]) -> List<Bool> {
   while at < chars.size {
     if opening_mark(chars, at) is some(mark) and at >= (gave_up.get(mark) else 0) {
       end = quote_end(chars, at + mark.size, mark)
-      if mark.is_at(chars, end) {
+      if mark.is_at(chars, end) and not has_lifetime(chars, [at, end]) {
         is_quoted[at + mark.size..end].fill(true)
         at = end + mark.size
         continue
@@ -45,6 +45,12 @@ fn is_apostrophe(chars: [Char], at: Int) -> Bool {
   while start > 0 and class_of(chars[start - 1]) == :letter { start -= 1 }
   while start < at and is_mark(chars[start]) { start += 1 }
   start < at and not prefixes.has(Text.from_chars(chars[start..at]).lower_ascii())
+}
+
+// Rust's `<'a>` opens nothing that `&'a` could close. A real string hardly ever runs into a name.
+fn has_lifetime(chars: [Char], marks: [Int]) -> Bool {
+  marks.all(at => chars[at] == '\'' and chars.get(at + 1) is some(c) and class_of(c) == :letter)
+    and marks.any(at => chars.get(at - 1) is some('&' | '<'))
 }
 
 // Returns where the closing mark is, or else where it's too late for one.
