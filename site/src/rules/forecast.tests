@@ -23,6 +23,11 @@ test "a clause that always loses is told so" {
     == ["Applies nowhere in this code.", "Wherever it matches, a longer or a later clause wins."]
 }
 
+test "a clause that loses to one further left isn't told to be longer or later" {
+  expect forecast("a ==> b", [clause("==", :silence)], clause("=>", :shorten)).notes[1]
+    == "Wherever it matches, another clause wins by starting further left."
+}
+
 test "a clause that's turned off is tried as if it were on" {
   off = Clause { ..clause(";", :silence), id: 1, is_on: false }
   expect forecast("a;", [off], off).notes[..2] == [
