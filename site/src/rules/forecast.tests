@@ -1,6 +1,7 @@
 import ./generated
 import ./helpers { clause, numbers_in, read_all }
 import ./lines { split_lines }
+import ./model
 
 fn forecast(code: Str, clauses: [Clause], added: Clause) -> Forecast {
   lines = split_lines(code)
@@ -26,6 +27,43 @@ test "a clause that always loses is told so" {
 test "a clause that loses to one further left isn't told to be longer or later" {
   expect forecast("a ==> b", [clause("==", :silence)], clause("=>", :shorten)).notes[1]
     == "Wherever it matches, another clause wins by starting further left."
+}
+
+// Where each stretch starts and ends. A capital has no text, but takes a place before its name.
+fn spans(line: [model.Said]) -> List<(Int, Int)> {
+  var found = List<(Int, Int)>(), at = 0
+  for said in line {
+    end = if said.written.is_empty() { at + 1 } else { at - at % 2 + 2 * said.written.size }
+    found.push((at, end))
+    at = end
+  }
+
+  found
+}
+
+test "a clause that always loses is given just the reasons that it loses for" (seed: u64) {
+  (code, clauses) = generated.sample(seed)
+  book = Rulebook(clauses)
+  (lines, read) = (split_lines(code), model.read_aloud(code, clauses))
+  for position, loser in book.clauses {
+    if not loser.is_on or read.flatten().any(said => said.clause == position) { continue }
+    var reasons = Set<Text>()
+    for line, alone in model.read_aloud(code, [loser]) {
+      for at, (from, to) in spans(alone) {
+        if alone[at].clause is none { continue }
+        (start, end) =
+          spans(read[line]).first_where(it => it.1 > from) else panic("nothing is there")
+        reasons.add(
+          if start < from { "further left" } else if end > to { "longer" } else { "later" }
+        )
+      }
+    }
+
+    note = foresee(loser, book, lines, Review(lines, clauses)).notes[1]
+    for reason in ["further left", "longer", "later"] {
+      expect note.contains(reason) == reasons.has(reason)
+    }
+  }
 }
 
 test "a clause that's turned off is tried as if it were on" {
