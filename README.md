@@ -91,9 +91,9 @@ site/src/rules/.
 - A clause never reaches a symbol, a name or a number that wasn't typed into it.
 - A symbol that no clause matches is spoken by its full name, which has at least one word. Which
   characters are symbols, and what they're called, are only tested.
-- The clause that covers more wins, and then the later one. Rename gives exactly its words, Silence none,
-  Speak in full the full ones, and Shorten a symbol's short name and all of a number. How it shortens
-  names, capitals and blanks is only tested.
+- Of the clauses that match from one place, the one that covers more wins, and then the later one. Rename
+  gives exactly its words, Silence none, Speak in full the full ones, and Shorten a symbol's short name
+  and all of a number. How it shortens names, capitals and blanks is only tested.
 - Nothing that has words loses them all, except by a Silence clause that's turned on.
 
 **Words saved** (review)

@@ -2,6 +2,7 @@
 import ./clashes { Clash }
 import ./clauses { Clause }
 import ./lines { Line }
+import ./reading { Reading }
 import ./review { Review, Usage }
 import ./rulebook { Rulebook }
 import ./sentences { lines_phrase, summary, usage_sentence, wording }
@@ -25,12 +26,47 @@ pub fn foresee(clause: Clause, book: Rulebook, lines: [Line], now: Review) -> Fo
   if then.readings.find_where(it => it.pieces.any(piece => piece.clause == position))
       is some(line) {
     notes.push("Line {line + 1} would be: {wording(then.readings[line].words())}.")
-  } else if Review(lines, [trial.clauses[position]]).usage().has(0) {
-    notes.push("Wherever it matches, a longer or a later clause wins.")
+  } else {
+    ways = ways_beaten(Review(lines, [trial.clauses[position]]), then)
+    if not ways.is_empty() {
+      notes.push("Wherever it matches, another clause wins by {ways.join(" or ")}.")
+    }
   }
 
   notes.push("In all: {summary(then)}")
   Forecast { notes, warnings: warnings(then.clashes.filter_map(clash => new_pair(clash, now))) }
+}
+
+// `alone` is the review with just this clause, which wins nowhere among the others.
+fn ways_beaten(alone: Review, among_others: Review) -> List<Text> {
+  var ways = Set<Text>()
+  for line, reading in alone.readings {
+    winners = piece_spans(among_others.readings[line])
+    var at = 0
+    for piece in reading.pieces {
+      if piece.clause is not none {
+        ways.add(match winners[at] {
+          (start, _) if start < at => "starting further left"
+          (_, end) if end > at + piece.tokens.size => "being longer"
+          else => "coming later in the list"
+        })
+      }
+
+      at += piece.tokens.size
+    }
+  }
+
+  ways.keys()
+}
+
+// For each of a line's tokens, returns where its piece starts and ends.
+fn piece_spans(reading: Reading) -> List<(Int, Int)> {
+  var found = List<(Int, Int)>()
+  for piece in reading.pieces {
+    found += List.filled(piece.tokens.size, (found.size, found.size + piece.tokens.size))
+  }
+
+  found
 }
 
 fn warnings(pairs: [List<Int>]) -> List<Text> {

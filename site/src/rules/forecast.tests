@@ -20,8 +20,10 @@ test "warnings past the third are counted" {
 }
 
 test "a clause that always loses is told so" {
-  expect forecast("a == b", [clause("==", :shorten)], clause("=", :silence)).notes[..2]
-    == ["Applies nowhere in this code.", "Wherever it matches, a longer or a later clause wins."]
+  expect forecast("a == b", [clause("==", :shorten)], clause("=", :silence)).notes[..2] == [
+    "Applies nowhere in this code.",
+    "Wherever it matches, another clause wins by being longer or starting further left.",
+  ]
 }
 
 test "a clause that loses to one further left isn't told to be longer or later" {

@@ -56,7 +56,7 @@ pub view ClauseList() {
         }
       </Sortable>
       <p class="hint">
-        "Where two clauses match, the one that covers more wins, and then the later one."
+        "A line is read from the left. Where two clauses match, the one that covers more wins, and then the later one."
       </p>
     }
     <BookButtons/>
