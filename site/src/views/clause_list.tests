@@ -40,6 +40,13 @@ test "deleting keeps the focus nearby, and can be undone and redone" {
   expect sentences(tab) == ["1. Say “of” for left paren."]
 }
 
+test "the focus isn't lost when Undo takes away the clause that has it" {
+  tab = open_with("a", [])
+  tab.click("Restore starters")
+  tab.press_in("Use clause 7", "ctrl+z")
+  expect tab.count(css("[aria-labelledby=clauses-heading]:focus-within")) == 1
+}
+
 test "Undo can't erase what another tab did" {
   tab = open()
   tab.click("Use clause 1")
