@@ -197,3 +197,21 @@ test "the sound-alikes are paged through, and each page starts at its top" {
     expect tab.count(css(".finding")) == count and tab.is_focused(css("#alikes"))
   }
 }
+
+test "the focus stays in its part of the page, whichever control Undo takes away" {
+  set_time_limit(120s)
+  tab = open_with("a;\na\n<=", [])
+  use(tab, "Restore starters")
+  (keys, control, part) = each(
+    ("alt+l", "Move Silence capitals.", "clauses"),
+    ("alt+l", "Edit clause 1", "clauses"),
+    ("alt+r left", "Edit that clause", "results"),
+    ("alt+a", "Tell lines 1 and 2 apart", "results"),
+    ("alt+a", "Turn off clause 1", "results"),
+    ("alt+w", "New clause for less than equals", "results"),
+  )
+  press_all(tab, keys)
+  use(tab, control, keys: "ctrl+z")
+  expect not tab.is_visible(control)
+  expect tab.count(css("[aria-labelledby={part}-heading]:focus-within")) == 1
+}
