@@ -12,7 +12,8 @@ import ./editor
 pub view ClauseList() {
   live usage = workspace.outcome.usage()
 
-  <section class="stack" aria-labelledby="clauses-heading">
+  // This gets the focus if Undo or another tab takes away the clause that has it.
+  <section class="stack" aria-labelledby="clauses-heading" tabindex="-1">
     <div class="row">
       <h2 id="clauses-heading" tabindex="-1">"Clauses"</h2>
       // These are never `disabled`, which would drop the focus at the last step.

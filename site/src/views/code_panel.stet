@@ -7,7 +7,8 @@ import widgets/menus
 import ../rules/examples { Example }
 
 // A tab keeps its own code through a reload, and a new one starts with the last that was changed.
-pub var code: Text = Storage.get(:session, "code") else Storage.get(:local, "code") else Example.javascript.code
+pub var code: Text =
+  Storage.get(:session, "code") else Storage.get(:local, "code") else Example.javascript.code
 
 var is_saved = true
 

@@ -25,7 +25,8 @@ pub fn go_to(to_line: Size, to_piece: Size?) {
   @chosen_piece = to_piece
 }
 
-// Only the lines near those in view are drawn, so a screen reader needs this as much as the eye does.
+// Only the lines near those in view are drawn, so a screen reader needs this as much as the eye
+// does.
 pub fn bring_into_view() {
   Window.reveal_row("reading", "{@line}")
   if @piece is not none { Window.scroll_into_view("current-piece") }
