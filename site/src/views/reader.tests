@@ -116,3 +116,10 @@ test "she's told if the browser has no voice" with Voice = FakeVoice { is_there:
   tab.click("Play line 1")
   expect announced(tab, "This browser has no voice to play it with.")
 }
+
+test "Escape stops a line that its button played" with Voice = FakeVoice { is_there: true } {
+  tab = open_with("a", [])
+  tab.press_in("Play line 1", "enter")
+  tab.press("escape")
+  expect Voice.stop.calls.size == 2
+}
