@@ -1,5 +1,5 @@
 import random
-import test_tabs { BrowserTab, css }
+import test_tabs { BrowserTab, css, wait }
 import ../helpers { FakeVoice, announced, open_with, spoken }
 import ../rules/helpers as rules { clause, say }
 import ../voice { Voice }
@@ -122,4 +122,13 @@ test "Escape stops a line that its button played" with Voice = FakeVoice { is_th
   tab.press_in("Play line 1", "enter")
   tab.press("escape")
   expect Voice.stop.calls.size == 2
+}
+
+// A test's browser has no voices, so a line that isn't stopped waits for some, and then says so.
+test "however a line is played, Escape stops it, even before it starts" {
+  tab = open_with("a", [])
+  tab.press_in(each("Spoken lines", "Play line 1", "Play it in full"), "space")
+  tab.press("escape")
+  wait(1s)
+  expect tab.count(css(".toast")) == 0
 }
