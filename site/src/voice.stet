@@ -38,3 +38,9 @@ pub action play(words: List<Text>) {
     toasts.show("This browser has no voice to play it with.", kind: :warning)
   }
 }
+
+// A line that's still waiting for the voices to load is stopped too.
+pub fn stop() {
+  play.stop()
+  Voice.stop()
+}

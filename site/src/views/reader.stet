@@ -3,7 +3,7 @@ import icons { Icon }
 import widgets/list_keys
 import ../rules/reading { Reading }
 import ../rules/sentences { piece_sentence, wording }
-import ../voice { Voice }
+import ../voice
 import ../workspace
 import ./cursor
 import ./gloss { Gloss }
@@ -18,7 +18,7 @@ pub view Reader() {
     return
   }
 
-  <div class="stack reader">
+  <div class="stack reader" on.keydown.escape={voice.stop()}>
     <div
       id="reading"
       role="listbox"
@@ -57,7 +57,6 @@ fn press(event: KeyEvent) {
       "Enter" if cursor.piece is none => cursor.move_by_piece(:first)
       "Enter" => cursor.edit_clause()
       " " => play(in_full: event.shift)
-      "Escape" => Voice.stop()
       else => return
     }
   }
