@@ -12,6 +12,26 @@ It's written in Stet, whose pages are experimental. To run it, with Node 22.15 o
     stet prove          # proves the claims
     stet test           # runs the tests, which need Chromium
 
+## Questions for the owner
+
+Each of these can mislead her or lose her work, and no claim rules it out. The brief doesn't settle them.
+
+1. **Should a return to the margin be spoken?** Starter clause 7 silences indentation that hasn't changed,
+   and a line with none has nothing to say. So the first line after a top-level Python block sounds as if
+   it were still inside. That's reported only if the sample has the same line both ways, and no clause
+   can mend it. The reading could say "margin" there, for a word each time.
+2. **Should quotes be found by language?** Comments and regular expressions aren't recognized, so a stray
+   backtick in one swaps inside and outside up to the last backtick. A Rust lifetime can pair up with a
+   literal such as `'('` later in its line. She could be asked for the language.
+3. **How near is "alike"?** Identical words are always reported, and the rest is a guess. "some thing" and
+   "something" aren't reported, and nor are "x pos" and "xpos". A wider guess would raise more false alarms.
+4. **Is "responsible", as it's defined below, too wide?** If one clause silences both `()` and single
+   parentheses, it's listed for `f()!` and `f( )`, though only the clause for `!` hides anything. To list
+   just those that mend a set when they're turned off would leave some sets with none.
+5. **Should more be saved?** Delete all doesn't ask, and can't be undone after a reload or a change in
+   another tab. A reload loses a half-written clause, and closing a tab loses its code unless that was the
+   last to be changed. The page could keep the history, drafts and several samples.
+
 ## Using it
 
 Some of the starter clauses go too far on purpose, so there's something to find. F1 lists the keys,
@@ -28,7 +48,7 @@ and Ctrl+K finds a command. On a Mac, the Option shortcuts don't work inside a t
 
 Clauses can be turned off, reordered, undone, exported and imported. The export is this page's own
 JSON, and doesn't configure a screen reader. Import and Restore starters replace the whole list, and ask
-first if that would delete a clause of your own. Undo doesn't outlast a reload.
+first if that would delete a clause of your own.
 
 ## The rules that it keeps
 
@@ -68,12 +88,11 @@ The brief leaves these open, so they were decided here.
 - A blank line has no words, so a line that's silenced altogether sounds like it.
 - "The line above" skips blank lines, and a tab stop is four columns.
 - Lines are also reported if they differ only by some English homophones ("for" and "4"), or in where
-  their words break ("file name" and "filename"). That's a rough guess at what a voice does.
+  their words break ("file name" and "filename"). That's a rough guess at what a voice does, and it misses
+  a break beside a homophone or a single letter.
 - Where two lines differ by things that sound the same, those are spelled out, as in "s u m".
 - Quotes are found without knowing the language. Marks pair up within a line, or across lines for
-  backticks and triple quotes. Comments and regular expressions aren't recognized, so a stray backtick in
-  one swaps inside and outside from there on. Rust's lifetimes are guessed at, and one can still pair up
-  with a literal such as `'('` later in its line.
+  backticks and triple quotes. Apostrophes and Rust's lifetimes are guessed at.
 - Browser tabs share the clauses. If one rewrites or deletes a clause that another is editing, the edit
   is saved as a new clause.
 - Each tab has its own code until it's closed. A new tab starts with the last that was changed.
@@ -99,7 +118,8 @@ site/src/rules/.
 **Words saved** (review)
 
 - The words saved are the code's words in full, less those of the reading. The first doesn't depend on
-  the clauses, and nothing is saved if none is on.
+  the clauses, and nothing is saved if none is on. The full words of names, numbers and blanks are only
+  tested.
 - The percentage is rounded toward zero, and is 100 only if nothing is spoken.
 - Each clause's uses and savings are those of the pieces that it won.
 
@@ -129,7 +149,7 @@ site/src/rules/.
 **Editing** (rulebook)
 
 - Saving an edit replaces no clause but the one that was opened, whatever has happened to the others
-  since. That the editor saves by this rule is only tested.
+  since. Telling whether that one has changed, and that the editor saves by this rule, are only tested.
 
 ## What's only tested
 
@@ -144,8 +164,8 @@ imported.
   combination, for every pair of some short lines.
 - **The keyboard** (keyboard.tests) is tested with no clicks: Tab reaches every control on each tab and in
   the editor, help and repair dialogs, and the page's own buttons work by their keys. Import is only
-  followed as far as its button, since a test can't work the browser's file chooser. A notice's × is only
-  for the pointer, because it trapped Tab, and every notice goes by itself.
+  followed as far as its button, since a test can't work the browser's file chooser. An announcement's × is
+  only for the pointer, because it trapped Tab, and every announcement goes by itself.
 
 The page has been tried in Chromium, but **not with a real screen reader**. Playing aloud is tested
 with a fake voice.
