@@ -23,14 +23,7 @@ Each of these can mislead her or lose her work, and no claim rules it out. The b
 2. **Should quotes be found by language?** Comments and regular expressions aren't recognized, so a stray
    backtick in one swaps inside and outside up to the last backtick. A Rust lifetime can pair up with a
    literal such as `'('` later in its line. She could be asked for the language.
-3. **How near is "alike"?** Identical words are always reported, and the rest is a guess. "some thing" and
-   "something" aren't reported, and nor are "x pos" and "xpos". A wider guess would raise more false alarms.
-4. **Is "responsible", as it's defined below, too wide?** If one clause silences both `()` and single
-   parentheses, it's listed for `f()!` and `f( )`, though only the clause for `!` hides anything. To list
-   just those that mend a set when they're turned off would leave some sets with none.
-5. **Should more be saved?** Delete all doesn't ask, and can't be undone after a reload or a change in
-   another tab. A reload loses a half-written clause, and closing a tab loses its code unless that was the
-   last to be changed. The page could keep the history, drafts and several samples.
+3. **Should Delete all ask?** It can't be undone after a reload or a change in another tab.
 
 ## Using it
 
@@ -73,7 +66,7 @@ changes. So with `!`, `;` and the parentheses silenced by three clauses:
 Turning off a responsible clause may not be enough, since another that it overrode can take its place.
 That one is then listed.
 
-The brief leaves these open, so they were decided here.
+## Decisions and limits
 
 - A symbol is any character but a letter, a digit, a space or a tab. Invisible characters count, and
   one that has no name is spoken by its code, as in "symbol 2603". A combining mark is a symbol too,
@@ -89,13 +82,22 @@ The brief leaves these open, so they were decided here.
 - "The line above" skips blank lines, and a tab stop is four columns.
 - Lines are also reported if they differ only by some English homophones ("for" and "4"), or in where
   their words break ("file name" and "filename"). That's a rough guess at what a voice does, and it misses
-  a break beside a homophone or a single letter.
+  a break beside a homophone or a single letter: "some thing" and "something" aren't reported, and nor are
+  "x pos" and "xpos". A wider guess would raise more false alarms.
+- A responsible clause may hide nothing by itself. If one silences both `()` and single parentheses, it's
+  listed for `f()!` and `f( )`, beside the clause for `!`. To list just those that mend a set when they're
+  turned off would leave some sets with none.
+- For `(!a)` and `!(a)`, the sentence says that one symbol is in different places, though two clauses are
+  listed.
 - Where two lines differ by things that sound the same, those are spelled out, as in "s u m".
 - Quotes are found without knowing the language. Marks pair up within a line, or across lines for
   backticks and triple quotes. Apostrophes and Rust's lifetimes are guessed at.
 - Browser tabs share the clauses. If one rewrites or deletes a clause that another is editing, the edit
   is saved as a new clause.
 - Each tab has its own code until it's closed. A new tab starts with the last that was changed.
+- The history, half-written clauses and a closed tab's older code aren't saved. So nothing can be undone
+  after a reload, or after another tab changes the clauses.
+- An announcement's × is only for the pointer, because it would trap Tab. Every announcement goes by itself.
 
 ## What's proved
 
@@ -164,8 +166,7 @@ imported.
   combination, for every pair of some short lines.
 - **The keyboard** (keyboard.tests) is tested with no clicks: Tab reaches every control on each tab and in
   the editor, help and repair dialogs, and the page's own buttons work by their keys. Import is only
-  followed as far as its button, since a test can't work the browser's file chooser. An announcement's × is
-  only for the pointer, because it trapped Tab, and every announcement goes by itself.
+  followed as far as its button, since a test can't work the browser's file chooser.
 
 The page has been tried in Chromium, but **not with a real screen reader**. Playing aloud is tested
 with a fake voice.
