@@ -1,3 +1,4 @@
+import ./examples { starter_clauses }
 import ./generated
 import ./helpers { clause, say }
 import ./lines { split_lines }
@@ -34,4 +35,19 @@ test "each line of a set points to the first line that's written differently" (s
   }
 
   expect Review(split_lines(code), clauses).twins() == expected
+}
+
+// Returns the lines' words with a bar between them, and the words saved and spoken.
+fn heard(code: Str, clauses: [Clause]) -> (Text, Int, Int) {
+  review = Review(split_lines(code), clauses)
+  lines = review.readings.map(reading => reading.words().join(" "))
+  (lines.join(" | "), review.saved(), review.spoken_count)
+}
+
+test "with the starters, she hears that a block has ended" {
+  starters = starter_clauses().clauses
+  expect heard("if dry_run:\n    log(plan)\nwipe(disk)", starters)
+    == ("if dry run colon | 4 spaces log plan | no indent wipe disk", 9, 12)
+  expect heard("if dry_run:\n    log(plan)\n    wipe(disk)", starters)
+    == ("if dry run colon | 4 spaces log plan | wipe disk", 11, 10)
 }
