@@ -1,5 +1,7 @@
 // What the page starts with. Some of these clauses go too far, so that there's something to find.
 import ./clauses { Clause }
+import ./lines { changes_indentation, split_lines }
+import ./reading { read_line }
 import ./rulebook { Rulebook }
 
 pub fn starter_clauses() -> Rulebook {
@@ -12,6 +14,14 @@ pub fn starter_clauses() -> Rulebook {
     Clause { target: :written(["_"]), effect: :silence, previous: :name, next: :name },
     Clause { target: :indentation, effect: :silence, depth: :same },
   ])
+}
+
+// With no clauses, or with the starters, she always hears where a block starts or ends.
+pub proof fn changed_indentation_is_spoken(code: Str, clauses: [Clause], at: Int) {
+  require clauses.is_empty() or clauses == starter_clauses().clauses
+  require 0 <= at < split_lines(code).size and changes_indentation(split_lines(code), at)
+  claim read_line(split_lines(code)[at], clauses).pieces.first() is some(first)
+    and split_lines(code)[at].has_indentation(first.words)
 }
 
 pub table Example | label: Str   | code: Str {

@@ -1,7 +1,7 @@
 // Turns pasted code into lines, with all that a clause can ask about each.
 import ./quotes { find_quoted }
 import ./symbols { class_of, is_symbol_at }
-import ./tokens { Token, tokenize }
+import ./tokens { Token, blank_words, tokenize }
 
 pub const tab_width = 4
 
@@ -53,10 +53,35 @@ spec fn Line.is_measured_from(self, above: [Char]) -> Bool {
     and (@step == :shallower) == (columns_of(indent) < columns_of(above))
 }
 
+// Whether this line isn't blank, and is indented differently from the line above.
+pub spec fn changes_indentation(lines: [Line], at: Int) -> Bool {
+  require 0 <= at < lines.size
+
+  chars = lines[at].written.char_list()
+  indent_of(chars).size < chars.size and indent_of(chars) != last_indent_of(lines[..at])
+}
+
+// Whether these words say in full how the line is indented.
+pub spec fn Line.has_indentation(self, words: List<Text>) -> Bool {
+  indent = indent_of(@written.char_list())
+  if indent.is_empty() {
+    words == ["no", "indent"]
+  } else {
+    words == blank_words(indent) and not words.is_empty()
+  }
+}
+
 pub fn split_lines(code: Str) -> List<Line> {
   claim result.size == code.line_list().size
   claim every at, line in result { line.written.bytes == code.line_list()[at] }
   claim every at, line in result { line.is_measured_from(last_indent_of(result[..at])) }
+  claim every at, line in result {
+    if changes_indentation(result, at) {
+      line.tokens.first() is some(first)
+        and first.kind == :indent
+        and line.has_indentation(first.words)
+    }
+  }
 
   // `lines` drops a byte order mark from the start of a text, and that's a symbol like any other.
   padded = "\n{code}"

@@ -11,10 +11,17 @@ import ./symbols { Class, class_of, full_name, short_name }
 // What's said for one stretch of a line, and by which clause.
 pub data Said { written: Text, words: List<Text>, clause: Int? }
 
-data Row { chars: List<Char>, quoted: List<Bool>, indent: List<Char>, indent_above: List<Char> }
+data Row {
+  chars: List<Char>,
+  quoted: List<Bool>,
+  follows_quoted_break: Bool,
+  indent: List<Char>,
+  indent_above: List<Char>,
+}
 
-// A symbol, a number, some blanks or one word of a name. An empty one is the capital of the next.
-data Unit { from: Int, to: Int }
+// A symbol, a number, some blanks or one word of a name. An empty one is the capital of the next,
+// unless it's a return to the margin.
+data Unit { from: Int, to: Int, is_margin: Bool = false }
 
 pub fn read_aloud(code: Str, clauses: [Clause]) -> List<List<Said>> {
   quoted = quoted_chars(code)
@@ -24,7 +31,14 @@ pub fn read_aloud(code: Str, clauses: [Clause]) -> List<List<Said>> {
     chars = text.char_list()
     indent = chars[..chars.find_where(c => c is not (' ' | '\t')) else chars.size]
     indent_above = rows.last_where(row => row.indent != row.chars)?.indent else []
-    rows.push(Row { chars, quoted: quoted[start..start + chars.size], indent, indent_above })
+    rows.push(Row {
+      chars,
+      quoted: quoted[start..start + chars.size],
+      follows_quoted_break: start > 0 and quoted[start - 1],
+      indent,
+      indent_above,
+    })
+
     start += chars.size + 1
   }
 
@@ -119,6 +133,10 @@ fn class_at(chars: [Char], at: Int) -> Class {
 
 fn Row.units(self) -> List<Unit> {
   var units = List<Unit>(), from = 0
+  if not @chars.is_empty() and @indent.is_empty() and not @indent_above.is_empty() {
+    units.push(Unit { from: 0, to: 0, is_margin: true })
+  }
+
   for to in 1..=@chars.size {
     if not @breaks_at(to) { continue }
     if @is_upper(from) { units.push(Unit { from, to: from }) }
@@ -160,6 +178,7 @@ fn Row.matches(self, clause: Clause, run: [Unit]) -> Bool {
   (from, to) = (run[0].from, last.to)
   is_blank = run.size == 1 and @class(from) == :blank
   is_target = match clause.target {
+    _ if run[0].is_margin => run.size == 1 and clause.target == :indentation
     :written(snippets) => snippets.has(@text(Unit { from, to })) and last.from < last.to
     :capitals => from == to
     :spaces => is_blank and from > 0
@@ -176,7 +195,12 @@ fn Row.matches(self, clause: Clause, run: [Unit]) -> Bool {
     :shallower => width(@indent) < width(@indent_above)
   }
 
-  quoted = @quoted[from..max(to, from + 1)]
+  quoted: List<Bool> = if run[0].is_margin {
+    [@follows_quoted_break]
+  } else {
+    @quoted[from..max(to, from + 1)]
+  }
+
   has_quoting = match clause.quoting {
     :anywhere => true
     :inside => not quoted.has(false)
@@ -227,6 +251,7 @@ fn Row.is_beside(self, neighbor: Neighbor, touching: Int, step: Int) -> Bool {
 }
 
 fn Row.words(self, unit: Unit) -> List<Text> {
+  if unit.is_margin { return ["no", "indent"] }
   if unit.from == unit.to {
     is_all_caps = @is_upper(unit.from + 1) and not @breaks_at(unit.from + 1)
     return if is_all_caps { ["all", "caps"] } else { ["cap"] }
@@ -265,6 +290,7 @@ fn Row.words_by(self, effect: Effect, run: [Unit]) -> List<Text> {
 }
 
 fn Row.short_words(self, unit: Unit) -> List<Text> {
+  if unit.is_margin { return ["0"] }
   if unit.from == unit.to { return ["cap"] }
   match @class(unit.from) {
     :symbol => short_name(@chars[unit.from])
