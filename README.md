@@ -16,14 +16,10 @@ It's written in Stet, whose pages are experimental. To run it, with Node 22.15 o
 
 Each of these can mislead her or lose her work, and no claim rules it out. The brief doesn't settle them.
 
-1. **Should a return to the margin be spoken?** Starter clause 7 silences indentation that hasn't changed,
-   and a line with none has nothing to say. So the first line after a top-level Python block sounds as if
-   it were still inside. That's reported only if the sample has the same line both ways, and no clause
-   can mend it. The reading could say "margin" there, for a word each time.
-2. **Should quotes be found by language?** Comments and regular expressions aren't recognized, so a stray
+1. **Should quotes be found by language?** Comments and regular expressions aren't recognized, so a stray
    backtick in one swaps inside and outside up to the last backtick. A Rust lifetime can pair up with a
    literal such as `'('` later in its line. She could be asked for the language.
-3. **Should Delete all ask?** It can't be undone after a reload or a change in another tab.
+2. **Should Delete all ask?** It can't be undone after a reload or a change in another tab.
 
 ## Using it
 
@@ -50,6 +46,8 @@ first if that would delete a clause of your own.
 3. Everything can be built and reviewed by keyboard, and every result is given as text.
 4. Each set of sound-alikes comes with the clauses responsible, and no others.
 5. The words saved are the words of the reading with no clauses, less those that are spoken.
+6. With no clauses, or with the starters, a line that isn't blank always says its indentation when that
+   differs from the line above.
 
 **A clause is responsible** for a set if it changes how something in one of its lines sounds, and the
 set's other lines, repeats included, don't all share that change. To share it, a line has to have the
@@ -80,6 +78,10 @@ That one is then listed.
   and then the later one.
 - A blank line has no words, so a line that's silenced altogether sounds like it.
 - "The line above" skips blank lines, and a tab stop is four columns.
+- A line that isn't blank and has no indentation begins "no indent" if the line above is indented. That's
+  its indentation for every purpose: only a clause for indentation changes it, and Shorten gives "0". It's
+  inside quotes if the line break before it is. The line still counts as not indented, and its first symbol
+  or name is still at the start of the line.
 - Lines are also reported if they differ only by some English homophones ("for" and "4"), or in where
   their words break ("file name" and "filename"). That's a rough guess at what a voice does, and it misses
   a break beside a homophone or a single letter: "some thing" and "something" aren't reported, and nor are
@@ -115,6 +117,9 @@ site/src/rules/.
 - Of the clauses that match from one place, the one that covers more wins, and then the later one. Rename
   gives exactly its words, Silence none, Speak in full the full ones, and Shorten a symbol's short name
   and all of a number. How it shortens names, capitals and blanks is only tested.
+- With no clauses, or with the starters, a line whose indentation differs from the line above begins with
+  that indentation in full, or with "no indent", unless it's blank. How blanks are put into words, and that
+  "no indent" is said nowhere else, are only tested.
 - Nothing that has words loses them all, except by a Silence clause that's turned on.
 
 **Words saved** (review)

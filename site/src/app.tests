@@ -21,6 +21,17 @@ test "pasted code is turned into words, and the words saved are counted" {
   ]
 }
 
+test "the page's first example ends at the margin" {
+  tab = open_tab("/")
+  tab.press_in("Spoken lines", "end")
+  expect tab.texts(css("#line-10 .spoken")) == ["Line 11: no indent brace."]
+  expect tab.texts(css(".totals p")) == [
+    "56 words saved",
+    "2 sets of lines sound alike",
+    "125 words in full, and 69 with your clauses. That's 44% less to listen to.",
+  ]
+}
+
 test "clauses that make the code longer are said to add words" {
   tab = open_with("a = b", [clause("=", say("is set to"))])
   expect tab.texts(css(".saved, .counts"))

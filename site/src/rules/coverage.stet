@@ -47,7 +47,8 @@ pub proof fn matches_only_what_it_names(clause: Clause, line: Line, start: Int, 
 
 pub spec fn is_target(target: Target, tokens: [Token], start: Int, end: Int) -> Bool {
   0 <= start < end <= tokens.size and match target {
-    :written(snippets) => any snippet in snippets { spells(snippet, tokens, start, end) }
+    :written(snippets) => tokens[start].kind != :indent
+      and any snippet in snippets { spells(snippet, tokens, start, end) }
     :capitals => end == start + 1 and tokens[start].kind == :capital
     :spaces => end == start + 1 and tokens[start].kind == :spaces
     :indentation => end == start + 1 and tokens[start].kind == :indent

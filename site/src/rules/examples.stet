@@ -1,5 +1,6 @@
 // What the page starts with. Some of these clauses go too far, so that there's something to find.
 import ./clauses { Clause }
+import ./coverage { is_unmatched }
 import ./lines { changes_indentation, split_lines }
 import ./reading { read_line }
 import ./rulebook { Rulebook }
@@ -20,8 +21,20 @@ pub fn starter_clauses() -> Rulebook {
 pub proof fn changed_indentation_is_spoken(code: Str, clauses: [Clause], at: Int) {
   require clauses.is_empty() or clauses == starter_clauses().clauses
   require 0 <= at < split_lines(code).size and changes_indentation(split_lines(code), at)
-  claim read_line(split_lines(code)[at], clauses).pieces.first() is some(first)
-    and split_lines(code)[at].has_indentation(first.words)
+
+  spec line = split_lines(code)[at]
+  claim if read_line(line, clauses) returns reading {
+    reading.pieces.first() is some(first) and line.has_indentation(first.words)
+  }
+
+  prove line.starts_with_indentation() and line.step != :same
+  prove every clause in clauses { clause.target != :indentation or clause.depth == :same }
+  prove is_unmatched(clauses, line, 0)
+  if read_line(line, clauses) returns reading {
+    prove not reading.pieces.is_empty() and reading.pieces[0].follows(clauses, line, 0)
+    prove reading.pieces[0].clause is none
+    prove reading.pieces[0].words == line.tokens[0].words
+  }
 }
 
 pub table Example | label: Str   | code: Str {

@@ -158,3 +158,5 @@ test "a clause that ends every line in the same way is never blamed" (seed: u64)
   bystander = clause("#", each(Effect.silence, Effect.shorten))
   expect not blamed(ended, clauses + [bystander]).flatten().has(clauses.size)
 }
+
+expect blamed("  a\na", [Clause { target: :indentation, effect: :silence }]) == [[0]]

@@ -31,9 +31,10 @@ test "a clause that loses to one further left isn't told to be longer or later" 
     == "Wherever it matches, another clause wins by starting further left."
 }
 
-// Where each stretch starts and ends. A capital has no text, but takes a place before its name.
-fn spans(line: [model.Said]) -> List<(Int, Int)> {
-  var found = List<(Int, Int)>(), at = 0
+// Where each stretch starts and ends. A capital has no text, but takes a place before its name,
+// and "no indent" takes one before that.
+fn spans(line: [model.Said], has_no_indent: Bool) -> List<(Int, Int)> {
+  var found = List<(Int, Int)>(), at = if has_no_indent { -1 } else { 0 }
   for said in line {
     end = if said.written.is_empty() { at + 1 } else { at - at % 2 + 2 * said.written.size }
     found.push((at, end))
@@ -47,14 +48,16 @@ test "a clause that always loses is given just the reasons that it loses for" (s
   (code, clauses) = generated.sample(seed)
   book = Rulebook(clauses)
   (lines, read) = (split_lines(code), model.read_aloud(code, clauses))
+  has_no_indent =
+    model.read_aloud(code, []).map(line => line.any(it => it.words == ["no", "indent"]))
   for position, loser in book.clauses {
     if not loser.is_on or read.flatten().any(said => said.clause == position) { continue }
     var reasons = Set<Text>()
     for line, alone in model.read_aloud(code, [loser]) {
-      for at, (from, to) in spans(alone) {
+      for at, (from, to) in spans(alone, has_no_indent[line]) {
         if alone[at].clause is none { continue }
-        (start, end) =
-          spans(read[line]).first_where(it => it.1 > from) else panic("nothing is there")
+        (start, end) = spans(read[line], has_no_indent[line]).first_where(it => it.1 > from)
+          else panic("nothing is there")
         reasons.add(
           if start < from { "further left" } else if end > to { "longer" } else { "later" }
         )

@@ -1,7 +1,7 @@
 // Turns pasted code into lines, with all that a clause can ask about each.
 import ./quotes { find_quoted }
 import ./symbols { class_of, is_symbol_at }
-import ./tokens { Token, blank_words, tokenize }
+import ./tokens { Token, blank_words, indent_of, no_indent, tokenize }
 
 pub const tab_width = 4
 
@@ -20,10 +20,6 @@ pub type Line {
       any token in @tokens { token.speaks(c, column) }
     }
   }
-
-spec fn indent_of(chars: [Char]) -> [Char] {
-  chars[..chars.find_where(c => c != ' ' and c != '\t') else chars.size]
-}
 
 // A tab goes to the next multiple of four.
 spec fn columns_of(indent: [Char]) -> Int {
@@ -71,16 +67,16 @@ pub spec fn Line.has_indentation(self, words: List<Text>) -> Bool {
   }
 }
 
+pub spec fn Line.starts_with_indentation(self) -> Bool {
+  @tokens.first() is some(first) and first.kind == :indent and @has_indentation(first.words)
+}
+
 pub fn split_lines(code: Str) -> List<Line> {
   claim result.size == code.line_list().size
   claim every at, line in result { line.written.bytes == code.line_list()[at] }
   claim every at, line in result { line.is_measured_from(last_indent_of(result[..at])) }
   claim every at, line in result {
-    if changes_indentation(result, at) {
-      line.tokens.first() is some(first)
-        and first.kind == :indent
-        and line.has_indentation(first.words)
-    }
+    if changes_indentation(result, at) { line.starts_with_indentation() }
   }
 
   // `lines` drops a byte order mark from the start of a text, and that's a symbol like any other.
@@ -92,14 +88,24 @@ pub fn split_lines(code: Str) -> List<Line> {
     invariant last_indent == last_indent_of(lines)
 
     chars = written.char_list()
-    tokens = tokenize(chars, is_quoted[start..start + chars.size])
+    var tokens = tokenize(chars, is_quoted[start..start + chars.size])
     indent = chars[..chars.find_where(c => class_of(c) != :blank) else chars.size]
+    if not chars.is_empty() and indent.is_empty() and not last_indent.is_empty() {
+      // It's inside quotes if the line break before it is.
+      tokens.insert(0, no_indent(is_quoted[start - 1]))
+    }
+
     lines.push(Line {
       written,
       tokens,
       indent_width: width(indent),
       step: step(last_indent, indent),
     })
+
+    prove indent == indent_of(chars)
+    prove if indent.size < chars.size and indent != last_indent {
+      lines[lines.size - 1].starts_with_indentation()
+    }
 
     if indent.size < chars.size { last_indent = indent }
     start += chars.size + 1

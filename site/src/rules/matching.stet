@@ -30,6 +30,7 @@ fn target_ends(target: Target, tokens: [Token], at: Int) -> List<Int> {
   }
 
   match (target, tokens[at].kind) {
+    (:written(_), :indent) => []  // "No indent" has no text, so a snippet would run through it.
     (:written(snippets), _) => snippets.filter_map(snippet => spelled_end(snippet, tokens, at))
     (:capitals, :capital) | (:spaces, :spaces) | (:indentation, :indent) => [at + 1]
     else => []

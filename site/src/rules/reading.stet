@@ -5,7 +5,7 @@ import ./lines { Line }
 import ./matching { match_end }
 import ./sounds { sound_of, word_by_word }
 import ./symbols { full_name, is_symbol_at, short_name }
-import ./tokens { Token }
+import ./tokens { Kind, Token }
 
 const short_name_letters = 4
 
@@ -39,6 +39,8 @@ pub fn Piece.target(self) -> Target {
 
 // This is the unspoken gap between two words.
 pub fn Piece.is_pause(self) -> Bool { @words.is_empty() and @full_words().is_empty() }
+
+pub fn Piece.is_no_indent(self) -> Bool { @tokens[0].is_no_indent() }
 
 pub data Reading { written: Text, pieces: List<Piece> }
 
@@ -91,13 +93,15 @@ proof fn word_by_word_of_parts(pieces: [Piece], words_of: fn(Piece) -> [Text]) {
   }
 }
 
-// Whether any clause matches a run of tokens that has the one at `column` in it.
-spec fn is_covered(line: Line, column: Int, clauses: [Clause]) -> Bool {
+// Whether any clause matches a run of tokens that has this one in it. A column alone isn't enough,
+// since "no indent" shares its column with the token after it.
+spec fn is_covered(line: Line, kind: Kind, column: Int, clauses: [Clause]) -> Bool {
   any clause in clauses {
     any start in 0..line.tokens.size {
       any end in start + 1..=line.tokens.size {
-        matches(clause, line, start, end)
-          and any at in start..end { line.tokens[at].column == column }
+        matches(clause, line, start, end) and any at in start..end {
+          line.tokens[at].kind == kind and line.tokens[at].column == column
+        }
       }
     }
   }
@@ -144,7 +148,8 @@ pub fn read_line(line: Line, clauses: [Clause]) -> Reading {
 
   // A symbol that no clause covers is always spoken, by its full name.
   claim every column, c in line.written.char_list() {
-    if is_symbol_at(line.written.char_list(), column) and not is_covered(line, column, clauses) {
+    if is_symbol_at(line.written.char_list(), column)
+        and not is_covered(line, :symbol(c), column, clauses) {
       any piece in result.pieces {
         piece.tokens.size == 1 and piece.tokens[0].column == column and piece.words == full_name(c)
       }
@@ -159,7 +164,8 @@ fn cut_into_pieces(line: Line, clauses: [Clause]) -> List<Piece> {
   claim result.flat_map(piece => piece.tokens) == line.tokens
   claim every at, piece in result { piece.follows(clauses, line, token_count(result[..at])) }
   claim every token in line.tokens {
-    is_covered(line, token.column, clauses) or any piece in result { piece.is_plain(token) }
+    is_covered(line, token.kind, token.column, clauses)
+      or any piece in result { piece.is_plain(token) }
   }
 
   // Nothing goes quiet unless a clause that's turned on asks for just that.

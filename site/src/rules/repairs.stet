@@ -1,6 +1,6 @@
 // Searches for small changes to the clauses that would tell two lines apart.
 import ./clashes { Clash }
-import ./clauses { Clause, Neighbor, parse_snippets }
+import ./clauses { Clause, Depth, Neighbor, parse_snippets }
 import ./findings { Spelling }
 import ./lines { Line }
 import ./reading { Piece, Reading, read_line }
@@ -112,7 +112,8 @@ fn exceptions(pieces: [Piece], at: Int, line: Line) -> List<Clause> {
   ]
   if pieces[at].tokens.all(it => it.is_quoted) { found.push(Clause { ..wide, quoting: :inside }) }
   if wide.target == :indentation {
-    found.push(Clause { ..wide, depth: :at_least(line.indent_width) })
+    depth: Depth = if line.indent_width == 0 { :flush } else { :at_least(line.indent_width) }
+    found.push(Clause { ..wide, depth })
   }
 
   found

@@ -22,6 +22,14 @@ test "a space that was only a pause can be spoken" {
   expect suggested("rm /tmp\nrm / tmp", [])[0] == "1: Speak spaces in full, after slash."
 }
 
+test "a return to the margin is repaired like any other indentation" {
+  clauses = [Clause { target: :indentation, effect: :silence }]
+  expect suggested("  a\na", clauses)
+    == ["2: Speak indentation in full, on a line indented by at least 2 columns.", "4: off 1"]
+  expect suggested("  b\n  a\na", clauses)
+    == ["2: Speak indentation in full, on a line that isn't indented.", "6: off 1"]
+}
+
 test "a repair isn't offered if it would make other lines sound alike" {
   expect suggested("a+\na\na plus", [clause("+", :silence)]).is_empty()
 }

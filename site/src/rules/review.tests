@@ -1,3 +1,4 @@
+import ./clauses { Effect }
 import ./examples { starter_clauses }
 import ./generated
 import ./helpers { clause, say }
@@ -50,4 +51,31 @@ test "with the starters, she hears that a block has ended" {
     == ("if dry run colon | 4 spaces log plan | no indent wipe disk", 9, 12)
   expect heard("if dry_run:\n    log(plan)\n    wipe(disk)", starters)
     == ("if dry run colon | 4 spaces log plan | wipe disk", 11, 10)
+}
+
+fn indentation(take effect: Effect) -> Clause { Clause { target: :indentation, effect } }
+
+test "a return to the margin is the line's indentation, past any blank lines" {
+  code = "a\n  b\n\nc\nd"
+  expect heard(code, []) == ("a | 2 spaces b |  | no indent c | d", 0, 8)
+  expect heard(code, [indentation(:shorten)]) == ("a | 2 b |  | 0 c | d", 2, 6)
+  expect heard(code, [Clause { ..indentation(say("out")), depth: each(:shallower, :flush) }])
+    == ("a | 2 spaces b |  | out c | d", 1, 7)
+  expect heard("a\n  \nb", []).0 == "a | 2 spaces | b"
+}
+
+test "only a clause for indentation changes “no indent”" {
+  expect heard("  a\na", [indentation(:silence)]) == ("a | a", 4, 2)
+  expect heard(each("  a\n}", "  a\nEnd"), [
+    Clause { ..clause("} End", :silence), previous: :edge },
+  ]).0 == "2 spaces a | no indent"
+  expect heard("  a\nB", [Clause { target: :capitals, effect: :silence }]).0
+    == "2 spaces a | no indent b"
+}
+
+test "“no indent” is inside quotes if the line break before it is" {
+  clauses = [Clause { ..indentation(:silence), quoting: :inside }]
+  expect heard("s = `\n  a\nb`;", clauses) == ("s equals backtick | a | b backtick semicolon", 4, 7)
+  expect heard("`\n  a\n`", clauses).0 == "backtick | a | backtick"
+  expect heard("`\n  a`\nb", clauses).0 == "backtick | a backtick | no indent b"
 }

@@ -126,7 +126,7 @@ pub fn difference_sentence(first: Spelling, other: Spelling) -> Text {
     return "Line {b} has {only_other} where line {a} has nothing."
   }
 
-  if written(in_first.flatten()) == written(in_other.flatten()) {
+  if are_written_alike(in_first.flatten(), in_other.flatten()) {
     return "Lines {a} and {b} have {only_first} in different places."
   }
 
@@ -143,14 +143,23 @@ fn runs(spelling: Spelling, positions: [List<Int>]) -> List<List<Piece>> {
 
 fn written(pieces: [Piece]) -> Text { pieces.map(piece => piece.written()).join("") }
 
+fn are_written_alike(a: [Piece], b: [Piece]) -> Bool {
+  written(a) == written(b) and a[0].is_no_indent() == b[0].is_no_indent()
+}
+
 fn full_sound(pieces: [Piece]) -> Text { sound_of(pieces.flat_map(piece => piece.full_words())) }
 
 fn runs_phrase(found: [List<Piece>]) -> Text { listed(found.map(run => pieces_phrase(run)), "and") }
 
 // This is how “sum” is told from “some” by ear, or the name “plus” from the symbol.
 fn spelled_out(found: [List<Piece>]) -> Text {
-  texts = found.map(run => written(run)).filter(text => not text.is_empty())
-  listed(texts.map(text => quoted(text.char_list().flat_map(spelling_name))), "and")
+  spellings = found.map(run => run.flat_map(spelling_of)).filter(words => not words.is_empty())
+  listed(spellings.map(words => quoted(words)), "and")
+}
+
+fn spelling_of(piece: Piece) -> List<Text> {
+  if piece.is_no_indent() { return piece.full_words() }
+  piece.written().char_list().flat_map(spelling_name)
 }
 
 // Only a lone space has no words of its own.

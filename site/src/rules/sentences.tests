@@ -31,8 +31,8 @@ test "the summary says when clauses add words" {
   expect usage_sentence(review.usage()[0]) == "Applies 1 time and adds 1 word."
 }
 
-fn difference(code: Str) -> Text {
-  review = Review(split_lines(code), [clause("( ) [ ] !", :silence)])
+fn difference(code: Str, also: [Clause] = []) -> Text {
+  review = Review(split_lines(code), [clause("( ) [ ] !", :silence)] + also)
   spellings = explain(review.clashes[0], review.readings).spellings
   difference_sentence(spellings[0], spellings[1])
 }
@@ -49,6 +49,16 @@ test "different things that sound the same are spelled, and aren't said to have 
   expect difference("a + b\na plus b") == "Line 1 has “plus”, but line 2 has “p l u s”."
   expect difference("sum\nsome") == "Line 1 has “s u m”, but line 2 has “s o m e”."
   expect difference("K\n\u{212a}") == "Line 1 has “cap k”, but line 2 has “character 212a”."
+}
+
+test "a return to the margin is named in a difference, though nothing is written for it" {
+  silence = Clause { target: :indentation, effect: :silence }
+  expect difference("  a\na", also: [silence])
+    == "Line 1 has “2 spaces”, but line 2 has “no indent”."
+  expect difference("  x\n!a\na!", also: [silence])
+    == "Line 2 has “no indent exclamation mark”, but line 3 has “exclamation mark”."
+  expect difference("  x\n+\nno indent+")
+    == "Line 2 has “no indent”, but line 3 has “n o space i n d e n t”."
 }
 
 // Whether deleting some of the whole's characters leaves the part.

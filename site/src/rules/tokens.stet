@@ -3,6 +3,7 @@ import unicode
 import ./symbols { class_of, full_name, is_mark, is_symbol_at }
 
 // A name is split into its parts, so `userId` is the name `user`, a capital and the name `Id`.
+// A return to the margin is an `indent` with nothing written.
 pub type Kind = symbol(Char) | name | number | capital | spaces | indent
 
 pub data Token {
@@ -15,11 +16,21 @@ pub data Token {
 
 pub fn Token.is_visible(self) -> Bool { @kind is :symbol(_) | :name | :number }
 
+pub fn no_indent(is_quoted: Bool) -> Token {
+  Token { kind: :indent, column: 0, written: "", words: ["no", "indent"], is_quoted }
+}
+
+pub fn Token.is_no_indent(self) -> Bool { @kind == :indent and @written.is_empty() }
+
 pub spec fn Token.speaks(self, symbol: Char, column: Int) -> Bool {
   @kind == :symbol(symbol)
     and @column == column
     and @written.char_list() == [symbol]
     and @words == full_name(symbol)
+}
+
+pub spec fn indent_of(chars: [Char]) -> [Char] {
+  chars[..chars.find_where(c => c != ' ' and c != '\t') else chars.size]
 }
 
 pub fn tokenize(chars: [Char], is_quoted: [Bool]) -> List<Token> {
@@ -28,6 +39,13 @@ pub fn tokenize(chars: [Char], is_quoted: [Bool]) -> List<Token> {
     if is_symbol_at(chars, column) {
       any token in result { token.speaks(c, column) }
     }
+  }
+
+  claim if not indent_of(chars).is_empty() {
+    result.first() is some(first)
+      and first.kind == :indent
+      and first.words == blank_words(indent_of(chars))
+      and not first.words.is_empty()
   }
 
   var tokens = List<Token>(), at = 0
@@ -53,6 +71,9 @@ pub fn tokenize(chars: [Char], is_quoted: [Bool]) -> List<Token> {
 // Returns the kind of the token that starts at `at`, and where it ends.
 fn next_span(chars: [Char], at: Int) -> (Kind, Int) {
   require 0 <= at < chars.size
+  claim if at == 0 and not indent_of(chars).is_empty() {
+    result == (Kind.indent, indent_of(chars).size)
+  }
 
   match class_of(chars[at]) {
     :symbol => (:symbol(chars[at]), at + 1)
@@ -80,6 +101,7 @@ fn run_end(chars: [Char], at: Int) -> Int {
   require 0 <= at < chars.size
   claim at < result <= chars.size
   claim every i in at..result { class_of(chars[i]) == class_of(chars[at]) }
+  claim result == chars.size or not are_alike(chars[at], chars[result])
 
   var end = at + 1
   while end < chars.size and are_alike(chars[at], chars[end]) { end += 1 }
@@ -100,6 +122,8 @@ fn is_pause(chars: [Char], at: Int, end: Int, is_quoted: Bool, previous: Kind?) 
 
 // Counts each run of spaces or of tabs, as in "tab 2 spaces".
 pub fn blank_words(blanks: [Char]) -> List<Text> {
+  claim result.is_empty() == blanks.is_empty()
+
   var words = List<Text>(), count = 0
   for at, blank in blanks {
     count += 1

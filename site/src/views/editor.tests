@@ -26,7 +26,7 @@ test "every condition in the form reaches the clause" {
   tab.click("Save clause")
   expect spoken(tab) == [
     "Line 1: 2 spaces single quote a point 1 b dot 1 a dot b single quote a dot 1.",
-    "Line 2: single quote a dot 1 single quote.",
+    "Line 2: no indent single quote a dot 1 single quote.",
   ]
 }
 

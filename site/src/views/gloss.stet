@@ -52,6 +52,7 @@ pub view Marked(reading: Reading, marked: Set<Int>) {
 
 // Gives a shape to the pieces that have none.
 fn glyphs(piece: Piece) -> Text {
+  if piece.is_no_indent() { return "⇤" }
   written = piece.written()
   if written.is_empty() { "⇧" } else { written.replace(" ", "·").replace("\t", "⇥") }
 }

@@ -12,6 +12,7 @@ pub view Help(children: view(), on.close) {
         <h3>"With no clauses"</h3>
         <p>
           "Every symbol is spoken by name, and so are capitals and indentation. "
+          "A line that comes back to the margin begins “no indent”. "
           "One space between two things is only a pause, unless it's next to a symbol inside quotes."
         </p>
         <h3>"Clauses"</h3>

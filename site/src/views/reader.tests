@@ -33,6 +33,17 @@ test "Enter starts a clause for the piece, and later edits that clause" {
   expect tab.texts(css("#editor-heading")) == ["Edit clause 2"]
 }
 
+test "the arrows stop on a return to the margin, and Enter starts a clause for indentation" {
+  tab = open_with("  a\nB", [])
+  for key in ["down", "right", "right", "left"] { tab.press_in("Spoken lines", key) }
+  expect tab.texts(css("#line-1 .piece code")) == ["⇤", "⇧", "B"]
+  expect tab.texts(css("#piece")) == ["“no indent” is spoken in full, since no clause covers it."]
+  tab.press("enter")
+  tab.type("What to do", "Shorten")
+  tab.press_in("Save clause", "enter")
+  expect spoken(tab) == ["Line 1: 2 a.", "Line 2: 0 cap b."]
+}
+
 test "a click picks a piece" {
   tab = open_with("a\nb;", [clause(";", :silence)])
   tab.click(css(".piece.is-silent"))

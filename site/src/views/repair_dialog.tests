@@ -14,7 +14,7 @@ test "the cheapest repair is one key away, and costs what it said" {
   ]
   expect tab.is_visible("56 words saved")
   tab.press("enter")
-  expect announced(tab, "Clause 8 added. 54 words saved, 69 spoken. 1 set of lines sounds alike.")
+  expect announced(tab, "Clause 8 added. 54 words saved, 71 spoken. 1 set of lines sounds alike.")
   expect tab.is_focused(css("#alikes"))
 }
 
