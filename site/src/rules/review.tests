@@ -79,3 +79,13 @@ test "“no indent” is inside quotes if the line break before it is" {
   expect heard("`\n  a\n`", clauses).0 == "backtick | a | backtick"
   expect heard("`\n  a`\nb", clauses).0 == "backtick | a backtick | no indent b"
 }
+
+test "a backtick in a comment doesn't turn the quotes inside out" {
+  (start, words) = each(("//", "slash slash"), ("#", "number sign"))
+  expect heard("{start} press ` to open\nf(a);\ns = `(x)`;", starter_clauses().clauses)
+    == (
+      "{words} press backtick to open | f a | s equals backtick left paren x right paren backtick",
+      6,
+      17,
+    )
+}
