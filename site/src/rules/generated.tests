@@ -12,7 +12,7 @@ const indents: List<Text> = ["", "", "", " ", "  ", "    ", "\t", "  \t", "\t "]
 const visible: List<Text> = [
   "a", "A", "Ab", "s", "f", "paren", "for", "é", "É", "名", "4", "12",
   "(", ")", "(", ")", ";", "=", "_", "\\", "\"", "\"", "'", "`", "'''", "→", "☃", "\u{200b}",
-  "\u{feff}", "\u{338}", "\u{20d7}", "٣",
+  "\u{feff}", "\u{338}", "\u{20d7}", "٣", "//",
 ]
 
 // Each sample has only a few of the parts, so that its clauses often match and compete.

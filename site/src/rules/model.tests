@@ -72,10 +72,11 @@ fn quoted_chars(code: Str) -> List<Bool> {
     word = before[(classes.find_last_where(class => class != :letter) else -1) + 1..]
     is_prefix = Text.from_chars(word).lower_ascii() is "" | "b" | "br" | "f" | "fr" | "l" | "r"
       | "rb" | "rf" | "u"
+    is_in_comment = has_comment(before, quoted)
     if ["\"\"\"", "'''", "```", "\"", "'", "`"].first_where(it => rest.starts_with(it))
           is some(mark)
         and (is_prefix or not mark.starts_with("'"))
-        and size_inside(rest[mark.size..].char_list(), mark) is some(size) {
+        and size_inside(rest[mark.size..].char_list(), mark, is_in_comment) is some(size) {
       quoted += List.filled(mark.size, false)
         + List.filled(size, true)
         + List.filled(mark.size, false)
@@ -87,9 +88,17 @@ fn quoted_chars(code: Str) -> List<Bool> {
   quoted
 }
 
-fn size_inside(rest: [Char], mark: Str) -> Int? {
+// Whether the last line of this code has `//` or `# ` outside quotes.
+fn has_comment(code: [Char], quoted: [Bool]) -> Bool {
+  outside = List.filled_by(code.size, at => if quoted[at] { 'x' } else { code[at] })
+  line = Text.from_chars(outside[(code.find_last_where(c => c == '\n') else -1) + 1..])
+  line.contains("//") or line.contains("# ")
+}
+
+fn size_inside(rest: [Char], mark: Str, is_in_comment: Bool) -> Int? {
   var is_escaped = false
   for at, c in rest {
+    if is_in_comment and c == '\n' { return none }
     if not is_escaped and Text.from_chars(rest[at..]).starts_with(mark) { return at }
     if not is_escaped and c == '\n' and mark is "\"" | "'" { return none }
     is_escaped = c == '\\' and not is_escaped
@@ -315,8 +324,12 @@ test "every piece has the text, the words and the clause that the plain reader g
   }
 }
 
-test "the quotes in every short run of marks and escapes are those that the plain reader finds" {
-  parts: List<Text> = ["\\", "\"", "'", "'''", "a", "\n"]
+test "the quotes in every short run of marks, escapes and comments are the plain reader's" {
+  parts: List<Text> = each(
+    ["\\", "\"", "'", "'''", "a", "\n"],
+    ["\\", "\"", "`", "'''", "//", "\n"],
+    ["/", "#", " ", "\t", "`", "\n"],
+  )
   var codes: List<Text> = [""]
   for _ in 0..6 {
     codes = codes.flat_map(code => parts.map(part => code + part))

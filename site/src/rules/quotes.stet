@@ -6,9 +6,25 @@ const prefixes: List<Text> = ["b", "br", "f", "fr", "l", "r", "rb", "rf", "u"]
 
 data Mark { char: Char, size: Int }
 
+// Whether the line has had `//` or `# ` outside quotes, somewhere before `at`.
+spec fn is_in_comment(chars: [Char], is_quoted: [Bool], at: Int) -> Bool {
+  any start in 0..at {
+    (chars.get(start), chars.get(start + 1)) is (some('/'), some('/')) | (some('#'), some(' '))
+      and is_quoted.get(start) == false
+      and every between in start..at { chars.get(between) != '\n' }
+  }
+}
+
 // Says for each character whether it's between a pair of quote marks. The marks themselves are
 // outside, and a mark that's never closed opens nothing.
 pub fn find_quoted(chars: [Char]) -> List<Bool> {
+  claim result.size == chars.size
+
+  // No quote runs on from a comment into the next line.
+  claim every at, c in chars {
+    if c == '\n' and is_in_comment(chars, result, at) { not result[at] }
+  }
+
   var is_quoted = List.filled(chars.size, false), at = 0
 
   // Where the last search for each mark gave up. One that started before there would fail too.
