@@ -16,10 +16,7 @@ It's written in Stet, whose pages are experimental. To run it, with Node 22.15 o
 
 Each of these can mislead her or lose her work, and no claim rules it out. The brief doesn't settle them.
 
-1. **Should quotes be found by language?** Comments and regular expressions aren't recognized, so a stray
-   backtick in one swaps inside and outside up to the last backtick. A Rust lifetime can pair up with a
-   literal such as `'('` later in its line. She could be asked for the language.
-2. **Should Delete all ask?** It can't be undone after a reload or a change in another tab.
+1. **Should Delete all ask?** It can't be undone after a reload or a change in another tab.
 
 ## Using it
 
@@ -48,6 +45,7 @@ first if that would delete a clause of your own.
 5. The words saved are the words of the reading with no clauses, less those that are spoken.
 6. With no clauses, or with the starters, a line that isn't blank always says its indentation when that
    differs from the line above.
+7. A quote mark after an unquoted `//` or `# ` in its line never puts another line inside quotes.
 
 **A clause is responsible** for a set if it changes how something in one of its lines sounds, and the
 set's other lines, repeats included, don't all share that change. To share it, a line has to have the
@@ -93,7 +91,15 @@ That one is then listed.
   listed.
 - Where two lines differ by things that sound the same, those are spelled out, as in "s u m".
 - Quotes are found without knowing the language. Marks pair up within a line, or across lines for
-  backticks and triple quotes. Apostrophes and Rust's lifetimes are guessed at.
+  backticks and triple quotes. Apostrophes and Rust's lifetimes are guessed at. Once a line has had `//`,
+  or `#` and a space, outside quotes, any later mark in it pairs only within that line, and opens nothing
+  if it has no partner there. That still gets these wrong:
+  - A stray backtick or triple quote in a regular expression, or in another kind of comment, such as
+    `/* */`, `--` or `#` with no space, pairs with the next one, even if that's in a `//` comment. That
+    swaps inside and outside from there on.
+  - Python's `a // b` is taken for a comment. So a string that opens later in that line and goes on to the
+    next is missed, and its closing mark is then a stray one.
+  - A Rust lifetime can pair up with a literal such as `'('` later in its line.
 - Browser tabs share the clauses. If one rewrites or deletes a clause that another is editing, the edit
   is saved as a new clause.
 - Each tab has its own code until it's closed. A new tab starts with the last that was changed.
@@ -110,7 +116,9 @@ site/src/rules/.
 
 - A clause matches just where it's turned on and its target, neighbors, indentation and quotes all fit.
   coverage.stet says what that means without using the matcher. Each line's indentation is proved too.
-  Finding the quotes, and splitting names, numbers and blanks, are only tested.
+  Splitting names, numbers and blanks is only tested.
+- No quote runs past the end of a line that has `//` or `# ` outside quotes. The rest of finding the
+  quotes, and handing them on to each line's pieces, are only tested.
 - A clause never reaches a symbol, a name or a number that wasn't typed into it.
 - A symbol that no clause matches is spoken by its full name, which has at least one word. Which
   characters are symbols, and what they're called, are only tested.

@@ -16,7 +16,8 @@ spec fn is_in_comment(chars: [Char], is_quoted: [Bool], at: Int) -> Bool {
 }
 
 // Says for each character whether it's between a pair of quote marks. The marks themselves are
-// outside, and a mark that's never closed opens nothing.
+// outside, and a mark that's never closed opens nothing. In a comment, marks pair only within the
+// line.
 pub fn find_quoted(chars: [Char]) -> List<Bool> {
   claim result.size == chars.size
 
@@ -25,13 +26,18 @@ pub fn find_quoted(chars: [Char]) -> List<Bool> {
     if c == '\n' and is_in_comment(chars, result, at) { not result[at] }
   }
 
-  var is_quoted = List.filled(chars.size, false), at = 0
+  var is_quoted = List.filled(chars.size, false), at = 0, has_comment = false
 
   // Where the last search for each mark gave up. One that started before there would fail too.
   var gave_up = Map<Mark, Int>()
   while at < chars.size {
+    invariant every later in at..chars.size { not is_quoted[later] }
+    invariant has_comment or not is_in_comment(chars, is_quoted, at)
+
+    if chars[at] == '\n' { has_comment = false }
+    if chars[at..] is ['/', '/', ..] | ['#', ' ', ..] { has_comment = true }
     if opening_mark(chars, at) is some(mark) and at >= (gave_up.get(mark) else 0) {
-      end = quote_end(chars, at + mark.size, mark)
+      end = quote_end(chars, at + mark.size, mark, has_comment)
       if mark.is_at(chars, end) and not has_lifetime(chars, [at, end]) {
         is_quoted[at + mark.size..end].fill(true)
         at = end + mark.size
@@ -70,12 +76,17 @@ fn has_lifetime(chars: [Char], marks: [Int]) -> Bool {
 }
 
 // Returns where the closing mark is, or else where it's too late for one.
-fn quote_end(chars: [Char], from: Int, mark: Mark) -> Int {
-  spans_lines = mark.size == 3 or mark.char == '`'
+fn quote_end(chars: [Char], from: Int, mark: Mark, has_comment: Bool) -> Int {
+  claim if has_comment {
+    every at in from..result { chars.get(at) != '\n' }
+  }
+
+  spans_lines = not has_comment and (mark.size == 3 or mark.char == '`')
   var at = from
   while at < chars.size {
     if mark.is_at(chars, at) or (chars[at] == '\n' and not spans_lines) { break }
-    at += if chars[at] == '\\' { 2 } else { 1 }
+    is_escape = chars[at] == '\\' and not (has_comment and chars.get(at + 1) == '\n')
+    at += if is_escape { 2 } else { 1 }
   }
 
   at

@@ -39,7 +39,7 @@ test "a long line of escaped JSON that was cut from its string doesn't take long
 
 // A search that grew with the square of the size would run out of steps.
 test "no pattern of marks and escapes takes long" {
-  parts: List<Text> = ["\\", "\"", "'", "`", "'''", "a", "\n"]
+  parts: List<Text> = ["\\", "\"", "'", "`", "'''", "a", "\n", "//"]
   for pattern in parts.flat_map(a => parts.flat_map(b => parts.map(c => "{a}{b}{c}"))) {
     chars = pattern.repeat(20_000).char_list()
     expect find_quoted(chars).size == chars.size
@@ -49,4 +49,14 @@ test "no pattern of marks and escapes takes long" {
 test "backticks and triple quotes go on over several lines" {
   expect masked("`a\nb`;") == "`###`;"
   expect masked("'''a\n'b'\n''';") == "'''######''';"
+}
+
+test "a comment's mark opens nothing if it has no partner in its line" {
+  expect masked("a // `b` `c\n`d\ne`") == "a // `#` `c\n`###`"
+  expect masked("// '''\n'''a\nb'''") == "// '''\n'''###'''"
+  expect masked("// \"a\\\n\"b\\\nc\"") == "// \"a\\\n\"####\""
+}
+
+test "a string can close after a `//` of its own, and another can open there" {
+  expect masked("`\nhttp://a` + `\n`") == "`#########` + `#`"
 }

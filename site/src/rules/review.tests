@@ -89,3 +89,11 @@ test "a backtick in a comment doesn't turn the quotes inside out" {
       17,
     )
 }
+
+test "a quoted `//` or a private name starts no comment, and a comment's own quotes still pair" {
+  starters = starter_clauses().clauses
+  expect heard("this.#t = f(\"//\", `\n(x)\n`);", starters).0
+    .contains("| left paren x right paren |")
+  expect heard("# use `f(x)` here", starters).0
+    == "number sign use backtick f left paren x right paren backtick here"
+}
