@@ -60,3 +60,19 @@ test "she's asked just when new clauses would replace one that she wrote" {
     expect sentences(tab).size == if is_import { 1 } else { 7 }
   }
 }
+
+test "Delete all asks before a clause of her own goes, and is one step of Undo" {
+  tab = open_with("a", starter_clauses().clauses + [clause("!", :silence)])
+  before = sentences(tab)
+  tab.press_in("Delete all", "enter")
+  expect tab.is_visible("Delete all the clauses? That deletes 1 of your own.")
+  if each(true, false) { tab.press("escape") } else { tab.press_in("Cancel", "enter") }
+  expect tab.is_focused("Delete all") and sentences(tab) == before
+  tab.reload()
+  expect sentences(tab) == before and before.size == 8
+
+  for button in ["Delete all", "Delete"] { tab.press_in(button, "enter") }
+  expect sentences(tab).is_empty()
+  tab.press_in("Undo", "enter")
+  expect sentences(tab) == before
+}
