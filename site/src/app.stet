@@ -1,14 +1,19 @@
 import widgets/dialog
 import widgets/toasts
 import ./commands { CommandButtons }
+import ./views/book_buttons
 import ./views/clause_list { ClauseList }
 import ./views/code_panel { CodePanel }
 import ./views/editor { Editor }
 import ./views/results { Results }
 import ./views/totals { Totals }
 import ./voice { BrowserVoice, Voice }
+import ./workspace
 
 with Voice = BrowserVoice {}
+
+// No control replaces all the clauses without going through the function that asks her.
+claim never uses workspace.replace_all except [book_buttons.replace_with]
 
 view Page() {
   <div class="page" on.keydown={commands.press(event)}>

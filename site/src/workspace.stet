@@ -51,6 +51,12 @@ pub fn move(id: Int, to: Size) {
   change("Clause {at + 1} moved to number {to + 1}", it => it.move(id, to))
 }
 
+// Returns the clauses of her own that would go if this book replaced hers.
+pub fn lost_to(other: Rulebook) -> List<Clause> {
+  available = other.clauses + starter_clauses().clauses
+  @book.clauses.filter(hers => not available.any(it => it.says_the_same_as(hers)))
+}
+
 pub fn replace_all(with_book: Rulebook, news: Str) { change(news, it => it = with_book) }
 
 pub fn undo() {

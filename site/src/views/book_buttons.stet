@@ -52,9 +52,8 @@ action load(file: File) {
 }
 
 // Undo doesn't outlast a reload, so she's asked before a clause that she wrote is dropped.
-fn replace_with(book: Rulebook, news: Str) {
-  available = book.clauses + starter_clauses().clauses
-  lost = workspace.book.clauses.count(hers => not available.any(it => it.says_the_same_as(hers)))
+pub fn replace_with(book: Rulebook, news: Str) {
+  lost = workspace.lost_to(book).size
   question = "Replace all the clauses? That deletes {lost} of your own."
   if lost == 0 or await dialog.confirm(question, accept: "Replace", is_destructive: true) {
     workspace.replace_all(book, news)

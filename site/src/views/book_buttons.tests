@@ -1,7 +1,7 @@
-import test_tabs { BrowserTab, css, open_tab }
+import test_tabs { BrowserTab, css, open_tab, role }
 import ../helpers { announced, open_with, sentences }
 import ../rules/clauses { Clause }
-import ../rules/helpers as rules { clause }
+import ../rules/helpers as rules { clause, say }
 
 with test_tabs
 
@@ -41,24 +41,63 @@ test "an import doesn't drop her own clauses unasked" {
   expect sentences(tab) == ["1. Silence exclamation mark."]
 }
 
-test "she's asked just when new clauses would replace one that she wrote" {
+// Each button that replaces all the clauses, its answer for yes, and how many clauses it leaves.
+table Replacer | label: Str         | accept: Str | left: Int {
+  from_file    | "Import"           | "Replace"   | 1
+  starters     | "Restore starters" | "Replace"   | 7
+  nothing      | "Delete all"       | "Delete"    | 0
+}
+
+fn Replacer.press(self, tab: BrowserTab) {
+  if self == :from_file {
+    import_file(tab, json.encode([clause("?", :silence)]))
+  } else {
+    tab.click(@label)
+  }
+}
+
+test "she's asked just when a clause that she wrote would go, and is told how many" {
   set_time_limit(120s)
-  (mine, theirs) = (clause("!", :silence), clause("?", :silence))
-  (hers, in_file): (List<Clause>, List<Clause>) = (each([], [theirs], [theirs, mine]), [theirs])
+  (mine, in_file) = (Clause { ..clause("!", :silence), is_on: false }, clause("?", :silence))
+  hers: List<Clause> = each([], [in_file], [in_file, mine])
   tab = open_with("a", starter_clauses().clauses[..1] + hers)
   before = sentences(tab)
-  is_import = each(true, false)
-  if is_import { import_file(tab, json.encode(in_file)) } else { tab.click("Restore starters") }
+  button = each(Replacer.from_file, Replacer.starters, Replacer.nothing)
+  button.press(tab)
 
-  is_asked = hers.size > if is_import { 1 } else { 0 }
-  expect tab.is_visible("Replace") == is_asked
-  answer = if is_asked { each("Cancel", "Replace") } else { "" }
-  if is_asked { tab.press_in(answer, "enter") }
+  lost = hers.count(it => button != :from_file or it != in_file)
+  expect tab.is_visible(role(:button, button.accept)) == (lost > 0)
+  answer = if lost > 0 { each("Cancel", button.accept) } else { "" }
+  if lost > 0 {
+    expect tab.has_text(css("dialog"), "That deletes {lost} of your own.")
+    tab.press_in(answer, "enter")
+  }
+
   if answer == "Cancel" {
     expect sentences(tab) == before
   } else {
-    expect sentences(tab).size == if is_import { 1 } else { 7 }
+    expect sentences(tab).size == button.left
   }
+}
+
+test "a yes doesn't cover a clause that she wrote in another tab after she was asked" {
+  set_time_limit(120s)
+  tab = open_with("a", [clause("!", say("not"))])
+  button = each(Replacer.from_file, Replacer.starters, Replacer.nothing)
+  button.press(tab)
+
+  other = open_tab("/")
+  (opener, lost) = each(("New clause", 2), ("Edit clause 1", 1))
+  other.click(opener)
+  other.type("Which symbols or names", ";")
+  other.type("Words to say", "stop")
+  other.click("Save clause")
+
+  tab.press_in(button.accept, "enter")
+  expect sentences(other).last() == "{lost}. Say “stop” for semicolon."
+  expect tab.has_text(css("dialog"), "That deletes {lost} of your own.")
+  tab.press_in(button.accept, "enter")
+  expect sentences(tab).size == button.left and tab.count(css("dialog")) == 0
 }
 
 test "Delete all asks before a clause of her own goes, and is one step of Undo" {
