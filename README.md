@@ -12,12 +12,6 @@ It's written in Stet, whose pages are experimental. To run it, with Node 22.15 o
     stet prove          # proves the claims
     stet test           # runs the tests, which need Chromium
 
-## Questions for the owner
-
-Each of these can mislead her or lose her work, and no claim rules it out. The brief doesn't settle them.
-
-1. **Should Delete all ask?** It can't be undone after a reload or a change in another tab.
-
 ## Using it
 
 Some of the starter clauses go too far on purpose, so there's something to find. F1 lists the keys,
@@ -33,8 +27,9 @@ and Ctrl+K finds a command. On a Mac, the Option shortcuts don't work inside a t
 - **Report** (Alt+P) has the totals, sound-alikes, clauses and reading as plain text.
 
 Clauses can be turned off, reordered, undone, exported and imported. The export is this page's own
-JSON, and doesn't configure a screen reader. Import and Restore starters replace the whole list, and ask
-first if that would delete a clause of your own.
+JSON, and doesn't configure a screen reader. Import, Restore starters and Delete all replace the whole
+list. If that would delete clauses of your own, they ask first, and say how many. If another tab changes
+those before you answer, they ask again.
 
 ## The rules that it keeps
 
@@ -46,6 +41,7 @@ first if that would delete a clause of your own.
 6. With no clauses, or with the starters, a line that isn't blank always says its indentation when that
    differs from the line above.
 7. A quote mark after an unquoted `//` or `# ` in its line never puts another line inside quotes.
+8. Import, Restore starters and Delete all never delete a clause of your own without asking.
 
 **A clause is responsible** for a set if it changes how something in one of its lines sounds, and the
 set's other lines, repeats included, don't all share that change. To share it, a line has to have the
@@ -110,7 +106,7 @@ That one is then listed.
 ## What's proved
 
 These hold for all code and all clauses, whenever the reading finishes. The claims are in
-site/src/rules/.
+site/src/rules/, and in site/src/app.stet.
 
 **Reading** (lines, coverage, matching, reading)
 
@@ -161,10 +157,12 @@ site/src/rules/.
   distinct lines the same words, unless they already sound alike. That any repair is found, and that the
   cheapest comes first, are only tested.
 
-**Editing** (rulebook)
+**Editing** (rulebook, app)
 
 - Saving an edit replaces no clause but the one that was opened, whatever has happened to the others
   since. Telling whether that one has changed, and that the editor saves by this rule, are only tested.
+- The whole list is replaced only after a yes, or after finding that none of her own clauses would go.
+  Finding those, what the question says, and asking again are only tested. Undo and Redo don't ask.
 
 ## What's only tested
 

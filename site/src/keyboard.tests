@@ -131,6 +131,7 @@ test "the clauses are exported, deleted and restored, and that's undone and redo
   expect sentences(tab) == ["1. Silence exclamation mark."]
   for (button, count) in [("Delete all", 0), ("Restore starters", 7), ("Undo", 0), ("Redo", 7)] {
     use(tab, button, keys: keys)
+    if button == "Delete all" { use(tab, "Delete", keys: keys) }
     expect sentences(tab).size == count and tab.is_focused(button)
   }
 

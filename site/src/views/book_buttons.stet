@@ -28,7 +28,7 @@ pub view BookButtons() {
     </button>
     <button
       class="small ghost"
-      on.click={workspace.replace_all(Rulebook([]), "All clauses deleted")}
+      on.click={await replace_with(Rulebook([]), "All clauses deleted", verb: "Delete")}
     >
       "Delete all"
     </button>
@@ -52,11 +52,17 @@ action load(file: File) {
 }
 
 // Undo doesn't outlast a reload, so she's asked before a clause that she wrote is dropped.
-pub fn replace_with(book: Rulebook, news: Str) {
-  lost = workspace.lost_to(book).size
-  question = "Replace all the clauses? That deletes {lost} of your own."
-  if lost == 0 or await dialog.confirm(question, accept: "Replace", is_destructive: true) {
-    workspace.replace_all(book, news)
+pub fn replace_with(book: Rulebook, news: Str, verb: Str = "Replace") {
+  loop {
+    lost = workspace.lost_to(book)
+    question = "{verb} all the clauses? That deletes {lost.size} of your own."
+    if not lost.is_empty()
+        and not await dialog.confirm(question, accept: verb, is_destructive: true) {
+      return
+    }
+
+    // If another tab has changed her clauses meanwhile, she's asked again.
+    if workspace.lost_to(book) == lost { return workspace.replace_all(book, news) }
   }
 }
 

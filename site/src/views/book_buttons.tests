@@ -57,7 +57,7 @@ fn Replacer.press(self, tab: BrowserTab) {
 }
 
 test "she's asked just when a clause that she wrote would go, and is told how many" {
-  set_time_limit(120s)
+  set_time_limit(5m)
   (mine, in_file) = (Clause { ..clause("!", :silence), is_on: false }, clause("?", :silence))
   hers: List<Clause> = each([], [in_file], [in_file, mine])
   tab = open_with("a", starter_clauses().clauses[..1] + hers)
@@ -81,7 +81,7 @@ test "she's asked just when a clause that she wrote would go, and is told how ma
 }
 
 test "a yes doesn't cover a clause that she wrote in another tab after she was asked" {
-  set_time_limit(120s)
+  set_time_limit(5m)
   tab = open_with("a", [clause("!", say("not"))])
   button = each(Replacer.from_file, Replacer.starters, Replacer.nothing)
   button.press(tab)

@@ -106,6 +106,7 @@ test "whatever another tab does meanwhile, an edit replaces only the clause that
   button = each("Restore starters", "Use clause 1", "Edit clause 1", "New clause", "Delete all")
   other.click(button)
   if button == "Restore starters" { other.click("Replace") }
+  if button == "Delete all" { other.click("Delete") }
   if other.count(role(:dialog)) == 1 {
     other.type("Which symbols or names", ";")
     other.type("Words to say", "stop")
