@@ -86,6 +86,8 @@ That one is then listed.
 - For `(!a)` and `!(a)`, the sentence says that one symbol is in different places, though two clauses are
   listed.
 - Where two lines differ by things that sound the same, those are spelled out, as in "s u m".
+- "Tell lines apart" tries the first four pieces that differ in each line. It offers at most five repairs,
+  with one exception at most for each thing that a clause can apply to.
 - Quotes are found without knowing the language. Marks pair up within a line, or across lines for
   backticks and triple quotes. Apostrophes and Rust's lifetimes are guessed at. Once a line has had `//`,
   or `#` and a space, outside quotes, any later mark in it pairs only within that line, and opens nothing
@@ -175,6 +177,8 @@ imported.
   have every kind of clause, and code with digits, tabs, quotes and other scripts.
 - **The definition of responsible** is compared with really turning five simple clauses off, in every
   combination, for every pair of some short lines.
+- **The repairs** are compared with trying simple changes one by one on generated samples: each that works
+  has to be offered, or one as good. Each kind of piece also has a case that was worked out by hand.
 - **The keyboard** (keyboard.tests) is tested with no clicks: Tab reaches every control on each tab and in
   the editor, help and repair dialogs, and the page's own buttons work by their keys. Import is only
   followed as far as its button, since a test can't work the browser's file chooser.

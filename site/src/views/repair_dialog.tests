@@ -34,3 +34,14 @@ test "she's told when no repair is found" {
   tab.press("escape")
   expect tab.is_focused("Tell lines 1 and 2 apart")
 }
+
+test "lines that differ only in their indentation have repairs" {
+  tab = open_tab("/")
+  tab.type("Code to read", "  a\n  x\n    b\n    x")
+  tab.click("Sound-alikes (1)")
+  tab.click("Tell lines 2 and 4 apart")
+  expect tab.texts(css(".repair")) == [
+    "Add a clause: Speak indentation in full, on a line indented by at least 4 columns. Costs 2 words",
+    "Turn off clause 7: Silence indentation, on a line indented like the one above. Costs 4 words",
+  ]
+}
