@@ -156,8 +156,10 @@ site/src/rules/, and in site/src/app.stet.
 **Repairs** (repairs)
 
 - Each repair that's offered tells its two lines apart, and costs the words that it says. It gives no two
-  distinct lines the same words, unless they already sound alike. That any repair is found, and that the
-  cheapest comes first, are only tested.
+  distinct lines the same words, unless they already sound alike.
+- Whatever kind of piece differs, the changes to try include speaking it in full and turning its clause off,
+  for the first four in each line. Finding those pieces, the narrower exceptions, that a change which works
+  is then offered, and that the cheapest comes first, are only tested.
 
 **Editing** (rulebook, app)
 

@@ -14,6 +14,7 @@ with Voice = BrowserVoice {}
 
 // No control replaces all the clauses unless she has said yes, or none of her own would go.
 claim never uses workspace.replace_all except [book_buttons.replace_with]
+
 claim before workspace.replace_all(book, _) {
   dialog.confirm returned true
     or any workspace.lost_to(other) returned lost { other == book and lost.is_empty() }

@@ -88,6 +88,14 @@ fn is_known(clash: Clash, now: Review) -> Bool {
 }
 
 fn candidates_for(reading: Reading, differing: [Int], line: Line, book: Rulebook) -> List<Clause> {
+  // No kind of piece is passed over: each is tried in full, and with its clause turned off.
+  claim every at in differing[..min(differing.size, most_pieces)] {
+    result.has(Clause { target: reading.pieces[at].target(), effect: :in_full })
+      and every position, clause in book.clauses {
+        if reading.pieces[at].clause == position { result.has(Clause { ..clause, is_on: false }) }
+      }
+  }
+
   var candidates = List<Clause>()
   for at in differing[..min(differing.size, most_pieces)] {
     candidates += exceptions(reading.pieces, at, line)
