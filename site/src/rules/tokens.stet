@@ -33,6 +33,13 @@ pub spec fn indent_of(chars: [Char]) -> [Char] {
   chars[..chars.find_where(c => c != ' ' and c != '\t') else chars.size]
 }
 
+pub spec fn starts_with_indent(tokens: [Token], indent: [Char]) -> Bool {
+  tokens.first() is some(first)
+    and first.kind == :indent
+    and first.words == blank_words(indent)
+    and not first.words.is_empty()
+}
+
 pub fn tokenize(chars: [Char], is_quoted: [Bool]) -> List<Token> {
   // No symbol is skipped or swallowed by a longer token.
   claim every column, c in chars {
@@ -41,15 +48,15 @@ pub fn tokenize(chars: [Char], is_quoted: [Bool]) -> List<Token> {
     }
   }
 
-  claim if not indent_of(chars).is_empty() {
-    result.first() is some(first)
-      and first.kind == :indent
-      and first.words == blank_words(indent_of(chars))
-      and not first.words.is_empty()
-  }
+  claim if not indent_of(chars).is_empty() { starts_with_indent(result, indent_of(chars)) }
 
   var tokens = List<Token>(), at = 0
   while at < chars.size {
+    invariant (at == 0) == tokens.is_empty()
+    invariant if at > 0 and not indent_of(chars).is_empty() {
+      starts_with_indent(tokens, indent_of(chars))
+    }
+
     (kind, end) = next_span(chars, at)
     written = Text.from_chars(chars[at..end])
     words = match kind {
