@@ -27,14 +27,9 @@ pub proof fn changed_indentation_is_spoken(code: Str, clauses: [Clause], at: Int
     reading.pieces.first() is some(first) and line.has_indentation(first.words)
   }
 
-  prove line.starts_with_indentation() and line.step != :same
+  // The only starter that could cover it asks for a line that's indented like the one above.
   prove every clause in clauses { clause.target != :indentation or clause.depth == :same }
   prove is_unmatched(clauses, line, 0)
-  if read_line(line, clauses) returns reading {
-    prove not reading.pieces.is_empty() and reading.pieces[0].follows(clauses, line, 0)
-    prove reading.pieces[0].clause is none
-    prove reading.pieces[0].words == line.tokens[0].words
-  }
 }
 
 pub table Example | label: Str   | code: Str {

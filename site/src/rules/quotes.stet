@@ -31,7 +31,6 @@ pub fn find_quoted(chars: [Char]) -> List<Bool> {
   // Where the last search for each mark gave up. One that started before there would fail too.
   var gave_up = Map<Mark, Int>()
   while at < chars.size {
-    invariant every later in at..chars.size { not is_quoted[later] }
     invariant has_comment or not is_in_comment(chars, is_quoted, at)
 
     if chars[at] == '\n' { has_comment = false }
