@@ -110,7 +110,7 @@ That one is then listed.
 These hold for all code and all clauses, whenever the reading finishes. The claims are in
 site/src/rules/, and in site/src/app.stet.
 
-**Reading** (lines, coverage, matching, reading)
+**Reading** (lines, quotes, coverage, matching, reading, examples)
 
 - A clause matches just where it's turned on and its target, neighbors, indentation and quotes all fit.
   coverage.stet says what that means without using the matcher. Each line's indentation is proved too.
