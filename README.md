@@ -42,6 +42,10 @@ those before you answer, they ask again.
    differs from the line above.
 7. A quote mark after an unquoted `//` or `# ` in its line never puts another line inside quotes.
 8. Import, Restore starters and Delete all never delete a clause of your own without asking.
+9. A slip is listed exactly when making that change in the code would leave its line sounding the same.
+10. Looking for slips never changes the code, its word counts or its sound-alikes.
+11. A repair makes its slip heard, costs what it says, and makes no more lines sound alike.
+12. The slips may arrive after the other results, but an old answer is never given as the current one.
 
 **A clause is responsible** for a set if it changes how something in one of its lines sounds, and the
 set's other lines, repeats included, don't all share that change. To share it, a line has to have the
@@ -57,6 +61,24 @@ changes. So with `!`, `;` and the parentheses silenced by three clauses:
 
 Turning off a responsible clause may not be enough, since another that it overrode can take its place.
 That one is then listed.
+
+**A slip** is one of these changes to one line, in quotes and comments too:
+
+1. One symbol is left out. If no name, number or symbol touches it, the blanks after it go too, or if
+   there are none, those before it.
+2. One symbol is swapped for the other in its pair: `<>`, `+-`, `*/`, `&|`, `=!`, `.,`, `:;`, `'"`, `()`,
+   `[]`, `{}`.
+3. One word of a name loses all its capitals.
+4. A line that isn't blank, and is indented unlike the line above, takes that line's indentation. Above
+   the first line is the margin.
+
+Changes that give a line the same text count once. The slipped line is read as if that change alone had
+been made in the code, so its neighbors, quotes and indentation are found afresh. The slip is **hidden** if
+that line sounds as it did, and its responsible clauses are those for a set of the two.
+
+Each symbol left out is a kind of slip, as is each swap in each direction. Lost capitals are one kind, and
+indentation is one. The kind with most hidden slips comes first. Ties go by their first slip's line, then
+its column, then the order above.
 
 ## Decisions and limits
 
