@@ -5,6 +5,7 @@ import ./clauses { Clause, Effect, Neighbor }
 import ./generated
 import ./helpers { read_all }
 import ./quotes { find_quoted }
+import ./slips { SlipKind }
 import ./sounds { sound_of }
 import ./symbols { Class, class_of, full_name, short_name }
 
@@ -24,6 +25,10 @@ data Row {
 data Unit { from: Int, to: Int, is_margin: Bool = false }
 
 pub fn read_aloud(code: Str, clauses: [Clause]) -> List<List<Said>> {
+  rows_of(code).map(row => row.read_aloud(clauses))
+}
+
+fn rows_of(code: Str) -> List<Row> {
   quoted = quoted_chars(code)
   var rows = List<Row>(), start = 0
   for text in code.split('\n') {
@@ -42,7 +47,7 @@ pub fn read_aloud(code: Str, clauses: [Clause]) -> List<List<Said>> {
     start += chars.size + 1
   }
 
-  rows.map(row => row.read_aloud(clauses))
+  rows
 }
 
 // One way that some lines are written, and their numbers, which count from 1.
@@ -60,6 +65,49 @@ pub fn sound_alikes(code: Str, clauses: [Clause]) -> List<List<Written>> {
       Written { text, numbers: set.filter(at => texts[at] == text).map(at => at + 1) }
     }))
     .filter(set => set.size > 1)
+}
+
+// A line as it is after a slip.
+pub data Slipped { line: Int, column: Int, kind: SlipKind, text: Text }
+
+pub fn slips(code: Str, line: Int) -> List<Slipped> {
+  row = rows_of(code)[line]
+  var all = List<Slipped>()
+  for unit in row.units().filter(it => it.from < it.to) {
+    (column, text) = (unit.from, row.text(unit))
+    (before, after) = (Text.from_chars(row.chars[..column]), Text.from_chars(row.chars[unit.to..]))
+    if row.class(column) == :symbol {
+      symbol = row.chars[column]
+      all.push(Slipped { line, column, kind: :left_out(symbol), text: closed_up(before, after) })
+      for pair in ["<>", "+-", "*/", "&|", "=!", ".,", ":;", "'\"", "()", "[]", "\{}"] {
+        if not pair.contains(text) { continue }
+        other = pair.replace(text, "").char_list()[0]
+        all.push(Slipped { line, column, kind: :swapped(symbol, other), text: "{before}{other}{after}" })
+      }
+    } else if row.is_upper(column) {
+      all.push(Slipped { line, column, kind: :lost_capitals, text: before + unicode.lower(text) + after })
+    }
+  }
+
+  if row.indent != row.chars {
+    text = Text.from_chars(row.indent_above + row.chars[row.indent.size..])
+    all.push(Slipped { line, column: 0, kind: :indentation, text })
+  }
+
+  var seen = Set.of([Text.from_chars(row.chars)]), distinct = List<Slipped>()
+  for slipped in all.sorted_by(it => it.column) {
+    if seen.add(slipped.text) { distinct.push(slipped) }
+  }
+
+  distinct
+}
+
+// Joins what was before and after a symbol that's left out.
+fn closed_up(before: Str, after: Str) -> Text {
+  blanks = ascii_set(" \t")
+  (left, right) = (before.trim_end_chars(blanks), after.trim_start_chars(blanks))
+  if (left == before and left != "") or (right == after and right != "") { return before + after }
+  if right != after { before + right } else { left + after }
 }
 
 // It knows nothing of lifetimes, which need a `&` or a `<`. quotes.tests has those.

@@ -1,0 +1,87 @@
+// The typing mistakes that could be made in a line.
+import unicode
+import ./lines { Line }
+import ./tokens { Token }
+
+pub type SlipKind = left_out(Char) | swapped(from: Char, to: Char) | lost_capitals | indentation
+
+// The line's characters from `start` up to `end` become `put`. `column` is where the symbol or the
+// word is, which is after `start` if the blanks before it go too.
+pub data Slip { line: Size, column: Size, kind: SlipKind, start: Size, end: Size, put: Text }
+
+pub fn Slip.made_in(self, written: [Char]) -> Text {
+  "{Text.from_chars(written[..@start])}{@put}{Text.from_chars(written[@end..])}"
+}
+
+// Returns the slips of the line at `at`, by column and then in the order of SlipKind's cases.
+pub fn slips_in(lines: [Line], at: Size) -> List<Slip> {
+  chars = lines[at].written.char_list()
+  var slips = List<Slip>(), cuts = Set<(Int, Int)>()
+  for token in lines[at].tokens {
+    column = Size(token.column)
+    if token.kind is :symbol(symbol) {
+      (start, end) = cut_for(chars, column)
+      if cuts.add(leftmost_like(chars, start, end)) {
+        slips.push(Slip { line: at, column, kind: :left_out(symbol), start, end, put: "" })
+      }
+
+      if partner(symbol) is some(other) {
+        kind = SlipKind.swapped(symbol, other)
+        slips.push(Slip { line: at, column, kind, start: column, end: column + 1, put: "{other}" })
+      }
+    } else if without_capitals(token) is some(put) {
+      end = column + token.written.char_count()
+      slips.push(Slip { line: at, column, kind: :lost_capitals, start: column, end, put })
+    }
+  }
+
+  if lines[at].step != :same and not is_blank(lines[at]) {
+    (end, put) = (indentation(lines[at]).size, indentation_above(lines, at))
+    slips.push(Slip { line: at, column: 0, kind: :indentation, start: 0, end, put })
+  }
+
+  slips.sorted_by(slip => slip.column)
+}
+
+// Returns where the characters start and end that go when this symbol is left out.
+fn cut_for(chars: [Char], column: Size) -> (Size, Size) {
+  var start = column, end = column + 1
+  while chars.get(start - 1) is some(' ' | '\t') { start -= 1 }
+  while chars.get(end) is some(' ' | '\t') { end += 1 }
+  is_touched = (start == column and start > 0) or (end == column + 1 and end < chars.size)
+  if is_touched { return (column, column + 1) }
+  if end > column + 1 { (column, end) } else { (start, end) }
+}
+
+// Two cuts leave the same text just if they slide left to the same place, as those in `==` do.
+fn leftmost_like(chars: [Char], start: Int, end: Int) -> (Int, Int) {
+  var shift = 0
+  while shift < start and chars[start - shift - 1] == chars[end - shift - 1] { shift += 1 }
+  (start - shift, end - shift)
+}
+
+const pairs: List<Char> = "<>+-*/&|=!.,:;'\"()[]\{}".char_list()
+
+fn partner(symbol: Char) -> Char? {
+  at = try pairs.find(symbol)
+  pairs[if at % 2 == 0 { at + 1 } else { at - 1 }]
+}
+
+// A few capitals, such as ℝ, have no small letter to become.
+fn without_capitals(token: Token) -> Text? {
+  if token.kind != :name or not token.written.char_list().any(unicode.is_upper) { return none }
+  lowered = unicode.lower(token.written)
+  if lowered == token.written { none } else { lowered }
+}
+
+// Blank lines are skipped, and above the first line is the margin.
+pub fn indentation_above(lines: [Line], at: Size) -> Text {
+  above = lines[..at].find_last_where(line => not is_blank(line)) else return ""
+  indentation(lines[above])
+}
+
+fn indentation(line: Line) -> Text {
+  if line.tokens.first() is some(first) and first.kind == :indent { first.written } else { "" }
+}
+
+fn is_blank(line: Line) -> Bool { not line.tokens.any(token => token.is_visible()) }
