@@ -21,6 +21,12 @@ pub type Line {
     }
   }
 
+pub fn Line.is_blank(self) -> Bool { not @tokens.any(token => token.is_visible()) }
+
+pub fn Line.indentation(self) -> Text {
+  if @tokens.first() is some(first) and first.kind == :indent { first.written } else { "" }
+}
+
 // A tab goes to the next multiple of four.
 spec fn columns_of(indent: [Char]) -> Int {
   claim result >= 0

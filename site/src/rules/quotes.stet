@@ -6,6 +6,9 @@ const prefixes: List<Text> = ["b", "br", "f", "fr", "l", "r", "rb", "rf", "u"]
 
 data Mark { char: Char, size: Int }
 
+// `left_open` has the marks that were still looking for a partner at the end, each with its place.
+data Scan { is_quoted: List<Bool>, left_open: List<(Int, Mark)> }
+
 // Whether the line has had `//` or `# ` outside quotes, somewhere before `at`.
 spec fn is_in_comment(chars: [Char], is_quoted: [Bool], at: Int) -> Bool {
   any start in 0..at {
@@ -26,7 +29,17 @@ pub fn find_quoted(chars: [Char]) -> List<Bool> {
     if c == '\n' and is_in_comment(chars, result, at) { not result[at] }
   }
 
+  scan(chars).is_quoted
+}
+
+fn scan(chars: [Char]) -> Scan {
+  claim result.is_quoted.size == chars.size
+  claim every at, c in chars {
+    if c == '\n' and is_in_comment(chars, result.is_quoted, at) { not result.is_quoted[at] }
+  }
+
   var is_quoted = List.filled(chars.size, false), at = 0, has_comment = false
+  var left_open = List<(Int, Mark)>()
 
   // Where the last search for each mark gave up. One that started before there would fail too.
   var gave_up = Map<Mark, Int>()
@@ -44,12 +57,44 @@ pub fn find_quoted(chars: [Char]) -> List<Bool> {
       }
 
       gave_up[mark] = end
+      if end >= chars.size { left_open.push((at, mark)) }
     }
 
     at += 1
   }
 
-  is_quoted
+  Scan { is_quoted, left_open }
+}
+
+// Returns one short line that has the same effect as these lines on the quotes of any that follow.
+// It has the marks that they leave open, and a backslash to carry those on to the next line.
+pub fn stand_in_before(lines: Str) -> Text {
+  chars = "{lines}\n".char_list()
+  "{scan(chars).left_open.map(((at, mark)) => mark.stand_in(chars, at)).join("")}\\"
+}
+
+// Returns two short lines that have the same effect as these on the quotes of any that come before.
+// They have the marks that these could close. Those that reach only the next line are in the first.
+pub fn stand_in_after(lines: Str) -> Text {
+  chars = lines.char_list()
+  var near = "", far = ""
+  for char in ['"', '\'', '`'] {
+    for mark in [Mark { char, size: 1 }, Mark { char, size: 3 }] {
+      end = quote_end(chars, 0, mark, false)
+      if not mark.is_at(chars, end) { continue }
+      edit line = if mark.spans_lines() { far } else { near }
+      line.add(mark.stand_in(chars, end))
+    }
+  }
+
+  "{near}\n{far}"
+}
+
+// The mark at `at`, with as much around it as `has_lifetime` looks at.
+fn Mark.stand_in(self, chars: [Char], at: Int) -> Text {
+  before = if follows_lifetime_sign(chars, at) { "&" } else { "" }
+  after = if precedes_letter(chars, at) { "a" } else { "" }
+  "{before}{"{@char}".repeat(@size)}{after} "
 }
 
 fn opening_mark(chars: [Char], at: Int) -> Mark? {
@@ -70,9 +115,15 @@ fn is_apostrophe(chars: [Char], at: Int) -> Bool {
 
 // Rust's `<'a>` opens nothing that `&'a` could close. A real string hardly ever runs into a name.
 fn has_lifetime(chars: [Char], marks: [Int]) -> Bool {
-  marks.all(at => chars[at] == '\'' and chars.get(at + 1) is some(c) and class_of(c) == :letter)
-    and marks.any(at => chars.get(at - 1) is some('&' | '<'))
+  marks.all(at => chars[at] == '\'' and precedes_letter(chars, at))
+    and marks.any(at => follows_lifetime_sign(chars, at))
 }
+
+fn precedes_letter(chars: [Char], at: Int) -> Bool {
+  chars.get(at + 1) is some(c) and class_of(c) == :letter
+}
+
+fn follows_lifetime_sign(chars: [Char], at: Int) -> Bool { chars.get(at - 1) is some('&' | '<') }
 
 // Returns where the closing mark is, or else where it's too late for one.
 fn quote_end(chars: [Char], from: Int, mark: Mark, has_comment: Bool) -> Int {
@@ -80,7 +131,7 @@ fn quote_end(chars: [Char], from: Int, mark: Mark, has_comment: Bool) -> Int {
     every at in from..result { chars.get(at) != '\n' }
   }
 
-  spans_lines = not has_comment and (mark.size == 3 or mark.char == '`')
+  spans_lines = not has_comment and mark.spans_lines()
   var at = from
   while at < chars.size {
     if mark.is_at(chars, at) or (chars[at] == '\n' and not spans_lines) { break }
@@ -94,3 +145,5 @@ fn quote_end(chars: [Char], from: Int, mark: Mark, has_comment: Bool) -> Int {
 fn Mark.is_at(self, chars: [Char], at: Int) -> Bool {
   at + @size <= chars.size and chars[at..at + @size].all(c => c == @char)
 }
+
+fn Mark.spans_lines(self) -> Bool { @size == 3 or @char == '`' }

@@ -35,8 +35,8 @@ pub fn slips_in(lines: [Line], at: Size) -> List<Slip> {
     }
   }
 
-  if lines[at].step != :same and not is_blank(lines[at]) {
-    (end, put) = (indentation(lines[at]).size, indentation_above(lines, at))
+  if lines[at].step != :same and not lines[at].is_blank() {
+    (end, put) = (lines[at].indentation().size, indentation_above(lines, at))
     slips.push(Slip { line: at, column: 0, kind: :indentation, start: 0, end, put })
   }
 
@@ -75,13 +75,7 @@ fn without_capitals(token: Token) -> Text? {
 }
 
 // Blank lines are skipped, and above the first line is the margin.
-pub fn indentation_above(lines: [Line], at: Size) -> Text {
-  above = lines[..at].find_last_where(line => not is_blank(line)) else return ""
-  indentation(lines[above])
+fn indentation_above(lines: [Line], at: Size) -> Text {
+  above = lines[..at].find_last_where(line => not line.is_blank()) else return ""
+  lines[above].indentation()
 }
-
-fn indentation(line: Line) -> Text {
-  if line.tokens.first() is some(first) and first.kind == :indent { first.written } else { "" }
-}
-
-fn is_blank(line: Line) -> Bool { not line.tokens.any(token => token.is_visible()) }
