@@ -102,6 +102,27 @@ pub fn slips(code: Str, line: Int) -> List<Slipped> {
   distinct
 }
 
+// Makes each slip in the code, and reads all of the code again to hear its line.
+pub fn hidden_slips(code: Str, clauses: [Clause]) -> List<Slipped> {
+  var hidden = List<Slipped>()
+  for line, row in rows_of(code) {
+    sound = row.sound(clauses)
+    hidden += slips(code, line).filter(it => rows_of(it.made_in(code))[line].sound(clauses) == sound)
+  }
+
+  hidden
+}
+
+pub fn Slipped.made_in(self, code: Str) -> Text {
+  var texts = code.split('\n').list().map(text => "{text}")
+  texts[@line] = @text
+  "{texts.join("\n")}\n"
+}
+
+fn Row.sound(self, clauses: [Clause]) -> Text {
+  sound_of(@read_aloud(clauses).flat_map(said => said.words))
+}
+
 // Joins what was before and after a symbol that's left out.
 fn closed_up(before: Str, after: Str) -> Text {
   blanks = ascii_set(" \t")

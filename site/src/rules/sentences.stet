@@ -5,8 +5,9 @@ import ./findings { Spelling }
 import ./lines { split_lines }
 import ./reading { Piece }
 import ./review { Review, Usage }
+import ./slips { SlipKind }
 import ./sounds { sound_of }
-import ./symbols { spelling_name }
+import ./symbols { full_name, spelling_name }
 
 pub const no_clause_sentence =
   "No clause is responsible. These sound alike even with every clause turned off."
@@ -104,6 +105,17 @@ pub fn clash_count(count: Int) -> Text {
     "{count.with_noun("set of lines sounds", "sets of lines sound")} alike"
   }
 }
+
+pub fn kind_name(kind: SlipKind) -> Text {
+  match kind {
+    :left_out(symbol) => "{symbol_name(symbol)} left out"
+    :swapped(from, to) => "{symbol_name(from)} swapped for {symbol_name(to)}"
+    :lost_capitals => "lost capitals"
+    :indentation => "indentation"
+  }
+}
+
+fn symbol_name(symbol: Char) -> Text { full_name(symbol).join(" ") }
 
 pub fn piece_sentence(piece: Piece) -> Text {
   what = "{pieces_phrase([piece])}{if piece.tokens[0].is_quoted { ", inside quotes," } else { "" }}"

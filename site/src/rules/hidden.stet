@@ -1,0 +1,49 @@
+// Finds the slips that she wouldn't hear, and groups them by kind.
+import ./blame { responsible }
+import ./clauses { Clause }
+import ./lines { Line, split_lines }
+import ./reading { read_line }
+import ./slips { Slip, SlipKind, slips_in }
+import ./surroundings { surroundings_of }
+
+// `clauses` has the positions of those that are responsible.
+data Hidden { slip: Slip, clauses: List<Int> }
+
+// The hidden slips of one kind, in the code's order, and the clauses responsible for any of them.
+pub data Group { key kind: SlipKind, slips: List<Slip> = [], clauses: List<Int> = [] }
+
+pub fn find_hidden(code: Str, clauses: [Clause]) -> List<Group> {
+  by_kind(hidden_in(split_lines(code), clauses))
+}
+
+pub fn total(groups: [Group]) -> Int { groups.sum(group => group.slips.size) }
+
+fn hidden_in(lines: [Line], clauses: [Clause]) -> List<Hidden> {
+  around = surroundings_of(lines)
+  var found = List<Hidden>()
+  for at, line in lines {
+    // The second of the pair is each slipped line in turn.
+    var pair = List.filled(2, read_line(line, clauses))
+    (chars, sound) = (line.written.char_list(), pair[0].sound())
+    for slip in slips_in(lines, at) {
+      pair[1] = read_line(around[at].line_with(slip.made_in(chars)), clauses)
+      if pair[1].sound() == sound {
+        found.push(Hidden { slip, clauses: responsible([0, 1], pair) })
+      }
+    }
+  }
+
+  found
+}
+
+// The sort is stable, so ties stay in the order of their first slips.
+fn by_kind(found: [Hidden]) -> List<Group> {
+  var groups = Map<SlipKind, Group>()
+  for hidden in found {
+    edit group = groups.get_or_insert(hidden.slip.kind, Group { kind: hidden.slip.kind })
+    group.slips.push(hidden.slip)
+    group.clauses = Set.of(group.clauses + hidden.clauses).keys().sorted()
+  }
+
+  groups.values().sorted_by(group => -group.slips.size)
+}
