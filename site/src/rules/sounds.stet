@@ -16,7 +16,8 @@ pub spec fn word_by_word(words: [Text]) -> [u8] {
 }
 
 fn sound_of_word(word: Str) -> Text {
-  spelled = one_spelling(unicode.lower(word))
+  // The search for slips spends much of its time here, and `lower_ascii` is far quicker.
+  spelled = one_spelling(if word.is_ascii() { word.lower_ascii() } else { unicode.lower(word) })
   stands_alone = spelled.char_count() < 2 or unicode.is_digit(spelled.char_list()[0])
   if stands_alone { " {spelled} " } else { spelled }
 }
