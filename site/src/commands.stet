@@ -4,7 +4,8 @@ import icons { Icon }
 import widgets/shortcuts { Command }
 import widgets/toasts
 import ./rules/draft { Draft }
-import ./rules/sentences { summary }
+import ./rules/sentences { slip_count, summary }
+import ./search
 import ./views/editor
 import ./views/help { Help }
 import ./views/results
@@ -46,12 +47,22 @@ fn run(chosen: Action) {
     :alikes => results.go_to(:alikes)
     :wordiest => results.go_to(:wordiest)
     :report => results.go_to(:report)
-    :totals => toasts.show(summary(workspace.outcome))
+    :totals => announce_totals()
     :undo => workspace.undo()
     :redo => workspace.redo()
     :palette => @shows_palette = true
     :help => @shows_help = true
   }
+}
+
+// If the slips aren't known yet, their total follows when they are.
+action announce_totals() {
+  restart if running
+
+  toasts.show("{summary(workspace.outcome)} {slip_count(search.groups)}")
+  if search.groups is not none { return }
+  await until search.groups is not none
+  toasts.show(slip_count(search.groups))
 }
 
 pub view CommandButtons() {

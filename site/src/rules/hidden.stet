@@ -12,6 +12,22 @@ data Hidden { slip: Slip, clauses: List<Int> }
 // The hidden slips of one kind, in the code's order, and the clauses responsible for any of them.
 pub data Group { key kind: SlipKind, slips: List<Slip> = [], clauses: List<Int> = [] }
 
+// What a search found, with the code and the clauses that it was for.
+pub type Answer { code: Text, clauses: List<Clause>, groups: List<Group> }
+  claim @groups == find_hidden(@code, @clauses)
+
+pub fn Answer.new(code: Str, clauses: [Clause]) -> Answer {
+  Answer { code, clauses, groups: find_hidden(code, clauses) }
+}
+
+pub fn Answer.groups_for(self, code: Str, clauses: [Clause]) -> List<Group>? {
+  // An old answer is never given as the current one.
+  claim if result is some(groups) { groups == find_hidden(code, clauses) }
+  claim (result is none) == (code != @code or clauses != @clauses)
+
+  if code == @code and clauses == @clauses { @groups } else { none }
+}
+
 pub fn find_hidden(code: Str, clauses: [Clause]) -> List<Group> {
   by_kind(hidden_in(split_lines(code), clauses))
 }

@@ -82,10 +82,20 @@ pub fn slips(code: Str, line: Int) -> List<Slipped> {
       for pair in ["<>", "+-", "*/", "&|", "=!", ".,", ":;", "'\"", "()", "[]", "\{}"] {
         if not pair.contains(text) { continue }
         other = pair.replace(text, "").char_list()[0]
-        all.push(Slipped { line, column, kind: :swapped(symbol, other), text: "{before}{other}{after}" })
+        all.push(Slipped {
+          line,
+          column,
+          kind: :swapped(symbol, other),
+          text: "{before}{other}{after}",
+        })
       }
     } else if row.is_upper(column) {
-      all.push(Slipped { line, column, kind: :lost_capitals, text: before + unicode.lower(text) + after })
+      all.push(Slipped {
+        line,
+        column,
+        kind: :lost_capitals,
+        text: before + unicode.lower(text) + after,
+      })
     }
   }
 
@@ -107,7 +117,8 @@ pub fn hidden_slips(code: Str, clauses: [Clause]) -> List<Slipped> {
   var hidden = List<Slipped>()
   for line, row in rows_of(code) {
     sound = row.sound(clauses)
-    hidden += slips(code, line).filter(it => rows_of(it.made_in(code))[line].sound(clauses) == sound)
+    hidden += slips(code, line)
+      .filter(it => rows_of(it.made_in(code))[line].sound(clauses) == sound)
   }
 
   hidden

@@ -2,6 +2,7 @@
 // may be set to skip them.
 import ./clauses { Clause, Depth, Neighbor, Quoting, Target }
 import ./findings { Spelling }
+import ./hidden { Group, total }
 import ./lines { split_lines }
 import ./reading { Piece }
 import ./review { Review, Usage }
@@ -104,6 +105,13 @@ pub fn clash_count(count: Int) -> Text {
   } else {
     "{count.with_noun("set of lines sounds", "sets of lines sound")} alike"
   }
+}
+
+// `groups` is none while the search goes on.
+pub fn slip_count(groups: read List<Group>?) -> Text {
+  found = groups else return "Still looking for slips."
+  if found.is_empty() { return "No slips are hidden." }
+  "{total(found).with_noun("hidden slip", "hidden slips")}, of {found.size.with_noun("kind", "kinds")}."
 }
 
 pub fn kind_name(kind: SlipKind) -> Text {
