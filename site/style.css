@@ -23,3 +23,24 @@ code { font-family: var(--font-code); font-variant-ligatures: none }
 /* A toast's × sends the focus back to where it came from, so Tab could never get past it. Every
    toast here goes by itself, and the × is only for the pointer. */
 .toast:not(:hover) .toast-dismiss { visibility: hidden }
+
+/* The cards of the Sound-alikes and Slips tabs. */
+.finding {
+  overflow: hidden;
+  border: 1px solid var(--border);
+  border-radius: var(--radius);
+  background: var(--card);
+  overflow-wrap: anywhere;
+}
+
+.finding .top { padding: 0.7rem 1.1rem; background: var(--alike) }
+.finding .top h3 { margin: 0; color: var(--alike-text); font: 600 0.9rem var(--font-sans) }
+.finding .body { display: grid; gap: 0.7rem; padding: 0.9rem 1.1rem }
+.written { display: grid; grid-template-columns: 5rem minmax(0, 1fr); align-items: baseline; gap: 0.5rem }
+.entry { display: flex; flex-wrap: wrap; align-items: center; gap: 0.4rem }
+.entry > p { flex: 1 1 16rem }
+
+@media (max-width: 32rem) {
+  .written { grid-template-columns: minmax(0, 1fr); gap: 0 }
+  .entry > p { flex-basis: 100% }
+}

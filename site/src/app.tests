@@ -1,6 +1,6 @@
 import random
 import test_tabs { css, open_tab }
-import ./helpers { open_with }
+import ./helpers { open_with, settle }
 import ./rules/examples { Example }
 import ./rules/helpers as rules { clause, say }
 
@@ -110,7 +110,8 @@ test "every tab fits a narrow window, even with a very long name" {
   name = "abc".repeat(60)
   tab = open_with("{name};\n{name}", [clause(";", :silence), clause(name, say(name))])
   tab.resize(340, 700)
-  for label in ["Reading", "Sound-alikes (1)", "Wordiest", "Report"] {
+  settle()
+  for label in ["Reading", "Sound-alikes (1)", "Slips (1)", "Wordiest", "Report"] {
     tab.click(label)
     expect not tab.overflows_horizontally(css("html"))
   }

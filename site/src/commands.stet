@@ -18,6 +18,7 @@ table Action | label: Str                       | keys: Str {
   clauses    | "Go to the list of clauses"      | "alt+l"
   reading    | "Go to the reading"              | "alt+r"
   alikes     | "Go to the sound-alikes"         | "alt+a"
+  slips      | "Go to the slips"                | "alt+s"
   wordiest   | "Go to the wordiest punctuation" | "alt+w"
   report     | "Go to the report"               | "alt+p"
   totals     | "Announce the totals"            | "alt+t"
@@ -45,6 +46,7 @@ fn run(chosen: Action) {
     :clauses => Window.focus("clauses-heading")
     :reading => results.go_to(:reading)
     :alikes => results.go_to(:alikes)
+    :slips => results.go_to(:slips)
     :wordiest => results.go_to(:wordiest)
     :report => results.go_to(:report)
     :totals => announce_totals()

@@ -7,7 +7,7 @@ test "each part of the page is one shortcut away, even from the code field" {
   tab = open_tab("/")
   tab.type("Code to read", each("a;\na", ""))
   places = [
-    ("r", "#reading"), ("a", "#alikes"), ("w", "#wordiest"), ("p", "#report"),
+    ("r", "#reading"), ("a", "#alikes"), ("s", "#slips"), ("w", "#wordiest"), ("p", "#report"),
     ("l", "#clauses-heading"), ("c", "#code"),
   ]
   for (letter, place) in places {
@@ -61,7 +61,7 @@ test "the palette runs a command, and F1 opens the help" {
   for key in ["ctrl+k", "a", "l", "i", "k", "e", "enter"] { tab.press(key) }
   expect tab.is_focused(css("#alikes"))
   tab.press("f1")
-  expect tab.is_visible("Announce the totals")
+  expect tab.is_visible("Announce the totals") and tab.is_visible("Go to the slips")
   for key in ["escape", "alt+n"] { tab.press(key) }
   expect tab.is_focused("Applies to")
 }

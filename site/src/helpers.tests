@@ -1,5 +1,5 @@
 import json
-import test_tabs { BrowserTab, css, open_blank_tab }
+import test_tabs { BrowserTab, css, open_blank_tab, wait }
 import ./rules/clauses { Clause }
 import ./rules/rulebook { Rulebook }
 import ./voice { Voice }
@@ -12,6 +12,9 @@ pub fn open_with(code: Str, clauses: [Clause]) -> BrowserTab {
   tab.visit("/")
   tab
 }
+
+// Lets the search for slips finish.
+pub fn settle() { wait(1s) }
 
 pub fn spoken(tab: BrowserTab) -> List<Text> { tab.texts(css(".spoken")) }
 

@@ -1,7 +1,7 @@
 // Everything can be built and reviewed by keyboard. These tests only press keys, wherever the focus
 // is. They never click a control or hand it the focus, which would hide one that Tab can't reach.
 import test_tabs { BrowserTab, css, open_tab, role }
-import ./helpers { FakeVoice, announced, open_with, sentences }
+import ./helpers { FakeVoice, announced, open_with, sentences, settle }
 import ./rules/examples { Example }
 import ./rules/helpers as rules { clause }
 import ./voice { Voice }
@@ -48,10 +48,11 @@ fn expect_every_control_is_a_stop(tab: BrowserTab, within: Str, first: Str) {
 }
 
 test "Tab reaches every control on the page, and each has a name" {
-  set_time_limit(120s)
+  set_time_limit(5m)
   code = List.filled_by(11, n => "{n}.\n{n}.;\n{n}.").join("\n")
   tab = open_with(code, [clause(";", :silence), clause(".", :shorten)])
-  press_all(tab, each("alt+r", "alt+r left", "alt+a", "alt+w", "alt+p"))
+  settle()
+  press_all(tab, each("alt+r", "alt+r left", "alt+a", "alt+s", "alt+w", "alt+p"))
   expect_every_control_is_a_stop(tab, "body", "Commands")
 }
 
@@ -151,7 +152,7 @@ test "Import is a real button that Tab reaches" {
 test "the report is reached by the arrow keys, copied and downloaded" {
   (tab, keys) = (open_with("a", []), each("enter", "space"))
   report = "0 words saved, 1 spoken. No lines sound alike.\n\nReading\nLine 1: a\n"
-  use(tab, role(:tab, "Reading"), keys: "right right right")
+  use(tab, role(:tab, "Reading"), keys: "right right right right")
   use(tab, "Report as plain text", keys: "x")
   expect tab.value("Report as plain text") == report
   use(tab, "Copy report", keys: keys)

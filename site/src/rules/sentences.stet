@@ -3,12 +3,13 @@
 import ./clauses { Clause, Depth, Neighbor, Quoting, Target }
 import ./findings { Spelling }
 import ./hidden { Group, total }
-import ./lines { split_lines }
+import ./lines { Line, split_lines }
 import ./reading { Piece }
 import ./review { Review, Usage }
-import ./slips { SlipKind }
+import ./slips { Slip, SlipKind }
 import ./sounds { sound_of }
 import ./symbols { full_name, spelling_name }
+import ./tokens { blank_words }
 
 pub const no_clause_sentence =
   "No clause is responsible. These sound alike even with every clause turned off."
@@ -121,6 +122,35 @@ pub fn kind_name(kind: SlipKind) -> Text {
     :lost_capitals => "lost capitals"
     :indentation => "indentation"
   }
+}
+
+pub fn group_heading(group: Group) -> Text {
+  name = kind_name(group.kind)
+  "{name[..1].upper_ascii()}{name[1..]}: {group.slips.size.with_noun("slip", "slips")}"
+}
+
+// Says where the change is, since the two lines can't be told apart by ear.
+pub fn place_sentence(slip: Slip, line: Line) -> Text {
+  if slip.kind == :indentation {
+    (from, to) = (indent_phrase(line.indentation()), indent_phrase(slip.put))
+    return "At the start of the line, {from} becomes {to}."
+  }
+
+  visible = line.tokens.filter(token => token.is_visible())
+  at = visible.find_where(token => token.column == slip.column) else panic("not this line's slip")
+  before = if at > 0 { "after {quoted(visible[at - 1].words)}" } else { "at the start of the line" }
+  after = if visible.get(at + 1) is some(next) {
+    "before {quoted(next.words)}"
+  } else {
+    "at the end of the line"
+  }
+
+  beside = if visible.size == 1 { "alone on the line" } else { "{before}, {after}" }
+  "The {quoted(visible[at].words)} at character {(slip.column + 1).with_commas()}, {beside}."
+}
+
+fn indent_phrase(blanks: Str) -> Text {
+  if blanks.is_empty() { "no indent" } else { quoted(blank_words(blanks.char_list())) }
 }
 
 fn symbol_name(symbol: Char) -> Text { full_name(symbol).join(" ") }

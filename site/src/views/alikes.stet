@@ -11,6 +11,7 @@ import ../workspace
 import ./editor
 import ./gloss { Marked }
 import ./repair_dialog { RepairDialog }
+import ./results
 
 pub view Alikes() {
   var chosen_page = 1
@@ -29,6 +30,10 @@ pub view Alikes() {
       <p class="empty">
         "No two different lines of this code sound alike. The more code you paste, the more this can catch."
       </p>
+      <div class="entry">
+        <p>"Your clauses could still hide a typing mistake. The Slips tab lists those."</p>
+        <button class="small" on.click={results.go_to(:slips)}>"Go to the slips"</button>
+      </div>
     }
     for clash in on_page(@clashes, @page) key clash.first_lines()[0] {
       <Card clash={clash}/>
@@ -96,7 +101,7 @@ view Contrast(first: Spelling, other: Spelling) {
   </div>
 }
 
-view Causes(positions: [Int]) {
+pub view Causes(positions: [Int]) {
   <div class="causes">
     if positions.is_empty() {
       <p class="cause">{no_clause_sentence}</p>

@@ -1,4 +1,4 @@
-// Two ways to draw a line of code.
+// The ways to draw a line of code.
 import ../rules/reading { Piece, Reading }
 
 // A line of minified code is drawn a stretch at a time, which follows the cursor.
@@ -48,6 +48,16 @@ pub view Marked(reading: Reading, marked: Set<Int>) {
       if marked.has(at) { <mark>{piece.written()}</mark> } else { {piece.written()} }
     }
   </code>
+}
+
+// A line with one stretch highlighted.
+pub view Spliced(before: Str, marked: Str, after: Str) {
+  if before.is_empty() and marked.is_empty() and after.is_empty() {
+    <em>"a blank line"</em>
+    return
+  }
+
+  <code class="source">{before}<mark>{marked}</mark>{after}</code>
 }
 
 // Gives a shape to the pieces that have none.

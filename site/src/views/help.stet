@@ -27,6 +27,12 @@ pub view Help(children: view(), on.close) {
           "Some common homophones count too, such as “for” and “4”, or “file name” and “filename”. "
           "Only the code that you paste is checked, so paste plenty."
         </p>
+        <h3>"Slips"</h3>
+        <p>
+          "A slip is a typing mistake in one line: a symbol left out or swapped for its partner, "
+          "a word's capitals lost, or the indentation of the line above. "
+          "It's hidden if the line would still sound the same."
+        </p>
         <p>"Your code and clauses are saved in this browser."</p>
       </div>
       <div class="stack">

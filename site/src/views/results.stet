@@ -1,14 +1,18 @@
 // The tabs that hold the results.
 import widgets/tabs
+import ../rules/hidden { total }
+import ../search
 import ../workspace
 import ./alikes { Alikes }
 import ./reader { Reader }
 import ./report_panel { ReportPanel }
+import ./slip_list { SlipList }
 import ./wordiest { Wordiest }
 
 pub table Tab | label: Str {
   reading     | "Reading"
   alikes      | "Sound-alikes"
+  slips       | "Slips"
   wordiest    | "Wordiest"
   report      | "Report"
 }
@@ -34,12 +38,14 @@ pub view Results() {
       view label(tab) {
         {tab.label}
         if tab == :alikes { " ({workspace.outcome.clashes.size})" }
+        if tab == :slips and search.groups is some(groups) { " ({total(groups).with_commas()})" }
       }
     </tabs.Tabs>
     <tabs.Panel id="results">
       match @selected {
         :reading => <Reader/>
         :alikes => <Alikes/>
+        :slips => <SlipList/>
         :wordiest => <Wordiest/>
         :report => <ReportPanel/>
       }
