@@ -82,6 +82,19 @@ test "Tab reaches every control in a dialog, and Escape goes back to where she w
   expect tab.count(role(:dialog)) == 0 and tab.is_focused(role(:button, opener))
 }
 
+test "a slip is reached and made heard" {
+  set_time_limit(120s)
+  tab = open_with("a!\n1!", [clause("!", :silence)])
+  tab.press("alt+s")
+  settle()
+  use(tab, "Next slip: exclamation mark left out")
+  use(tab, role(:button, "Make it heard: exclamation mark left out"))
+  settle()
+  expect_every_control_is_a_stop(tab, "dialog", "Leave as it is")
+  press_all(tab, "shift+tab shift+tab enter")
+  expect sentences(tab)[1] == "2. Speak exclamation mark in full, after a number."
+}
+
 test "each dialog's own button closes it" {
   set_time_limit(120s)
   tab = open_with("a\na;", [clause(";", :silence)])

@@ -34,7 +34,11 @@ pub fn find_hidden(code: Str, clauses: [Clause]) -> List<Group> {
 
 pub fn total(groups: [Group]) -> Int { groups.sum(group => group.slips.size) }
 
-fn hidden_in(lines: [Line], clauses: [Clause]) -> List<Hidden> {
+pub fn count_hidden(kind: SlipKind, lines: [Line], clauses: [Clause]) -> Int {
+  hidden_in(lines, clauses, only: kind).size
+}
+
+fn hidden_in(lines: [Line], clauses: [Clause], only: SlipKind? = none) -> List<Hidden> {
   around = surroundings_of(lines)
   var found = List<Hidden>()
   for at, line in lines {
@@ -42,6 +46,7 @@ fn hidden_in(lines: [Line], clauses: [Clause]) -> List<Hidden> {
     var pair = List.filled(2, read_line(line, clauses))
     (chars, sound) = (line.written.char_list(), pair[0].sound())
     for slip in slips_in(lines, at) {
+      if only is some(kind) and slip.kind != kind { continue }
       pair[1] = read_line(around[at].line_with(slip.made_in(chars)), clauses)
       if pair[1].sound() == sound {
         found.push(Hidden { slip, clauses: responsible([0, 1], pair) })

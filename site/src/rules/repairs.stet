@@ -33,6 +33,19 @@ spec fn Repair.keeps_its_word(
     and adds_no_clash(then, now)
 }
 
+pub spec fn Repair.tells_apart(self, a: Line, b: Line, book: Rulebook) -> Bool {
+  clauses = book.with_clause(@clause).clauses
+  read_line(a, clauses).sound() != read_line(b, clauses).sound()
+}
+
+// Whether it has this cost on these lines, and makes no more of them sound alike.
+pub spec fn Repair.is_as_said(self, book: Rulebook, lines: [Line], now: Review) -> Bool {
+  then = Review(lines, book.with_clause(@clause).clauses)
+  then.readings.size == now.readings.size
+    and then.spoken_count == now.spoken_count + @cost
+    and adds_no_clash(then, now)
+}
+
 // Returns the cheapest first. `now` is the review of these lines with the book as it is.
 pub fn suggest_repairs(
   first: Spelling,
@@ -46,16 +59,33 @@ pub fn suggest_repairs(
     repair.keeps_its_word(first.lines[0], other.lines[0], book, lines, now)
   }
 
-  (a, b) = (first.lines[0], other.lines[0])
+  repairs_between(lines[first.lines[0]], lines[other.lines[0]], first, other, book, lines, now)
+}
+
+// Tells apart the lines `a` and `b`, which `first` and `other` explain. They needn't be among
+// `lines`, on which the cost is counted.
+pub fn repairs_between(
+  a: Line,
+  b: Line,
+  first: Spelling,
+  other: Spelling,
+  book: Rulebook,
+  lines: [Line],
+  now: Review,
+) -> List<Repair> {
+  claim every repair in result {
+    repair.tells_apart(a, b, book) and repair.is_as_said(book, lines, now)
+  }
+
   in_first = other.differences.flat_map(it => it.first)
   in_other = other.differences.flat_map(it => it.other)
-  var candidates = candidates_for(first.reading, in_first, lines[a], book)
-  candidates += candidates_for(other.reading, in_other, lines[b], book)
+  var candidates = candidates_for(first.reading, in_first, a, book)
+  candidates += candidates_for(other.reading, in_other, b, book)
 
   var repairs = List<Repair>()
   for clause in Set.of(candidates) {
     trial = book.with_clause(clause).clauses
-    if read_line(lines[a], trial).sound() == read_line(lines[b], trial).sound() { continue }
+    if read_line(a, trial).sound() == read_line(b, trial).sound() { continue }
     then = Review(lines, trial)
     if adds_no_clash(then, now) {
       repairs.push(Repair { clause, cost: then.spoken_count - now.spoken_count })

@@ -1,6 +1,6 @@
 // The typing mistakes that could be made in a line.
 import unicode
-import ./lines { Line }
+import ./lines { Line, split_lines }
 import ./tokens { Token }
 
 pub type SlipKind = left_out(Char) | swapped(from: Char, to: Char) | lost_capitals | indentation
@@ -11,6 +11,13 @@ pub data Slip { line: Size, column: Size, kind: SlipKind, start: Size, end: Size
 
 pub fn Slip.made_in(self, written: [Char]) -> Text {
   "{Text.from_chars(written[..@start])}{@put}{Text.from_chars(written[@end..])}"
+}
+
+// Makes the change in the code, and finds its line afresh from all of that.
+pub fn Slip.line_in(self, lines: [Line]) -> Line {
+  var texts = lines.map(line => line.written)
+  texts[@line] = @made_in(lines[@line].written.char_list())
+  split_lines("{texts.join("\n")}\n")[@line]
 }
 
 // Returns the slips of the line at `at`, by column and then in the order of SlipKind's cases.

@@ -14,3 +14,4 @@
 
 .repair:hover, .repair:focus-visible { background: var(--changed) }
 .cost { flex: none; color: var(--primary-text); font-weight: 600 }
+.hint { display: block }

@@ -1,5 +1,6 @@
-import test_tabs { css, open_tab }
-import ../helpers { announced, open_with }
+import test_tabs { BrowserTab, css, open_tab, role }
+import ../helpers { announced, open_with, settle }
+import ../rules/helpers as rules { clause }
 
 with test_tabs
 
@@ -44,4 +45,55 @@ test "lines that differ only in their indentation have repairs" {
     "Add a clause: Speak indentation in full, on a line indented by at least 4 columns. Costs 2 words",
     "Turn off clause 7: Silence indentation, on a line indented like the one above. Costs 4 words",
   ]
+}
+
+fn open_slip_repairs(code: Str, kind: Str, symbol: Str) -> BrowserTab {
+  tab = open_with(code, [clause(symbol, :silence)])
+  tab.press("alt+s")
+  settle()
+  tab.press_in("Make it heard: {kind}", "enter")
+  settle()
+  tab
+}
+
+test "a slip's cheapest repair is one key away, does what it said, and is one step of Undo" {
+  tab = open_slip_repairs("if a != b:\n    go(!c)", "exclamation mark left out", "!")
+  expect tab.texts(css(".repair")) == [
+    "Add a clause: Speak exclamation mark in full, after a name. Leaves 1 slip of this kind hidden. Costs 2 words",
+    "Turn off clause 1: Silence exclamation mark. Leaves no slips of this kind hidden. Costs 4 words",
+  ]
+  tab.press("enter")
+  expect announced(tab, "Clause 2 added. 2 words saved, 15 spoken. No lines sound alike.")
+  settle()
+  expect tab.is_focused(css("#slips")) and tab.is_visible("Exclamation mark left out: 1 slip")
+  expect tab.texts(css(".source")) == ["go(!c)", "go(c)"]
+  tab.press("ctrl+z")
+  settle()
+  expect tab.is_visible("Exclamation mark left out: 2 slips") and tab.is_visible("4 words saved")
+}
+
+test "the repairs are for the slip that she has reached, and she goes on from there" {
+  tab = open_slip_repairs("a!\n1!\n+!", "exclamation mark left out", "!")
+  tab.press("escape")
+  expect tab.is_focused("Make it heard: exclamation mark left out")
+  tab.click("Next slip: exclamation mark left out")
+  tab.click("Make it heard: exclamation mark left out")
+  settle()
+  expect tab.is_visible("Make it heard: exclamation mark left out, on line 2")
+  tab.press("enter")
+  settle()
+  expect tab.is_visible("Exclamation mark left out: 2 slips")
+    and tab.texts(css(".source")) == ["+!", "+"]
+}
+
+test "she's told when a slip has no repair" {
+  tab = open_slip_repairs("a+\na plus", "plus left out", "+")
+  expect tab.has_text(css("#repair-note"), "No simple change was found.")
+}
+
+test "a slip's repairs go if another tab changes the clauses" {
+  tab = open_slip_repairs("a!", "exclamation mark left out", "!")
+  expect tab.count(role(:dialog)) == 1
+  open_tab("/").click("Delete clause 1")
+  expect tab.count(role(:dialog)) == 0 and tab.is_focused(css("#slips"))
 }

@@ -7,6 +7,7 @@ import ../workspace
 import ./alikes { Causes }
 import ./code_panel
 import ./gloss { Spliced }
+import ./repair_dialog { SlipRepairDialog }
 
 // The line and column that she has reached in each kind. If that slip is mended, she goes on from
 // the next.
@@ -46,6 +47,7 @@ pub view SlipList() {
 }
 
 view Card(group: Group) {
+  var is_repairing = false
   live name = kind_name(group.kind)
   live place = @places.get(group.kind) else (0, 0)
   live last = group.slips.size - 1
@@ -63,35 +65,24 @@ view Card(group: Group) {
       <div class="slip" aria-live="polite" aria-atomic="true">
         <Details slip={group.slips[@at]}/>
       </div>
-      if @last > 0 {
-        // These are never `disabled`, which would drop the focus at the last step.
-        <div class="entry">
-          <button
-            class="small"
-            aria-label="Previous slip: {@name}"
-            aria-disabled={@at == 0}
-            on.click={go_to(@at - 1)}
-          >
+      <div class="entry">
+        if @last > 0 {
+          // These are never `disabled`, which would drop the focus at the last step.
+          <button class="small" aria-label="Previous slip: {@name}" aria-disabled={@at == 0} on.click={go_to(@at - 1)}>
             "Previous slip"
           </button>
-          <button
-            class="small"
-            aria-label="Next slip: {@name}"
-            aria-disabled={@at == @last}
-            on.click={go_to(@at + 1)}
-          >
+          <button class="small" aria-label="Next slip: {@name}" aria-disabled={@at == @last} on.click={go_to(@at + 1)}>
             "Next slip"
           </button>
-          <input
-            type="number"
-            aria-label="Slip number: {@name}"
-            min="1"
-            max={@last + 1}
-            value={@at + 1}
-            on.change={go_to(value - 1)}
-          />
+          <input type="number" aria-label="Slip number: {@name}" min="1" max={@last + 1} value={@at + 1} on.change={go_to(value - 1)}/>
           <span class="hint">"of {group.slips.size.with_commas()}"</span>
-        </div>
+        }
+        <button class="small primary end" aria-label="Make it heard: {@name}" on.click={@is_repairing = true}>
+          "Make it heard"
+        </button>
+      </div>
+      if @is_repairing {
+        <SlipRepairDialog slip={group.slips[@at]} on.close={@is_repairing = false}/>
       }
       <Causes positions={group.clauses}/>
     </div>
