@@ -1,15 +1,17 @@
 // Says what a clause would do to the sample, before it's saved.
 import ./clashes { Clash }
 import ./clauses { Clause }
+import ./hidden { Group, newly_hidden, total }
 import ./lines { Line }
 import ./reading { Reading }
 import ./review { Review, Usage }
 import ./rulebook { Rulebook }
-import ./sentences { lines_phrase, summary, usage_sentence, wording }
+import ./sentences { kind_name, lines_phrase, listed, summary, usage_sentence, wording }
 
 const most_warnings = 3
+const most_kinds = 3
 
-pub data Forecast { notes: List<Text>, warnings: List<Text> }
+pub data Forecast { notes: List<Text> = [], warnings: List<Text> = [] }
 
 // `now` is the review of these lines with the book as it is.
 pub fn foresee(clause: Clause, book: Rulebook, lines: [Line], now: Review) -> Forecast {
@@ -35,6 +37,20 @@ pub fn foresee(clause: Clause, book: Rulebook, lines: [Line], now: Review) -> Fo
 
   notes.push("In all: {summary(then)}")
   Forecast { notes, warnings: warnings(then.clashes.filter_map(clash => new_pair(clash, now))) }
+}
+
+// This takes longer, so it's worked out apart. `now` has the slips that the book hides as it is.
+pub fn foresee_slips(clause: Clause, book: Rulebook, code: Str, now: [Group]) -> Forecast {
+  groups = newly_hidden(code, book.with_clause(Clause { ..clause, is_on: true }).clauses, now)
+  if groups.is_empty() { return Forecast { notes: ["It would hide no more slips."] } }
+
+  var kinds = groups[..min(groups.size, most_kinds)].map(group => kind_name(group.kind))
+  if groups.size > most_kinds {
+    kinds.push((groups.size - most_kinds).with_noun("more kind", "more kinds"))
+  }
+
+  count = total(groups).with_noun("slip", "slips")
+  Forecast { warnings: ["It would start to hide {count}, of {listed(kinds, "and")}."] }
 }
 
 // `alone` is the review with just this clause, which wins nowhere among the others.

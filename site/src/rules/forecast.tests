@@ -1,5 +1,6 @@
 import ./generated
 import ./helpers { clause, numbers_in, read_all }
+import ./hidden { find_hidden }
 import ./lines { split_lines }
 import ./model
 
@@ -95,4 +96,32 @@ test "she's warned just when some pair of lines would start to sound alike" (see
   warned = forecast(code, clauses[1..], added).warnings.filter(it => it.starts_with("Lines"))
   expect warned.is_empty() == pairs.is_empty()
   expect warned.all(warning => pairs.has(numbers_in(warning)))
+}
+
+fn slip_warnings(code: Str, clauses: [Clause], added: Clause) -> List<Text> {
+  foresee_slips(added, Rulebook(clauses), code, find_hidden(code, clauses)).warnings
+}
+
+test "three kinds are named, by how many slips of each would start to be hidden" {
+  already = [Clause { ..clause("?", :silence), next: :edge }]
+  expect slip_warnings("1?\n2?\n3?\n?4\n@5\n%6%", already, clause("? @ %", :silence)) == [
+    "It would start to hide 4 slips, of percent left out, question mark left out and at sign left out.",
+  ]
+  expect slip_warnings("(a)", [], clause("( )", :silence)) == [
+    "It would start to hide 4 slips, of left paren left out, left paren swapped for right paren, right paren left out and 1 more kind.",
+  ]
+}
+
+test "the warning counts the slips that start to be hidden, whatever others stop" (seed: u64) {
+  set_time_limit(5m)
+  (code, clauses) = generated.sample(seed)
+  if clauses.size < 2 { return }
+
+  // The first clause is edited to say what the last does.
+  (book, edited) = (clauses[..clauses.size - 1], Clause { ..clauses[clauses.size - 1], id: 1 })
+  now = model.hidden_slips(code, book)
+  then = model.hidden_slips(code, [Clause { ..edited, is_on: true }] + book[1..])
+  count = then.count(slip => not now.has(slip))
+  expect slip_warnings(code, book, edited).map(warning => numbers_in(warning)[0])
+    == if count == 0 { [] } else { [count] }
 }

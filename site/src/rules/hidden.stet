@@ -29,16 +29,22 @@ pub fn Answer.groups_for(self, code: Str, clauses: [Clause]) -> List<Group>? {
 }
 
 pub fn find_hidden(code: Str, clauses: [Clause]) -> List<Group> {
-  by_kind(hidden_in(split_lines(code), clauses))
+  by_kind(hidden_in(split_lines(code), clauses, _ => true))
+}
+
+// Returns the slips that these clauses hide, apart from those that are hidden `already`.
+pub fn newly_hidden(code: Str, clauses: [Clause], already: [Group]) -> List<Group> {
+  known = Set.of(already.flat_map(group => group.slips))
+  by_kind(hidden_in(split_lines(code), clauses, slip => not known.has(slip)))
 }
 
 pub fn total(groups: [Group]) -> Int { groups.sum(group => group.slips.size) }
 
 pub fn count_hidden(kind: SlipKind, lines: [Line], clauses: [Clause]) -> Int {
-  hidden_in(lines, clauses, only: kind).size
+  hidden_in(lines, clauses, slip => slip.kind == kind).size
 }
 
-fn hidden_in(lines: [Line], clauses: [Clause], only: SlipKind? = none) -> List<Hidden> {
+fn hidden_in(lines: [Line], clauses: [Clause], is_wanted: fn(Slip) -> Bool) -> List<Hidden> {
   around = surroundings_of(lines)
   var found = List<Hidden>()
   for at, line in lines {
@@ -46,7 +52,7 @@ fn hidden_in(lines: [Line], clauses: [Clause], only: SlipKind? = none) -> List<H
     var pair = List.filled(2, read_line(line, clauses))
     (chars, sound) = (line.written.char_list(), pair[0].sound())
     for slip in slips_in(lines, at) {
-      if only is some(kind) and slip.kind != kind { continue }
+      if not is_wanted(slip) { continue }
       pair[1] = read_line(around[at].line_with(slip.made_in(chars)), clauses)
       if pair[1].sound() == sound {
         found.push(Hidden { slip, clauses: responsible([0, 1], pair) })

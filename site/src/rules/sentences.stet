@@ -231,7 +231,7 @@ pub fn word_count(count: Int) -> Text { count.with_noun("word", "words") }
 
 fn quoted(words: [Text]) -> Text { "“{words.join(" ")}”" }
 
-fn listed(items: [Text], conjunction: Str) -> Text {
+pub fn listed(items: [Text], conjunction: Str) -> Text {
   if items.size < 2 { return items.join("") }
   "{items[..items.size - 1].join(", ")} {conjunction} {items[items.size - 1]}"
 }

@@ -20,7 +20,7 @@ legend { font: 600 1.1rem var(--font-heading) }
   overflow-wrap: anywhere;
 }
 
-.preview p:first-child:not(:only-child) { font-weight: 600 }
+.preview p:first-child:not(:only-of-type) { font-weight: 600 }
 .caution { color: var(--alike-text); font-weight: 600 }
 
 /* The buttons stay in view when the dialog has to scroll. */

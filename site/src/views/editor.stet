@@ -4,9 +4,11 @@ import ../rules/clauses { Clause, Quoting }
 import ../rules/draft as drafts {
   DepthChoice, Draft, EffectChoice, NeighborChoice, NeighborDraft, Problem, TargetChoice,
 }
-import ../rules/forecast as forecasts { Forecast, foresee }
+import ../rules/forecast as forecasts { Forecast, foresee, foresee_slips }
 import ../rules/sentences { clause_sentence }
+import ../search
 import ../workspace
+import ./code_panel
 
 // The forecast waits for a lull in typing, so that a screen reader doesn't talk over each key.
 const typing_lull = 500ms
@@ -189,9 +191,33 @@ view Preview(draft: Draft, original: Clause?) {
   }
 
   <div class="preview" role="status" aria-label="What it would do" tabindex="0">
-    for at, warning in @forecast.warnings key at { <p class="caution">{warning}</p> }
-    for at, note in @forecast.notes key at { <p>{note}</p> }
+    <Sentences forecast={@forecast}/>
+    <SlipPreview draft={draft} original={original}/>
   </div>
+}
+
+// It's a status of its own, so that the rest of the preview isn't read out again when this arrives.
+view SlipPreview(draft: Draft, original: Clause?) {
+  var forecast = Forecast {}
+
+  task follow_draft {
+    restart on draft, workspace.book
+
+    @forecast = Forecast {}
+    clause = workspace.book.reconciled(draft.clause() catch _ { return }, original)
+    await sleep(typing_lull)
+    @forecast = Forecast { notes: ["Looking for slips that it would hide…"] }
+    await until search.groups is not none
+    (book, code, now) = (workspace.book, code_panel.code, search.groups else panic("no slips yet"))
+    @forecast = await search.in_background(() => foresee_slips(clause, book, code, now))
+  }
+
+  <div id="slip-preview" role="status"><Sentences forecast={@forecast}/></div>
+}
+
+view Sentences(forecast: Forecast) {
+  for at, warning in forecast.warnings key at { <p class="caution">{warning}</p> }
+  for at, note in forecast.notes key at { <p>{note}</p> }
 }
 
 fn forecast_for(draft: Draft, original: Clause?) -> Forecast {

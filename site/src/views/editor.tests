@@ -1,6 +1,8 @@
+import json
 import test_tabs { css, open_tab, role, wait }
 import ../helpers { announced, open_with, sentences, spoken }
 import ../rules/helpers as rules { clause, say }
+import ../rules/rulebook { Rulebook }
 
 with test_tabs
 
@@ -41,6 +43,7 @@ test "she's warned of what a clause would hide before she saves it" {
     "Applies 1 time and saves 2 words.",
     "Line 2 would be: ok.",
     "In all: 2 words saved, 2 spoken. 1 set of lines sounds alike.",
+    "It would start to hide 1 slip, of exclamation mark left out.",
   ]
   (button, kept) = each(
     ("Cancel", "1. Say “not” for exclamation mark."),
@@ -48,6 +51,39 @@ test "she's warned of what a clause would hide before she saves it" {
   )
   tab.click(button)
   expect sentences(tab) == [kept]
+}
+
+test "she's warned of just the slips that a clause would start to hide" {
+  tab = open_with("if a != b:\n    go(!c)", [])
+  for (symbol, warning) in [
+    ("!", "It would start to hide 2 slips, of exclamation mark left out."),
+    (":", "It would start to hide 1 slip, of colon left out."),
+    ("?", "It would hide no more slips."),
+  ] {
+    tab.click("New clause")
+    tab.type("Which symbols or names", symbol)
+    tab.type("What to do", "Silence")
+    wait(1s)
+    expect tab.texts(css("#slip-preview p")) == [warning]
+    tab.click("Save clause")
+  }
+}
+
+test "the warning about slips goes as soon as it's out of date" {
+  tab = open_with("!a", [clause("!", say("not"))])
+  tab.click("Edit clause 1")
+  tab.type("What to do", "Silence")
+  wait(1s)
+  expect tab.count(css("#slip-preview .caution")) == 1
+  if each(true, false) {
+    tab.type("What to do", "Shorten")
+  } else {
+    tab.store(:local, "clauses", json.encode(Rulebook([clause("!", :silence)])))
+  }
+
+  expect tab.count(css("#slip-preview p")) == 0
+  wait(1s)
+  expect tab.texts(css("#slip-preview p")) == ["It would hide no more slips."]
 }
 
 test "a half-filled form isn't saved, and the focus goes to what's missing" {
