@@ -164,7 +164,9 @@ test "Import is a real button that Tab reaches" {
 
 test "the report is reached by the arrow keys, copied and downloaded" {
   (tab, keys) = (open_with("a", []), each("enter", "space"))
-  report = "0 words saved, 1 spoken. No lines sound alike.\n\nReading\nLine 1: a\n"
+  report =
+    "0 words saved, 1 spoken. No lines sound alike.\n\nNo slips are hidden.\n\nReading\nLine 1: a\n"
+  settle()
   use(tab, role(:tab, "Reading"), keys: "right right right right")
   use(tab, "Report as plain text", keys: "x")
   expect tab.value("Report as plain text") == report

@@ -2,10 +2,12 @@
 import ./clashes { Clash }
 import ./clauses { Clause }
 import ./findings { explain }
+import ./hidden { Group }
+import ./lines { Line }
 import ./review { Review, Usage }
 import ./sentences {
-  clause_sentence, difference_sentence, lines_phrase, no_clause_sentence, summary, usage_sentence,
-  wording,
+  clause_sentence, difference_sentence, group_heading, lines_phrase, no_clause_sentence,
+  place_sentence, slip_count, summary, usage_sentence, wording,
 }
 
 type Paragraph = List<Text>
@@ -18,19 +20,36 @@ spec fn lists_set(paragraph: Paragraph, clash: Clash) -> Bool {
   }
 }
 
-pub fn write_report(review: Review, clauses: [Clause]) -> Text {
-  claim result == paragraphs(review, clauses).map(rows => rows.join("\n")).join("\n\n") + "\n"
+// `slips` is none while the search for them goes on.
+pub fn write_report(
+  review: Review,
+  clauses: [Clause],
+  sample: [Line],
+  slips: read List<Group>?,
+) -> Text {
+  claim result
+    == paragraphs(review, clauses, sample, slips).map(rows => rows.join("\n")).join("\n\n") + "\n"
 
-  "{paragraphs(review, clauses).map(rows => rows.join("\n")).join("\n\n")}\n"
+  "{paragraphs(review, clauses, sample, slips).map(rows => rows.join("\n")).join("\n\n")}\n"
 }
 
-fn paragraphs(review: Review, clauses: [Clause]) -> List<Paragraph> {
+fn paragraphs(
+  review: Review,
+  clauses: [Clause],
+  sample: [Line],
+  slips: read List<Group>?,
+) -> List<Paragraph> {
   claim every clash in review.clashes {
     any paragraph in result { lists_set(paragraph, clash) }
   }
 
   var parts: List<Paragraph> = [[summary(review)]]
   for clash in review.clashes { parts.push(clash_part(clash, review, clauses)) }
+  if not review.readings.is_empty() { parts.push([slip_count(slips)]) }
+  if slips is some(groups) {
+    for group in groups { parts.push(group_part(group, review, clauses, sample)) }
+  }
+
   if not clauses.is_empty() { parts.push(clauses_part(review, clauses)) }
   if not review.readings.is_empty() { parts.push(reading_part(review)) }
   parts
@@ -46,6 +65,20 @@ fn clash_part(clash: Clash, review: Review, clauses: [Clause]) -> Paragraph {
   prove lists_set(spellings, clash)
   differences = finding.spellings[1..].map(other => difference_sentence(first, other))
   [heading] + spellings + differences + causes(finding.clauses, clauses)
+}
+
+fn group_part(group: Group, review: Review, clauses: [Clause], sample: [Line]) -> Paragraph {
+  first = group.slips[0]
+  line = sample[first.line]
+  slipped = first.made_in(line.written.char_list())
+  rows: Paragraph = [
+    group_heading(group),
+    "The first is on line {first.line + 1}. {place_sentence(first, line)}",
+    "Written: {line.written}",
+    "Slipped: {if slipped.is_empty() { "(a blank line)" } else { slipped }}",
+    "Spoken: {wording(review.readings[first.line].words())}",
+  ]
+  rows + causes(group.clauses, clauses)
 }
 
 fn causes(positions: [Int], clauses: [Clause]) -> List<Text> {

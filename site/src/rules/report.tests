@@ -1,12 +1,15 @@
+import ./examples { Example, starter_clauses }
 import ./generated
 import ./helpers { numbers_in }
+import ./hidden { find_hidden }
 import ./lines { split_lines }
 import ./model { Written }
 
-expect write_report(Review([], []), []) == "There's no code to read yet.\n"
+expect write_report(Review([], []), [], [], none) == "There's no code to read yet.\n"
 
 fn read_back(code: Str, clauses: [Clause]) -> List<Paragraph> {
-  report = write_report(Review(split_lines(code), clauses), clauses)
+  lines = split_lines(code)
+  report = write_report(Review(lines, clauses), clauses, lines, find_hidden(code, clauses))
   report.split_text("\n\n").list().map(part => part.lines().map(row => "{row}"))
 }
 
@@ -41,4 +44,24 @@ test "the report has the plain reader's words for each line, and its totals" (se
   expect report[0][0].contains(if saved < 0 { "added" } else { "saved" })
   expect report[report.size - 1][1..]
     == List.filled_by(spoken.size, at => "Line {at + 1}: {wording(spoken[at])}")
+}
+
+test "the report has the total of hidden slips, and each kind with its count and clauses" {
+  report = read_back(Example.javascript.code, starter_clauses().clauses)
+  expect report[0] == ["56 words saved, 69 spoken. 2 sets of lines sound alike."]
+  expect report[3] == ["45 hidden slips, of 9 kinds."] and report[13][0] == "Clauses"
+  expect report[4..13].map(
+    rows => "{rows[0]}, {rows[1].cut('.').0}, {rows[5..].join("").cut(':').0}"
+  )
+    == [
+      "Left paren left out: 7 slips, The first is on line 1, Clause 2 is responsible",
+      "Left paren swapped for right paren: 7 slips, The first is on line 1, Clause 2 is responsible",
+      "Right paren left out: 7 slips, The first is on line 1, Clause 2 is responsible",
+      "Right paren swapped for left paren: 7 slips, The first is on line 1, Clause 2 is responsible",
+      "Semicolon left out: 6 slips, The first is on line 2, Clause 1 is responsible",
+      "Lost capitals: 4 slips, The first is on line 1, Clause 5 is responsible",
+      "Left brace swapped for right brace: 3 slips, The first is on line 1, Clause 3 is responsible",
+      "Right brace swapped for left brace: 3 slips, The first is on line 5, Clause 3 is responsible",
+      "Underscore left out: 1 slip, The first is on line 10, Clause 6 is responsible",
+    ]
 }
