@@ -1,10 +1,11 @@
 // Looks for the hidden slips in the background, so that typing doesn't wait for them.
 import worker
-import ./rules/hidden { Answer, Group }
+import ./rules/clauses { Clause }
+import ./rules/hidden { Answer, Group, Search }
 import ./views/code_panel
 import ./workspace
 
-const typing_lull = 200ms
+const typing_lull = 400ms
 
 var last: Answer? = none
 
@@ -14,9 +15,19 @@ pub live groups: List<Group>? = @last?.groups_for(code_panel.code, workspace.boo
 task look {
   restart on code_panel.code, workspace.book
 
+  // Long code is slow to draw, and that time isn't a lull.
+  await next_draw()
   await sleep(typing_lull)
   (code, clauses) = (code_panel.code, workspace.book.clauses)
-  @last = await in_background(() => Answer(code, clauses))
+  @last = await search_in_worker(code, clauses) else Answer(code, clauses)
+}
+
+// Gives none if the worker's script can't be loaded.
+fn search_in_worker(take code: Text, take clauses: List<Clause>) -> Answer? {
+  var kept = try await worker.keep(() => Search(code, clauses))
+  loop {
+    if await kept.run((edit search) => search.step()) is some(answer) { return answer }
+  }
 }
 
 // If the worker's script can't be loaded, the page does the work itself.

@@ -1,6 +1,5 @@
 import ./generated
-import ./helpers { clause, numbers_in, read_all }
-import ./hidden { find_hidden }
+import ./helpers { clause, find_hidden, numbers_in, read_all }
 import ./lines { split_lines }
 import ./model
 

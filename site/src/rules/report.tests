@@ -1,7 +1,6 @@
 import ./examples { Example, starter_clauses }
 import ./generated
-import ./helpers { numbers_in }
-import ./hidden { find_hidden }
+import ./helpers { find_hidden, numbers_in }
 import ./lines { split_lines }
 import ./model { Written }
 

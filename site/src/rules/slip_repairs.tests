@@ -1,7 +1,6 @@
 import ./clauses { Clause }
 import ./generated
-import ./helpers { clause, say }
-import ./hidden { find_hidden }
+import ./helpers { clause, find_hidden, say }
 import ./lines { split_lines }
 import ./model
 import ./sentences { clause_sentence }
