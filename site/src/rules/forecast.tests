@@ -1,5 +1,6 @@
 import ./generated
-import ./helpers { clause, find_hidden, numbers_in, read_all }
+import ./helpers { clause, numbers_in, read_all }
+import ./hidden { find_hidden }
 import ./lines { split_lines }
 import ./model
 

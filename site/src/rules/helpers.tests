@@ -1,5 +1,4 @@
 import ./clauses { Clause, Effect, Snippets, parse_snippets, parse_words }
-import ./hidden { Answer, Group }
 import ./lines { split_lines }
 import ./reading { Reading, read_line }
 
@@ -13,10 +12,6 @@ pub fn clause(typed: Str, take effect: Effect) -> Clause {
 
 pub fn read_all(code: Str, clauses: [Clause]) -> List<Reading> {
   split_lines(code).map(line => read_line(line, clauses))
-}
-
-pub fn find_hidden(code: Str, clauses: [Clause]) -> List<Group> {
-  Answer(code, clauses).groups_for(code, clauses) else panic("the answer is for other code")
 }
 
 // Reads the numbers back from a phrase such as "Lines 3, 5 and 9".

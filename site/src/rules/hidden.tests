@@ -1,6 +1,6 @@
 import ./examples { Example, starter_clauses }
 import ./generated
-import ./helpers { clause, find_hidden, read_all, say }
+import ./helpers { clause, read_all, say }
 import ./model
 import ./sentences { kind_name }
 
@@ -75,9 +75,12 @@ test "the first example has 45 hidden slips, of 9 kinds" {
 expect find_hidden("", starter_clauses().clauses).is_empty()
 
 test "no line is missed or repeated between the steps of a search" {
-  count = lines_a_step * 2 + each(-1, 0, 1)
-  expect find_hidden("a;\n".repeat(count), [clause(";", :silence)])[0].slips.map(it => Int(it.line))
-    == List.filled_by(count, at => at)
+  (count, clauses) = (lines_a_step * 2 + each(-1, 0, 1), [clause(";", :silence)])
+  code = "a;\n".repeat(count)
+  var search = Search(code, clauses), answer: Answer? = none
+  while answer is none { answer = search.step() }
+  groups = answer?.groups_for(code, clauses) else panic("the answer is for other code")
+  expect groups[0].slips.map(it => Int(it.line)) == List.filled_by(count, at => at)
 }
 
 table rank(kind: SlipKind) -> Int {

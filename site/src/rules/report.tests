@@ -1,6 +1,7 @@
 import ./examples { Example, starter_clauses }
 import ./generated
-import ./helpers { find_hidden, numbers_in }
+import ./helpers { numbers_in }
+import ./hidden { find_hidden }
 import ./lines { split_lines }
 import ./model { Written }
 

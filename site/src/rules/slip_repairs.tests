@@ -1,6 +1,7 @@
 import ./clauses { Clause }
 import ./generated
-import ./helpers { clause, find_hidden, say }
+import ./helpers { clause, say }
+import ./hidden { find_hidden }
 import ./lines { split_lines }
 import ./model
 import ./sentences { clause_sentence }

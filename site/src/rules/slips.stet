@@ -22,6 +22,8 @@ pub fn Slip.line_in(self, lines: [Line]) -> Line {
 
 // Returns the slips of the line at `at`, by column and then in the order of SlipKind's cases.
 pub fn slips_in(lines: [Line], at: Size) -> List<Slip> {
+  claim every slip in result { slip.line == at }
+
   chars = lines[at].written.char_list()
   var slips = List<Slip>(), cuts = Set<(Int, Int)>()
   for token in lines[at].tokens {

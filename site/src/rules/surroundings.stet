@@ -11,6 +11,8 @@ pub fn Surroundings.line_with(self, text: Str) -> Line {
 }
 
 pub fn surroundings_of(lines: [Line]) -> List<Surroundings> {
+  claim result.size == lines.size
+
   var found = List<Surroundings>(), indent = "", above = stand_in_before("")
   for line in lines {
     found.push(Surroundings { above: indent + above, below: "" })

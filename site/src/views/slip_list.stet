@@ -68,16 +68,37 @@ view Card(group: Group) {
       <div class="entry">
         if @last > 0 {
           // These are never `disabled`, which would drop the focus at the last step.
-          <button class="small" aria-label="Previous slip: {@name}" aria-disabled={@at == 0} on.click={go_to(@at - 1)}>
+          <button
+            class="small"
+            aria-label="Previous slip: {@name}"
+            aria-disabled={@at == 0}
+            on.click={go_to(@at - 1)}
+          >
             "Previous slip"
           </button>
-          <button class="small" aria-label="Next slip: {@name}" aria-disabled={@at == @last} on.click={go_to(@at + 1)}>
+          <button
+            class="small"
+            aria-label="Next slip: {@name}"
+            aria-disabled={@at == @last}
+            on.click={go_to(@at + 1)}
+          >
             "Next slip"
           </button>
-          <input type="number" aria-label="Slip number: {@name}" min="1" max={@last + 1} value={@at + 1} on.change={go_to(value - 1)}/>
+          <input
+            type="number"
+            aria-label="Slip number: {@name}"
+            min="1"
+            max={@last + 1}
+            value={@at + 1}
+            on.change={go_to(value - 1)}
+          />
           <span class="hint">"of {group.slips.size.with_commas()}"</span>
         }
-        <button class="small primary end" aria-label="Make it heard: {@name}" on.click={@is_repairing = true}>
+        <button
+          class="small primary end"
+          aria-label="Make it heard: {@name}"
+          on.click={@is_repairing = true}
+        >
           "Make it heard"
         </button>
       </div>
