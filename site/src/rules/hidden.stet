@@ -155,7 +155,6 @@ fn hidden_among(
   var pair = List.filled(2, read_line(line, clauses)), found = List<Hidden>()
   (chars, sound) = (line.written.char_list(), pair[0].sound())
   for done, slip in slips {
-    invariant pair.size == 2
     invariant every tried in slips[..done] {
       if sounds_the_same(tried, line, around, clauses) { slips_of(found).has(tried) }
     }
