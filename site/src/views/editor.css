@@ -13,6 +13,8 @@ select { width: 100% }
 legend { font: 600 1.1rem var(--font-heading) }
 
 .preview {
+  display: grid;
+  align-content: start;
   min-height: 7.5rem;
   padding: 0.75rem 1rem;
   border-radius: var(--radius);
@@ -22,6 +24,9 @@ legend { font: 600 1.1rem var(--font-heading) }
 
 .preview p:first-child:not(:only-of-type) { font-weight: 600 }
 .caution { color: var(--alike-text); font-weight: 600 }
+
+/* At the bottom, a warning could be out of sight behind the buttons. */
+#slip-preview:has(.caution) { order: -1 }
 
 /* The buttons stay in view when the dialog has to scroll. */
 .editor { padding-bottom: 0; scroll-padding-bottom: 5rem }

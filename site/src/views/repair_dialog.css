@@ -15,3 +15,7 @@
 .repair:hover, .repair:focus-visible { background: var(--changed) }
 .cost { flex: none; color: var(--primary-text); font-weight: 600 }
 .hint { display: block }
+
+@media (max-width: 32rem) {
+  .repair { flex-direction: column; align-items: start; gap: 0.25rem }
+}

@@ -23,6 +23,9 @@ var selected = Tab.reading
 pub fn go_to(tab: Tab) {
   @selected = tab
   Window.focus(tab.name)
+
+  // The browser would show the middle of a list that's taller than the window.
+  if tab == :slips { Window.scroll_into_view("slips-total") }
 }
 
 pub view Results() {

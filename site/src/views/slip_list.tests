@@ -127,3 +127,14 @@ test "when no lines sound alike, she's pointed to the slips" {
   tab.press_in("Go to the slips", "enter")
   expect tab.is_focused(css("#slips"))
 }
+
+test "on a narrow screen, Alt+S shows the top of the list, and nothing is too wide" {
+  tab = open_tab("/")
+  tab.resize(340, 700)
+  settle()
+  tab.press("alt+s")
+  expect 0.0 <= tab.bounding_box(css("#slips-total")).y.round() < 700.0
+  tab.click("Make it heard: underscore left out")
+  settle()
+  expect not tab.overflows_horizontally(css("html, dialog, .finding"))
+}
