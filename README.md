@@ -3,8 +3,8 @@
 A page for a developer who wants her screen reader to say less without hiding anything. Paste some
 code, and build clauses that rename, shorten or silence its symbols, names, capitals and indentation.
 The page gives the words that would be spoken, counts the words saved, and lists the lines that differ
-in writing but would sound the same, with the clauses responsible. It has no server, and saves your
-code and clauses in the browser.
+in writing but would sound the same, with the clauses responsible. It also finds the typing mistakes that
+you wouldn't hear. It has no server, and saves your code and clauses in the browser.
 
 It's written in Stet, whose pages are experimental. To run it, with Node 22.15 or later:
 
@@ -18,13 +18,16 @@ Some of the starter clauses go too far on purpose, so there's something to find.
 and Ctrl+K finds a command. On a Mac, the Option shortcuts don't work inside a text field.
 
 - **New clause** (Alt+N) can depend on neighbors, indentation and quotes. It says what it would save,
-  and which lines would start to sound alike, before you save it.
+  which lines would start to sound alike, and how many slips it would start to hide, before you save it.
 - **Reading** (Alt+R) has each line's words. Up and Down move by line, and Left and Right by piece.
   Enter opens a clause for that piece, and Space plays the line in the browser's voice.
 - **Sound-alikes** (Alt+A) says how the lines differ and which clauses hide it. "Tell lines apart"
   tries some exceptions, and offers the cheapest that work, each with its cost in words.
+- **Slips** (Alt+S) has the typing mistakes that your clauses would hide, by kind. Each kind shows one slip
+  at a time, with Previous, Next and a field for its number. "Make it heard" offers repairs, each with its
+  cost and how many slips of that kind it leaves hidden. Alt+T gives the total.
 - **Wordiest** (Alt+W) shows which punctuation still takes the most words.
-- **Report** (Alt+P) has the totals, sound-alikes, clauses and reading as plain text.
+- **Report** (Alt+P) has the totals, sound-alikes, kinds of slip, clauses and reading as plain text.
 
 Clauses can be turned off, reordered, undone, exported and imported. The export is this page's own
 JSON, and doesn't configure a screen reader. Import, Restore starters and Delete all replace the whole
@@ -110,6 +113,15 @@ its column, then the order above.
 - Where two lines differ by things that sound the same, those are spelled out, as in "s u m".
 - "Tell lines apart" tries the first four pieces that differ in each line. It offers at most five repairs,
   with one exception at most for each thing that a clause can apply to.
+- Where several changes give a line the same text, the leftmost is the one that's listed. A symbol that's
+  alone on its line, with no blanks after it, takes its indentation with it. A capital that has no small
+  letter, such as ℝ, can't be lost. A slip's place counts characters from 1, and a tab is one.
+- The slips are looked for in the background, after a pause in typing. Until they're found, the tab, the
+  report and Alt+T say "Still looking for slips", and Alt+T follows that with the total. The editor doesn't
+  wait for its warning before it saves, and warns about a clause that's turned off as if it were on.
+- With the starters, 3,000 lines of real code took 2 to 4 seconds. But each slip's whole line is read again,
+  so the time grows with the square of a line's length. One minified line of 5,000 characters took about 25
+  seconds, and a longer one would take minutes. The rest of the page works meanwhile.
 - Quotes are found without knowing the language. Marks pair up within a line, or across lines for
   backticks and triple quotes. Apostrophes and Rust's lifetimes are guessed at. Once a line has had `//`,
   or `#` and a space, outside quotes, any later mark in it pairs only within that line, and opens nothing
@@ -175,10 +187,21 @@ site/src/rules/, and in site/src/app.stet.
 - Each has changed some words in one of the set's lines.
 - None is found only if all of the set's lines sound alike in full.
 
-**Repairs** (repairs)
+**Slips** (hidden)
+
+- Of a line's slips, those found are exactly the ones whose slipped line sounds as the line did. Listing a
+  line's slips, and reading the slipped line as it would be in the code, are only tested.
+- Grouping by kind loses and adds no slip, and puts the kind with most first. The order of ties and within a
+  kind, each kind's clauses, and the counts in the editor's warning are only tested.
+- An answer is given only for the code and clauses that it was found for, and equals a fresh search of them.
+  That the page asks with its current ones, and clears an old warning in the editor, are only tested.
+
+**Repairs** (repairs, slip_repairs)
 
 - Each repair that's offered tells its two lines apart, and costs the words that it says. It gives no two
   distinct lines the same words, unless they already sound alike.
+- The same holds for a slip's repairs. Each tells the line from the slipped line, and its cost and
+  sound-alikes are those of the real code. How many slips it leaves hidden is only tested.
 - Whatever kind of piece differs, the changes to try include speaking it in full and turning its clause off,
   for the first four in each line. Finding those pieces, the narrower exceptions, that a change which works
   is then offered, and that the cheapest comes first, are only tested.
@@ -199,6 +222,11 @@ imported.
 - **A plain reader** (rules/model.tests) works on characters, and finds sound-alikes by trying every
   pair. The reading, the report and the Sound-alikes tab are compared with it on generated samples, which
   have every kind of clause, and code with digits, tabs, quotes and other scripts.
+- **The slips** are compared with the plain reader's, which makes each change in the code and reads all of it
+  again. So are what their repairs promise, and the editor's count. The page instead reads a slipped line
+  between short stand-ins for the rest of the code, which are compared with the real thing on every short
+  run of quote marks, escapes and comments. The search runs on copies, and a test sees that the code, its
+  counts and its sound-alikes stay as they were.
 - **The definition of responsible** is compared with really turning five simple clauses off, in every
   combination, for every pair of some short lines.
 - **The repairs** are compared with trying simple changes one by one on generated samples: each that works
@@ -213,14 +241,17 @@ with a fake voice.
 ## The code
 
 site/src/rules/ has plain functions. Code becomes `lines` of `tokens`, then a `reading`, then
-`clashes`, which `findings` and `blame` explain and `repairs` mends. workspace.stet holds the clauses and
-their history, and site/src/views/ draws them.
+`clashes`, which `findings` and `blame` explain and `repairs` mends. `hidden` tries each of a line's `slips`
+in its `surroundings`. workspace.stet holds the clauses and their history, search.stet runs the search for
+slips in a worker, and site/src/views/ draws them.
 
 It uses Stet's look, dialogs, toasts, tabs, menus, shortcuts, list keys, sortable list, data table, code
 field, file button and undo. These parts were left out:
 
 - **diff_view** compares two versions of a file. A set of sound-alikes may have many lines, which are
-  lined up by their sound, and their difference has to be a sentence.
+  lined up by their sound, and their difference has to be a sentence. So does a slip's.
+- **pagination** turns the pages of sound-alikes, but not a kind's slips, where its numbered buttons would
+  add several Tab stops to every kind.
 - **panes** would add a Tab stop that does nothing for a listener, and the columns have to stack when
   the page is zoomed.
 - **combobox** isn't needed, since each choice has at most eight options, for which a select does.
