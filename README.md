@@ -191,8 +191,8 @@ site/src/rules/, and in site/src/app.stet.
 
 - Of a line's slips, those found are exactly the ones whose slipped line sounds as the line did. Listing a
   line's slips, and reading the slipped line as it would be in the code, are only tested.
-- Grouping by kind loses and adds no slip, and puts the kind with most first. The order of ties and within a
-  kind, each kind's clauses, and the counts in the editor's warning are only tested.
+- Grouping by kind loses and adds no slip, and puts the kind with most first. That none is listed twice, the
+  order of ties and within a kind, each kind's clauses, and the editor's warning are only tested.
 - An answer is given only for the code and clauses that it was found for, and equals a fresh search of them.
   That the page asks with its current ones, and clears an old warning in the editor, are only tested.
 
