@@ -49,6 +49,8 @@ those before you answer, they ask again.
 10. Looking for slips never changes the code, its word counts or its sound-alikes.
 11. A repair makes its slip heard, costs what it says, and makes no more lines sound alike.
 12. The slips may arrive after the other results, but an old answer is never given as the current one.
+13. A clause for long strings never changes a string's first three words, or anything outside quotes.
+14. Clauses that were saved or exported earlier still load, and read the code as they did.
 
 **A clause is responsible** for a set if it changes how something in one of its lines sounds, and the
 set's other lines, repeats included, don't all share that change. To share it, a line has to have the
@@ -82,6 +84,21 @@ that line sounds as it did, and its responsible clauses are those for a set of t
 Each symbol left out is a kind of slip, as is each swap in each direction. Lost capitals are one kind, and
 indentation is one. The kind with most hidden slips comes first. Ties go by their first slip's line, then
 its column, then the order above.
+
+**A string** is a stretch of one line that's inside quotes, so each line of a docstring is counted afresh.
+Its words are the words of its names, and its numbers, and it's **long** if it has more than three. A clause
+for long strings applies to the words after the third, each with the capitals and blanks just before it.
+Silence skips them, Rename says your words in their place, Shorten says "more", and Speak in full reads them
+as if there were no clauses.
+
+- Symbols aren't words, so those among the skipped words are still read, by your other clauses or in full.
+  Shortened, `"one two three four, five"` has "one two three more comma" between its quote marks.
+- The words are taken together. The clause applies once to a string, and Rename and Shorten speak once. Its
+  neighbors are what comes before the first of the words and after the last. Against another clause that
+  matches at the first, it counts as covering everything up to the last.
+- Another clause keeps a word that it reaches from a symbol or from the first three words, as one for `%s`
+  does. So does one that runs on to the closing quote mark, as one for `done")` does, since that mark has to
+  be read as before. The other words are still skipped.
 
 ## Decisions and limits
 
