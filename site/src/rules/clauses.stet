@@ -8,7 +8,7 @@ pub type Snippets = List<Text> where not it.is_empty() and it.all(is_snippet)
 
 pub type Words = List<Text> where not it.is_empty() and it.all(is_word)
 
-pub type Target = written(Snippets) | capitals | spaces | indentation
+pub type Target = written(Snippets) | capitals | spaces | indentation | long_strings
 pub type Effect = rename(Words) | shorten | silence | in_full
 pub type Neighbor = anything | edge | name | number | symbol | space | no_space | written(Snippets)
 pub type Depth = any_depth | flush | indented | at_least(Columns) | same | deeper | shallower

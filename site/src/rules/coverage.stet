@@ -52,6 +52,7 @@ pub spec fn is_target(target: Target, tokens: [Token], start: Int, end: Int) -> 
     :capitals => end == start + 1 and tokens[start].kind == :capital
     :spaces => end == start + 1 and tokens[start].kind == :spaces
     :indentation => end == start + 1 and tokens[start].kind == :indent
+    :long_strings => false  // Its words aren't one run.
   }
 }
 

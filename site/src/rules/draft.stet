@@ -8,6 +8,7 @@ pub table TargetChoice | label: Str {
   capitals             | "Capital letters"
   indentation          | "Indentation"
   spaces               | "Spaces within a line"
+  long_strings         | "Long strings"
 }
 
 pub table EffectChoice | label: Str      | hint: Str {
@@ -90,6 +91,7 @@ pub fn Draft.clause(self) -> Clause fails Problem {
     :capitals => :capitals
     :indentation => :indentation
     :spaces => :spaces
+    :long_strings => :long_strings
   }
 
   effect: Effect = match @effect {
@@ -131,10 +133,11 @@ fn Draft.chosen_depth(self) -> Depth? {
 }
 
 table target_choice(target: Target) -> TargetChoice {
-  :written(_)  => :written
-  :capitals    => :capitals
-  :indentation => :indentation
-  :spaces      => :spaces
+  :written(_)   => :written
+  :capitals     => :capitals
+  :indentation  => :indentation
+  :spaces       => :spaces
+  :long_strings => :long_strings
 }
 
 table effect_choice(effect: Effect) -> EffectChoice {

@@ -15,6 +15,9 @@ const visible: List<Text> = [
   "\u{feff}", "\u{338}", "\u{20d7}", "٣", "//",
 ]
 
+const string_words: List<Text> = ["a", "A", "Ab", "aB", "for", "é", "名", "4", "12"]
+const string_gaps: List<Text> = [" ", " ", " ", " ", "  ", "\t", ".", ".", ".", ". ", " .", ""]
+
 // Each sample has only a few of the parts, so that its clauses often match and compete.
 data Maker { dice: random.Rng, parts: List<Text> = [], lines: List<List<Text>> = [] }
 
@@ -32,6 +35,40 @@ pub fn sample(seed: u64) -> (Text, List<Clause>) {
 
   for _ in 0..maker.below(10) { clauses.push(maker.clause()) }
   (maker.lines.map(line => line.join("")).join("\n"), clauses)
+}
+
+// Its lines have strings of about three words and up, and some of its clauses are for long strings.
+pub fn long_strings_sample(seed: u64) -> (Text, List<Clause>) {
+  var maker = Maker { dice: random.new(seed), parts: ["\"", "."] }
+  for _ in 0..3 { maker.parts.push(maker.pick(string_words)) }
+  for _ in 0..1 + maker.below(2) { maker.lines.push(maker.string_line()) }
+  for _ in 0..1 + maker.below(3) { maker.lines.push(maker.line()) }
+
+  var clauses = List<Clause>()
+  for _ in 0..maker.below(6) { clauses.push(maker.clause()) }
+  for _ in 0..maker.below(4) {
+    clauses.push(Clause { target: :written(maker.line_ending()), effect: say("end") })
+  }
+
+  for _ in 0..1 + maker.below(2) {
+    clause = Clause { ..maker.clause(), target: :long_strings }
+    clauses.insert(maker.below(clauses.size + 1), clause)
+  }
+
+  (maker.lines.map(line => line.join("")).join("\n"), clauses)
+}
+
+fn Maker.string_line(edit self) -> List<Text> {
+  mark: Text = @pick(["\"", "\"", "\"", "`"])
+  var line: List<Text> = [@pick(indents), mark]
+  for _ in 0..3 + @below(5) {
+    line += [@pick(copy @parts[2..]), @pick(string_gaps)].filter(part => not part.is_empty())
+  }
+
+  if @one_in(2) { _ = line.pop() }
+  if not @one_in(6) { line.push(mark) }
+  if @one_in(2) { line.push(@part()) }
+  line
 }
 
 // Most lines are an earlier one with a small change or none, so that they often sound the same.
@@ -89,6 +126,13 @@ fn Maker.snippets(edit self) -> Snippets {
   snippets("{@pick(copy @parts)} {run}")
 }
 
+// A run near the end of a line, which often has a closing quote mark in it.
+fn Maker.line_ending(edit self) -> Snippets {
+  line = @some_line()
+  end = line.size - @below(3)
+  snippets("☃ {line[max(end - 2 - @below(3), 0)..max(end, 0)].join("")}")
+}
+
 fn Maker.some_line(edit self) -> List<Text> { @pick(copy @lines) }
 
 fn Maker.pick<T: Copy>(edit self, choices: [T]) -> T { choices[@below(choices.size)] }
@@ -109,7 +153,8 @@ test "the samples have every kind of clause at work, and plenty of sound-alikes"
     if not find_clashes(readings).is_empty() { with_clashes += 1 }
   }
 
-  expect Set.of(used.map(it => it.target)) == Set.of(TargetChoice.all)
+  // cuts.tests looks at the samples of long strings.
+  expect Set.of(used.map(it => it.target) + [TargetChoice.long_strings]) == Set.of(TargetChoice.all)
   expect Set.of(used.map(it => it.effect)) == Set.of(EffectChoice.all)
   expect Set.of(used.map(it => it.previous.choice)) == Set.of(NeighborChoice.all)
   expect Set.of(used.map(it => it.next.choice)) == Set.of(NeighborChoice.all)

@@ -10,6 +10,8 @@ pub fn clause(typed: Str, take effect: Effect) -> Clause {
   Clause { target: :written(snippets(typed)), effect }
 }
 
+pub fn long_strings(take effect: Effect) -> Clause { Clause { target: :long_strings, effect } }
+
 pub fn read_all(code: Str, clauses: [Clause]) -> List<Reading> {
   split_lines(code).map(line => read_line(line, clauses))
 }

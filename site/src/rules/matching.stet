@@ -1,10 +1,28 @@
 // Decides which tokens a clause covers.
 import ./clauses { Clause, Depth, Neighbor, Quoting, Target }
-import ./coverage { comes_after, comes_before, ends_at, is_target, matches, spells, text_of }
+import ./coverage {
+  comes_after, comes_before, ends_at, is_target, is_unmatched, matches, spells, text_of, wins,
+}
 import ./lines { Line }
 import ./tokens { Token }
 
 type Side = left | right
+
+// The clause that covers the most wins, and then the one that's later in the list. Returns its
+// position, and where its run of tokens ends.
+pub fn winner(line: Line, at: Int, clauses: [Clause]) -> (Int, Int)? {
+  require 0 <= at < line.tokens.size
+  claim if result is some((position, end)) { wins(clauses, position, line, at, end) }
+  claim if result is none { is_unmatched(clauses, line, at) }
+
+  var best: (Int, Int)? = none
+  for position, clause in clauses {
+    end = match_end(clause, line, at) else continue
+    if end >= (best?.1 else 0) { best = (position, end) }
+  }
+
+  best
+}
 
 // Returns where the run of tokens ends that this clause covers from `at`, if it covers one.
 pub fn match_end(clause: Clause, line: Line, at: Int) -> Int? {
@@ -20,6 +38,14 @@ pub fn match_end(clause: Clause, line: Line, at: Int) -> Int? {
   target_ends(clause.target, line.tokens, at)
     .filter(end => fits_place(clause, line.tokens, at, end))
     .max()
+}
+
+// Whether this clause is for long strings, and its conditions fit the tail from `start` to `end`.
+pub fn fits_tail(clause: Clause, line: Line, start: Int, end: Int) -> Bool {
+  clause.is_on
+    and clause.target == :long_strings
+    and fits_depth(clause.depth, line)
+    and fits_place(clause, line.tokens, start, end)
 }
 
 fn target_ends(target: Target, tokens: [Token], at: Int) -> List<Int> {

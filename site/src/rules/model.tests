@@ -9,8 +9,9 @@ import ./slips { SlipKind }
 import ./sounds { sound_of }
 import ./symbols { Class, class_of, full_name, short_name }
 
-// What's said for one stretch of a line, and by which clause.
-pub data Said { written: Text, words: List<Text>, clause: Int? }
+// What's said for one stretch of a line, and by which clause. If it's from a long string's words
+// after the third, `tail` has the units where those start and end.
+pub data Said { written: Text, words: List<Text>, clause: Int?, tail: (Int, Int)? = none }
 
 data Row {
   chars: List<Char>,
@@ -189,16 +190,26 @@ fn size_inside(rest: [Char], mark: Str, is_in_comment: Bool) -> Int? {
 
 fn Row.read_aloud(self, clauses: [Clause]) -> List<Said> {
   units = @units()
+  tails = @tails(units, clauses)
   var said = List<Said>(), at = 0
   while at < units.size {
-    var matches = List<(Int, Int)>()
-    for end in at + 1..=units.size {
-      for position, clause in clauses {
-        if @matches(clause, units[at..end]) { matches.push((end, position)) }
+    if tails.first_where(it => it.taken.has(at)) is some(tail) {
+      from = at
+      while tail.taken.has(at) { at += 1 }
+      is_first = not said.any(it => it.tail == tail.span)
+      words: List<Text> = match clauses[tail.clause].effect {
+        :silence => []
+        :rename(hers) => if is_first { hers } else { [] }
+        :shorten => if is_first { ["more"] } else { [] }
+        :in_full => units[from..at].flat_map(unit => @words(unit))
       }
+
+      written = units[from..at].map(unit => @text(unit)).join("")
+      said.push(Said { written, words, clause: tail.clause, tail: tail.span })
+      continue
     }
 
-    best = matches.max()
+    best = @best_match(units, at, clauses)
     run = units[at..best?.0 else (at + 1)]
     words = match best {
       some((_, position)) => @words_by(clauses[position].effect, run)
@@ -210,6 +221,71 @@ fn Row.read_aloud(self, clauses: [Clause]) -> List<Said> {
   }
 
   said
+}
+
+// Returns where the winning run ends, and its clause.
+fn Row.best_match(self, units: [Unit], at: Int, clauses: [Clause]) -> (Int, Int)? {
+  var matches = List<(Int, Int)>()
+  for end in at + 1..=units.size {
+    for position, clause in clauses {
+      if clause.target != :long_strings and @matches(clause, units[at..end]) {
+        matches.push((end, position))
+      }
+    }
+  }
+
+  matches.max()
+}
+
+// The units that a clause takes from a long string.
+data Tail { clause: Int, span: (Int, Int), taken: List<Int> }
+
+fn Row.tails(self, units: [Unit], clauses: [Clause]) -> List<Tail> {
+  var tails = List<Tail>(), words = List<Int>()
+  for at in 0..=units.size {
+    if units.get(at) is some(unit) and @quoted[unit.from] {
+      if unit.from < unit.to and @class(unit.from) is :letter | :digit { words.push(at) }
+      continue
+    }
+
+    if words.size > 3 and @tail(units, words[3..], at, clauses) is some(tail) { tails.push(tail) }
+    words.clear()
+  }
+
+  tails
+}
+
+// `words` are a string's words after the third, and `close` is where the string ends.
+fn Row.tail(self, units: [Unit], words: [Int], close: Int, clauses: [Clause]) -> Tail? {
+  (start, end) = (@with_lead(units, words[0])[0], words[words.size - 1] + 1)
+  clause = try clauses.find_last_where(it => {
+    it.target == :long_strings and @matches(it, units[start..end])
+  })
+
+  if @best_match(units, start, clauses) is some(rival) and rival > (end, clause) { return none }
+
+  // The words are left that other clauses' runs join to the closing mark, with no break between.
+  reaches = List.filled_by(close, at => if at < start {
+    0
+  } else {
+    @best_match(units, at, clauses)?.0 else 0
+  })
+
+  taken = words.filter(word => {
+    List
+      .filled_by(close - word, it => word + it + 1)
+      .any(gap => reaches[..gap].all(it => it <= gap))
+  })
+
+  Tail { clause, span: (start, end), taken: taken.flat_map(word => @with_lead(units, word)) }
+}
+
+// A word's unit, after those of the blanks and the capital that it has just before it.
+fn Row.with_lead(self, units: [Unit], word: Int) -> List<Int> {
+  var found: List<Int> = [word]
+  if @is_upper(units[word].from) { found.insert(0, word - 1) }
+  if @class(units[word].from - 1) == :blank { found.insert(0, found[0] - 1) }
+  found
 }
 
 fn Row.class(self, at: Int) -> Class { class_at(@chars, at) }
@@ -272,6 +348,7 @@ fn Row.matches(self, clause: Clause, run: [Unit]) -> Bool {
     :capitals => from == to
     :spaces => is_blank and from > 0
     :indentation => is_blank and from == 0
+    :long_strings => true  // It's only asked about a string's words after the third.
   }
 
   is_at_depth = match clause.depth {
@@ -391,7 +468,7 @@ fn Row.short_words(self, unit: Unit) -> List<Text> {
 }
 
 test "every piece has the text, the words and the clause that the plain reader gives" (seed: u64) {
-  (code, clauses) = generated.sample(seed)
+  (code, clauses) = each(generated.sample(seed), generated.long_strings_sample(seed))
   expected = read_aloud(code, clauses)
   readings = read_all(code, clauses)
   expect readings.size == expected.size
@@ -400,6 +477,7 @@ test "every piece has the text, the words and the clause that the plain reader g
       written: it.written(),
       words: it.words,
       clause: it.clause,
+      tail: it.cut.map(cut => (cut.start, cut.end)),
     }) == expected[at]
   }
 }

@@ -1,8 +1,9 @@
 // Applies the clauses to a line, which gives the words that would be spoken.
 import ./clauses { Clause, Effect, Target, parse_snippets }
 import ./coverage { is_unmatched, matches, wins }
+import ./cuts { Cut, find_cuts }
 import ./lines { Line }
-import ./matching { match_end }
+import ./matching { winner }
 import ./sounds { sound_of, word_by_word }
 import ./symbols { full_name, is_symbol_at, short_name }
 import ./tokens { Kind, Token }
@@ -14,6 +15,8 @@ pub type Piece {
   pub readonly tokens: List<Token>,
   pub readonly words: List<Text>,
   pub readonly clause: Int?,
+  pub readonly cut: Cut? = none,            // It has one if it's from the tail of a long string.
+  pub readonly is_continued: Bool = false,  // Whether an earlier piece has the same cut.
 }
   claim if @clause is none { @words == @tokens.flat_map(token => token.words) }
 
@@ -171,11 +174,16 @@ fn cut_into_pieces(line: Line, clauses: [Clause]) -> List<Piece> {
   // Nothing goes quiet unless a clause that's turned on asks for just that.
   claim every piece in result { piece.is_heard_or_silenced(clauses) }
 
-  var pieces = List<Piece>(), at = 0
+  cuts = find_cuts(line, clauses)
+  var pieces = List<Piece>(), at = 0, begun = Set<Cut>()
   while at < line.tokens.size {
     invariant at == token_count(pieces)
 
-    piece = next_piece(line, at, clauses)
+    piece = match cuts.get(at) {
+      some(cut) => cut_piece(line, at, cuts, clauses[cut.clause].effect, not begun.add(cut))
+      none => next_piece(line, at, clauses)
+    }
+
     at += piece.tokens.size
     pieces.push(piece)
   }
@@ -202,20 +210,26 @@ fn next_piece(line: Line, at: Int, clauses: [Clause]) -> Piece {
   Piece { tokens, words: speak(clauses[position].effect, tokens, line), clause: position }
 }
 
-// The clause that covers the most wins, and then the one that's later in the list. Returns its
-// position, and where its run of tokens ends.
-fn winner(line: Line, at: Int, clauses: [Clause]) -> (Int, Int)? {
-  require 0 <= at < line.tokens.size
-  claim if result is some((position, end)) { wins(clauses, position, line, at, end) }
-  claim if result is none { is_unmatched(clauses, line, at) }
-
-  var best: (Int, Int)? = none
-  for position, clause in clauses {
-    end = match_end(clause, line, at) else continue
-    if end >= (best?.1 else 0) { best = (position, end) }
+// The tokens that the cut takes from `at` on, up to the next that it doesn't.
+fn cut_piece(
+  line: Line,
+  at: Int,
+  cuts: Map<Int, Cut>,
+  effect: Effect,
+  is_continued: Bool,
+) -> Piece {
+  cut = cuts.get(at) else panic("no cut takes this token")
+  var end = at + 1
+  while cuts.get(end) == cut { end += 1 }
+  tokens = line.tokens[at..end]
+  words: List<Text> = match effect {
+    :in_full => tokens.flat_map(token => token.words)
+    :rename(hers) if not is_continued => hers
+    :shorten if not is_continued => ["more"]
+    else => []
   }
 
-  best
+  Piece { tokens, words, clause: cut.clause, cut, is_continued }
 }
 
 fn speak(effect: Effect, tokens: [Token], line: Line) -> List<Text> {

@@ -39,6 +39,7 @@ pub fn target_phrase(target: Target) -> Text {
     :capitals => "capitals"
     :spaces => "spaces"
     :indentation => "indentation"
+    :long_strings => "long strings after three words"
   }
 }
 

@@ -115,5 +115,6 @@ fn badge(target: Target) -> Text {
     :capitals => "⇧"
     :spaces => "·"
     :indentation => "⇥"
+    :long_strings => "“…”"
   }
 }
