@@ -1,7 +1,7 @@
 import ./clashes { find_clashes }
 import ./clauses { Clause, Effect }
 import ./generated
-import ./helpers { clause, read_all, say }
+import ./helpers { clause, long_strings, read_all, say }
 
 fn findings(code: Str, clauses: [Clause]) -> List<Finding> {
   readings = read_all(code, clauses)
@@ -50,6 +50,12 @@ test "the right clause is blamed where words run together" {
 
 test "a clause that leaves the words as they were isn't blamed" {
   expect blamed("a + b;\na plus b", [clause("+", :in_full), clause(";", :silence)]) == [[1]]
+}
+
+test "a clause for long strings is blamed only if the skipped words differ" {
+  clauses = [long_strings(each(Effect.silence, Effect.shorten)), clause(";", :silence)]
+  expect blamed("'a b c d,e';\n'a b c d,f';", clauses) == [[0]]
+  expect blamed("'a b c d,e';\n'a b c d,e'", clauses) == [[1]]
 }
 
 expect blamed("a -b\na- b", [clause("-", :silence)]) == [[]]

@@ -60,10 +60,13 @@ fn ways_beaten(alone: Review, among_others: Review) -> List<Text> {
     winners = piece_spans(among_others.readings[line])
     var at = 0
     for piece in reading.pieces {
-      if piece.clause is not none {
-        ways.add(match winners[at] {
-          (start, _) if start < at => "starting further left"
-          (_, end) if end > at + piece.tokens.size => "being longer"
+      if piece.clause is not none and not piece.is_continued {
+        // A clause that takes a long string's words may leave the blanks before them.
+        contested = if piece.cut is none { at } else { at + piece.tokens.size - 1 }
+        (from, to) = piece.span(at)
+        ways.add(match winners[contested] {
+          (start, _) if start < from => "starting further left"
+          (_, end) if end > to => "being longer"
           else => "coming later in the list"
         })
       }
@@ -75,11 +78,11 @@ fn ways_beaten(alone: Review, among_others: Review) -> List<Text> {
   ways.keys()
 }
 
-// For each of a line's tokens, returns where its piece starts and ends.
+// For each of a line's tokens, returns where its piece's match starts and ends.
 fn piece_spans(reading: Reading) -> List<(Int, Int)> {
   var found = List<(Int, Int)>()
   for piece in reading.pieces {
-    found += List.filled(piece.tokens.size, (found.size, found.size + piece.tokens.size))
+    found += List.filled(piece.tokens.size, piece.span(found.size))
   }
 
   found

@@ -1,5 +1,5 @@
 import ./generated
-import ./helpers { clause, numbers_in, read_all }
+import ./helpers { clause, long_strings, numbers_in, read_all }
 import ./hidden { find_hidden }
 import ./lines { split_lines }
 import ./model
@@ -32,14 +32,29 @@ test "a clause that loses to one further left isn't told to be longer or later" 
     == "Wherever it matches, another clause wins by starting further left."
 }
 
-// Where each stretch starts and ends. A capital has no text, but takes a place before its name,
-// and "no indent" takes one before that.
-fn spans(line: [model.Said], has_no_indent: Bool) -> List<(Int, Int)> {
-  var found = List<(Int, Int)>(), at = if has_no_indent { -1 } else { 0 }
+test "the words of a long string win or lose together" {
+  silent = long_strings(:silence)
+  for (text, rival, loser, way) in [
+    ("a b c d,e", silent, clause("e", :shorten), "starting further left"),
+    ("a b c-d,e", silent, clause("d", :shorten), "being longer"),
+    ("a b c-d", clause("-d", :shorten), silent, "starting further left"),
+    ("a b c d", clause(`d"`, :shorten), silent, "being longer"),
+  ] {
+    expect forecast("\"{text}\"", [rival], loser).notes[1]
+      == "Wherever it matches, another clause wins by {way}."
+  }
+
+  expect forecast(`"a b c d,e"`, [silent, long_strings(:in_full)], Clause {
+    ..silent,
+    id: 1,
+  }).notes[1] == "Wherever it matches, another clause wins by coming later in the list."
+}
+
+// For each of a line's units, where the match that it's in starts and ends.
+fn spans(line: [model.Said]) -> List<(Int, Int)> {
+  var found = List<(Int, Int)>()
   for said in line {
-    end = if said.written.is_empty() { at + 1 } else { at - at % 2 + 2 * said.written.size }
-    found.push((at, end))
-    at = end
+    found += List.filled(said.units, said.tail else (found.size, found.size + said.units))
   }
 
   found
@@ -49,16 +64,17 @@ test "a clause that always loses is given just the reasons that it loses for" (s
   (code, clauses) = generated.sample(seed)
   book = Rulebook(clauses)
   (lines, read) = (split_lines(code), model.read_aloud(code, clauses))
-  has_no_indent =
-    model.read_aloud(code, []).map(line => line.any(it => it.words == ["no", "indent"]))
   for position, loser in book.clauses {
     if not loser.is_on or read.flatten().any(said => said.clause == position) { continue }
     var reasons = Set<Text>()
     for line, alone in model.read_aloud(code, [loser]) {
-      for at, (from, to) in spans(alone, has_no_indent[line]) {
-        if alone[at].clause is none { continue }
-        (start, end) = spans(read[line], has_no_indent[line]).first_where(it => it.1 > from)
-          else panic("nothing is there")
+      for at, said in alone {
+        is_repeat = said.tail is not none and alone[..at].any(it => it.tail == said.tail)
+        if said.clause is none or is_repeat { continue }
+
+        // Part of a long string is judged by its last word, since blanks may come first.
+        unit = alone[..at].sum(it => it.units) + if said.tail is none { 0 } else { said.units - 1 }
+        ((from, to), (start, end)) = (spans(alone)[unit], spans(read[line])[unit])
         reasons.add(
           if start < from { "further left" } else if end > to { "longer" } else { "later" }
         )

@@ -22,6 +22,13 @@ const string_gaps: List<Text> = [" ", " ", " ", " ", "  ", "\t", ".", ".", ".", 
 data Maker { dice: random.Rng, parts: List<Text> = [], lines: List<List<Text>> = [] }
 
 pub fn sample(seed: u64) -> (Text, List<Clause>) {
+  (code, clauses) = short_sample(seed)
+  if seed % 3 != 0 { return (code, clauses) }
+  (more_code, more_clauses) = long_strings_sample(seed)
+  ("{code}\n{more_code}", clauses + more_clauses)
+}
+
+fn short_sample(seed: u64) -> (Text, List<Clause>) {
   var maker = Maker { dice: random.new(seed) }
   for _ in 0..5 { maker.parts.push(maker.pick(visible)) }
   for _ in 0..4 + maker.below(12) { maker.lines.push(maker.line()) }
@@ -153,8 +160,7 @@ test "the samples have every kind of clause at work, and plenty of sound-alikes"
     if not find_clashes(readings).is_empty() { with_clashes += 1 }
   }
 
-  // cuts.tests looks at the samples of long strings.
-  expect Set.of(used.map(it => it.target) + [TargetChoice.long_strings]) == Set.of(TargetChoice.all)
+  expect Set.of(used.map(it => it.target)) == Set.of(TargetChoice.all)
   expect Set.of(used.map(it => it.effect)) == Set.of(EffectChoice.all)
   expect Set.of(used.map(it => it.previous.choice)) == Set.of(NeighborChoice.all)
   expect Set.of(used.map(it => it.next.choice)) == Set.of(NeighborChoice.all)

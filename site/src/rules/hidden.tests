@@ -1,6 +1,6 @@
 import ./examples { Example, starter_clauses }
 import ./generated
-import ./helpers { clause, read_all, say }
+import ./helpers { clause, long_strings, read_all, say }
 import ./model
 import ./sentences { kind_name }
 
@@ -54,6 +54,11 @@ test "indentation and capitals are each one kind" {
   expect listed(code, silent)
     == ["indentation by 1", "2: userId = MAX", "3:     b", "lost capitals by 2"] + capitals
   expect listed(code, starter_clauses().clauses) == ["lost capitals by 5"] + capitals
+}
+
+test "a long string hides lost capitals after its third word, and no slip of a symbol" {
+  expect listed(`"We could not Find it, 2"`, [long_strings(:silence)])
+    == ["lost capitals by 1", `1: "We could not find it, 2"`]
 }
 
 test "the first example has 45 hidden slips, of 9 kinds" {

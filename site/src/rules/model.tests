@@ -9,9 +9,15 @@ import ./slips { SlipKind }
 import ./sounds { sound_of }
 import ./symbols { Class, class_of, full_name, short_name }
 
-// What's said for one stretch of a line, and by which clause. If it's from a long string's words
-// after the third, `tail` has the units where those start and end.
-pub data Said { written: Text, words: List<Text>, clause: Int?, tail: (Int, Int)? = none }
+// What's said for a stretch of so many units, and by which clause. If it's from a long string's
+// words after the third, `tail` has the units where those start and end.
+pub data Said {
+  written: Text,
+  units: Int,
+  words: List<Text>,
+  clause: Int?,
+  tail: (Int, Int)? = none,
+}
 
 data Row {
   chars: List<Char>,
@@ -205,7 +211,7 @@ fn Row.read_aloud(self, clauses: [Clause]) -> List<Said> {
       }
 
       written = units[from..at].map(unit => @text(unit)).join("")
-      said.push(Said { written, words, clause: tail.clause, tail: tail.span })
+      said.push(Said { written, units: at - from, words, clause: tail.clause, tail: tail.span })
       continue
     }
 
@@ -216,7 +222,13 @@ fn Row.read_aloud(self, clauses: [Clause]) -> List<Said> {
       none => @words(run[0])
     }
 
-    said.push(Said { written: run.map(unit => @text(unit)).join(""), words, clause: best?.1 })
+    said.push(Said {
+      written: run.map(unit => @text(unit)).join(""),
+      units: run.size,
+      words,
+      clause: best?.1,
+    })
+
     at += run.size
   }
 
@@ -475,6 +487,7 @@ test "every piece has the text, the words and the clause that the plain reader g
   for at, reading in readings {
     expect reading.pieces.map(it => Said {
       written: it.written(),
+      units: it.tokens.size,
       words: it.words,
       clause: it.clause,
       tail: it.cut.map(cut => (cut.start, cut.end)),

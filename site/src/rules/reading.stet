@@ -32,12 +32,18 @@ pub spec fn full_word_count(tokens: [Token]) -> Int { tokens.sum(token => token.
 
 // What a clause would have to apply to, to cover this piece.
 pub fn Piece.target(self) -> Target {
+  if @cut is not none { return :long_strings }
   if parse_snippets(@written()) is some(snippets) { return :written(snippets) }
   match @tokens[0].kind {
     :indent => :indentation
     :spaces => :spaces
     else => :capitals
   }
+}
+
+// Returns the tokens where its clause's match starts and ends, if the piece starts at `at`.
+pub fn Piece.span(self, at: Int) -> (Int, Int) {
+  if @cut is some(cut) { (cut.start, cut.end) } else { (at, at + @tokens.size) }
 }
 
 // This is the unspoken gap between two words.

@@ -140,8 +140,9 @@ fn candidates_for(reading: Reading, differing: [Int], line: Line, book: Rulebook
 // These all speak the piece at `at` in full, under conditions that hold where it is.
 fn exceptions(pieces: [Piece], at: Int, line: Line) -> List<Clause> {
   wide = Clause { target: pieces[at].target(), effect: :in_full }
-  previous = neighbor(pieces[..at].flat_map(it => it.tokens).last_where(it => it.is_visible()))
-  next = neighbor(pieces[at + 1..].flat_map(it => it.tokens).first_where(it => it.is_visible()))
+  (start, end) = pieces[at].span(pieces[..at].sum(it => it.tokens.size))
+  previous = neighbor(line.tokens[..start].last_where(it => it.is_visible()))
+  next = neighbor(line.tokens[end..].first_where(it => it.is_visible()))
   var found: List<Clause> = [
     wide,
     Clause { ..wide, previous },

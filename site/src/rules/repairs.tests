@@ -2,9 +2,9 @@ import ./clauses { Target }
 import ./examples { starter_clauses }
 import ./findings { explain }
 import ./generated
-import ./helpers { clause }
+import ./helpers { clause, long_strings }
 import ./lines { split_lines }
-import ./matching { match_end }
+import ./matching { fits_tail, match_end }
 import ./sentences { clause_sentence }
 
 fn suggested(code: Str, clauses: [Clause]) -> List<Text> {
@@ -87,6 +87,12 @@ test "each kind of piece gets an exception, and the offer to turn its clause off
   }
 }
 
+test "an exception for a long string asks about the neighbors of all its skipped words" {
+  code = "'a b c d,e'\n'a b c d,f'\n'a b c d!'"
+  expect suggested(code, [long_strings(:silence)])
+    == ["4: Speak long strings after three words in full, before single quote.", "5: off 1"]
+}
+
 // The clause that covers this piece turned off, and the piece in full under at most one condition.
 fn simple_changes(pieces: [Piece], at: Int, line: Line, book: Rulebook) -> List<Clause> {
   wide = Clause { target: pieces[at].target(), effect: :in_full }
@@ -103,7 +109,11 @@ fn simple_changes(pieces: [Piece], at: Int, line: Line, book: Rulebook) -> List<
   }
 
   start = pieces[..at].sum(piece => piece.tokens.size)
-  changes.retain(change => match_end(change, line, start) is not none)
+  changes.retain(change => match pieces[at].cut {
+    some(cut) => fits_tail(change, line, cut.start, cut.end)
+    none => match_end(change, line, start) is not none
+  })
+
   if pieces[at].clause is some(position) {
     changes.push(Clause { ..book.clauses[position], is_on: false })
   }

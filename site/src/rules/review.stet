@@ -65,8 +65,9 @@ pub fn Review.percent_saved(self) -> Int {
   if @full_count == 0 { 0 } else { @saved() * 100 / @full_count }
 }
 
+// A long string counts once, however many pieces its symbols split it into.
 spec fn times_used(pieces: [Piece], position: Int) -> Int {
-  pieces.count(piece => piece.clause == position)
+  pieces.count(piece => piece.clause == position and not piece.is_continued)
 }
 
 spec fn saved_by(pieces: [Piece], position: Int) -> Int {
@@ -109,7 +110,7 @@ pub fn Review.usage(self) -> Map<Int, Usage> {
       }
 
       edit usage = by_clause.get_or_insert(piece.clause else continue, Usage {})
-      usage.times += 1
+      if not piece.is_continued { usage.times += 1 }
       usage.saved += piece.full_words().size - piece.words.size
     }
   }

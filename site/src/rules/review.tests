@@ -1,7 +1,7 @@
 import ./clauses { Effect }
 import ./examples { starter_clauses }
 import ./generated
-import ./helpers { clause, say }
+import ./helpers { clause, long_strings, say }
 import ./lines { split_lines }
 import ./model
 
@@ -12,6 +12,11 @@ test "words are counted against the reading with no clauses" {
   expect review.usage().keys() == [2, 0]
   expect review.usage().values() == [Usage { times: 2, saved: -4 }, Usage { times: 2, saved: 4 }]
   expect (review.twins().keys(), review.twins().values()) == ([0, 2], [2, 0])
+}
+
+test "a clause applies once to a long string, however its symbols split it" {
+  review = Review(split_lines("'a b c d, e.f g'\n'a b c d' 'a b c'"), [long_strings(:shorten)])
+  expect review.usage().values() == [Usage { times: 2, saved: 4 }]
 }
 
 expect Review([], []).percent_saved() == 0

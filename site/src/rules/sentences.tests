@@ -1,5 +1,5 @@
 import ./findings { explain }
-import ./helpers { clause, say, snippets }
+import ./helpers { clause, long_strings, say, snippets }
 
 test "a clause is described with no symbols" {
   expect clause_sentence(clause("=> -> plus", say("to")))
@@ -15,6 +15,12 @@ test "a clause is described with no symbols" {
   expect clause_sentence(narrow)
     == "Silence semicolon, after right paren, at the end of a line, "
       + "on a line indented by at least 4 columns, outside quotes."
+}
+
+test "a clause for long strings says what's kept" {
+  expect clause_sentence(long_strings(:silence)) == "Silence long strings after three words."
+  expect clause_sentence(Clause { ..long_strings(say("etc")), depth: :indented })
+    == "Say “etc” for long strings after three words, on an indented line."
 }
 
 test "each condition has a phrase of its own" {
