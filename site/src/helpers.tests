@@ -22,6 +22,11 @@ pub fn sentences(tab: BrowserTab) -> List<Text> { tab.texts(css(".clause .senten
 
 pub fn announced(tab: BrowserTab, news: Str) -> Bool { tab.has_text(css(".toasts"), news) }
 
+pub fn import_file(tab: BrowserTab, text: Str) {
+  tab.add_file("mine.json", "application/json", text.bytes)
+  tab.type(css("input[type=file]"), "mine.json")
+}
+
 pub data FakeVoice { is_there: Bool }
 
 pub FakeVoice is Voice {

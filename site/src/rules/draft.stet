@@ -13,7 +13,7 @@ pub table TargetChoice | label: Str {
 
 pub table EffectChoice | label: Str      | hint: Str {
   rename               | "Rename"        | "Says your own words."
-  shorten              | "Shorten"       | "Says one word for a symbol, four letters of a name, or an indent's width."
+  shorten              | "Shorten"       | "Says one word for a symbol, four letters of a name, an indent's width, or “more” for a long string."
   silence              | "Silence"       | "Says nothing."
   in_full              | "Speak in full" | "Makes an exception to an earlier clause."
 }

@@ -1,14 +1,9 @@
 import test_tabs { BrowserTab, css, open_tab, role }
-import ../helpers { announced, open_with, sentences }
+import ../helpers { announced, import_file, open_with, sentences }
 import ../rules/clauses { Clause }
 import ../rules/helpers as rules { clause, say }
 
 with test_tabs
-
-fn import_file(tab: BrowserTab, text: Str) {
-  tab.add_file("mine.json", "application/json", text.bytes)
-  tab.type(css("input[type=file]"), "mine.json")
-}
 
 test "clauses that were exported can be imported again" {
   tab = open_tab("/")

@@ -73,10 +73,19 @@ view Subject(edit draft: Draft, problem: Problem?) {
   <div class="pair">
     <label>
       "Applies to"
-      <select value={edit @draft.target}>
+      <select
+        aria-describedby={if @draft.target == :long_strings { "target-hint" } else { none }}
+        value={edit @draft.target}
+      >
         for choice in TargetChoice.all { <option value={choice.name}>{choice.label}</option> }
       </select>
     </label>
+    if @draft.target == :long_strings {
+      <p id="target-hint" class="hint">
+        "A string is long if it has more than three words or numbers inside quotes on one line. "
+        "The clause applies to those after the third, and not to symbols."
+      </p>
+    }
     if @draft.target == :written {
       <Field
         label="Which symbols or names"

@@ -21,6 +21,12 @@ pub view Help(children: view(), on.close) {
           "It can depend on its neighbors, the indentation and quotes. "
           "In the reading, a piece that a clause covers is tinted, or has a dashed box if it's silenced."
         </p>
+        <h3>"Long strings"</h3>
+        <p>
+          "A string is long if it has more than three words inside quotes on one line. "
+          "Each word of a name counts, and so does each number, so “userId 42” has three. "
+          "A clause for long strings applies to the words after the third. Symbols among them are still read."
+        </p>
         <h3>"Sound-alikes"</h3>
         <p>
           "Lines that differ in writing but have the same words are always listed. "

@@ -1,0 +1,115 @@
+// Follows a clause for long strings through the page. rules/cuts.tests has what it does to the
+// words.
+import test_tabs { BrowserTab, css, open_tab, wait }
+import ./helpers { announced, import_file, open_with, sentences, settle, spoken }
+import ./rules/helpers as rules { long_strings }
+
+with test_tabs
+
+const silence_sentence = "Silence long strings after three words."
+
+fn start_clause(tab: BrowserTab, effect: Str) {
+  tab.click("New clause")
+  tab.type("Applies to", "Long strings")
+  tab.type("What to do", effect)
+  wait(1s)
+}
+
+test "the clause is built with the keyboard alone, counted and undone" {
+  tab = open_with(`log("could not open the file for writing");`, [])
+  for key in "alt+n end tab down down".words() { tab.press(key) }
+  tab.press_in("Save clause", "enter")
+  expect announced(tab, "Clause 1 added. 4 words saved, 13 spoken.")
+  expect sentences(tab) == ["1. {silence_sentence}"]
+  expect tab.texts(css(".usage")) == ["Applies 1 time and saves 4 words."]
+  expect spoken(tab)
+    == ["Line 1: log left paren double quote could not open double quote right paren semicolon."]
+  tab.press("ctrl+z")
+  expect announced(tab, "Undone: Clause 1 added. 0 words saved, 17 spoken.")
+}
+
+test "the editor and the help say what counts as long" {
+  tab = open_with("\"one two three\"", [])
+  start_clause(tab, "Shorten")
+  expect tab.attribute("Applies to", "aria-describedby") == "target-hint"
+  expect tab.has_text(css("#target-hint"), "more than three words")
+  expect tab.has_text(css("#effect-hint"), "“more” for a long string")
+  expect tab.is_visible("Applies nowhere in this code.")
+  tab.click("Cancel")
+  tab.click("Help")
+  expect tab.has_text(css("dialog"), "A string is long if it has more than three words")
+}
+
+test "the lines that it makes alike are foreseen, blamed on it and repaired" {
+  set_time_limit(120s)
+  tab = open_with("\"the file was saved\"\n\"the file was deleted\"", [])
+  start_clause(tab, "Silence")
+  expect tab.texts(css(".preview .caution")) == ["Lines 1 and 2 would start to sound alike."]
+  tab.click("Save clause")
+  expect announced(tab, "2 words saved, 14 spoken. 1 set of lines sounds alike.")
+  tab.click("Sound-alikes (1)")
+  expect tab.texts(css(".difference, .cause"))
+    == ["Line 1 has “saved”, but line 2 has “deleted”.", "1. {silence_sentence}"]
+  tab.click("Tell lines 1 and 2 apart")
+  expect tab.texts(css(".repair")) == ["Turn off clause 1: {silence_sentence} Costs 2 words"]
+  tab.press("enter")
+  expect announced(tab, "0 words saved, 16 spoken. No lines sound alike.")
+}
+
+test "its counts and slips are the same after a reload, and after an export and an import" {
+  set_time_limit(120s)
+  tab = open_with(`"we could not Find it"`, [])
+  start_clause(tab, "Silence")
+  tab.click("Save clause")
+  match each("saved", "reloaded", "imported") {
+    "reloaded" => tab.reload()
+    "imported" => {
+      for button in ["Export", "Delete all", "Delete"] { tab.click(button) }
+      expect sentences(tab).is_empty()
+      import_file(tab, tab.downloads()[0].text())
+    }
+    else => {}
+  }
+
+  settle()
+  tab.press("alt+t")
+  expect announced(tab, "3 words saved, 7 spoken. No lines sound alike. 1 hidden slip, of 1 kind.")
+  tab.click("Slips (1)")
+  expect tab.texts(css(".finding h3, .cause")) == ["Lost capitals: 1 slip", "1. {silence_sentence}"]
+  expect tab.texts(css(".source")) == [`"we could not Find it"`, `"we could not find it"`]
+}
+
+test "the skipped words are one piece of the reading, which leads to a clause for long strings" {
+  tab = open_with("'a b c d e'", [long_strings(:shorten)])
+  for key in ["left", "left"] { tab.press_in("Spoken lines", key) }
+  expect tab.texts(css("#piece")) == ["“d e”, inside quotes, is spoken as “more” by clause 1."]
+  tab.click("New clause for this")
+  expect tab.value("Applies to") == "long_strings"
+}
+
+// This is how clauses were written before there was one for long strings.
+const old_clauses = `[{"id":1,"target":{"written":["the"]},"effect":{"rename":["a"]},`
+  + `"previous":"anything","next":"name","depth":"any_depth","quoting":"inside","is_on":true},`
+  + `{"id":2,"target":"capitals","effect":"silence"},{"id":3,"target":"spaces","effect":"shorten"},`
+  + `{"id":4,"target":"indentation","effect":"in_full"}]`
+
+test "clauses that were saved or exported earlier still load, and read a long string in full" {
+  tab = open_with("  'Could not open the  file'", [])
+  if each(true, false) {
+    tab.store(:local, "clauses", "\{\"clauses\":{old_clauses}}")
+    tab.reload()
+  } else {
+    import_file(tab, old_clauses)
+  }
+
+  expect sentences(tab).size == 4
+  expect spoken(tab) == ["Line 1: 2 spaces single quote could not open a space file single quote."]
+}
+
+test "the page still opens with the seven starters" {
+  tab = open_tab("/")
+  settle()
+  tab.press("alt+t")
+  expect sentences(tab).size == 7
+  expect announced(tab, "56 words saved, 69 spoken. 2 sets of lines sound alike. 45 hidden slips")
+}
