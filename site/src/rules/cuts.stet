@@ -10,11 +10,12 @@ const words_kept = 3
 // The position of the clause that has won a tail, and the tokens where that tail starts and ends.
 pub data Cut { clause: Int, start: Int, end: Int }
 
-// Returns the cut that takes each token, for those that are taken.
-pub fn find_cuts(line: Line, clauses: [Clause]) -> Map<Int, Cut> {
-  var cuts = Map<Int, Cut>()
+// Returns the cut that takes each token, if one does.
+pub fn find_cuts(line: Line, clauses: [Clause]) -> List<Cut?> {
+  var cuts: List<Cut?> = List.filled(line.tokens.size, none)
   if not clauses.any(clause => clause.target == :long_strings) { return cuts }
   for start in 0..line.tokens.size {
+    if not line.tokens[start].is_quoted { continue }
     cut = cut_from(line, start, clauses) else continue
     limit = closing_run_start(line, start, clauses)
     for at in start..cut.end {
@@ -83,11 +84,19 @@ fn string_end(tokens: [Token], from: Int) -> Int {
 // taken from it. Returns where that run starts, or the first of the runs that overlap their way to
 // it, since any of those decides whether it's reached.
 fn closing_run_start(line: Line, from: Int, clauses: [Clause]) -> Int {
+  // A snippet has at most two tokens for each of its bytes, which are a capital and a name.
+  longest_run = 2 * (clauses.map(longest_snippet).max() else 0)
   close = string_end(line.tokens, from)
   var start = close
   for at in reverse from..close {
+    if start - at > longest_run { break }
     if winner(line, at, clauses) is some((_, end)) and end > start { start = at }
   }
 
   start
+}
+
+fn longest_snippet(clause: Clause) -> Int {
+  :written(snippets) = clause.target else return 0
+  snippets.map(snippet => snippet.size).max() else 0
 }

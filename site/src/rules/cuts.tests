@@ -154,8 +154,9 @@ test "the samples have tails that are cut, split by symbols, and joined to their
     pieces = read_all(code, clauses).flat_map(reading => reading.pieces)
     if pieces.any(piece => piece.cut is not none) { cut += 1 }
     if pieces.any(piece => piece.is_continued) { split += 1 }
-    if split_lines(code).any(line => find_cuts(line, clauses)
-        .any((_, it) => { closing_run_start(line, it.start, clauses) < it.end })) {
+    if split_lines(code).any(line => find_cuts(line, clauses).any(taken => {
+      taken is some(it) and closing_run_start(line, it.start, clauses) < it.end
+    })) {
       joined += 1
     }
   }

@@ -185,7 +185,7 @@ fn cut_into_pieces(line: Line, clauses: [Clause]) -> List<Piece> {
   while at < line.tokens.size {
     invariant at == token_count(pieces)
 
-    piece = match cuts.get(at) {
+    piece = match cuts[at] {
       some(cut) => cut_piece(line, at, cuts, clauses[cut.clause].effect, not begun.add(cut))
       none => next_piece(line, at, clauses)
     }
@@ -217,16 +217,10 @@ fn next_piece(line: Line, at: Int, clauses: [Clause]) -> Piece {
 }
 
 // The tokens that the cut takes from `at` on, up to the next that it doesn't.
-fn cut_piece(
-  line: Line,
-  at: Int,
-  cuts: Map<Int, Cut>,
-  effect: Effect,
-  is_continued: Bool,
-) -> Piece {
-  cut = cuts.get(at) else panic("no cut takes this token")
+fn cut_piece(line: Line, at: Int, cuts: [Cut?], effect: Effect, is_continued: Bool) -> Piece {
+  cut = cuts[at] else panic("no cut takes this token")
   var end = at + 1
-  while cuts.get(end) == cut { end += 1 }
+  while end < cuts.size and cuts[end] == cut { end += 1 }
   tokens = line.tokens[at..end]
   words: List<Text> = match effect {
     :in_full => tokens.flat_map(token => token.words)
