@@ -1,6 +1,10 @@
 // Decides which words the clauses for long strings take. A long string's words after the third are
 // its tail. That isn't one run of tokens, since the symbols among those words are no part of it.
 import ./clauses { Clause }
+import ./coverage {
+  goes_with, goes_with_free_word, is_after_third_word, is_in_won_tail, is_due_a_cut,
+  is_joined_to_outside, is_tail, is_word, matches_tail, wins_tail, words_before,
+}
 import ./lines { Line }
 import ./matching { fits_tail, winner }
 import ./tokens { Token }
@@ -10,26 +14,88 @@ const words_kept = 3
 // The position of the clause that has won a tail, and the tokens where that tail starts and ends.
 pub data Cut { clause: Int, start: Int, end: Int }
 
+// Whether its clause has won its tail, and this token is one of that tail's words or goes with one.
+pub spec fn Cut.may_take(self, clauses: [Clause], line: Line, at: Int) -> Bool {
+  wins_tail(clauses, @clause, line, @start, @end)
+    and @start <= at < @end
+    and is_after_third_word(line.tokens, at)
+}
+
 // Returns the cut that takes each token, if one does.
 pub fn find_cuts(line: Line, clauses: [Clause]) -> List<Cut?> {
+  claim result.size == line.tokens.size
+  claim every at, taken in result {
+    if taken is some(cut) {
+      cut.may_take(clauses, line, at)
+    } else {
+      not is_due_a_cut(clauses, line, at)
+    }
+  }
+
   var cuts: List<Cut?> = List.filled(line.tokens.size, none)
   if not clauses.any(clause => clause.target == :long_strings) { return cuts }
   for start in 0..line.tokens.size {
+    invariant cuts.size == line.tokens.size and are_rightly_taken(cuts, clauses, line)
+    invariant every earlier in 0..start { are_taken_from(earlier, cuts, clauses, line) }
+
     if not line.tokens[start].is_quoted { continue }
     cut = cut_from(line, start, clauses) else continue
-    limit = closing_run_start(line, start, clauses)
-    for at in start..cut.end {
-      if word_for(line.tokens, at) is some(word) and word < limit { cuts[at] = cut }
-    }
+    take_words(edit cuts, cut, line, clauses)
   }
 
   cuts
 }
 
+pub spec fn are_rightly_taken(cuts: [Cut?], clauses: [Clause], line: Line) -> Bool {
+  every at, taken in cuts {
+    if taken is some(cut) { cut.may_take(clauses, line, at) }
+  }
+}
+
+// Whether all that's due is taken from the tail at `start`, if a clause has won one there.
+spec fn are_taken_from(start: Int, cuts: [Cut?], clauses: [Clause], line: Line) -> Bool {
+  every at, taken in cuts {
+    if is_in_won_tail(clauses, line, start, at) and goes_with_free_word(clauses, line, at) {
+      taken is not none
+    }
+  }
+}
+
+fn take_words(edit cuts: List<Cut?>, cut: Cut, line: Line, clauses: [Clause]) {
+  proved require cuts.size == line.tokens.size
+    and wins_tail(clauses, cut.clause, line, cut.start, cut.end)
+  claim cuts.size == line.tokens.size
+  claim every at, taken in cuts {
+    taken == (old cuts)[at] or (taken == cut and cut.may_take(clauses, line, at))
+  }
+
+  claim every at in cut.start..cut.end {
+    if goes_with_free_word(clauses, line, at) { cuts[at] == cut }
+  }
+
+  limit = closing_run_start(line, cut.start, clauses)
+  for at in cut.start..cut.end {
+    invariant words_before(line.tokens, at) >= 3
+
+    if word_for(line.tokens, at) is some(word) and word < limit { cuts[at] = cut }
+  }
+}
+
 // The clause that covers the most wins, and then the one that's later in the list.
 fn cut_from(line: Line, start: Int, clauses: [Clause]) -> Cut? {
+  require 0 <= start < line.tokens.size
+  claim if result is some(cut) {
+    cut.start == start and wins_tail(clauses, cut.clause, line, start, cut.end)
+  }
+
+  claim every end in start + 1..=line.tokens.size {
+    every position in 0..clauses.size {
+      if wins_tail(clauses, position, line, start, end) { result?.end == end }
+    }
+  }
+
   end = try tail_end(line.tokens, start)
-  clause = try clauses.find_last_where(it => fits_tail(it, line, start, end))
+  clause = try last_to_fit(clauses, line, start, end)
   if winner(line, start, clauses) is some((rival, reach)) and (reach, rival) > (end, clause) {
     return none
   }
@@ -37,8 +103,31 @@ fn cut_from(line: Line, start: Int, clauses: [Clause]) -> Cut? {
   Cut { clause, start, end }
 }
 
+fn last_to_fit(clauses: [Clause], line: Line, start: Int, end: Int) -> Int? {
+  proved require is_tail(line.tokens, start, end)
+  claim if result is some(at) {
+    0 <= at < clauses.size and matches_tail(clauses[at], line, start, end)
+  }
+
+  claim every at in (result else -1) + 1..clauses.size {
+    not matches_tail(clauses[at], line, start, end)
+  }
+
+  for at in reverse 0..clauses.size {
+    if fits_tail(clauses[at], line, start, end) { return at }
+  }
+
+  none
+}
+
 // Returns where the tail ends that starts at this token, if one does.
 fn tail_end(tokens: [Token], start: Int) -> Int? {
+  require 0 <= start < tokens.size
+  claim if result is some(end) { is_tail(tokens, start, end) }
+  claim every end in start + 1..=tokens.size {
+    if is_tail(tokens, start, end) { result == end }
+  }
+
   if word_for(tokens, start) is none or (try tokens.get(start - 1)).kind is :capital | :spaces {
     return none
   }
@@ -46,6 +135,9 @@ fn tail_end(tokens: [Token], start: Int) -> Int? {
   if not follows_kept_words(tokens, start) { return none }
   var end = start
   for at in start..string_end(tokens, start) {
+    invariant start <= end <= at and (end == start or is_word(tokens[end - 1]))
+    invariant every later in end..at { not is_word(tokens[later]) }
+
     if tokens[at].kind is :name | :number { end = at + 1 }
   }
 
@@ -54,8 +146,13 @@ fn tail_end(tokens: [Token], start: Int) -> Int? {
 
 // It looks no further back than it has to, since it's asked about every word of a string.
 fn follows_kept_words(tokens: [Token], start: Int) -> Bool {
+  require 0 <= start <= tokens.size
+  claim result == (words_before(tokens, start) == 3)
+
   var words = 0, at = start
   while at > 0 and tokens[at - 1].is_quoted and words <= words_kept {
+    invariant words_before(tokens, start) == words_before(tokens, at) + words
+
     at -= 1
     if tokens[at].kind is :name | :number { words += 1 }
   }
@@ -65,6 +162,12 @@ fn follows_kept_words(tokens: [Token], start: Int) -> Bool {
 
 // Returns the position of the quoted word that this token is, or that it goes with.
 fn word_for(tokens: [Token], from: Int) -> Int? {
+  require from >= 0
+  claim if result is some(word) { goes_with(tokens, from, word) }
+  claim every word in from..tokens.size {
+    if goes_with(tokens, from, word) { result == word }
+  }
+
   for at in from..tokens.size {
     if not tokens[at].is_quoted { break }
     if tokens[at].kind is :name | :number { return at }
@@ -75,6 +178,10 @@ fn word_for(tokens: [Token], from: Int) -> Int? {
 }
 
 fn string_end(tokens: [Token], from: Int) -> Int {
+  require 0 <= from <= tokens.size
+  claim from <= result <= tokens.size and every at in from..result { tokens[at].is_quoted }
+  claim result == tokens.size or not tokens[result].is_quoted
+
   var end = from
   while end < tokens.size and tokens[end].is_quoted { end += 1 }
   end
@@ -84,6 +191,14 @@ fn string_end(tokens: [Token], from: Int) -> Int {
 // taken from it. Returns where that run starts, or the first of the runs that overlap their way to
 // it, since any of those decides whether it's reached.
 fn closing_run_start(line: Line, from: Int, clauses: [Clause]) -> Int {
+  require 0 <= from <= line.tokens.size
+  claim from <= result
+  claim every word in result..line.tokens.size {
+    if every at in from..=word { line.tokens[at].is_quoted } {
+      is_joined_to_outside(clauses, line, word)
+    }
+  }
+
   // A snippet has at most two tokens for each of its bytes, which are a capital and a name.
   longest_run = 2 * (clauses.map(longest_snippet).max() else 0)
   close = string_end(line.tokens, from)

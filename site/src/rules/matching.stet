@@ -1,7 +1,8 @@
 // Decides which tokens a clause covers.
 import ./clauses { Clause, Depth, Neighbor, Quoting, Target }
 import ./coverage {
-  comes_after, comes_before, ends_at, is_target, is_unmatched, matches, spells, text_of, wins,
+  comes_after, comes_before, ends_at, is_tail, is_target, is_unmatched, matches, matches_tail,
+  spells, text_of, wins,
 }
 import ./lines { Line }
 import ./tokens { Token }
@@ -42,6 +43,9 @@ pub fn match_end(clause: Clause, line: Line, at: Int) -> Int? {
 
 // Whether this clause is for long strings, and its conditions fit the tail from `start` to `end`.
 pub fn fits_tail(clause: Clause, line: Line, start: Int, end: Int) -> Bool {
+  proved require is_tail(line.tokens, start, end)
+  claim result == matches_tail(clause, line, start, end)
+
   clause.is_on
     and clause.target == :long_strings
     and fits_depth(clause.depth, line)

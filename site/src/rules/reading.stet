@@ -1,7 +1,7 @@
 // Applies the clauses to a line, which gives the words that would be spoken.
 import ./clauses { Clause, Effect, Target, parse_snippets }
-import ./coverage { is_unmatched, matches, wins }
-import ./cuts { Cut, find_cuts }
+import ./coverage { is_due_a_cut, is_unmatched, matches, wins, words_before }
+import ./cuts { Cut, are_rightly_taken, find_cuts }
 import ./lines { Line }
 import ./matching { winner }
 import ./sounds { sound_of, word_by_word }
@@ -123,11 +123,42 @@ spec fn Piece.is_plain(self, token: Token) -> Bool {
 // Whether this is the piece that the clauses ask for at the line's token `start`.
 pub spec fn Piece.follows(self, clauses: [Clause], line: Line, start: Int) -> Bool {
   end = start + @tokens.size
-  0 <= start < end <= line.tokens.size and @tokens == line.tokens[start..end] and match @clause {
-    none => is_unmatched(clauses, line, start) and @is_plain(line.tokens[start])
-    some(position) => wins(clauses, position, line, start, end)
-      and @says_what_is_asked(clauses[position].effect, line)
+  0 <= start < end <= line.tokens.size and @tokens == line.tokens[start..end] and match @cut {
+    some(cut) => @clause == cut.clause
+      and cut.may_take(clauses, line, start)
+      and (every at in start..end { cut.may_take(clauses, line, at) })
+      and @says_what_is_asked_of_a_tail(clauses[cut.clause].effect)
+    none => not is_due_a_cut(clauses, line, start) and match @clause {
+      none => is_unmatched(clauses, line, start) and @is_plain(line.tokens[start])
+      some(position) => wins(clauses, position, line, start, end)
+        and @says_what_is_asked(clauses[position].effect, line)
+    }
   }
+}
+
+spec fn Piece.says_what_is_asked_of_a_tail(self, effect: Effect) -> Bool {
+  match effect {
+    :rename(words) => if @is_continued { @words.is_empty() } else { @words == words }
+    :shorten => if @is_continued { @words.is_empty() } else { @words == ["more"] }
+    :silence => @words.is_empty()
+    :in_full => @words == @tokens.flat_map(token => token.words)
+  }
+}
+
+// Whether just those pieces are continued that have the same cut as an earlier one.
+spec fn are_continued_rightly(pieces: [Piece]) -> Bool {
+  every at, piece in pieces {
+    piece.is_continued
+      == (piece.cut is not none and any earlier in 0..at { pieces[earlier].cut == piece.cut })
+  }
+}
+
+// Whether this token is one that a clause for long strings mustn't touch.
+spec fn is_out_of_reach(tokens: [Token], at: Int) -> Bool {
+  0 <= at < tokens.size
+    and (not tokens[at].is_quoted
+      or words_before(tokens, at) < 3
+      or tokens[at].kind is :symbol(_) | :indent)
 }
 
 spec fn Piece.says_what_is_asked(self, effect: Effect, line: Line) -> Bool {
@@ -148,6 +179,17 @@ pub fn read_line(line: Line, clauses: [Clause]) -> Reading {
   claim result.pieces.flat_map(piece => piece.tokens) == line.tokens
   claim every at, piece in result.pieces {
     piece.follows(clauses, line, token_count(result.pieces[..at]))
+  }
+
+  claim are_continued_rightly(result.pieces)
+
+  // A clause for long strings never covers a string's first three words, anything outside quotes, a
+  // symbol or the indentation.
+  claim every at, piece in result.pieces {
+    start = token_count(result.pieces[..at])
+    if piece.clause is some(position) and clauses.get(position)?.target == :long_strings {
+      every token in start..start + piece.tokens.size { not is_out_of_reach(line.tokens, token) }
+    }
   }
 
   claim result.pieces.sum(piece => full_word_count(piece.tokens)) == full_word_count(line.tokens)
@@ -172,21 +214,34 @@ fn cut_into_pieces(line: Line, clauses: [Clause]) -> List<Piece> {
   // No token is dropped, repeated or moved.
   claim result.flat_map(piece => piece.tokens) == line.tokens
   claim every at, piece in result { piece.follows(clauses, line, token_count(result[..at])) }
-  claim every token in line.tokens {
+  claim are_continued_rightly(result)
+  claim every at, token in line.tokens {
     is_covered(line, token.kind, token.column, clauses)
+      or (any cut: Cut { cut.may_take(clauses, line, at) })
       or any piece in result { piece.is_plain(token) }
   }
 
-  // Nothing goes quiet unless a clause that's turned on asks for just that.
-  claim every piece in result { piece.is_heard_or_silenced(clauses) }
+  // Nothing goes quiet unless a clause that's turned on asks for just that, or has already spoken
+  // for the same long string.
+  claim every piece in result { piece.is_continued or piece.is_heard_or_silenced(clauses) }
 
   cuts = find_cuts(line, clauses)
   var pieces = List<Piece>(), at = 0, begun = Set<Cut>()
   while at < line.tokens.size {
     invariant at == token_count(pieces)
+    invariant are_continued_rightly(pieces)
+    invariant every cut: Cut {
+      begun.has(cut) == any piece in pieces { piece.cut == cut }
+    }
+
+    invariant every done, token in line.tokens[..at] {
+      cuts[done] is not none
+        or is_covered(line, token.kind, token.column, clauses)
+        or any piece in pieces { piece.is_plain(token) }
+    }
 
     piece = match cuts[at] {
-      some(cut) => cut_piece(line, at, cuts, clauses[cut.clause].effect, not begun.add(cut))
+      some(cut) => cut_piece(line, at, cuts, clauses, not begun.add(cut))
       none => next_piece(line, at, clauses)
     }
 
@@ -207,7 +262,9 @@ spec fn Piece.is_heard_or_silenced(self, clauses: [Clause]) -> Bool {
 
 fn next_piece(line: Line, at: Int, clauses: [Clause]) -> Piece {
   require 0 <= at < line.tokens.size
-  claim result.follows(clauses, line, at)
+  proved require not is_due_a_cut(clauses, line, at)
+  claim result.follows(clauses, line, at) and result.cut is none and not result.is_continued
+  claim result.is_heard_or_silenced(clauses)
 
   (position, end) = winner(line, at, clauses)
     else return Piece { tokens: [line.tokens[at]], words: line.tokens[at].words, clause: none }
@@ -217,12 +274,19 @@ fn next_piece(line: Line, at: Int, clauses: [Clause]) -> Piece {
 }
 
 // The tokens that the cut takes from `at` on, up to the next that it doesn't.
-fn cut_piece(line: Line, at: Int, cuts: [Cut?], effect: Effect, is_continued: Bool) -> Piece {
+fn cut_piece(line: Line, at: Int, cuts: [Cut?], clauses: [Clause], is_continued: Bool) -> Piece {
+  proved require 0 <= at < cuts.size == line.tokens.size and are_rightly_taken(cuts, clauses, line)
+  claim result.follows(clauses, line, at)
+    and result.cut == cuts[at]
+    and result.is_continued == is_continued
+  claim every taken in at..at + result.tokens.size { cuts[taken] is not none }
+  claim is_continued or result.is_heard_or_silenced(clauses)
+
   cut = cuts[at] else panic("no cut takes this token")
   var end = at + 1
   while end < cuts.size and cuts[end] == cut { end += 1 }
   tokens = line.tokens[at..end]
-  words: List<Text> = match effect {
+  words: List<Text> = match clauses[cut.clause].effect {
     :in_full => tokens.flat_map(token => token.words)
     :rename(hers) if not is_continued => hers
     :shorten if not is_continued => ["more"]
