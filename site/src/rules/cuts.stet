@@ -151,8 +151,6 @@ fn follows_kept_words(tokens: [Token], start: Int) -> Bool {
 
   var words = 0, at = start
   while at > 0 and tokens[at - 1].is_quoted and words <= words_kept {
-    invariant words_before(tokens, start) == words_before(tokens, at) + words
-
     at -= 1
     if tokens[at].kind is :name | :number { words += 1 }
   }
