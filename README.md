@@ -19,6 +19,7 @@ and Ctrl+K finds a command. On a Mac, the Option shortcuts don't work inside a t
 
 - **New clause** (Alt+N) can depend on neighbors, indentation and quotes. It says what it would save,
   which lines would start to sound alike, and how many slips it would start to hide, before you save it.
+  Choose **Long strings** under "Applies to" to skip all but the first three words of each string.
 - **Reading** (Alt+R) has each line's words. Up and Down move by line, and Left and Right by piece.
   Enter opens a clause for that piece, and Space plays the line in the browser's voice.
 - **Sound-alikes** (Alt+A) says how the lines differ and which clauses hide it. "Tell lines apart"
@@ -94,11 +95,11 @@ as if there were no clauses.
 - Symbols aren't words, so those among the skipped words are still read, by your other clauses or in full.
   Shortened, `"one two three four, five"` has "one two three more comma" between its quote marks.
 - The words are taken together. The clause applies once to a string, and Rename and Shorten speak once. Its
-  neighbors are what comes before the first of the words and after the last. Against another clause that
-  matches at the first, it counts as covering everything up to the last.
+  neighbors are what comes before the first of the words, blanks and all, and after the last. Against
+  another clause that matches at the first, it counts as covering everything up to the last.
 - Another clause keeps a word that it reaches from a symbol or from the first three words, as one for `%s`
-  does. So does one that runs on to the closing quote mark, as one for `done")` does, since that mark has to
-  be read as before. The other words are still skipped.
+  does. So does one that runs on to the closing quote mark, as one for `done")` does, and any whose run
+  overlaps that one's, since the mark has to be read as before. The other words are still skipped.
 
 ## Decisions and limits
 
@@ -168,7 +169,8 @@ site/src/rules/, and in site/src/app.stet.
   Splitting names, numbers and blanks is only tested.
 - No quote runs past the end of a line that has `//` or `# ` outside quotes. The rest of finding the
   quotes, and handing them on to each line's pieces, are only tested.
-- A clause never reaches a symbol, a name or a number that wasn't typed into it.
+- A clause never reaches a symbol that wasn't typed into it. Nor does it reach such a name or number, unless
+  it's for long strings.
 - A symbol that no clause matches is spoken by its full name, which has at least one word. Which
   characters are symbols, and what they're called, are only tested.
 - Of the clauses that match from one place, the one that covers more wins, and then the later one. Rename
@@ -177,7 +179,19 @@ site/src/rules/, and in site/src/app.stet.
 - With no clauses, or with the starters, a line whose indentation differs from the line above begins with
   that indentation in full, or with "no indent", unless it's blank. How blanks are put into words, and that
   "no indent" is said nowhere else, are only tested.
-- Nothing that has words loses them all, except by a Silence clause that's turned on.
+- Nothing that has words loses them all, except by a Silence clause that's turned on, or because a clause
+  has already spoken for the same long string.
+
+**Long strings** (coverage, cuts, reading)
+
+- A clause for long strings never covers a string's first three words, a symbol, the indentation or anything
+  outside quotes. That the other clauses then read the first three words and all outside quotes just as
+  they did is only tested.
+- It takes words only where its conditions fit and it wins, judged on all the words after the third. It then
+  takes each of them, with its capitals and blanks, but for those that another clause reaches from the left
+  or that other clauses' runs join to the closing mark.
+- Rename and Shorten speak at the first of the words that it takes, and not again. Silence says nothing, and
+  Speak in full gives the words that there would be with no clauses.
 
 **Words saved** (review)
 
@@ -185,7 +199,7 @@ site/src/rules/, and in site/src/app.stet.
   the clauses, and nothing is saved if none is on. The full words of names, numbers and blanks are only
   tested.
 - The percentage is rounded toward zero, and is 100 only if nothing is spoken.
-- Each clause's uses and savings are those of the pieces that it won.
+- Each clause's uses and savings are those of the pieces that it won. A long string is one use.
 
 **Sound-alikes** (lines, review, clashes, paging, findings, report)
 
@@ -234,11 +248,11 @@ site/src/rules/, and in site/src/app.stet.
 
 Besides the parts named above: the sentences, the marked differences, the editor's warnings, Wordiest,
 saving, and all that the page draws and does. Clauses are checked at run time as they're loaded or
-imported.
+imported. saved/ records their format, and a test loads and imports some that are in the earlier one.
 
 - **A plain reader** (rules/model.tests) works on characters, and finds sound-alikes by trying every
   pair. The reading, the report and the Sound-alikes tab are compared with it on generated samples, which
-  have every kind of clause, and code with digits, tabs, quotes and other scripts.
+  have every kind of clause, and code with digits, tabs, quotes, long strings and other scripts.
 - **The slips** are compared with the plain reader's, which makes each change in the code and reads all of it
   again. So are what their repairs promise, and the editor's count. The page instead reads a slipped line
   between short stand-ins for the rest of the code, which are compared with the real thing on every short
@@ -258,9 +272,9 @@ with a fake voice.
 ## The code
 
 site/src/rules/ has plain functions. Code becomes `lines` of `tokens`, then a `reading`, then
-`clashes`, which `findings` and `blame` explain and `repairs` mends. `hidden` tries each of a line's `slips`
-in its `surroundings`. workspace.stet holds the clauses and their history, search.stet runs the search for
-slips in a worker, and site/src/views/ draws them.
+`clashes`, which `findings` and `blame` explain and `repairs` mends. `cuts` tells the reading which words of a
+long string are taken. `hidden` tries each of a line's `slips` in its `surroundings`. workspace.stet holds the
+clauses and their history, search.stet runs the search for slips in a worker, and site/src/views/ draws them.
 
 It uses Stet's look, dialogs, toasts, tabs, menus, shortcuts, list keys, sortable list, data table, code
 field, file button and undo. These parts were left out:
