@@ -214,6 +214,7 @@ fn cut_into_pieces(line: Line, clauses: [Clause]) -> List<Piece> {
   // No token is dropped, repeated or moved.
   claim result.flat_map(piece => piece.tokens) == line.tokens
   claim every at, piece in result { piece.follows(clauses, line, token_count(result[..at])) }
+  claim result.sum(piece => full_word_count(piece.tokens)) == full_word_count(line.tokens)
   claim are_continued_rightly(result)
   claim every at, token in line.tokens {
     is_covered(line, token.kind, token.column, clauses)
@@ -229,6 +230,8 @@ fn cut_into_pieces(line: Line, clauses: [Clause]) -> List<Piece> {
   var pieces = List<Piece>(), at = 0, begun = Set<Cut>()
   while at < line.tokens.size {
     invariant at == token_count(pieces)
+    invariant pieces.sum(piece => full_word_count(piece.tokens))
+      == full_word_count(line.tokens[..at])
     invariant are_continued_rightly(pieces)
     invariant every cut: Cut {
       begun.has(cut) == any piece in pieces { piece.cut == cut }
