@@ -149,7 +149,11 @@ as if there were no clauses.
     swaps inside and outside from there on.
   - Python's `a // b` is taken for a comment. So a string that opens later in that line and goes on to the
     next is missed, and its closing mark is then a stray one.
-  - A Rust lifetime can pair up with a literal such as `'('` later in its line.
+  - A Rust lifetime can pair up with a literal such as `'('` later in its line. So can a mark in a regular
+    expression, as in `/"/`, or the closing mark of a string that touches a name, as in `in'a '`.
+  - A backslash always escapes the next mark, so a raw string that ends in one isn't closed there. With
+    backticks, as in Go, that swaps inside and outside on the following lines.
+  - Code between Markdown's ` ``` ` fences is all inside quotes.
 - Browser tabs share the clauses. If one rewrites or deletes a clause that another is editing, the edit
   is saved as a new clause.
 - Each tab has its own code until it's closed. A new tab starts with the last that was changed.
@@ -160,54 +164,56 @@ as if there were no clauses.
 ## What's proved
 
 These hold for all code and all clauses, whenever the reading finishes. The claims are in
-site/src/rules/, and in site/src/app.stet.
+site/src/rules/, and in site/src/app.stet. A *piece* is what's read as one: a symbol, a word, a capital,
+some blanks, or a run of those that one clause covers.
+
+The proofs take three things on trust, which are only tested:
+
+- **Where the quotes are.** "Inside quotes" and "a string" mean what the page has guessed. Where it guesses
+  wrong, as in the cases above, a clause for long strings skips words of ordinary code, with no warning.
+- **How code becomes words:** which characters are symbols and what they're called, how names and numbers are
+  split, and what's said for capitals and blanks.
+- **Which different words sound the same,** such as "for" and "4".
 
 **Reading** (lines, quotes, coverage, matching, reading, examples)
 
-- A clause matches just where it's turned on and its target, neighbors, indentation and quotes all fit.
-  coverage.stet says what that means without using the matcher. Each line's indentation is proved too.
-  Splitting names, numbers and blanks is only tested.
-- No quote runs past the end of a line that has `//` or `# ` outside quotes. The rest of finding the
-  quotes, and handing them on to each line's pieces, are only tested.
-- A clause never reaches a symbol that wasn't typed into it. Nor does it reach such a name or number, unless
-  it's for long strings.
-- A symbol that no clause matches is spoken by its full name, which has at least one word. Which
-  characters are symbols, and what they're called, are only tested.
-- Of the clauses that match from one place, the one that covers more wins, and then the later one. Rename
-  gives exactly its words, Silence none, Speak in full the full ones, and Shorten a symbol's short name
-  and all of a number. How it shortens names, capitals and blanks is only tested.
+- A clause matches exactly where it's turned on and its target, neighbors, indentation and quotes all fit.
+  Each line's indentation is measured, and compared with the line above, as described here.
+- No quote runs past the end of a line that has `//` or `# ` outside quotes.
+- A clause covers only the symbols, names and numbers that were typed into it. The exception is a clause for
+  long strings, which covers names and numbers but no symbols.
+- A symbol that no clause matches is spoken by its full name, which has at least one word.
+- Of the clauses that match from one place, the one that covers more wins, and then the later one.
+- Rename says exactly your words, Silence says nothing, and Speak in full says the full words. Shorten says a
+  symbol's short name, and keeps all of a number. How it shortens names, capitals and blanks is only tested.
 - With no clauses, or with the starters, a line whose indentation differs from the line above begins with
-  that indentation in full, or with "no indent", unless it's blank. How blanks are put into words, and that
-  "no indent" is said nowhere else, are only tested.
-- Nothing that has words loses them all, except by a Silence clause that's turned on, or because a clause
-  has already spoken for the same long string.
+  that indentation in full, or with "no indent", unless it's blank. That "no indent" is said nowhere else
+  is only tested.
+- A piece goes silent only if a Silence clause that's turned on covers it, or if Rename or Shorten has
+  already spoken for its long string.
 
 **Long strings** (coverage, cuts, reading)
 
 - A clause for long strings never covers a string's first three words, a symbol, the indentation or anything
   outside quotes. That the other clauses then read the first three words and all outside quotes just as
   they did is only tested.
-- It takes words only where its conditions fit and it wins, judged on all the words after the third. It then
-  takes each of them, with its capitals and blanks, but for those that another clause reaches from the left
-  or that other clauses' runs join to the closing mark.
-- Rename and Shorten speak at the first of the words that it takes, and not again. Silence says nothing, and
+- It applies only where its conditions fit and it wins. It then covers every word after the third, with its
+  capitals and blanks, apart from those that another clause may keep (see "A string" above).
+- Rename and Shorten speak at the first of the words that it covers, and not again. Silence says nothing, and
   Speak in full gives the words that there would be with no clauses.
 
 **Words saved** (review)
 
-- The words saved are the code's words in full, less those of the reading. The first doesn't depend on
-  the clauses, and nothing is saved if none is on. The full words of names, numbers and blanks are only
-  tested.
+- The words saved are the code's words in full, less those that are spoken. The count in full doesn't depend
+  on the clauses, and nothing is saved if no clause is on.
 - The percentage is rounded toward zero, and is 100 only if nothing is spoken.
 - Each clause's uses and savings are those of the pieces that it won. A long string is one use.
 
 **Sound-alikes** (lines, review, clashes, paging, findings, report)
 
 - Every pasted line is read. Two that differ in writing and have the same words are always in one set.
-- Each set has at least two different lines, which all sound the same by the page's own measure. What
-  each word sounds like, with its homophones, is only tested.
-- Every set is on one of the tab's pages, and what its card is drawn from has each of its lines, with
-  that line's text. Drawing the cards is only tested.
+- Each set has at least two different lines, which all sound the same.
+- Every set is on one of the tab's pages, with each of its lines and their text. Drawing it is only tested.
 - The report has a paragraph for every set, with a row for each way that its lines are written. Putting
   a row's line numbers into words is only tested, as is the rest of the report.
 
@@ -215,8 +221,8 @@ site/src/rules/, and in site/src/app.stet.
 
 - The clauses found for a set are exactly those that the definition above gives. Showing them is only
   tested.
-- Each has changed some words in one of the set's lines.
-- None is found only if all of the set's lines sound alike in full.
+- Each of those clauses has changed some words in one of the set's lines.
+- A set has no responsible clause only if its lines would sound alike with no clauses.
 
 **Slips** (hidden)
 
@@ -225,23 +231,25 @@ site/src/rules/, and in site/src/app.stet.
 - Grouping by kind loses and adds no slip, and puts the kind with most first. That none is listed twice, the
   order of ties and within a kind, each kind's clauses, and the editor's warning are only tested.
 - An answer is given only for the code and clauses that it was found for, and equals a fresh search of them.
-  That the page asks with its current ones, and clears an old warning in the editor, are only tested.
+  That the page asks with its current ones, and that the editor clears an old warning about slips, are only
+  tested.
 
 **Repairs** (repairs, slip_repairs)
 
 - Each repair that's offered tells its two lines apart, and costs the words that it says. It gives no two
-  distinct lines the same words, unless they already sound alike.
+  distinct lines the same words, unless they already sound alike. That it makes none alike by homophones
+  or word breaks is only tested.
 - The same holds for a slip's repairs. Each tells the line from the slipped line, and its cost and
-  sound-alikes are those of the real code. How many slips it leaves hidden is only tested.
-- Whatever kind of piece differs, the changes to try include speaking it in full and turning its clause off,
-  for the first four in each line. Finding those pieces, the narrower exceptions, that a change which works
-  is then offered, and that the cheapest comes first, are only tested.
+  sound-alikes are those of the real code. Making the slipped line, and how many slips a repair leaves
+  hidden, are only tested.
+- For the first few pieces that differ, the changes to try include speaking each in full and turning its
+  clause off. That a repair is then found and offered, with the cheapest first, is only tested.
 
 **Editing** (rulebook, app)
 
 - Saving an edit replaces no clause but the one that was opened, whatever has happened to the others
   since. Telling whether that one has changed, and that the editor saves by this rule, are only tested.
-- The whole list is replaced only after a yes, or after finding that none of her own clauses would go.
+- The whole list is replaced only after a yes, or after finding that none of your own clauses would go.
   Finding those, what the question says, and asking again are only tested. Undo and Redo don't ask.
 
 ## What's only tested
