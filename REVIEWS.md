@@ -64,3 +64,63 @@ used. Nothing else was wrong in these:
   tab, reordering and Undo.
 - The palette, and shortcuts inside dialogs. Escape, pressed over and over, stops dismissing "Discard your
   changes?" the second time that it's asked, but its buttons work and nothing is lost.
+
+## 2027-01-08, second review, at c1f83aa
+
+The code hasn't changed since the review above, so its two bugs and five questions still stand.
+
+### Bugs
+
+**1. An acronym is cut in two when Chinese, Japanese or Korean follows it.** It's a small one.
+Have no clauses, and paste these comments. Those languages put no space after a Latin word.
+
+    // 发送HTTP请求
+    // URLを入力
+    // ID가 없음
+
+- Right: the acronym stays whole, as in "slash slash 发送 all caps http 请求", which is what `// 发送 HTTP 请求`
+  gives. README.md says that letters may be of any script, and that names are split into words. The last
+  capital doesn't begin a word here, as the H of `HTTPHeader` does.
+- Seen: "发送 all caps htt cap p请求", "all caps ur cap lを入力" and "cap i cap d가 없음". With the starters, the
+  first is "发送 htt p请求".
+- A clause that renames `HTTP` passes over line 1, though it applies where there are spaces.
+
+### For the owner to decide
+
+- **Should a repair warn that it would hide more?** Have Silence `!`, then Rename `!` to "not", and the lines
+  `if !ready` and `if not ready`. "Tell lines 1 and 2 apart" opens with the focus on "Turn off clause 2", which
+  "Saves 1 word". After it, line 1 is heard as "if ready", and the hidden slips go from 0 to 1. Neither the
+  dialog nor the announcement says so. That keeps rule 11, but the editor does warn of new slips.
+- **Should a line of nothing but spaces be spoken as indentation?** It's spoken, but it's skipped as "the line
+  above", so the last indentation that she hears can be the wrong one. With the starters, and four spaces on
+  line 4, this ends "8 spaces run job", "4 spaces", "log job", as if `log` were outside the `if`:
+
+      for job in jobs:
+          if job.ok:
+              run(job)
+      ····
+              log(job)
+
+  With no clauses, `x = 1⏎····⏎y = 2` likewise has "4 spaces" and then no "no indent". A test expects that, so it
+  looks deliberate. But README.md says "A blank line has no words", and if this line isn't blank, rule 6 fails.
+- **Should a contraction count as two of a string's three words?** With Silence long strings,
+  `"can't open file"` is heard as "can single quote t open", while `"cannot open file"` is whole. That follows
+  the ticket's definition of a word.
+
+### What was tried
+
+All of it was on the built page in Chromium, with no screen reader. Nothing else was wrong in these:
+
+- The accessibility tree of the first screen and of Wordiest. Where the focus goes after a save, a deletion, a
+  repair or Undo takes away the control that had it. The reading's cursor at both ends of 2,630 lines.
+- Undo while a clause is being moved, 251 Undos in a row, and Ctrl+Z in and beside the code field. Shortcuts
+  with the keys that Russian, Polish and Mac keyboards send. A window of 320 by 256, as at 400% zoom.
+- The server gone after the page had loaded, storage blocked, and saved clauses that can't be read. A second tab
+  changing the clauses under each repair dialog, and different code in two tabs through reloads.
+- Eleven hand-edited imports, and an export and import of odd symbols and a very large number of columns.
+  The downloaded report, and Wordiest's sorting and pages. Playing aloud, with a fake voice.
+- Conditions at their edges, and the sentences that say how two lines differ, on about 30 small samples.
+- 98 random samples with random clauses, and 5,880 random keys, with no error. Each of the 55 repairs that were
+  applied cost what it said.
+- 52,600 lines, whose slips took 25 seconds, and no other step over 4. Two lines of over 10,000 characters that
+  sound alike. With 303 clauses on 2,630 lines, "Tell lines apart" held the page for 14 seconds.
