@@ -66,6 +66,29 @@ test "each line of a docstring is counted afresh, and keeps its indentation" {
     == "{marks} cap return the first {ending} | 4 spaces of the list more | no indent {marks}"
 }
 
+test "code that's taken for a string between backticks loses no words" {
+  go = "sep := `\\`\nif user.admin && count > limit \{\nre := `x`"
+  (code, spoken) = each((go, 31), ("```\nif user.admin and count > limit:\n```", 18))
+  expect heard(code, [long_strings(:silence)]) == (heard(code, []).0, 0, spoken)
+  expect Review(split_lines(code), [long_strings(:silence)]).usage().is_empty()
+  expect read_all(go, [long_strings(:silence)])[1].words().join(" ")
+    == "if user dot admin space ampersand ampersand space count space greater than space limit space left brace"
+}
+
+test "backticks on different lines keep their first and last lines whole, and other quotes don't" {
+  code = "`one two three four`\n`one two three four\nfive six seven eight`\n"
+    + "\"\"\"one two three four\nfive six seven eight\"\"\""
+  marks = "double quote double quote double quote"
+  lines: List<Text> = [
+    "backtick one two three backtick",
+    "backtick one two three four",
+    "five six seven eight backtick",
+    "{marks} one two three",
+    "five six seven {marks}",
+  ]
+  expect heard(code, [long_strings(:silence)]) == (lines.join(" | "), 3, 33)
+}
+
 test "the symbols among the skipped words are still read, and Rename and Shorten still speak once" {
   expect inside("a b c d, e!", [long_strings(:silence)]) == "a b c comma exclamation mark"
   expect inside("a b c d,e , f", [long_strings(:shorten)]) == "a b c more comma space comma"
