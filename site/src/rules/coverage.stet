@@ -100,10 +100,10 @@ pub spec fn is_tail(tokens: [Token], start: Int, end: Int) -> Bool {
     and words_before(tokens, start) == 3
     and is_after_third_word(tokens, start)
     and tokens[start - 1].kind is not (:capital | :spaces)
-    and (every at in start..end { tokens[at].is_quoted })
+    and (every at in start..end { tokens[at].is_quoted() })
     and is_word(tokens[end - 1])
     and every later in end..tokens.size {
-      not is_word(tokens[later]) or any at in end..=later { not tokens[at].is_quoted }
+      not is_word(tokens[later]) or any at in end..=later { not tokens[at].is_quoted() }
     }
 }
 
@@ -116,7 +116,7 @@ pub spec fn is_after_third_word(tokens: [Token], at: Int) -> Bool {
 pub spec fn words_before(tokens: [Token], at: Int) -> Int {
   claim result >= 0
 
-  if at <= 0 or at > tokens.size or not tokens[at - 1].is_quoted { return 0 }
+  if at <= 0 or at > tokens.size or not tokens[at - 1].is_quoted() { return 0 }
   words_before(tokens, at - 1) + if is_word(tokens[at - 1]) { 1 } else { 0 }
 }
 
@@ -124,9 +124,9 @@ pub spec fn words_before(tokens: [Token], at: Int) -> Int {
 pub spec fn goes_with(tokens: [Token], at: Int, word: Int) -> Bool {
   0 <= at <= word < tokens.size
     and is_word(tokens[word])
-    and tokens[word].is_quoted
+    and tokens[word].is_quoted()
     and every lead in at..word {
-      tokens[lead].is_quoted and tokens[lead].kind is :capital | :spaces
+      tokens[lead].is_quoted() and tokens[lead].kind is :capital | :spaces
     }
 }
 
@@ -154,7 +154,7 @@ pub spec fn is_in_won_tail(clauses: [Clause], line: Line, start: Int, at: Int) -
 // quotes.
 pub spec fn is_joined_to_outside(clauses: [Clause], line: Line, from: Int) -> Bool {
   0 <= from and any outside in from + 1..line.tokens.size {
-    not line.tokens[outside].is_quoted
+    not line.tokens[outside].is_quoted()
       and every at in from..outside { is_joined_to_next(clauses, line, at) }
   }
 }
@@ -180,8 +180,8 @@ pub spec fn is_at_depth(depth: Depth, line: Line) -> Bool {
 pub spec fn has_quoting(quoting: Quoting, run: [Token]) -> Bool {
   match quoting {
     :anywhere => true
-    :inside => every token in run { token.is_quoted }
-    :outside => every token in run { not token.is_quoted }
+    :inside => every token in run { token.is_quoted() }
+    :outside => every token in run { not token.is_quoted() }
   }
 }
 

@@ -1,3 +1,4 @@
+import random
 import ./clauses { Depth, Neighbor }
 import ./examples { starter_clauses }
 import ./generated
@@ -148,9 +149,9 @@ fn protected_pieces(reading: Reading) -> List<Piece> {
   for piece in reading.pieces {
     var is_protected = false
     for token in piece.tokens {
-      if not token.is_quoted { words = 0 }
+      if not token.is_quoted() { words = 0 }
       if words < 3 { is_protected = true }
-      if token.is_quoted and token.kind is :name | :number { words += 1 }
+      if token.is_quoted() and token.kind is :name | :number { words += 1 }
     }
 
     if is_protected { found.push(piece) }
@@ -167,6 +168,21 @@ test "whatever the other clauses are, the first three words and all outside quot
     without = clauses.map(it => Clause { ..it, is_on: it.is_on and it.target != :long_strings })
     expect read_all(code, clauses).map(protected_pieces)
       == read_all(code, without).map(protected_pieces)
+  }
+}
+
+test "whatever the other clauses are, lines between backticks are read as with no such clause" (
+  seed: u64,
+) {
+  var dice = random.new(seed)
+  for offset in 0..20 {
+    (sample, clauses) = generated.long_strings_sample(seed +% u64(offset))
+    mark = "`".repeat(1 + 2 * dice.below(2))
+    (start, end) = (["", "\n"][dice.below(2)], ["", "\n"][dice.below(2)])
+    code = "{mark}{start}{sample.replace("`", "'")} {end}{mark}"
+    if code.lines().size == 1 { continue }
+    without = clauses.map(it => Clause { ..it, is_on: it.is_on and it.target != :long_strings })
+    expect read_all(code, clauses) == read_all(code, without)
   }
 }
 

@@ -62,6 +62,12 @@ pub fn long_strings_sample(seed: u64) -> (Text, List<Clause>) {
     clauses.insert(maker.below(clauses.size + 1), clause)
   }
 
+  if maker.one_in(4) {
+    fence: Text = maker.pick(["`", "```"])
+    (first, last) = (maker.some_line(), maker.some_line())
+    maker.lines += [[fence] + first, last + [fence]]
+  }
+
   (maker.lines.map(line => line.join("")).join("\n"), clauses)
 }
 

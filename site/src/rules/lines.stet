@@ -88,17 +88,17 @@ pub fn split_lines(code: Str) -> List<Line> {
   // `lines` drops a byte order mark from the start of a text, and that's a symbol like any other.
   padded = "\n{code}"
   texts = padded.lines()[1..]
-  is_quoted = find_quoted(texts.join("\n").char_list())
+  enclosures = find_quoted(texts.join("\n").char_list())
   var lines = List<Line>(), start = 0, last_indent = List<Char>()
   for written in texts {
     invariant last_indent == last_indent_of(lines)
 
     chars = written.char_list()
-    var tokens = tokenize(chars, is_quoted[start..start + chars.size])
+    var tokens = tokenize(chars, enclosures[start..start + chars.size])
     indent = chars[..chars.find_where(c => class_of(c) != :blank) else chars.size]
     if not chars.is_empty() and indent.is_empty() and not last_indent.is_empty() {
       // It's inside quotes if the line break before it is.
-      tokens.insert(0, no_indent(is_quoted[start - 1]))
+      tokens.insert(0, no_indent(enclosures[start - 1]))
     }
 
     lines.push(Line {

@@ -27,7 +27,7 @@ test "indentation is compared with the last line that isn't blank" {
 
 test "quotes carry over to the next line" {
   tokens = split_lines("é = `a\r\nb`;")[1].tokens
-  expect tokens.map(token => token.is_quoted) == [true, false, false]
+  expect tokens.map(token => token.is_quoted()) == [true, false, false]
 }
 
 test "the tokens spell out the whole line" (code: Text) {

@@ -136,7 +136,7 @@ fn fits_depth(depth: Depth, line: Line) -> Bool {
 }
 
 fn fits_quoting(quoting: Quoting, covered: [Token]) -> Bool {
-  quoting == :anywhere or covered.all(token => token.is_quoted == (quoting == :inside))
+  quoting == :anywhere or covered.all(token => token.is_quoted() == (quoting == :inside))
 }
 
 // Looks from the token at `from` toward that side of the line.

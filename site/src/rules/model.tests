@@ -22,6 +22,7 @@ pub data Said {
 data Row {
   chars: List<Char>,
   quoted: List<Bool>,
+  in_block: List<Bool>,
   follows_quoted_break: Bool,
   indent: List<Char>,
   indent_above: List<Char>,
@@ -37,6 +38,7 @@ pub fn read_aloud(code: Str, clauses: [Clause]) -> List<List<Said>> {
 
 fn rows_of(code: Str) -> List<Row> {
   quoted = quoted_chars(code)
+  in_block = block_chars(code.char_list(), quoted)
   var rows = List<Row>(), start = 0
   for text in code.split('\n') {
     if start == quoted.size { break }
@@ -46,6 +48,7 @@ fn rows_of(code: Str) -> List<Row> {
     rows.push(Row {
       chars,
       quoted: quoted[start..start + chars.size],
+      in_block: in_block[start..start + chars.size],
       follows_quoted_break: start > 0 and quoted[start - 1],
       indent,
       indent_above,
@@ -175,6 +178,19 @@ fn quoted_chars(code: Str) -> List<Bool> {
   quoted
 }
 
+// Which characters are between backticks that open on one line and close on another.
+fn block_chars(chars: [Char], quoted: [Bool]) -> List<Bool> {
+  var in_block = List.filled(chars.size, false)
+  for at, c in chars {
+    if c != '\n' or not quoted[at] { continue }
+    opening = quoted[..at].find_last_where(it => not it) else panic("no opening mark")
+    closing = at + (quoted[at..].find(false) else panic("no closing mark"))
+    if chars[opening] == '`' { in_block[opening + 1..closing].fill(true) }
+  }
+
+  in_block
+}
+
 // Whether the last line of this code has `//` or `# ` outside quotes.
 fn has_comment(code: [Char], quoted: [Bool]) -> Bool {
   outside = List.filled_by(code.size, at => if quoted[at] { 'x' } else { code[at] })
@@ -255,7 +271,7 @@ data Tail { clause: Int, span: (Int, Int), taken: List<Int> }
 fn Row.tails(self, units: [Unit], clauses: [Clause]) -> List<Tail> {
   var tails = List<Tail>(), words = List<Int>()
   for at in 0..=units.size {
-    if units.get(at) is some(unit) and @quoted[unit.from] {
+    if units.get(at) is some(unit) and @quoted[unit.from] and not @in_block[unit.from] {
       if unit.from < unit.to and @class(unit.from) is :letter | :digit { words.push(at) }
       continue
     }
@@ -506,5 +522,9 @@ test "the quotes in every short run of marks, escapes and comments are the plain
     codes = codes.flat_map(code => parts.map(part => code + part))
   }
 
-  for code in codes { expect find_quoted(code.char_list()) == quoted_chars(code) }
+  for code in codes {
+    (found, quoted) = (find_quoted(code.char_list()), quoted_chars(code))
+    expect found.map(it => it != :unquoted) == quoted
+    expect found.map(it => it == :backtick_block) == block_chars(code.char_list(), quoted)
+  }
 }

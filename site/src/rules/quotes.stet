@@ -4,54 +4,87 @@ import ./symbols { class_of, is_mark }
 // These are the letters that Python, Rust and C put right before a string.
 const prefixes: List<Text> = ["b", "br", "f", "fr", "l", "r", "rb", "rf", "u"]
 
+// Text between backticks that open on one line and close on another is inside quotes, but it isn't
+// taken for a string. It's too often code: a fenced block, or the lines after a wrong guess.
+pub type Enclosure = unquoted | string | backtick_block
+
 data Mark { char: Char, size: Int }
 
 // `left_open` has the marks that were still looking for a partner at the end, each with its place.
-data Scan { is_quoted: List<Bool>, left_open: List<(Int, Mark)> }
+data Scan { enclosures: List<Enclosure>, left_open: List<(Int, Mark)> }
 
 // Whether the line has had `//` or `# ` outside quotes, somewhere before `at`.
-spec fn is_in_comment(chars: [Char], is_quoted: [Bool], at: Int) -> Bool {
+spec fn is_in_comment(chars: [Char], enclosures: [Enclosure], at: Int) -> Bool {
   any start in 0..at {
     (chars.get(start), chars.get(start + 1)) is (some('/'), some('/')) | (some('#'), some(' '))
-      and is_quoted.get(start) == false
+      and enclosures.get(start) is some(:unquoted)
       and every between in start..at { chars.get(between) != '\n' }
+  }
+}
+
+// Whether the characters from `start` up to `end` are all that's between one pair of marks.
+spec fn is_quote(enclosures: [Enclosure], start: Int, end: Int) -> Bool {
+  0 < start < end < enclosures.size
+    and enclosures[start - 1] == :unquoted
+    and enclosures[end] == :unquoted
+    and every at in start..end { enclosures[at] != :unquoted }
+}
+
+// Whether the blocks are just the quotes that open with a backtick and have a line break in them.
+spec fn has_right_blocks(chars: [Char], enclosures: [Enclosure]) -> Bool {
+  enclosures.size == chars.size and every start in 1..chars.size {
+    every end in start + 1..chars.size {
+      if is_quote(enclosures, start, end) {
+        every at in start..end {
+          (enclosures[at] == :backtick_block)
+            == (chars[start - 1] == '`' and any between in start..end { chars[between] == '\n' })
+        }
+      }
+    }
   }
 }
 
 // Says for each character whether it's between a pair of quote marks. The marks themselves are
 // outside, and a mark that's never closed opens nothing. In a comment, marks pair only within the
 // line.
-pub fn find_quoted(chars: [Char]) -> List<Bool> {
+pub fn find_quoted(chars: [Char]) -> List<Enclosure> {
   claim result.size == chars.size
+  claim has_right_blocks(chars, result)
 
   // No quote runs on from a comment into the next line.
   claim every at, c in chars {
-    if c == '\n' and is_in_comment(chars, result, at) { not result[at] }
+    if c == '\n' and is_in_comment(chars, result, at) { result[at] == :unquoted }
   }
 
-  scan(chars).is_quoted
+  scan(chars).enclosures
 }
 
 fn scan(chars: [Char]) -> Scan {
-  claim result.is_quoted.size == chars.size
+  claim result.enclosures.size == chars.size
+  claim has_right_blocks(chars, result.enclosures)
   claim every at, c in chars {
-    if c == '\n' and is_in_comment(chars, result.is_quoted, at) { not result.is_quoted[at] }
+    if c == '\n' and is_in_comment(chars, result.enclosures, at) {
+      result.enclosures[at] == :unquoted
+    }
   }
 
-  var is_quoted = List.filled(chars.size, false), at = 0, has_comment = false
+  var enclosures = List.filled(chars.size, Enclosure.unquoted), at = 0, has_comment = false
   var left_open = List<(Int, Mark)>()
 
   // Where the last search for each mark gave up. One that started before there would fail too.
   var gave_up = Map<Mark, Int>()
   while at < chars.size {
-    invariant has_comment or not is_in_comment(chars, is_quoted, at)
+    invariant has_comment or not is_in_comment(chars, enclosures, at)
+    invariant every later in max(at - 1, 0)..chars.size { enclosures[later] == :unquoted }
+    invariant has_right_blocks(chars, enclosures)
 
     if chars[at] == '\n' { has_comment = false }
     if chars[at..] is ['/', '/', ..] | ['#', ' ', ..] { has_comment = true }
     if opening_mark(chars, at) is some(mark) and at >= (gave_up.get(mark) else 0) {
       end = quote_end(chars, at + mark.size, mark, has_comment)
       if mark.is_at(chars, end) and not has_lifetime(chars, [at, end]) {
-        is_quoted[at + mark.size..end].fill(true)
+        is_block = mark.char == '`' and chars[at + mark.size..end].has('\n')
+        enclosures[at + mark.size..end].fill(if is_block { :backtick_block } else { :string })
         at = end + mark.size
         continue
       }
@@ -63,7 +96,7 @@ fn scan(chars: [Char]) -> Scan {
     at += 1
   }
 
-  Scan { is_quoted, left_open }
+  Scan { enclosures, left_open }
 }
 
 // Returns one short line that has the same effect as these lines on the quotes of any that follow.

@@ -1,8 +1,12 @@
 // Shows the code with a # for each character that's inside quotes.
 fn masked(code: Str) -> Text {
   chars = code.char_list()
-  is_quoted = find_quoted(chars)
-  Text.from_chars(List.filled_by(chars.size, at => if is_quoted[at] { '#' } else { chars[at] }))
+  enclosures = find_quoted(chars)
+  Text.from_chars(List.filled_by(chars.size, at => if enclosures[at] == :unquoted {
+    chars[at]
+  } else {
+    '#'
+  }))
 }
 
 expect masked(`f("a,b", 'c') + ""`) == `f("###", '#') + ""`
@@ -34,7 +38,7 @@ test "a bit of code has the same quotes, whichever others share its line" {
 
 test "a long line of escaped JSON that was cut from its string doesn't take long" {
   code = `\"id\":1,`.repeat(50_000)
-  expect not find_quoted(code.char_list()).has(true)
+  expect find_quoted(code.char_list()).all(it => it == :unquoted)
 }
 
 // A search that grew with the square of the size would run out of steps.

@@ -156,7 +156,7 @@ spec fn are_continued_rightly(pieces: [Piece]) -> Bool {
 // Whether this token is one that a clause for long strings mustn't touch.
 spec fn is_out_of_reach(tokens: [Token], at: Int) -> Bool {
   0 <= at < tokens.size
-    and (not tokens[at].is_quoted
+    and (tokens[at].enclosure is :unquoted | :backtick_block
       or words_before(tokens, at) < 3
       or tokens[at].kind is :symbol(_) | :indent)
 }
@@ -183,8 +183,8 @@ pub fn read_line(line: Line, clauses: [Clause]) -> Reading {
 
   claim are_continued_rightly(result.pieces)
 
-  // A clause for long strings never covers a string's first three words, anything outside quotes, a
-  // symbol or the indentation.
+  // A clause for long strings never covers a string's first three words, anything outside quotes or
+  // between backticks on different lines, a symbol or the indentation.
   claim every at, piece in result.pieces {
     start = token_count(result.pieces[..at])
     if piece.clause is some(position) and clauses.get(position)?.target == :long_strings {

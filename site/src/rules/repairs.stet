@@ -149,7 +149,7 @@ fn exceptions(pieces: [Piece], at: Int, line: Line) -> List<Clause> {
     Clause { ..wide, next },
     Clause { ..wide, previous, next },
   ]
-  if pieces[at].tokens.all(it => it.is_quoted) { found.push(Clause { ..wide, quoting: :inside }) }
+  if pieces[at].tokens.all(it => it.is_quoted()) { found.push(Clause { ..wide, quoting: :inside }) }
   if wide.target == :indentation {
     depth: Depth = if line.indent_width == 0 { :flush } else { :at_least(line.indent_width) }
     found.push(Clause { ..wide, depth })

@@ -11,9 +11,9 @@ fn expect_lines_as_in_code(texts: [Text]) {
 
 test "a line is inside a quote only if it's closed, here or further down" {
   around = surroundings_of(split_lines("a = `\nb\n`"))
-  expect around[1].line_with("c").tokens[0].is_quoted
-  expect around[2].line_with("c`").tokens[0].is_quoted
-  expect not around[2].line_with("c").tokens[0].is_quoted
+  expect around[1].line_with("c").tokens[0].is_quoted()
+  expect around[2].line_with("c`").tokens[0].is_quoted()
+  expect not around[2].line_with("c").tokens[0].is_quoted()
 }
 
 test "a lifetime isn't paired up, even after a backslash at the end of its line" {

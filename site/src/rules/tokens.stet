@@ -1,5 +1,6 @@
 // Splits a line into tokens, which are the smallest things that a clause can speak for.
 import unicode
+import ./quotes { Enclosure }
 import ./symbols { class_of, full_name, is_mark, is_symbol_at }
 
 // A name is split into its parts, so `userId` is the name `user`, a capital and the name `Id`.
@@ -11,13 +12,15 @@ pub data Token {
   column: Int,
   written: Text,      // It's empty for a capital, whose letters belong to the name after it.
   words: List<Text>,  // What's spoken if no clause covers the token.
-  is_quoted: Bool,
+  enclosure: Enclosure,
 }
+
+pub fn Token.is_quoted(self) -> Bool { @enclosure != :unquoted }
 
 pub fn Token.is_visible(self) -> Bool { @kind is :symbol(_) | :name | :number }
 
-pub fn no_indent(is_quoted: Bool) -> Token {
-  Token { kind: :indent, column: 0, written: "", words: ["no", "indent"], is_quoted }
+pub fn no_indent(enclosure: Enclosure) -> Token {
+  Token { kind: :indent, column: 0, written: "", words: ["no", "indent"], enclosure }
 }
 
 pub fn Token.is_no_indent(self) -> Bool { @kind == :indent and @written.is_empty() }
@@ -40,7 +43,7 @@ pub spec fn starts_with_indent(tokens: [Token], indent: [Char]) -> Bool {
     and not first.words.is_empty()
 }
 
-pub fn tokenize(chars: [Char], is_quoted: [Bool]) -> List<Token> {
+pub fn tokenize(chars: [Char], enclosures: [Enclosure]) -> List<Token> {
   // No symbol is skipped or swallowed by a longer token.
   claim every column, c in chars {
     if is_symbol_at(chars, column) {
@@ -61,12 +64,12 @@ pub fn tokenize(chars: [Char], is_quoted: [Bool]) -> List<Token> {
     written = Text.from_chars(chars[at..end])
     words = match kind {
       :symbol(symbol) => full_name(symbol)
-      :spaces if is_pause(chars, at, end, is_quoted[at], tokens.last()?.kind) => []
+      :spaces if is_pause(chars, at, end, enclosures[at], tokens.last()?.kind) => []
       :spaces | :indent => blank_words(chars[at..end])
       else => [unicode.lower(written)]
     }
 
-    token = Token { kind, column: at, written, words, is_quoted: is_quoted[at] }
+    token = Token { kind, column: at, written, words, enclosure: enclosures[at] }
     if capital_before(token) is some(capital) { tokens.push(capital) }
     tokens.push(token)
     at = end
@@ -121,9 +124,9 @@ fn are_alike(a: Char, b: Char) -> Bool {
 
 // One space between two things is only the gap between their words. Inside quotes it's part of the
 // data, so there it's spoken unless it has a letter or a digit on each side.
-fn is_pause(chars: [Char], at: Int, end: Int, is_quoted: Bool, previous: Kind?) -> Bool {
+fn is_pause(chars: [Char], at: Int, end: Int, enclosure: Enclosure, previous: Kind?) -> Bool {
   if chars[at..end] != [' '] or end == chars.size { return false }
-  not is_quoted
+  enclosure == :unquoted
     or (previous is some(:name | :number) and next_span(chars, end).0 is :name | :number)
 }
 
