@@ -50,7 +50,8 @@ those before you answer, they ask again.
 10. Looking for slips never changes the code, its word counts or its sound-alikes.
 11. A repair makes its slip heard, costs what it says, and makes no more lines sound alike.
 12. The slips may arrive after the other results, but an old answer is never given as the current one.
-13. A clause for long strings never changes a string's first three words, or anything outside quotes.
+13. A clause for long strings never changes a string's first three words, or anything outside quotes. It never
+    applies between backticks, single or triple, that open on one line and close on another.
 14. Clauses that were saved or exported earlier still load, and read the code as they did.
 
 **A clause is responsible** for a set if it changes how something in one of its lines sounds, and the
@@ -92,6 +93,8 @@ for long strings applies to the words after the third, each with the capitals an
 Silence skips them, Rename says your words in their place, Shorten says "more", and Speak in full reads them
 as if there were no clauses.
 
+- What's between backticks that open on one line and close on another is no string, even on their first and
+  last lines, since it's often code. For every other clause, it's still inside quotes.
 - Symbols aren't words, so those among the skipped words are still read, by your other clauses or in full.
   Shortened, `"one two three four, five"` has "one two three more comma" between its quote marks.
 - The words are taken together. The clause applies once to a string, and Rename and Shorten speak once. Its
@@ -154,6 +157,10 @@ as if there were no clauses.
   - A backslash always escapes the next mark, so a raw string that ends in one isn't closed there. With
     backticks, as in Go, that swaps inside and outside on the following lines.
   - Code between Markdown's ` ``` ` fences is all inside quotes.
+- A clause for long strings skips nothing between backticks that span lines, even in a real string. But a wrong
+  guess at other quotes, or at backticks within one line, can make it skip ordinary words. So
+  `if (/"/.test(s) && !a.isAdmin) f("x")` loses `isAdmin` and `f`. The editor and the help warn of that, but
+  nothing points out where it happens.
 - Browser tabs share the clauses. If one rewrites or deletes a clause that another is editing, the edit
   is saved as a new clause.
 - Each tab has its own code until it's closed. A new tab starts with the last that was changed.
@@ -170,7 +177,7 @@ some blanks, or a run of those that one clause covers.
 The proofs take three things on trust, which are only tested:
 
 - **Where the quotes are.** "Inside quotes" and "a string" mean what the page has guessed. Where it guesses
-  wrong, as in the cases above, a clause for long strings skips words of ordinary code, with no warning.
+  wrong, a clause for long strings can skip words of ordinary code, as said above.
 - **How code becomes words:** which characters are symbols and what they're called, how names and numbers are
   split, and what's said for capitals and blanks.
 - **Which different words sound the same,** such as "for" and "4".
@@ -197,6 +204,8 @@ The proofs take three things on trust, which are only tested:
 - A clause for long strings never covers a string's first three words, a symbol, the indentation or anything
   outside quotes. That the other clauses then read the first three words and all outside quotes just as
   they did is only tested.
+- Just those quotes that open with a backtick and have a line break in them are marked as no strings, and the
+  clause never covers what's so marked. Passing the marks on to each line's words is only tested.
 - It applies only where its conditions fit and it wins. It then covers every word after the third, with its
   capitals and blanks, apart from those that another clause may keep (see "A string" above).
 - Rename and Shorten speak at the first of the words that it covers, and not again. Silence says nothing, and

@@ -40,6 +40,22 @@ test "the editor and the help say what counts as long" {
   expect tab.has_text(css("dialog"), "A string is long if it has more than three words")
 }
 
+test "the editor and the help say that backticks across lines are spared, and warn of other quotes" {
+  tab = open_with("```\nif user.admin and count > limit:\n```", [])
+  start_clause(tab, "Silence")
+  expect tab.is_visible("Applies nowhere in this code.")
+  expect tab.is_visible("In all: 0 words saved, 18 spoken. No lines sound alike.")
+  hint = tab.texts(css("#target-hint"))[0]
+  tab.click("Cancel")
+  tab.click("Help")
+  for text in [hint, tab.texts(css("dialog"))[0]] {
+    expect text.contains("never applies between backticks")
+    expect text.contains("that open on one line and close on another")
+    expect text.contains("For every other clause, that text is still inside quotes.")
+    expect text.contains("a wrong guess at other quotes can skip ordinary words")
+  }
+}
+
 test "the lines that it makes alike are foreseen, blamed on it and repaired" {
   set_time_limit(120s)
   tab = open_with("\"the file was saved\"\n\"the file was deleted\"", [])

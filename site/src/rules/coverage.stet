@@ -100,10 +100,10 @@ pub spec fn is_tail(tokens: [Token], start: Int, end: Int) -> Bool {
     and words_before(tokens, start) == 3
     and is_after_third_word(tokens, start)
     and tokens[start - 1].kind is not (:capital | :spaces)
-    and (every at in start..end { tokens[at].is_quoted() })
+    and (every at in start..end { tokens[at].is_in_string() })
     and is_word(tokens[end - 1])
     and every later in end..tokens.size {
-      not is_word(tokens[later]) or any at in end..=later { not tokens[at].is_quoted() }
+      not is_word(tokens[later]) or any at in end..=later { not tokens[at].is_in_string() }
     }
 }
 
@@ -112,21 +112,22 @@ pub spec fn is_after_third_word(tokens: [Token], at: Int) -> Bool {
   words_before(tokens, at) >= 3 and any word in at..tokens.size { goes_with(tokens, at, word) }
 }
 
-// How many words there are in the quoted stretch that ends just before this token.
+// How many words there are in the part of a string that ends just before this token.
 pub spec fn words_before(tokens: [Token], at: Int) -> Int {
   claim result >= 0
 
-  if at <= 0 or at > tokens.size or not tokens[at - 1].is_quoted() { return 0 }
+  if at <= 0 or at > tokens.size or not tokens[at - 1].is_in_string() { return 0 }
   words_before(tokens, at - 1) + if is_word(tokens[at - 1]) { 1 } else { 0 }
 }
 
-// Whether the token at `at` is this quoted word, or one of the capitals and blanks just before it.
+// Whether the token at `at` is this word of a string, or one of the capitals and blanks just
+// before it.
 pub spec fn goes_with(tokens: [Token], at: Int, word: Int) -> Bool {
   0 <= at <= word < tokens.size
     and is_word(tokens[word])
-    and tokens[word].is_quoted()
+    and tokens[word].is_in_string()
     and every lead in at..word {
-      tokens[lead].is_quoted() and tokens[lead].kind is :capital | :spaces
+      tokens[lead].is_in_string() and tokens[lead].kind is :capital | :spaces
     }
 }
 
@@ -151,10 +152,10 @@ pub spec fn is_in_won_tail(clauses: [Clause], line: Line, start: Int, at: Int) -
 }
 
 // Whether the clauses' runs join each token to the next, from this one to some token outside
-// quotes.
+// its string.
 pub spec fn is_joined_to_outside(clauses: [Clause], line: Line, from: Int) -> Bool {
   0 <= from and any outside in from + 1..line.tokens.size {
-    not line.tokens[outside].is_quoted()
+    not line.tokens[outside].is_in_string()
       and every at in from..outside { is_joined_to_next(clauses, line, at) }
   }
 }

@@ -38,7 +38,7 @@ pub fn find_cuts(line: Line, clauses: [Clause]) -> List<Cut?> {
     invariant cuts.size == line.tokens.size and are_rightly_taken(cuts, clauses, line)
     invariant every earlier in 0..start { are_taken_from(earlier, cuts, clauses, line) }
 
-    if not line.tokens[start].is_quoted() { continue }
+    if not line.tokens[start].is_in_string() { continue }
     cut = cut_from(line, start, clauses) else continue
     take_words(edit cuts, cut, line, clauses)
   }
@@ -150,7 +150,7 @@ fn follows_kept_words(tokens: [Token], start: Int) -> Bool {
   claim result == (words_before(tokens, start) == 3)
 
   var words = 0, at = start
-  while at > 0 and tokens[at - 1].is_quoted() and words <= words_kept {
+  while at > 0 and tokens[at - 1].is_in_string() and words <= words_kept {
     at -= 1
     if tokens[at].kind is :name | :number { words += 1 }
   }
@@ -158,7 +158,7 @@ fn follows_kept_words(tokens: [Token], start: Int) -> Bool {
   words == words_kept
 }
 
-// Returns the position of the quoted word that this token is, or that it goes with.
+// Returns the position of the string's word that this token is, or that it goes with.
 fn word_for(tokens: [Token], from: Int) -> Int? {
   require from >= 0
   claim if result is some(word) { goes_with(tokens, from, word) }
@@ -167,7 +167,7 @@ fn word_for(tokens: [Token], from: Int) -> Int? {
   }
 
   for at in from..tokens.size {
-    if not tokens[at].is_quoted() { break }
+    if not tokens[at].is_in_string() { break }
     if tokens[at].kind is :name | :number { return at }
     if tokens[at].kind is not (:capital | :spaces) { break }
   }
@@ -177,11 +177,11 @@ fn word_for(tokens: [Token], from: Int) -> Int? {
 
 fn string_end(tokens: [Token], from: Int) -> Int {
   require 0 <= from <= tokens.size
-  claim from <= result <= tokens.size and every at in from..result { tokens[at].is_quoted() }
-  claim result == tokens.size or not tokens[result].is_quoted()
+  claim from <= result <= tokens.size and every at in from..result { tokens[at].is_in_string() }
+  claim result == tokens.size or not tokens[result].is_in_string()
 
   var end = from
-  while end < tokens.size and tokens[end].is_quoted() { end += 1 }
+  while end < tokens.size and tokens[end].is_in_string() { end += 1 }
   end
 }
 
@@ -192,7 +192,7 @@ fn closing_run_start(line: Line, from: Int, clauses: [Clause]) -> Int {
   require 0 <= from <= line.tokens.size
   claim from <= result
   claim every word in result..line.tokens.size {
-    if every at in from..=word { line.tokens[at].is_quoted() } {
+    if every at in from..=word { line.tokens[at].is_in_string() } {
       is_joined_to_outside(clauses, line, word)
     }
   }

@@ -90,6 +90,13 @@ test "backticks on different lines keep their first and last lines whole, and ot
   expect heard(code, [long_strings(:silence)]) == (lines.join(" | "), 3, 33)
 }
 
+test "such backticks are still quotes to other clauses, and a string beside them is still cut" {
+  clauses = [long_strings(:shorten), Clause { ..clause("d", say("in")), quoting: :inside }]
+  expect heard("'a b c d' `a b c d\n'a b c d'` `a b c d` d", clauses).0
+    == "single quote a b c more single quote backtick a b c in"
+      + " | single quote a b c in single quote backtick backtick a b c more backtick d"
+}
+
 test "the symbols among the skipped words are still read, and Rename and Shorten still speak once" {
   expect inside("a b c d, e!", [long_strings(:silence)]) == "a b c comma exclamation mark"
   expect inside("a b c d,e , f", [long_strings(:shorten)]) == "a b c more comma space comma"

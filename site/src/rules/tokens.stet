@@ -17,6 +17,8 @@ pub data Token {
 
 pub fn Token.is_quoted(self) -> Bool { @enclosure != :unquoted }
 
+pub fn Token.is_in_string(self) -> Bool { @enclosure == :string }
+
 pub fn Token.is_visible(self) -> Bool { @kind is :symbol(_) | :name | :number }
 
 pub fn no_indent(enclosure: Enclosure) -> Token {

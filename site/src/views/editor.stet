@@ -83,7 +83,10 @@ view Subject(edit draft: Draft, problem: Problem?) {
     if @draft.target == :long_strings {
       <p id="target-hint" class="hint">
         "A string is long if it has more than three words or numbers inside quotes on one line. "
-        "The clause applies to those after the third, and not to symbols."
+        "The clause applies to those after the third, and not to symbols. "
+        "It never applies between backticks that open on one line and close on another. "
+        "For every other clause, that text is still inside quotes. "
+        "Quotes are guessed at, and a wrong guess at other quotes can skip ordinary words."
       </p>
     }
     if @draft.target == :written {
