@@ -56,6 +56,11 @@ test "indentation and capitals are each one kind" {
   expect listed(code, starter_clauses().clauses) == ["lost capitals by 5"] + capitals
 }
 
+test "a line of nothing but blanks has a slip of indentation, and so has the line after it" {
+  expect listed("x = 1\n    \ny = 2", [Clause { target: :indentation, effect: :silence }])
+    == ["indentation by 1", "2: ", "3:     y = 2"]
+}
+
 test "a long string hides lost capitals after its third word, and no slip of a symbol" {
   expect listed(`"We could not Find it, 2"`, [long_strings(:silence)])
     == ["lost capitals by 1", `1: "We could not find it, 2"`]

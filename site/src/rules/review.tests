@@ -66,7 +66,22 @@ test "a return to the margin is the line's indentation, past any blank lines" {
   expect heard(code, [indentation(:shorten)]) == ("a | 2 b |  | 0 c | d", 2, 6)
   expect heard(code, [Clause { ..indentation(say("out")), depth: each(:shallower, :flush) }])
     == ("a | 2 spaces b |  | out c | d", 1, 7)
-  expect heard("a\n  \nb", []).0 == "a | 2 spaces | b"
+}
+
+test "a line of nothing but blanks counts as the line above, and an empty one doesn't" {
+  starters = starter_clauses().clauses
+  code = "for job in jobs:\n    if job.ok:\n        run(job)\n    \n        log(job)"
+  expect heard(code, starters)
+    == (
+      "for job in jobs colon | 4 spaces if job dot ok colon | 8 spaces run job | 4 spaces | 8 spaces log job",
+      8,
+      22,
+    )
+  expect heard("    a\n\n    b", starters).0 == "4 spaces a |  | b"
+  expect heard("a\n  \nb", []).0 == "a | 2 spaces | no indent b"
+  expect heard("x = 1\n    \ny = 2", []).0 == "x equals 1 | 4 spaces | no indent y equals 2"
+  expect heard("x = 1\n    \ny = 2", [indentation(:silence)])
+    == ("x equals 1 |  | y equals 2", 4, 6)
 }
 
 test "only a clause for indentation changes “no indent”" {

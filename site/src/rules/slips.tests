@@ -46,9 +46,11 @@ test "one word of a name loses all its capitals" {
 
 test "a line takes the indentation of the last that isn't blank, or the margin" {
   expect slipped("  a") == ["a"]
-  expect slipped("\ta\n  \n\nB") == ["b", "\tB"]
+  expect slipped("\ta\n\nB") == ["b", "\tB"]
+  expect slipped("\ta\n  \n\nB") == ["b", "  B"]
   expect slipped("\ta\n    b") == ["\tb"]
-  expect slipped("  a\n  b").is_empty() and slipped("  a\n ").is_empty()
+  expect slipped("  a\n  b").is_empty() and slipped("  a\n  ").is_empty()
+  expect slipped("  a\n ") == ["  "]
 }
 
 test "the slips are those that the plain reader makes, in its order" (seed: u64) {
