@@ -1,7 +1,7 @@
 // What the page starts with. Some of these clauses go too far, so that there's something to find.
 import ./clauses { Clause }
 import ./coverage { is_unmatched }
-import ./lines { changes_indentation, split_lines }
+import ./lines { Line, changes_indentation, split_lines }
 import ./reading { read_line }
 import ./rulebook { Rulebook }
 
@@ -30,6 +30,28 @@ pub proof fn changed_indentation_is_spoken(code: Str, clauses: [Clause], at: Int
   // The only starter that could cover it asks for a line that's indented like the one above.
   prove every clause in clauses { clause.target != :indentation or clause.depth == :same }
   prove is_unmatched(clauses, line, 0)
+}
+
+// The last indentation that's spoken in these lines. Until there's any, she's at the margin.
+spec fn last_heard_indentation(lines: [Line], clauses: [Clause]) -> [Text] {
+  line = lines.last() else return ["no", "indent"]
+  if read_line(line, clauses).pieces.first() is some(first)
+      and first.tokens.first()?.kind == :indent
+      and not first.words.is_empty() {
+    first.words
+  } else {
+    last_heard_indentation(lines[..lines.size - 1], clauses)
+  }
+}
+
+// With no clauses, or with the starters, the last indentation that she has heard is that of the
+// line that she's on, unless it's empty.
+pub proof fn last_heard_indentation_is_right(code: Str, clauses: [Clause], at: Int) {
+  require clauses.is_empty() or clauses == starter_clauses().clauses
+  require 0 <= at < split_lines(code).size and not split_lines(code)[at].written.is_empty()
+
+  spec lines = split_lines(code)
+  claim lines[at].has_indentation(last_heard_indentation(lines[..at + 1], clauses))
 }
 
 pub table Example | label: Str   | code: Str {

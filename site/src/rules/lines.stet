@@ -64,7 +64,7 @@ pub spec fn changes_indentation(lines: [Line], at: Int) -> Bool {
 }
 
 // Whether these words say in full how the line is indented.
-pub spec fn Line.has_indentation(self, words: List<Text>) -> Bool {
+pub spec fn Line.has_indentation(self, words: [Text]) -> Bool {
   indent = indent_of(@written.char_list())
   if indent.is_empty() {
     words == ["no", "indent"]

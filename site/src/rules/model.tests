@@ -44,7 +44,7 @@ fn rows_of(code: Str) -> List<Row> {
     if start == quoted.size { break }
     chars = text.char_list()
     indent = chars[..chars.find_where(c => c is not (' ' | '\t')) else chars.size]
-    indent_above = rows.last_where(row => row.indent != row.chars)?.indent else []
+    indent_above = rows.last_where(row => not row.chars.is_empty())?.indent else []
     rows.push(Row {
       chars,
       quoted: quoted[start..start + chars.size],
@@ -109,7 +109,7 @@ pub fn slips(code: Str, line: Int) -> List<Slipped> {
     }
   }
 
-  if row.indent != row.chars {
+  if not row.chars.is_empty() {
     text = Text.from_chars(row.indent_above + row.chars[row.indent.size..])
     all.push(Slipped { line, column: 0, kind: :indentation, text })
   }
