@@ -43,7 +43,8 @@ those before you answer, they ask again.
 4. Each set of sound-alikes comes with the clauses responsible, and no others.
 5. The words saved are the words of the reading with no clauses, less those that are spoken.
 6. With no clauses, or with the starters, a line that isn't blank always says its indentation when that
-   differs from the line above.
+   differs from the line above. So the last indentation that you've heard is that of the line you're on,
+   unless it's empty. Until you've heard any, you're at the margin.
 7. A quote mark after an unquoted `//` or `# ` in its line never puts another line inside quotes.
 8. Import, Restore starters and Delete all never delete a clause of your own without asking.
 9. A slip is listed exactly when making that change in the code would leave its line sounding the same.
@@ -116,6 +117,7 @@ as if there were no clauses.
   space" are about what touches it, and indentation is neither.
 - A line is read from the left. Of the clauses that match at one place, the one that covers more wins,
   and then the later one.
+- Only an empty line is blank, for every rule. One of nothing but spaces or tabs is an ordinary indented line.
 - A blank line has no words, so a line that's silenced altogether sounds like it.
 - "The line above" skips blank lines, and a tab stop is four columns.
 - A line that isn't blank and has no indentation begins "no indent" if the line above is indented. That's

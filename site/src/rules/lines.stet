@@ -21,7 +21,8 @@ pub type Line {
     }
   }
 
-pub fn Line.is_blank(self) -> Bool { not @tokens.any(token => token.is_visible()) }
+// A line of nothing but spaces or tabs isn't blank, since its indentation is spoken.
+pub fn Line.is_blank(self) -> Bool { @written.is_empty() }
 
 pub fn Line.indentation(self) -> Text {
   if @tokens.first() is some(first) and first.kind == :indent { first.written } else { "" }
@@ -40,11 +41,7 @@ spec fn columns_of(indent: [Char]) -> Int {
 spec fn last_indent_of(lines: [Line]) -> [Char] {
   line = lines.last() else return []
   chars = line.written.char_list()
-  if indent_of(chars).size < chars.size {
-    indent_of(chars)
-  } else {
-    last_indent_of(lines[..lines.size - 1])
-  }
+  if chars.is_empty() { last_indent_of(lines[..lines.size - 1]) } else { indent_of(chars) }
 }
 
 spec fn Line.is_measured_from(self, above: [Char]) -> Bool {
@@ -60,7 +57,7 @@ pub spec fn changes_indentation(lines: [Line], at: Int) -> Bool {
   require 0 <= at < lines.size
 
   chars = lines[at].written.char_list()
-  indent_of(chars).size < chars.size and indent_of(chars) != last_indent_of(lines[..at])
+  not chars.is_empty() and indent_of(chars) != last_indent_of(lines[..at])
 }
 
 // Whether these words say in full how the line is indented.
@@ -109,11 +106,11 @@ pub fn split_lines(code: Str) -> List<Line> {
     })
 
     prove indent == indent_of(chars)
-    prove if indent.size < chars.size and indent != last_indent {
+    prove if not chars.is_empty() and indent != last_indent {
       lines[lines.size - 1].starts_with_indentation()
     }
 
-    if indent.size < chars.size { last_indent = indent }
+    if not chars.is_empty() { last_indent = indent }
     start += chars.size + 1
   }
 

@@ -157,7 +157,8 @@ fn indent_phrase(blanks: Str) -> Text {
 fn symbol_name(symbol: Char) -> Text { full_name(symbol).join(" ") }
 
 pub fn piece_sentence(piece: Piece) -> Text {
-  what = "{pieces_phrase([piece])}{if piece.tokens[0].is_quoted() { ", inside quotes," } else { "" }}"
+  what =
+    "{pieces_phrase([piece])}{if piece.tokens[0].is_quoted() { ", inside quotes," } else { "" }}"
   number = 1 + (piece.clause else return "{what} is spoken in full, since no clause covers it.")
   if piece.words.is_empty() { return "{what} is silenced by clause {number}." }
   "{what} is spoken as {quoted(piece.words)} by clause {number}."
