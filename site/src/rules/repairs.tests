@@ -2,7 +2,7 @@ import ./clauses { Target }
 import ./examples { starter_clauses }
 import ./findings { explain }
 import ./generated
-import ./helpers { clause, long_strings }
+import ./helpers { clause, long_strings, say }
 import ./lines { split_lines }
 import ./matching { fits_tail, match_end }
 import ./sentences { clause_sentence }
@@ -40,6 +40,13 @@ test "a return to the margin is repaired like any other indentation" {
 
 test "a repair isn't offered if it would make other lines sound alike" {
   expect suggested("a+\na\na plus", [clause("+", :silence)]).is_empty()
+}
+
+test "a clause isn't turned off if a Silence clause would take its place" {
+  (code, rename) = ("if !ready\nif not ready", clause("!", say("not")))
+  expect suggested(code, [clause("!", :silence), rename])
+    == ["1: Speak exclamation mark in full.", "2: Speak spaces in full, before a name."]
+  expect suggested(code, [rename]) == ["1: off 1"]
 }
 
 expect suggested("a\u{c}\na", [clause("\u{c}", :silence)]) == ["2: off 1"]

@@ -31,6 +31,14 @@ test "a repair isn't offered if it would make two of her lines sound alike" {
   expect offered("a+\na plus", [clause("+", :silence)]).is_empty()
 }
 
+test "a repair isn't offered if it would silence something, even in another line" {
+  clauses = [Clause { ..clause("<", :silence), previous: :number }, clause("< >", say("than"))]
+  expect offered("a<b\n1<2", clauses) == [
+    "Speak greater than in full. Costs 0, leaves 0.",
+    "Speak less than in full, after a name. Costs 1, leaves 1.",
+  ]
+}
+
 fn alike_pairs(code: Str, clauses: [Clause]) -> List<(Int, Int)> {
   model.sound_alikes(code, clauses).flat_map(set => set.flat_map(one => {
     others = set.filter(other => other != one).flat_map(other => other.numbers)

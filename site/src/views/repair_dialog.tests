@@ -1,6 +1,6 @@
 import test_tabs { BrowserTab, css, open_tab, role }
-import ../helpers { announced, open_with, settle }
-import ../rules/helpers as rules { clause }
+import ../helpers { announced, open_with, settle, spoken }
+import ../rules/helpers as rules { clause, say }
 
 with test_tabs
 
@@ -25,6 +25,19 @@ test "a repair can turn a clause off" {
   tab.click("Tell lines 9 and 10 apart")
   tab.press("enter")
   expect announced(tab, "Clause 6 turned off. 55 words saved")
+}
+
+test "the first repair doesn't leave a symbol to a clause that silences it" {
+  tab = open_with("if !ready\nif not ready", [clause("!", :silence), clause("!", say("not"))])
+  tab.click("Sound-alikes (1)")
+  tab.click("Tell lines 1 and 2 apart")
+  expect tab.texts(css(".repair")) == [
+    "Add a clause: Speak exclamation mark in full. Costs 1 word",
+    "Add a clause: Speak spaces in full, before a name. Costs 2 words",
+  ]
+  tab.press("enter")
+  tab.click("Reading")
+  expect spoken(tab)[0] == "Line 1: if exclamation mark ready."
 }
 
 test "she's told when no repair is found" {
