@@ -44,6 +44,17 @@ fn short_sample(seed: u64) -> (Text, List<Clause>) {
   (maker.lines.map(line => line.join("")).join("\n"), clauses)
 }
 
+// Its Silence clauses are overridden by later ones, so that a change often uncovers them.
+pub fn layered_sample(seed: u64) -> (Text, List<Clause>) {
+  (code, clauses) = sample(seed)
+  var dice = random.new(seed), layers = List<Clause>()
+  for clause in clauses.filter(it => it.effect == :silence) {
+    if dice.below(3) > 0 { layers.push(Clause { ..clause, effect: say("a") }) }
+  }
+
+  (code, clauses + layers)
+}
+
 // Its lines have strings of about three words and up, and some of its clauses are for long strings.
 pub fn long_strings_sample(seed: u64) -> (Text, List<Clause>) {
   var maker = Maker { dice: random.new(seed), parts: ["\"", "."] }

@@ -77,6 +77,18 @@ pub fn sound_alikes(code: Str, clauses: [Clause]) -> List<List<Written>> {
     .filter(set => set.size > 1)
 }
 
+// Whether some unit of the code is under a Silence clause by `then`, and isn't by `now`.
+pub fn silences_more(code: Str, now: [Clause], then: [Clause]) -> Bool {
+  (before, after) = (silenced_units(code, now), silenced_units(code, then))
+  List.filled_by(after.size, at => after[at] and not before[at]).has(true)
+}
+
+fn silenced_units(code: Str, clauses: [Clause]) -> List<Bool> {
+  read_aloud(code, clauses).flatten().flat_map(said => {
+    List.filled(said.units, said.clause is some(at) and clauses[at].effect is :silence)
+  })
+}
+
 // A line as it is after a slip.
 pub data Slipped { line: Int, column: Int, kind: SlipKind, text: Text }
 

@@ -46,6 +46,22 @@ pub spec fn Repair.is_as_said(self, book: Rulebook, lines: [Line], now: Review) 
     and adds_no_clash(then, now)
 }
 
+// Whether all that would be under a Silence clause after it is under one now.
+pub spec fn Repair.silences_no_more(self, book: Rulebook, lines: [Line], now: Review) -> Bool {
+  clauses = book.with_clause(@clause).clauses
+  every at, reading in Review(lines, clauses).readings {
+    every piece in reading.pieces {
+      every token in piece.tokens {
+        if piece.is_silenced(clauses) {
+          at < now.readings.size and any was in now.readings[at].pieces {
+            was.is_silenced(book.clauses) and was.tokens.has(token)
+          }
+        }
+      }
+    }
+  }
+}
+
 // Returns the cheapest first. `now` is the review of these lines with the book as it is.
 pub fn suggest_repairs(
   first: Spelling,
@@ -58,6 +74,8 @@ pub fn suggest_repairs(
   claim every repair in result {
     repair.keeps_its_word(first.lines[0], other.lines[0], book, lines, now)
   }
+
+  claim every repair in result { repair.silences_no_more(book, lines, now) }
 
   repairs_between(lines[first.lines[0]], lines[other.lines[0]], first, other, book, lines, now)
 }
@@ -76,6 +94,8 @@ pub fn repairs_between(
   claim every repair in result {
     repair.tells_apart(a, b, book) and repair.is_as_said(book, lines, now)
   }
+
+  claim every repair in result { repair.silences_no_more(book, lines, now) }
 
   in_first = other.differences.flat_map(it => it.first)
   in_other = other.differences.flat_map(it => it.other)

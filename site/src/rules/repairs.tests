@@ -5,6 +5,7 @@ import ./generated
 import ./helpers { clause, long_strings, say }
 import ./lines { split_lines }
 import ./matching { fits_tail, match_end }
+import ./model
 import ./sentences { clause_sentence }
 
 fn suggested(code: Str, clauses: [Clause]) -> List<Text> {
@@ -52,8 +53,8 @@ test "a clause isn't turned off if a Silence clause would take its place" {
 expect suggested("a\u{c}\na", [clause("\u{c}", :silence)]) == ["2: off 1"]
 expect suggested("sum\nsome", []).is_empty()
 
-test "a repair mends its lines, at the cost that it says" (seed: u64) {
-  (code, clauses) = generated.sample(seed)
+test "a repair mends its lines, at the cost that it says, and silences nothing more" (seed: u64) {
+  (code, clauses) = each(generated.sample(seed), generated.layered_sample(seed))
   (lines, book) = (split_lines(code), Rulebook(clauses))
   now = Review(lines, book.clauses)
   spellings = explain(now.clashes.first() else return, now.readings).spellings
@@ -62,6 +63,7 @@ test "a repair mends its lines, at the cost that it says" (seed: u64) {
     expect then.readings[spellings[0].lines[0]].sound()
       != then.readings[spellings[1].lines[0]].sound()
     expect now.saved() - then.saved() == repair.cost
+    expect not model.silences_more(code, clauses, book.with_clause(repair.clause).clauses)
   }
 }
 
@@ -145,7 +147,7 @@ fn works(now: Review, then: Review, a: Int, b: Int) -> Bool {
 test "each simple change that works is offered, or one as good is, and the cheapest comes first" (
   seed: u64,
 ) {
-  (code, clauses) = generated.sample(seed)
+  (code, clauses) = each(generated.sample(seed), generated.layered_sample(seed))
   (lines, book) = (split_lines(code), Rulebook(clauses))
   now = Review(lines, book.clauses)
   for clash in now.clashes {
@@ -172,6 +174,7 @@ test "each simple change that works is offered, or one as good is, and the cheap
       expect as_cheap.has(change)
         or (change.is_on and as_cheap.any(it => it.target == change.target))
         or as_cheap.size == 5
+        or model.silences_more(code, clauses, book.with_clause(change).clauses)
     }
   }
 }

@@ -23,6 +23,10 @@ pub fn repairs_for(slip: Slip, lines: [Line], book: Rulebook) -> List<SlipRepair
       and offer.repair.is_as_said(book, lines, Review(lines, book.clauses))
   }
 
+  claim every offer in result {
+    offer.repair.silences_no_more(book, lines, Review(lines, book.clauses))
+  }
+
   (line, slipped) = (lines[slip.line], slip.line_in(lines))
   var pair = Clash {}
   pair.spellings[line.written] = [0]

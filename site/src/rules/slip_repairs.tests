@@ -52,7 +52,7 @@ fn spoken_count(code: Str, clauses: [Clause]) -> Int {
 
 test "by the plain reader, each repair does all that it says, and no harm" (seed: u64) {
   set_time_limit(5m)
-  (code, clauses) = generated.sample(seed)
+  (code, clauses) = each(generated.sample(seed), generated.layered_sample(seed))
   (lines, book, groups) = (split_lines(code), Rulebook(clauses), find_hidden(code, clauses))
   if groups.is_empty() { return }
   group = groups[Int(seed % u64(groups.size))]
@@ -65,5 +65,6 @@ test "by the plain reader, each repair does all that it says, and no harm" (seed
     expect offer.still_hidden == left.size
     expect offer.repair.cost == spoken_count(code, then) - spoken_count(code, clauses)
     expect alike_pairs(code, then).all(pair => alike_now.has(pair))
+    expect not model.silences_more(code, clauses, then)
   }
 }
