@@ -49,7 +49,8 @@ those before you answer, they ask again.
 8. Import, Restore starters and Delete all never delete a clause of your own without asking.
 9. A slip is listed exactly when making that change in the code would leave its line sounding the same.
 10. Looking for slips never changes the code, its word counts or its sound-alikes.
-11. A repair makes its slip heard, costs what it says, and makes no more lines sound alike.
+11. A repair makes its slip heard, costs what it says, and makes no more lines sound alike. No repair, for a slip
+    or for sound-alikes, brings anything in your code under a Silence clause that isn't under one now.
 12. The slips may arrive after the other results, but an old answer is never given as the current one.
 13. A clause for long strings never changes a string's first three words, or anything outside quotes. It never
     applies between backticks, single or triple, that open on one line and close on another.
@@ -135,7 +136,10 @@ as if there were no clauses.
   listed.
 - Where two lines differ by things that sound the same, those are spelled out, as in "s u m".
 - "Tell lines apart" tries the first four pieces that differ in each line. It offers at most five repairs,
-  with one exception at most for each thing that a clause can apply to.
+  with one exception at most for each thing that a clause can apply to. A change that would silence more
+  isn't offered, and takes no other's place.
+- A repair may still hide a slip in other ways, with no warning. Turning off a clause can uncover one that
+  gives `<` and `>` the same name, for instance.
 - Where several changes give a line the same text, the leftmost is the one that's listed. A symbol that's
   alone on its line, with no blanks after it, takes its indentation with it. A capital that has no small
   letter, such as ℝ, can't be lost. A slip's place counts characters from 1, and a tab is one.
@@ -253,6 +257,8 @@ The proofs take three things on trust, which are only tested:
 - The same holds for a slip's repairs. Each tells the line from the slipped line, and its cost and
   sound-alikes are those of the real code. Making the slipped line, and how many slips a repair leaves
   hidden, are only tested.
+- No repair of either kind brings a symbol, a word, a capital or a blank of your code under a Silence clause,
+  unless it's under one now. That such a change pushes out no other is only tested.
 - For the first few pieces that differ, the changes to try include speaking each in full and turning its
   clause off. That a repair is then found and offered, with the cheapest first, is only tested.
 

@@ -107,7 +107,7 @@ pub fn repairs_between(
     trial = book.with_clause(clause).clauses
     if read_line(a, trial).sound() == read_line(b, trial).sound() { continue }
     then = Review(lines, trial)
-    if adds_no_clash(then, now) {
+    if adds_no_clash(then, now) and adds_no_silence(then, trial, now, book.clauses) {
       repairs.push(Repair { clause, cost: then.spoken_count - now.spoken_count })
     }
   }
@@ -135,6 +135,25 @@ fn adds_no_clash(then: Review, now: Review) -> Bool {
 fn is_known(clash: Clash, now: Review) -> Bool {
   sound = now.readings[clash.first_lines()[0]].sound()
   clash.spellings.all((_, lines) => lines.all(line => now.readings[line].sound() == sound))
+}
+
+// A clause that's turned off, or whose run is broken up by an exception, may uncover one that it
+// overrode. `then` is by the `trial` clauses, and `now` by `hers`.
+fn adds_no_silence(then: Review, trial: [Clause], now: Review, hers: [Clause]) -> Bool {
+  require then.readings.size == now.readings.size
+
+  for at, reading in then.readings {
+    (after, before) = (silenced_tokens(reading, trial), silenced_tokens(now.readings[at], hers))
+    if after == before { continue }
+    known = Set.of(before)
+    if not after.all(token => known.has(token)) { return false }
+  }
+
+  true
+}
+
+fn silenced_tokens(reading: Reading, clauses: [Clause]) -> List<Token> {
+  reading.pieces.flat_map(piece => if piece.is_silenced(clauses) { piece.tokens } else { [] })
 }
 
 fn candidates_for(reading: Reading, differing: [Int], line: Line, book: Rulebook) -> List<Clause> {

@@ -47,7 +47,7 @@ test "a clause isn't turned off if a Silence clause would take its place" {
   (code, rename) = ("if !ready\nif not ready", clause("!", say("not")))
   expect suggested(code, [clause("!", :silence), rename])
     == ["1: Speak exclamation mark in full.", "2: Speak spaces in full, before a name."]
-  expect suggested(code, [rename]) == ["1: off 1"]
+  expect suggested(code, [rename]) == ["1: off 1", "2: Speak spaces in full, before a name."]
 }
 
 expect suggested("a\u{c}\na", [clause("\u{c}", :silence)]) == ["2: off 1"]
