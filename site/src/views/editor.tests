@@ -1,5 +1,5 @@
 import json
-import test_tabs { css, open_tab, role, wait }
+import test_tabs { BrowserTab, css, open_tab, role, wait }
 import ../helpers { announced, open_with, sentences, spoken }
 import ../rules/helpers as rules { clause, say }
 import ../rules/rulebook { Rulebook }
@@ -84,6 +84,34 @@ test "the warning about slips goes as soon as it's out of date" {
   expect tab.count(css("#slip-preview p")) == 0
   wait(1s)
   expect tab.texts(css("#slip-preview p")) == ["It would hide no more slips."]
+}
+
+fn write_silence(tab: BrowserTab, symbols: Str) {
+  tab.click("New clause")
+  tab.type("What to do", "Silence")
+  tab.type("Which symbols or names", symbols)
+}
+
+test "the forecast follows another tab's clauses, and leaves her typing and the focus alone" {
+  set_time_limit(120s)
+  tab = open_with("a == b;\na != b;", [])
+  write_silence(tab, "!=")
+  wait(1s)
+  alone = "In all: 3 words saved, 8 spoken. No lines sound alike."
+  expect tab.is_visible(alone)
+
+  other = open_tab("/")
+  write_silence(other, "==")
+  other.click("Save clause")
+  wait(1s)
+  expect tab.is_visible("Lines 1 and 2 would start to sound alike.")
+  expect tab.is_visible("In all: 5 words saved, 6 spoken. 1 set of lines sounds alike.")
+
+  other.click("Use clause 1")
+  wait(1s)
+  expect tab.is_visible(alone) and not tab.is_visible("Lines 1 and 2 would start to sound alike.")
+  expect tab.value("Which symbols or names") == "!=" and tab.value("What to do") == "silence"
+  expect tab.is_focused("Which symbols or names")
 }
 
 test "a half-filled form isn't saved, and the focus goes to what's missing" {
