@@ -86,8 +86,7 @@ test "the warning about slips goes as soon as it's out of date" {
   expect tab.texts(css("#slip-preview p")) == ["It would hide no more slips."]
 }
 
-fn write_silence(tab: BrowserTab, symbols: Str) {
-  tab.click("New clause")
+fn fill_in_silence(tab: BrowserTab, symbols: Str) {
   tab.type("What to do", "Silence")
   tab.type("Which symbols or names", symbols)
 }
@@ -95,13 +94,15 @@ fn write_silence(tab: BrowserTab, symbols: Str) {
 test "the forecast follows another tab's clauses, and leaves her typing and the focus alone" {
   set_time_limit(120s)
   tab = open_with("a == b;\na != b;", [])
-  write_silence(tab, "!=")
+  tab.click("New clause")
+  fill_in_silence(tab, "!=")
   wait(1s)
   alone = "In all: 3 words saved, 8 spoken. No lines sound alike."
   expect tab.is_visible(alone)
 
   other = open_tab("/")
-  write_silence(other, "==")
+  other.click("New clause")
+  fill_in_silence(other, "==")
   other.click("Save clause")
   wait(1s)
   expect tab.is_visible("Lines 1 and 2 would start to sound alike.")
@@ -112,6 +113,38 @@ test "the forecast follows another tab's clauses, and leaves her typing and the 
   expect tab.is_visible(alone) and not tab.is_visible("Lines 1 and 2 would start to sound alike.")
   expect tab.value("Which symbols or names") == "!=" and tab.value("What to do") == "silence"
   expect tab.is_focused("Which symbols or names")
+}
+
+test "whatever another tab does, the forecast catches up with that of an editor opened afresh" {
+  set_time_limit(5m)
+  tab = open_with("a == b;\na != b;", [clause("==", :silence), clause("!=", say("isn't"))])
+  tab.click(each("New clause", "Edit clause 2"))
+  fill_in_silence(tab, "!=")
+  wait(1s)
+
+  other = open_tab("/")
+  button = each(
+    "Use clause 1",
+    "Use clause 2",
+    "Delete clause 1",
+    "Delete clause 2",
+    "Edit clause 1",
+    "New clause",
+    "Restore starters",
+  )
+  other.click(button)
+  if button == "Restore starters" { other.click("Replace") }
+  if other.count(role(:dialog)) == 1 {
+    fill_in_silence(other, ";")
+    other.click("Save clause")
+  }
+
+  wait(2s)
+  (heading, caught_up) = (tab.texts(css("#editor-heading"))[0], tab.texts(css(".preview p")))
+  for label in ["Cancel", heading] { tab.click(label) }
+  fill_in_silence(tab, "!=")
+  wait(2s)
+  expect caught_up == tab.texts(css(".preview p"))
 }
 
 test "a half-filled form isn't saved, and the focus goes to what's missing" {
