@@ -54,7 +54,8 @@ those before you answer, they ask again.
 12. The slips may arrive after the other results, but an old answer is never given as the current one.
 13. A clause for long strings never changes a string's first three words, or anything outside quotes. It never
     applies between backticks, single or triple, that open on one line and close on another.
-14. Clauses that were saved or exported earlier still load, and read the code as they did.
+14. Clauses that were saved or exported earlier still load, and read the code by these rules, as new ones do.
+15. Once it has caught up, the editor's forecast is for the clauses as they are now.
 
 **A clause is responsible** for a set if it changes how something in one of its lines sounds, and the
 set's other lines, repeats included, don't all share that change. To share it, a line has to have the
@@ -168,7 +169,7 @@ as if there were no clauses.
   `if (/"/.test(s) && !a.isAdmin) f("x")` loses `isAdmin` and `f`. The editor and the help warn of that, but
   nothing points out where it happens.
 - Browser tabs share the clauses. If one rewrites or deletes a clause that another is editing, the edit
-  is saved as a new clause.
+  is saved as a new clause. The editor's forecast follows such changes, and what's typed and the focus stay.
 - Each tab has its own code until it's closed. A new tab starts with the last that was changed.
 - The history, half-written clauses and a closed tab's older code aren't saved. So nothing can be undone
   after a reload, or after another tab changes the clauses.
@@ -271,7 +272,7 @@ The proofs take three things on trust, which are only tested:
 
 ## What's only tested
 
-Besides the parts named above: the sentences, the marked differences, the editor's warnings, Wordiest,
+Besides the parts named above: the sentences, the marked differences, the editor's forecast, Wordiest,
 saving, and all that the page draws and does. Clauses are checked at run time as they're loaded or
 imported. saved/ records their format, and a test loads and imports some that are in the earlier one.
 
@@ -287,6 +288,8 @@ imported. saved/ records their format, and a test loads and imports some that ar
   combination, for every pair of some short lines.
 - **The repairs** are compared with trying simple changes one by one on generated samples: each that works
   has to be offered, or one as good. Each kind of piece also has a case that was worked out by hand.
+- **The editor's forecast** is compared with a fresh editor's, after a second tab adds, edits, deletes, turns off
+  or replaces clauses.
 - **The keyboard** (keyboard.tests) is tested with no clicks: Tab reaches every control on each tab and in
   the editor, help and repair dialogs, and the page's own buttons work by their keys. Import is only
   followed as far as its button, since a test can't work the browser's file chooser.

@@ -193,13 +193,16 @@ view Field(label: Str, about: Problem, problem: Problem?, edit text: Text, hint:
 }
 
 view Preview(draft: Draft, original: Clause?) {
-  var forecast = forecast_for(draft, original)
+  // Only her typing is waited for. The forecast follows all else that it reads, such as the
+  // clauses.
+  var settled = draft
+  live forecast = forecast_for(@settled, original)
 
   task follow_draft {
     restart on draft
 
     await sleep(typing_lull)
-    @forecast = forecast_for(draft, original)
+    @settled = draft
   }
 
   <div class="preview" role="status" aria-label="What it would do" tabindex="0">
