@@ -37,6 +37,14 @@ test "a combining mark is spoken, unless it's a letter's accent" {
   expect spoken("cafe\u{301}", []) == "cafe\u{301}"
 }
 
+test "an acronym stays whole before Chinese, Japanese or Korean" {
+  expect spoken("// 发送HTTP请求", []) == "slash slash 发送 all caps http 请求"
+  expect spoken("URLを入力", []) == "all caps url を入力"
+  expect spoken("ID가 없음", []) == "all caps id 가 없음"
+  expect spoken("HTTPHeader URLs X轴", []) == "all caps http cap header all caps url s cap x轴"
+  expect spoken("// 发送HTTP请求", [clause("HTTP", say("web"))]) == "slash slash 发送 web 请求"
+}
+
 test "digits of another script make a number, and not a name" {
   between_names = Clause { ..clause(".", :silence), previous: :name, next: :name }
   expect spoken("a.b ３.５", [between_names]) == "a b ３ dot ５"
