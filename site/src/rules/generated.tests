@@ -10,7 +10,7 @@ const blanks: List<Text> = [" ", " ", "  ", "\t"]
 const indents: List<Text> = ["", "", "", " ", "  ", "    ", "\t", "  \t", "\t "]
 
 const visible: List<Text> = [
-  "a", "A", "Ab", "s", "f", "paren", "for", "é", "É", "名", "4", "12",
+  "a", "A", "Ab", "s", "f", "paren", "for", "é", "É", "名", "AB", "AB名", "4", "12",
   "(", ")", "(", ")", ";", "=", "_", "\\", "\"", "\"", "'", "`", "'''", "→", "☃", "\u{200b}",
   "\u{feff}", "\u{338}", "\u{20d7}", "٣", "//",
 ]

@@ -9,6 +9,30 @@ expect in_full("parseHTTPHeader") == "parse all caps http cap header"
 expect in_full("MAX_URLs2") == "all caps max underscore all caps url s 2"
 expect in_full("Größe\u{200b}名前") == "cap größe zero width space 名前"
 
+fn name_parts(name: Str) -> List<Text> {
+  split_lines(name)[0].tokens.filter(token => token.kind == :name).map(token => token.written)
+}
+
+// Which scripts have capitals is found from Unicode's tables, and not from the code's list.
+test "before each letter of any script, the last capital begins a word just if it could" {
+  set_time_limit(120s)
+  chars = List.filled_by(0x32000, code => Char.of(code)).filter_map(it => it)
+  with_capitals = Set.of(chars.filter(unicode.is_upper).map(unicode.script))
+  for c in chars {
+    is_letter = unicode.category(c).label is "Ll" | "Lt" | "Lm" | "Lo"
+    if not is_letter or unicode.is_default_ignorable(c) or c == 's' { continue }
+    is_caseless = not with_capitals.has(unicode.script(c)) or c is 'ー' | 'ｰ'
+    expect name_parts("AB{c}") == if is_caseless { ["AB", "{c}"] } else { ["A", "B{c}"] }
+    expect name_parts("A{c}") == ["A{c}"]
+  }
+}
+
+test "an accent isn't taken for the letter after the capitals" {
+  expect name_parts("CAFE\u{301}店") == ["CAFE\u{301}", "店"]
+  expect name_parts("CAFE\u{301}") == ["CAF", "E\u{301}"]
+  expect name_parts("CAFE\u{301}s") == ["CAF", "E\u{301}s"]
+}
+
 test "a byte order mark is spoken like any other symbol, even at the start of the code" {
   expect in_full("\u{feff}#!") == "symbol feff number sign exclamation mark"
 }

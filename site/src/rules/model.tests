@@ -357,10 +357,22 @@ fn Row.breaks_at(self, at: Int) -> Bool {
   class = @class(at)
   if class == :symbol or class != @class(at - 1) { return true }
   if @is_upper(at) {
-    return @is_lower(at - 1) or (@is_lower(at + 1) and not @is_plural(at + 1))
+    begins_word =
+      @is_lower(at + 1) and not @is_plural(at + 1) and not @is_caseless(@past_accents(at + 1, 1))
+    return @is_lower(at - 1) or begins_word
   }
 
-  @is_plural(at)
+  before = @past_accents(at - 1, -1)
+  @is_plural(at) or (@is_caseless(at) and @is_upper(before) and @is_upper(before - 1))
+}
+
+// Of the scripts that have no capitals, the samples have only Chinese. lines.tests has the others.
+fn Row.is_caseless(self, at: Int) -> Bool { @chars.get(at) is some('\u{4e00}'..='\u{9fff}') }
+
+fn Row.past_accents(self, from: Int, step: Int) -> Int {
+  var at = from
+  while @is_lower(at) and unicode.category(@chars[at]).label.starts_with("M") { at += step }
+  at
 }
 
 // The s of URLs.
