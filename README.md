@@ -115,6 +115,8 @@ as if there were no clauses.
 - One space between two things is only a pause, unless it's next to a symbol inside quotes. So
   `a - b` and `a -b` are reported, with no clause responsible. Other blanks are spoken.
 - Names are split into words, so `userId` is "user cap id". A clause matches whole words, by case.
+- Two or more capitals stay together as one word if the next letter is of a script that has no capitals, so
+  `HTTP请求` is "all caps http 请求". A single capital joins such letters, as in "cap x轴".
 - A neighbor is the nearest symbol, name or number on that side, past any blanks. "A space" and "no
   space" are about what touches it, and indentation is neither.
 - A line is read from the left. Of the clauses that match at one place, the one that covers more wins,

@@ -21,6 +21,18 @@ pub fn class_of(c: Char) -> Class {
 
 pub fn is_mark(c: Char) -> Bool { unicode.mark_category(c) is not none }
 
+// Unicode files some capitals under no script, such as ℝ, which is why `common` is here.
+const scripts_with_capitals: List<unicode.Script> = [
+  :latin, :greek, :coptic, :cyrillic, :armenian, :georgian, :cherokee, :common, :glagolitic,
+  :deseret, :osage, :vithkuqi, :old_hungarian, :garay, :warang_citi, :medefaidrin, :beria_erfe,
+  :adlam,
+]
+
+// The long vowel of Japanese is under `common` too, since both kinds of kana have it.
+pub fn is_of_caseless_script(letter: Char) -> Bool {
+  letter is 'ー' | 'ｰ' or not scripts_with_capitals.has(unicode.script(letter))
+}
+
 // A combining mark is only part of a name if it has a letter to sit on.
 pub spec fn is_symbol_at(chars: [Char], at: Int) -> Bool {
   require 0 <= at < chars.size

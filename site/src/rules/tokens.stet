@@ -1,7 +1,7 @@
 // Splits a line into tokens, which are the smallest things that a clause can speak for.
 import unicode
 import ./quotes { Enclosure }
-import ./symbols { class_of, full_name, is_mark, is_symbol_at }
+import ./symbols { class_of, full_name, is_mark, is_of_caseless_script, is_symbol_at }
 
 // A name is split into its parts, so `userId` is the name `user`, a capital and the name `Id`.
 // A return to the margin is an `indent` with nothing written.
@@ -96,7 +96,8 @@ fn next_span(chars: [Char], at: Int) -> (Kind, Int) {
   }
 }
 
-// `parseHTTPHeader` has the parts parse, HTTP and Header, and `URLs` has URL and s.
+// `parseHTTPHeader` has the parts parse, HTTP and Header, and `URLs` has URL and s. In `HTTP请求`
+// the P can't begin a word, so the parts are HTTP and 请求.
 fn name_end(chars: [Char], at: Int) -> Int {
   require 0 <= at < chars.size
 
@@ -105,7 +106,13 @@ fn name_end(chars: [Char], at: Int) -> Int {
   if not goes_on { return end }
   lowercase_end = run_end(chars, end)
   if end == at + 1 { return lowercase_end }
-  if chars[end..lowercase_end] == ['s'] { end } else { end - 1 }
+  rest = chars[end..lowercase_end]
+  if rest.find_where(c => not is_mark(c)) is some(accents)
+      and is_of_caseless_script(rest[accents]) {
+    return end + accents
+  }
+
+  if rest == ['s'] { end } else { end - 1 }
 }
 
 // A run's characters all have the same class and the same case.
