@@ -131,7 +131,13 @@ as if there were no clauses.
 - Lines are also reported if they differ only by some English homophones ("for" and "4"), or in where
   their words break ("file name" and "filename"). That's a rough guess at what a voice does, and it misses
   a break beside a homophone or a single letter: "some thing" and "something" aren't reported, and nor are
-  "x pos" and "xpos". A wider guess would raise more false alarms.
+  "x pos" and "xpos". So with capitals silenced, `xPos` and `xpos` are neither sound-alikes nor a hidden slip.
+  A wider guess would raise more false alarms.
+- Code inside a string is skipped like its other words, so Silence long strings takes `total` and `paid` from
+  `f"{user.first_name} owes {total - paid}"`.
+- An exception for one word doesn't keep it in a long string. Even with a later Speak `not` in full,
+  `"the file could not be saved"` is heard as "the file could".
+- A contraction is two words, so `"can't open file"` is long, and loses "file".
 - A responsible clause may hide nothing by itself. If one silences both `()` and single parentheses, it's
   listed for `f()!` and `f( )`, beside the clause for `!`. To list just those that mend a set when they're
   turned off would leave some sets with none.
@@ -151,7 +157,8 @@ as if there were no clauses.
   wait for its warning before it saves, and warns about a clause that's turned off as if it were on.
 - With the starters, 3,000 lines of real code took 2 to 4 seconds. But each slip's whole line is read again,
   so the time grows with the square of a line's length. One minified line of 5,000 characters took about 25
-  seconds, and a longer one would take minutes. The rest of the page works meanwhile.
+  seconds, and a longer one would take minutes. No line's slips are given until then, but the rest of the page
+  works.
 - Quotes are found without knowing the language. Marks pair up within a line, or across lines for
   backticks and triple quotes. Apostrophes and Rust's lifetimes are guessed at. Once a line has had `//`,
   or `#` and a space, outside quotes, any later mark in it pairs only within that line, and opens nothing
