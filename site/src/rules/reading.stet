@@ -49,11 +49,6 @@ pub fn Piece.span(self, at: Int) -> (Int, Int) {
 // This is the unspoken gap between two words.
 pub fn Piece.is_pause(self) -> Bool { @words.is_empty() and @full_words().is_empty() }
 
-// Whether it's under a Silence clause. `clauses` are those that it was read by.
-pub fn Piece.is_silenced(self, clauses: [Clause]) -> Bool {
-  @clause is some(position) and clauses[position].effect is :silence
-}
-
 pub fn Piece.is_no_indent(self) -> Bool { @tokens[0].is_no_indent() }
 
 pub data Reading { written: Text, pieces: List<Piece> }

@@ -31,6 +31,7 @@ spec fn Repair.keeps_its_word(
     and then.readings[a].sound() != then.readings[b].sound()
     and then.spoken_count == now.spoken_count + @cost
     and adds_no_clash(then, now)
+    and adds_no_silence(then, book.with_clause(@clause).clauses, now, book.clauses)
 }
 
 pub spec fn Repair.tells_apart(self, a: Line, b: Line, book: Rulebook) -> Bool {
@@ -38,28 +39,13 @@ pub spec fn Repair.tells_apart(self, a: Line, b: Line, book: Rulebook) -> Bool {
   read_line(a, clauses).sound() != read_line(b, clauses).sound()
 }
 
-// Whether it has this cost on these lines, and makes no more of them sound alike.
+// Whether it has this cost on these lines, makes no more of them sound alike, and silences no more.
 pub spec fn Repair.is_as_said(self, book: Rulebook, lines: [Line], now: Review) -> Bool {
   then = Review(lines, book.with_clause(@clause).clauses)
   then.readings.size == now.readings.size
     and then.spoken_count == now.spoken_count + @cost
     and adds_no_clash(then, now)
-}
-
-// Whether all that would be under a Silence clause after it is under one now.
-pub spec fn Repair.silences_no_more(self, book: Rulebook, lines: [Line], now: Review) -> Bool {
-  clauses = book.with_clause(@clause).clauses
-  every at, reading in Review(lines, clauses).readings {
-    every piece in reading.pieces {
-      every token in piece.tokens {
-        if piece.is_silenced(clauses) {
-          at < now.readings.size and any was in now.readings[at].pieces {
-            was.is_silenced(book.clauses) and was.tokens.has(token)
-          }
-        }
-      }
-    }
-  }
+    and adds_no_silence(then, book.with_clause(@clause).clauses, now, book.clauses)
 }
 
 // Returns the cheapest first. `now` is the review of these lines with the book as it is.
@@ -74,8 +60,6 @@ pub fn suggest_repairs(
   claim every repair in result {
     repair.keeps_its_word(first.lines[0], other.lines[0], book, lines, now)
   }
-
-  claim every repair in result { repair.silences_no_more(book, lines, now) }
 
   repairs_between(lines[first.lines[0]], lines[other.lines[0]], first, other, book, lines, now)
 }
@@ -94,8 +78,6 @@ pub fn repairs_between(
   claim every repair in result {
     repair.tells_apart(a, b, book) and repair.is_as_said(book, lines, now)
   }
-
-  claim every repair in result { repair.silences_no_more(book, lines, now) }
 
   in_first = other.differences.flat_map(it => it.first)
   in_other = other.differences.flat_map(it => it.other)
@@ -142,6 +124,13 @@ fn is_known(clash: Clash, now: Review) -> Bool {
 fn adds_no_silence(then: Review, trial: [Clause], now: Review, hers: [Clause]) -> Bool {
   require then.readings.size == now.readings.size
 
+  // All that's under a Silence clause then is under one now.
+  claim result == every at, reading in then.readings {
+    every token: Token {
+      if is_silenced(token, reading, trial) { is_silenced(token, now.readings[at], hers) }
+    }
+  }
+
   for at, reading in then.readings {
     (after, before) = (silenced_tokens(reading, trial), silenced_tokens(now.readings[at], hers))
     if after == before { continue }
@@ -152,8 +141,25 @@ fn adds_no_silence(then: Review, trial: [Clause], now: Review, hers: [Clause]) -
   true
 }
 
+spec fn is_silenced(token: Token, reading: Reading, clauses: [Clause]) -> Bool {
+  any piece in reading.pieces {
+    piece.tokens.has(token)
+      and piece.clause is some(position)
+      and clauses.get(position)?.effect == :silence
+  }
+}
+
 fn silenced_tokens(reading: Reading, clauses: [Clause]) -> List<Token> {
-  reading.pieces.flat_map(piece => if piece.is_silenced(clauses) { piece.tokens } else { [] })
+  claim every token: Token { result.has(token) == is_silenced(token, reading, clauses) }
+
+  var tokens = List<Token>()
+  for piece in reading.pieces {
+    if piece.clause is some(position) and clauses[position].effect == :silence {
+      tokens.extend(piece.tokens)
+    }
+  }
+
+  tokens
 }
 
 fn candidates_for(reading: Reading, differing: [Int], line: Line, book: Rulebook) -> List<Clause> {

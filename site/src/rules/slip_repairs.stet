@@ -16,15 +16,11 @@ pub data SlipRepair { repair: Repair, still_hidden: Int }
 pub fn repairs_for(slip: Slip, lines: [Line], book: Rulebook) -> List<SlipRepair> {
   require slip.line < lines.size
 
-  // Each makes the slip heard, costs what it says on her real code, and makes no more of her lines
-  // sound alike.
+  // Each makes the slip heard, costs what it says on her real code, makes no more of her lines
+  // sound alike, and silences no more of them.
   claim every offer in result {
     offer.repair.tells_apart(lines[slip.line], slip.line_in(lines), book)
       and offer.repair.is_as_said(book, lines, Review(lines, book.clauses))
-  }
-
-  claim every offer in result {
-    offer.repair.silences_no_more(book, lines, Review(lines, book.clauses))
   }
 
   (line, slipped) = (lines[slip.line], slip.line_in(lines))
