@@ -136,7 +136,7 @@ as if there were no clauses.
 - Code inside a string is skipped like its other words, so Silence long strings takes `total` and `paid` from
   `f"{user.first_name} owes {total - paid}"`.
 - An exception for one word doesn't keep it in a long string. Even with a later Speak `not` in full,
-  `"the file could not be saved"` is heard as "the file could".
+  `"the file could not be saved"` is heard as "the file could", since the clause that covers more wins.
 - A contraction is two words, so `"can't open file"` is long, and loses "file".
 - A responsible clause may hide nothing by itself. If one silences both `()` and single parentheses, it's
   listed for `f()!` and `f( )`, beside the clause for `!`. To list just those that mend a set when they're
@@ -212,6 +212,9 @@ The proofs take three things on trust, which are only tested:
 - With no clauses, or with the starters, a line whose indentation differs from the line above begins with
   that indentation in full, or with "no indent", unless it's blank. That "no indent" is said nowhere else
   is only tested.
+- With those clauses, the last indentation that was spoken is that of the line you're on, unless it's empty. If
+  none has been, that line is at the margin. This doesn't count other words that sound like indentation, such as
+  the "2 spaces" after a silenced parenthesis in `(  b)`.
 - A piece goes silent only if a Silence clause that's turned on covers it, or if Rename or Shorten has
   already spoken for its long string.
 

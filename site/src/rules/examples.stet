@@ -1,7 +1,7 @@
 // What the page starts with. Some of these clauses go too far, so that there's something to find.
 import ./clauses { Clause }
 import ./coverage { is_unmatched }
-import ./lines { Line, changes_indentation, split_lines }
+import ./lines { Line, are_words_for, changes_indentation, last_indent_of, split_lines }
 import ./reading { read_line }
 import ./rulebook { Rulebook }
 
@@ -49,9 +49,45 @@ spec fn last_heard_indentation(lines: [Line], clauses: [Clause]) -> [Text] {
 pub proof fn last_heard_indentation_is_right(code: Str, clauses: [Clause], at: Int) {
   require clauses.is_empty() or clauses == starter_clauses().clauses
   require 0 <= at < split_lines(code).size and not split_lines(code)[at].written.is_empty()
+  require every line in split_lines(code) { read_line(line, clauses) returns _ }
 
   spec lines = split_lines(code)
   claim lines[at].has_indentation(last_heard_indentation(lines[..at + 1], clauses))
+
+  heard_follows_line_above(code, clauses, at + 1)
+}
+
+proof fn heard_follows_line_above(code: Str, clauses: [Clause], count: Int) {
+  require clauses.is_empty() or clauses == starter_clauses().clauses
+  require 0 <= count <= split_lines(code).size
+  require every line in split_lines(code) { read_line(line, clauses) returns _ }
+
+  spec lines = split_lines(code)[..count]
+  claim are_words_for(last_heard_indentation(lines, clauses), last_indent_of(lines))
+
+  if count > 0 {
+    heard_follows_line_above(code, clauses, count - 1)
+    if changes_indentation(split_lines(code), count - 1) {
+      changed_indentation_is_spoken(code, clauses, count - 1)
+    } else {
+      indentation_is_whole_or_silent(lines[count - 1], clauses)
+    }
+  }
+}
+
+proof fn indentation_is_whole_or_silent(line: Line, clauses: [Clause]) {
+  require clauses.is_empty() or clauses == starter_clauses().clauses
+  claim if read_line(line, clauses) returns reading {
+    if reading.pieces.first() is some(first) and first.tokens.first()?.kind == :indent {
+      line.tokens.first() is some(token)
+        and token.kind == :indent
+        and (first.words.is_empty() or first.words == token.words)
+    }
+  }
+
+  prove every clause in clauses {
+    clause.target != :long_strings and (clause.target != :indentation or clause.effect == :silence)
+  }
 }
 
 pub table Example | label: Str   | code: Str {

@@ -38,7 +38,7 @@ spec fn columns_of(indent: [Char]) -> Int {
 }
 
 // The indentation of the last of these lines that isn't blank.
-spec fn last_indent_of(lines: [Line]) -> [Char] {
+pub spec fn last_indent_of(lines: [Line]) -> [Char] {
   line = lines.last() else return []
   chars = line.written.char_list()
   if chars.is_empty() { last_indent_of(lines[..lines.size - 1]) } else { indent_of(chars) }
@@ -62,7 +62,10 @@ pub spec fn changes_indentation(lines: [Line], at: Int) -> Bool {
 
 // Whether these words say in full how the line is indented.
 pub spec fn Line.has_indentation(self, words: [Text]) -> Bool {
-  indent = indent_of(@written.char_list())
+  are_words_for(words, indent_of(@written.char_list()))
+}
+
+pub spec fn are_words_for(words: [Text], indent: [Char]) -> Bool {
   if indent.is_empty() {
     words == ["no", "indent"]
   } else {
@@ -80,6 +83,13 @@ pub fn split_lines(code: Str) -> List<Line> {
   claim every at, line in result { line.is_measured_from(last_indent_of(result[..at])) }
   claim every at, line in result {
     if changes_indentation(result, at) { line.starts_with_indentation() }
+  }
+
+  // No line begins with any indentation but its own, and a blank one has none.
+  claim every line in result {
+    if line.tokens.first()?.kind == :indent {
+      line.starts_with_indentation() and not line.is_blank()
+    }
   }
 
   // `lines` drops a byte order mark from the start of a text, and that's a symbol like any other.

@@ -54,6 +54,7 @@ pub fn tokenize(chars: [Char], enclosures: [Enclosure]) -> List<Token> {
   }
 
   claim if not indent_of(chars).is_empty() { starts_with_indent(result, indent_of(chars)) }
+  claim if result.first()?.kind == :indent { not indent_of(chars).is_empty() }
 
   var tokens = List<Token>(), at = 0
   while at < chars.size {
