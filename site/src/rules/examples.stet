@@ -85,6 +85,7 @@ proof fn indentation_is_whole_or_silent(line: Line, clauses: [Clause]) {
     }
   }
 
+  // No starter is for long strings, and the one for indentation can only silence it.
   prove every clause in clauses {
     clause.target != :long_strings and (clause.target != :indentation or clause.effect == :silence)
   }
