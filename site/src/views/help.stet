@@ -28,7 +28,7 @@ pub view Help(children: view(), on.close) {
           "A clause for long strings applies to the words after the third. Symbols among them are still read."
         </p>
         <p>
-          "It never applies between backticks, single or triple, that open on one line and close on another, "
+          "Such a clause never applies between backticks, single or triple, that open on one line and close on another, "
           "even on their first and last lines. For every other clause, that text is still inside quotes. "
           "Quotes are guessed at, and a wrong guess at other quotes can skip ordinary words."
         </p>
