@@ -133,6 +133,18 @@ test "at one place, the clause that covers more wins, and then the later one" {
     == "a space b space c more"
 }
 
+test "a contraction is two words, and an exception for one word doesn't keep it" {
+  code = "\"can't open file\"\n\"the file could not be saved\""
+  clauses = [long_strings(:silence), clause("not", :in_full)]
+  expect heard(code, clauses)
+    == (
+      "double quote can single quote t open double quote | double quote the file could double quote",
+      4,
+      16,
+    )
+  expect Review(split_lines(code), clauses).usage().keys() == [0]
+}
+
 test "a clause keeps a word that it reaches from the left, and the others are still skipped" {
   clauses = [clause("%s userId", say("it")), long_strings(:shorten)]
   expect inside("error in file %s at line 4", clauses) == "error in file space it more"

@@ -2,6 +2,7 @@ import ./examples { Example, starter_clauses }
 import ./generated
 import ./helpers { clause, long_strings, read_all, say }
 import ./model
+import ./review { Review }
 import ./sentences { kind_name }
 
 // Gives a row for each kind with its clauses' numbers, and then one for each of its slips.
@@ -54,6 +55,15 @@ test "indentation and capitals are each one kind" {
   expect listed(code, silent)
     == ["indentation by 1", "2: userId = MAX", "3:     b", "lost capitals by 2"] + capitals
   expect listed(code, starter_clauses().clauses) == ["lost capitals by 5"] + capitals
+}
+
+test "a lost capital beside a single letter is taken to be heard" {
+  (code, clauses) =
+    ("xPos\nxpos\nfileName\nfilename", [Clause { target: :capitals, effect: :silence }])
+  review = Review(split_lines(code), clauses)
+  expect review.clashes.map(clash => clash.spellings.values()) == [[[2], [3]]]
+  expect (review.saved(), review.spoken_count) == (2, 6)
+  expect listed(code, clauses) == ["lost capitals by 1", "3: filename"]
 }
 
 test "a line of nothing but blanks has a slip of indentation, and so has the line after it" {

@@ -43,6 +43,22 @@ test "a repair isn't offered if it would make other lines sound alike" {
   expect suggested("a+\na\na plus", [clause("+", :silence)]).is_empty()
 }
 
+test "only the first four pieces that differ are tried, though the fifth would be cheaper" {
+  clauses = ["!", "?", "@", "#", "^"].map(symbol => clause(symbol, :silence))
+  expect suggested("a!?@#^\na", clauses) == ["2: off 1", "2: off 2", "2: off 3", "2: off 4"]
+}
+
+test "only five repairs are offered, though a sixth would work" {
+  clauses = ["!", "?", "@"].map(symbol => clause(symbol, :silence))
+  expect suggested("a!?@\na\nb! c? d@ e", clauses) == [
+    "2: Speak exclamation mark in full, before question mark.",
+    "2: Speak question mark in full, after exclamation mark.",
+    "2: Speak at sign in full, after question mark.",
+    "4: off 1",
+    "4: off 2",
+  ]
+}
+
 test "a clause isn't turned off if a Silence clause would take its place" {
   (code, rename) = ("if !ready\nif not ready", clause("!", say("not")))
   expect suggested(code, [clause("!", :silence), rename])

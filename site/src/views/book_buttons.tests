@@ -29,6 +29,16 @@ test "one Undo takes back a button that was pressed twice" {
   expect sentences(tab).is_empty()
 }
 
+test "restoring the starters that she already has changes nothing, and leaves nothing to undo" {
+  tab = open_tab("/")
+  tab.click("Restore starters")
+  expect announced(tab, "Nothing changed.")
+  tab.press("ctrl+z")
+  expect announced(tab, "There's nothing to undo.")
+  tab.press("ctrl+shift+z")
+  expect announced(tab, "There's nothing to redo.")
+}
+
 test "an import doesn't drop her own clauses unasked" {
   tab = open_with("a", [clause("!", :silence)])
   import_file(tab, `[{"target":"spaces","effect":"silence"}]`)

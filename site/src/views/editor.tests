@@ -53,6 +53,23 @@ test "she's warned of what a clause would hide before she saves it" {
   expect sentences(tab) == [kept]
 }
 
+test "the preview waits for a whole clause, and counts the sets and kinds past the third" {
+  tab = open_with("a\n!a\nb\n!b\nc\n!c\nd\n!d\ne\n!e\n(x);", [])
+  tab.click("New clause")
+  expect tab.texts(css(".preview p"))
+    == ["Once the clause is filled in, this says what it would do."]
+  fill_in_silence(tab, "! ( ) ;")
+  wait(1s)
+  expect tab.texts(css(".preview .caution")) == [
+    "Lines 1 and 2 would start to sound alike.",
+    "Lines 3 and 4 would start to sound alike.",
+    "Lines 5 and 6 would start to sound alike.",
+    "So would 2 more sets.",
+    "It would start to hide 10 slips, of exclamation mark left out, left paren left out, left paren swapped for right paren and 3 more kinds.",
+  ]
+  expect tab.is_visible("In all: 15 words saved, 11 spoken. 5 sets of lines sound alike.")
+}
+
 test "she's warned of just the slips that a clause would start to hide" {
   tab = open_with("if a != b:\n    go(!c)", [])
   for (symbol, warning) in [

@@ -27,6 +27,16 @@ test "a repair can turn a clause off" {
   expect announced(tab, "Clause 6 turned off. 55 words saved")
 }
 
+test "a repair can save words" {
+  tab = open_with("a = b\na is set to b", [clause("=", say("is set to"))])
+  tab.click("Sound-alikes (1)")
+  tab.click("Tell lines 1 and 2 apart")
+  expect tab.texts(css(".repair"))[0]
+    == "Turn off clause 1: Say “is set to” for equals. Saves 2 words"
+  tab.press("enter")
+  expect announced(tab, "Clause 1 turned off. 0 words saved, 8 spoken. No lines sound alike.")
+}
+
 test "the first repair doesn't leave a symbol to a clause that silences it" {
   tab = open_with("if !ready\nif not ready", [clause("!", :silence), clause("!", say("not"))])
   tab.click("Sound-alikes (1)")

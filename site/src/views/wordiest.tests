@@ -15,3 +15,10 @@ test "the wordiest punctuation comes first, and goes once it's silenced" {
   expect tab.texts(cells).join(", ") == "left paren, 2, 4, equals greater than, 1, 1"
   expect tab.count(css("[role=tabpanel]:focus-within")) == 1
 }
+
+test "indentation, capitals and spaces each have a row" {
+  tab = open_with("if a:\n    userId  = MAX\nb", [])
+  tab.click("Wordiest")
+  expect tab.texts(css("tbody tr > :nth-child(-n+3)")).join(", ")
+    == "indentation, 2, 4, capitals, 2, 3, spaces, 1, 2, colon, 1, 1, equals, 1, 1"
+}
