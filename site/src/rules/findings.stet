@@ -50,6 +50,10 @@ pub fn explain(clash: Clash, readings: [Reading]) -> Finding {
   Finding { clauses: responsible(groups.flatten(), readings), spellings }
 }
 
+pub fn differences_between(first: Reading, other: Reading) -> List<Difference> {
+  compare(place(first), place(other))
+}
+
 fn place(reading: Reading) -> List<Placed> {
   var placed = List<Placed>(), sound_before = 0
   for piece in reading.pieces {

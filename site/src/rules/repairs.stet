@@ -1,96 +1,99 @@
 // Searches for small changes to the clauses that would tell two lines apart.
 import ./clashes { Clash }
-import ./clauses { Clause, Depth, Neighbor, parse_snippets }
-import ./findings { Spelling }
+import ./clauses { Clause, Depth, Neighbor, Target, parse_snippets }
+import ./findings { differences_between }
 import ./lines { Line }
 import ./reading { Piece, Reading, read_line }
 import ./review { Review }
 import ./rulebook { Rulebook }
 import ./tokens { Token }
 
-// Each candidate is tried on the whole sample, so only a line's first few differences give any.
+// Each change is tried on the whole sample, so only a line's first few differences give any.
 const most_pieces = 4
 const most_repairs = 5
 
-// The clause is either a new exception, or one of hers that's now turned off. `cost` is the number
-// of words that it adds to the sample.
-pub data Repair { clause: Clause, cost: Int }
+// A repair adds an exception, or turns off her clause at this position.
+pub type Change = add(Clause) | turn_off(position: Int, clause: Clause)
 
-spec fn Repair.keeps_its_word(
+pub fn Change.made_in(self, book: Rulebook) -> Rulebook {
+  claim if self is :add(exception) {
+    any clause in result.clauses { clause.says_the_same_as(exception) }
+  }
+
+  claim every at, hers in book.clauses {
+    if self == Change.turn_off(at, hers) {
+      result.clauses.get(at) == Clause { ..hers, is_on: false }
+    }
+  }
+
+  match self {
+    :add(exception) => book.with_clause(exception)
+    :turn_off(_, hers) => book.with_clause(Clause { ..hers, is_on: false })
+  }
+}
+
+fn Change.target(self) -> Target {
+  match self {
+    :add(clause) | :turn_off(_, clause) => clause.target
+  }
+}
+
+// `cost` is the number of words that it adds to the sample.
+pub data Repair { change: Change, cost: Int }
+
+// All that a repair promises. It tells `a` from `b`, has its cost on these lines, makes no more of
+// them sound alike, and silences no more of them.
+pub spec fn Repair.keeps_its_word(
   self,
-  a: Int,
-  b: Int,
+  a: Line,
+  b: Line,
   book: Rulebook,
   lines: [Line],
   now: Review,
 ) -> Bool {
-  then = Review(lines, book.with_clause(@clause).clauses)
-  0 <= a < then.readings.size
-    and 0 <= b < then.readings.size
+  trial = @change.made_in(book).clauses
+  then = Review(lines, trial)
+  read_line(a, trial).sound() != read_line(b, trial).sound()
     and then.readings.size == now.readings.size
-    and then.readings[a].sound() != then.readings[b].sound()
     and then.spoken_count == now.spoken_count + @cost
     and adds_no_clash(then, now)
-    and adds_no_silence(then, book.with_clause(@clause).clauses, now, book.clauses)
+    and adds_no_silence(then, trial, now, book.clauses)
 }
 
-pub spec fn Repair.tells_apart(self, a: Line, b: Line, book: Rulebook) -> Bool {
-  clauses = book.with_clause(@clause).clauses
-  read_line(a, clauses).sound() != read_line(b, clauses).sound()
-}
-
-// Whether it has this cost on these lines, makes no more of them sound alike, and silences no more.
-pub spec fn Repair.is_as_said(self, book: Rulebook, lines: [Line], now: Review) -> Bool {
-  then = Review(lines, book.with_clause(@clause).clauses)
-  then.readings.size == now.readings.size
-    and then.spoken_count == now.spoken_count + @cost
-    and adds_no_clash(then, now)
-    and adds_no_silence(then, book.with_clause(@clause).clauses, now, book.clauses)
-}
-
-// Returns the cheapest first. `now` is the review of these lines with the book as it is.
+// Tells apart her lines at these two positions.
 pub fn suggest_repairs(
-  first: Spelling,
-  other: Spelling,
+  first: Int,
+  other: Int,
   book: Rulebook,
   lines: [Line],
   now: Review,
 ) -> List<Repair> {
-  require not first.lines.is_empty() and not other.lines.is_empty()
+  require 0 <= first < lines.size and 0 <= other < lines.size
   claim every repair in result {
-    repair.keeps_its_word(first.lines[0], other.lines[0], book, lines, now)
+    repair.keeps_its_word(lines[first], lines[other], book, lines, now)
   }
 
-  repairs_between(lines[first.lines[0]], lines[other.lines[0]], first, other, book, lines, now)
+  repairs_between(lines[first], lines[other], book, lines, now)
 }
 
-// Tells apart the lines `a` and `b`, which `first` and `other` explain. They needn't be among
-// `lines`, on which the cost is counted.
+// Returns the cheapest first. `a` and `b` needn't be among `lines`, on which the cost is counted.
+// `now` is the review of `lines` with the book as it is.
 pub fn repairs_between(
   a: Line,
   b: Line,
-  first: Spelling,
-  other: Spelling,
   book: Rulebook,
   lines: [Line],
   now: Review,
 ) -> List<Repair> {
-  claim every repair in result {
-    repair.tells_apart(a, b, book) and repair.is_as_said(book, lines, now)
-  }
-
-  in_first = other.differences.flat_map(it => it.first)
-  in_other = other.differences.flat_map(it => it.other)
-  var candidates = candidates_for(first.reading, in_first, a, book)
-  candidates += candidates_for(other.reading, in_other, b, book)
+  claim every repair in result { repair.keeps_its_word(a, b, book, lines, now) }
 
   var repairs = List<Repair>()
-  for clause in Set.of(candidates) {
-    trial = book.with_clause(clause).clauses
+  for change in changes_to_try(a, b, book) {
+    trial = change.made_in(book).clauses
     if read_line(a, trial).sound() == read_line(b, trial).sound() { continue }
     then = Review(lines, trial)
     if adds_no_clash(then, now) and adds_no_silence(then, trial, now, book.clauses) {
-      repairs.push(Repair { clause, cost: then.spoken_count - now.spoken_count })
+      repairs.push(Repair { change, cost: then.spoken_count - now.spoken_count })
     }
   }
 
@@ -162,24 +165,32 @@ fn silenced_tokens(reading: Reading, clauses: [Clause]) -> List<Token> {
   tokens
 }
 
-fn candidates_for(reading: Reading, differing: [Int], line: Line, book: Rulebook) -> List<Clause> {
+fn changes_to_try(a: Line, b: Line, book: Rulebook) -> Set<Change> {
+  (first, other) = (read_line(a, book.clauses), read_line(b, book.clauses))
+  differences = differences_between(first, other)
+  in_first = changes_for(first, differences.flat_map(it => it.first), a, book)
+  in_other = changes_for(other, differences.flat_map(it => it.other), b, book)
+  Set.of(in_first + in_other)
+}
+
+fn changes_for(reading: Reading, differing: [Int], line: Line, book: Rulebook) -> List<Change> {
   // No kind of piece is passed over: each is tried in full, and with its clause turned off.
   claim every at in differing[..min(differing.size, most_pieces)] {
-    result.has(Clause { target: reading.pieces[at].target(), effect: :in_full })
+    result.has(Change.add(Clause { target: reading.pieces[at].target(), effect: :in_full }))
       and every position, clause in book.clauses {
-        if reading.pieces[at].clause == position { result.has(Clause { ..clause, is_on: false }) }
+        if reading.pieces[at].clause == position { result.has(Change.turn_off(position, clause)) }
       }
   }
 
-  var candidates = List<Clause>()
+  var changes = List<Change>()
   for at in differing[..min(differing.size, most_pieces)] {
-    candidates += exceptions(reading.pieces, at, line)
+    changes += exceptions(reading.pieces, at, line).map(clause => Change.add(clause))
     if reading.pieces[at].clause is some(position) {
-      candidates.push(Clause { ..book.clauses[position], is_on: false })
+      changes.push(:turn_off(position, book.clauses[position]))
     }
   }
 
-  candidates
+  changes
 }
 
 // These all speak the piece at `at` in full, under conditions that hold where it is.
@@ -218,15 +229,18 @@ fn best_few(repairs: [Repair]) -> List<Repair> {
   claim every repair in result { repairs.has(repair) }
 
   var best = List<Repair>()
-  for repair in repairs.sorted_by(it => (it.cost, intricacy(it.clause))) {
-    is_repeat = repair.clause.is_on and best.any(it => it.clause.target == repair.clause.target)
+  for repair in repairs.sorted_by(it => (it.cost, intricacy(it.change))) {
+    is_repeat =
+      repair.change is :add(exception) and best.any(it => it.change.target() == exception.target)
     if not is_repeat and best.size < most_repairs { best.push(repair) }
   }
 
   best
 }
 
-fn intricacy(clause: Clause) -> Int {
-  if not clause.is_on { return 0 }
-  1 + [clause.previous, clause.next].count(it => it != :anything)
+fn intricacy(change: Change) -> Int {
+  match change {
+    :turn_off(_, _) => 0
+    :add(exception) => 1 + [exception.previous, exception.next].count(it => it != :anything)
+  }
 }

@@ -11,9 +11,10 @@ import ./sentences { clause_sentence }
 fn suggested(code: Str, clauses: [Clause]) -> List<Text> {
   (lines, book) = (split_lines(code), Rulebook(clauses))
   now = Review(lines, clauses)
-  spellings = explain(now.clashes[0], now.readings).spellings
-  suggest_repairs(spellings[0], spellings[1], book, lines, now).map(it => {
-    "{it.cost}: {if it.clause.is_on { clause_sentence(it.clause) } else { "off {it.clause.id}" }}"
+  alike = now.clashes[0].first_lines()
+  suggest_repairs(alike[0], alike[1], book, lines, now).map(it => match it.change {
+    :add(exception) => "{it.cost}: {clause_sentence(exception)}"
+    :turn_off(at, _) => "{it.cost}: off {at + 1}"
   })
 }
 
@@ -73,13 +74,13 @@ test "a repair mends its lines, at the cost that it says, and silences nothing m
   (code, clauses) = each(generated.sample(seed), generated.layered_sample(seed))
   (lines, book) = (split_lines(code), Rulebook(clauses))
   now = Review(lines, book.clauses)
-  spellings = explain(now.clashes.first() else return, now.readings).spellings
-  for repair in suggest_repairs(spellings[0], spellings[1], book, lines, now) {
-    then = Review(lines, book.with_clause(repair.clause).clauses)
-    expect then.readings[spellings[0].lines[0]].sound()
-      != then.readings[spellings[1].lines[0]].sound()
+  alike = now.clashes.first()?.first_lines() else return
+  for repair in suggest_repairs(alike[0], alike[1], book, lines, now) {
+    repaired = repair.change.made_in(book).clauses
+    then = Review(lines, repaired)
+    expect then.readings[alike[0]].sound() != then.readings[alike[1]].sound()
     expect now.saved() - then.saved() == repair.cost
-    expect not model.silences_more(code, clauses, book.with_clause(repair.clause).clauses)
+    expect not model.silences_more(code, clauses, repaired)
   }
 }
 
@@ -119,28 +120,29 @@ test "an exception for a long string asks about the neighbors of all its skipped
 }
 
 // The clause that covers this piece turned off, and the piece in full under at most one condition.
-fn simple_changes(pieces: [Piece], at: Int, line: Line, book: Rulebook) -> List<Clause> {
+fn simple_changes(pieces: [Piece], at: Int, line: Line, book: Rulebook) -> List<Change> {
   wide = Clause { target: pieces[at].target(), effect: :in_full }
-  var changes: List<Clause> = [wide, Clause { ..wide, quoting: :inside }]
+  var added: List<Clause> = [wide, Clause { ..wide, quoting: :inside }]
   for beside in [Neighbor.edge, :name, :number] {
-    changes += [Clause { ..wide, previous: beside }, Clause { ..wide, next: beside }]
+    added += [Clause { ..wide, previous: beside }, Clause { ..wide, next: beside }]
   }
 
   if wide.target == :indentation {
-    changes += [Depth.flush, :at_least(max(line.indent_width, 1))].map(depth => Clause {
+    added += [Depth.flush, :at_least(max(line.indent_width, 1))].map(depth => Clause {
       ..wide,
       depth,
     })
   }
 
   start = pieces[..at].sum(piece => piece.tokens.size)
-  changes.retain(change => match pieces[at].cut {
-    some(cut) => fits_tail(change, line, cut.start, cut.end)
-    none => match_end(change, line, start) is not none
+  added.retain(exception => match pieces[at].cut {
+    some(cut) => fits_tail(exception, line, cut.start, cut.end)
+    none => match_end(exception, line, start) is not none
   })
 
+  var changes = added.map(exception => Change.add(exception))
   if pieces[at].clause is some(position) {
-    changes.push(Clause { ..book.clauses[position], is_on: false })
+    changes.push(:turn_off(position, book.clauses[position]))
   }
 
   changes
@@ -169,10 +171,10 @@ test "each simple change that works is offered, or one as good is, and the cheap
   for clash in now.clashes {
     [first, other, ..] = explain(clash, now.readings).spellings else panic("not a clash")
     (a, b) = (first.lines[0], other.lines[0])
-    offered = suggest_repairs(first, other, book, lines, now)
+    offered = suggest_repairs(a, b, book, lines, now)
     expect offered == offered.sorted_by(it => it.cost)
 
-    var changes = List<Clause>()
+    var changes = List<Change>()
     for (line, differing) in [
       (a, other.differences.flat_map(it => it.first)),
       (b, other.differences.flat_map(it => it.other)),
@@ -183,14 +185,14 @@ test "each simple change that works is offered, or one as good is, and the cheap
     }
 
     for change in changes {
-      then = Review(lines, book.with_clause(change).clauses)
+      then = Review(lines, change.made_in(book).clauses)
       if not works(now, then, a, b) { continue }
       as_cheap =
-        offered.filter(it => it.cost <= then.spoken_count - now.spoken_count).map(it => it.clause)
+        offered.filter(it => it.cost <= then.spoken_count - now.spoken_count).map(it => it.change)
       expect as_cheap.has(change)
-        or (change.is_on and as_cheap.any(it => it.target == change.target))
+        or (change is :add(exception) and as_cheap.any(it => it.target() == exception.target))
         or as_cheap.size == 5
-        or model.silences_more(code, clauses, book.with_clause(change).clauses)
+        or model.silences_more(code, clauses, change.made_in(book).clauses)
     }
   }
 }

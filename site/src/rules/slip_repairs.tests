@@ -10,9 +10,12 @@ import ./sentences { clause_sentence }
 fn offered(code: Str, clauses: [Clause]) -> List<Text> {
   repairs_for(find_hidden(code, clauses)[0].slips[0], split_lines(code), Rulebook(clauses))
     .map(it => {
-      (made, cost) = (it.repair.clause, it.repair.cost)
-      change = if made.is_on { clause_sentence(made) } else { "Off {made.id}." }
-      "{change} Costs {cost}, leaves {it.still_hidden}."
+      change = match it.repair.change {
+        :add(exception) => clause_sentence(exception)
+        :turn_off(at, _) => "Off {at + 1}."
+      }
+
+      "{change} Costs {it.repair.cost}, leaves {it.still_hidden}."
     })
 }
 
@@ -59,7 +62,7 @@ test "by the plain reader, each repair does all that it says, and no harm" (seed
   slip = group.slips[Int(seed % u64(group.slips.size))]
   alike_now = alike_pairs(code, clauses)
   for offer in repairs_for(slip, lines, book) {
-    then = book.with_clause(offer.repair.clause).clauses
+    then = offer.repair.change.made_in(book).clauses
     left = model.hidden_slips(code, then).filter(it => it.kind == slip.kind)
     expect not left.any(it => (it.line, it.column) == (Int(slip.line), Int(slip.column)))
     expect offer.still_hidden == left.size

@@ -1,8 +1,7 @@
 // Offers the cheapest ways to tell two lines apart, or a line from its slip.
 import widgets/dialog
-import ../rules/findings { Spelling }
 import ../rules/lines { split_lines }
-import ../rules/repairs { Repair, suggest_repairs }
+import ../rules/repairs { Change, Repair, suggest_repairs }
 import ../rules/sentences { clause_sentence, kind_name, word_count }
 import ../rules/slip_repairs { SlipRepair, repairs_for }
 import ../rules/slips { Slip }
@@ -10,11 +9,12 @@ import ../search
 import ../workspace
 import ./code_panel
 
-pub view RepairDialog(first: Spelling, other: Spelling, on.close) {
+// `first` and `other` are the positions of the two lines.
+pub view RepairDialog(first: Int, other: Int, on.close) {
   live offered = suggest_repairs(first, other, workspace.book, workspace.sample, workspace.outcome)
 
   <Frame
-    heading="Tell lines {first.lines[0] + 1} and {other.lines[0] + 1} apart"
+    heading="Tell lines {first + 1} and {other + 1} apart"
     note={note_for(@offered.size)}
     on.close={on.close()}
   >
@@ -23,7 +23,7 @@ pub view RepairDialog(first: Spelling, other: Spelling, on.close) {
         repair={repair}
         on.click={
           on.close()
-          apply(repair)
+          apply(repair.change)
           Window.focus("alikes")
         }
       />
@@ -52,7 +52,7 @@ pub view SlipRepairDialog(slip: Slip, on.close) {
         autofocus={at == 0}
         on.click={
           on.close()
-          apply(offer.repair)
+          apply(offer.repair.change)
           Window.focus("slips")
         }
       />
@@ -79,17 +79,17 @@ view Frame(heading: Str, note: Str, children: view(), on.close) {
 view Choice(repair: Repair, result: Str = "", ...button) {
   <button class="plain repair" ...>
     <span>
-      "{describe(repair)} " if not result.is_empty() { <span class="hint">"{result} "</span> }
+      "{describe(repair.change)} "
+      if not result.is_empty() { <span class="hint">"{result} "</span> }
     </span>
     <span class="cost">{cost_phrase(repair.cost)}</span>
   </button>
 }
 
-fn apply(repair: Repair) {
-  if repair.clause.is_on {
-    workspace.save(repair.clause)
-  } else {
-    workspace.set_on(repair.clause.id, false)
+fn apply(change: Change) {
+  match change {
+    :add(exception) => workspace.save(exception)
+    :turn_off(_, clause) => workspace.set_on(clause.id, false)
   }
 }
 
@@ -101,10 +101,10 @@ fn note_for(count: Int) -> Str {
   }
 }
 
-fn describe(repair: Repair) -> Text {
-  match workspace.book.position(repair.clause.id) {
-    some(at) => "Turn off clause {at + 1}: {clause_sentence(repair.clause)}"
-    none => "Add a clause: {clause_sentence(repair.clause)}"
+fn describe(change: Change) -> Text {
+  match change {
+    :add(exception) => "Add a clause: {clause_sentence(exception)}"
+    :turn_off(at, clause) => "Turn off clause {at + 1}: {clause_sentence(clause)}"
   }
 }
 
