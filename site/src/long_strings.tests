@@ -1,4 +1,4 @@
-// Follows a clause for long strings through the page. rules/cuts.tests has what it does to the
+// Follows a clause for long strings through the page. rules/tails.tests has what it does to the
 // words.
 import test_tabs { BrowserTab, css, open_tab, wait }
 import ./helpers { announced, import_file, open_with, sentences, settle, spoken }

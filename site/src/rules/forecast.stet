@@ -62,7 +62,7 @@ fn ways_beaten(alone: Review, among_others: Review) -> List<Text> {
     for piece in reading.pieces {
       if piece.clause is not none and not piece.is_continued {
         // A clause that takes a long string's words may leave the blanks before them.
-        contested = if piece.cut is none { at } else { at + piece.tokens.size - 1 }
+        contested = if piece.tail is none { at } else { at + piece.tokens.size - 1 }
         (from, to) = piece.span(at)
         ways.add(match winners[contested] {
           (start, _) if start < from => "starting further left"

@@ -1,10 +1,10 @@
 // Decides which tokens a clause covers.
 import ./clauses { Clause, Depth, Neighbor, Quoting, Target }
 import ./coverage {
-  comes_after, comes_before, ends_at, is_tail, is_target, is_unmatched, matches, matches_tail,
-  spells, text_of, wins,
+  comes_after, comes_before, ends_at, is_target, is_unmatched, matches, spells, text_of, wins,
 }
 import ./lines { Line }
+import ./tail_coverage { is_tail, matches_tail }
 import ./tokens { Token }
 
 type Side = left | right

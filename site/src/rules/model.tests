@@ -530,7 +530,7 @@ test "every piece has the text, the words and the clause that the plain reader g
       units: it.tokens.size,
       words: it.words,
       clause: it.clause,
-      tail: it.cut.map(cut => (cut.start, cut.end)),
+      tail: it.tail.map(tail => (tail.start, tail.end)),
     }) == expected[at]
   }
 }

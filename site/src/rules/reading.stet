@@ -1,22 +1,26 @@
 // Applies the clauses to a line, which gives the words that would be spoken.
 import ./clauses { Clause, Effect, Target, parse_snippets }
-import ./coverage { is_due_a_cut, is_unmatched, matches, wins, words_before }
-import ./cuts { Cut, are_rightly_taken, find_cuts }
+import ./coverage { is_unmatched, matches, wins }
 import ./lines { Line }
 import ./matching { winner }
 import ./sounds { sound_of, word_by_word }
 import ./symbols { full_name, is_symbol_at, short_name }
+import ./tail_coverage { are_rightly_taken, may_take, must_be_taken, words_before }
+import ./tails { find_tails }
 import ./tokens { Kind, Token }
 
 const short_name_letters = 4
+
+// The position of the clause that has won a tail, and the tokens where that tail starts and ends.
+pub data Tail { clause: Int, start: Int, end: Int }
 
 // A run of tokens that's spoken as one. `clause` is the position of the clause that covers it.
 pub type Piece {
   pub readonly tokens: List<Token>,
   pub readonly words: List<Text>,
   pub readonly clause: Int?,
-  pub readonly cut: Cut? = none,            // It has one if it's from the tail of a long string.
-  pub readonly is_continued: Bool = false,  // Whether an earlier piece has the same cut.
+  pub readonly tail: Tail? = none,          // It has one if it's from the tail of a long string.
+  pub readonly is_continued: Bool = false,  // Whether an earlier piece has the same tail.
 }
   claim if @clause is none { @words == @tokens.flat_map(token => token.words) }
 
@@ -32,7 +36,7 @@ pub spec fn full_word_count(tokens: [Token]) -> Int { tokens.sum(token => token.
 
 // What a clause would have to apply to, to cover this piece.
 pub fn Piece.target(self) -> Target {
-  if @cut is not none { return :long_strings }
+  if @tail is not none { return :long_strings }
   if parse_snippets(@written()) is some(snippets) { return :written(snippets) }
   match @tokens[0].kind {
     :indent => :indentation
@@ -43,7 +47,7 @@ pub fn Piece.target(self) -> Target {
 
 // Returns the tokens where its clause's match starts and ends, if the piece starts at `at`.
 pub fn Piece.span(self, at: Int) -> (Int, Int) {
-  if @cut is some(cut) { (cut.start, cut.end) } else { (at, at + @tokens.size) }
+  if @tail is some(tail) { (tail.start, tail.end) } else { (at, at + @tokens.size) }
 }
 
 // This is the unspoken gap between two words.
@@ -123,12 +127,12 @@ spec fn Piece.is_plain(self, token: Token) -> Bool {
 // Whether this is the piece that the clauses ask for at the line's token `start`.
 pub spec fn Piece.follows(self, clauses: [Clause], line: Line, start: Int) -> Bool {
   end = start + @tokens.size
-  0 <= start < end <= line.tokens.size and @tokens == line.tokens[start..end] and match @cut {
-    some(cut) => @clause == cut.clause
-      and cut.may_take(clauses, line, start)
-      and (every at in start..end { cut.may_take(clauses, line, at) })
-      and @says_what_is_asked_of_a_tail(clauses[cut.clause].effect)
-    none => not is_due_a_cut(clauses, line, start) and match @clause {
+  0 <= start < end <= line.tokens.size and @tokens == line.tokens[start..end] and match @tail {
+    some(tail) => @clause == tail.clause
+      and may_take(tail, clauses, line, start)
+      and (every at in start..end { may_take(tail, clauses, line, at) })
+      and @says_what_is_asked_of_a_tail(clauses[tail.clause].effect)
+    none => not must_be_taken(clauses, line, start) and match @clause {
       none => is_unmatched(clauses, line, start) and @is_plain(line.tokens[start])
       some(position) => wins(clauses, position, line, start, end)
         and @says_what_is_asked(clauses[position].effect, line)
@@ -145,11 +149,11 @@ spec fn Piece.says_what_is_asked_of_a_tail(self, effect: Effect) -> Bool {
   }
 }
 
-// Whether just those pieces are continued that have the same cut as an earlier one.
+// Whether just those pieces are continued that have the same tail as an earlier one.
 spec fn are_continued_rightly(pieces: [Piece]) -> Bool {
   every at, piece in pieces {
     piece.is_continued
-      == (piece.cut is not none and any earlier in 0..at { pieces[earlier].cut == piece.cut })
+      == (piece.tail is not none and any earlier in 0..at { pieces[earlier].tail == piece.tail })
   }
 }
 
@@ -207,10 +211,10 @@ pub fn read_line(line: Line, clauses: [Clause]) -> Reading {
     }
   }
 
-  Reading { written: line.written, pieces: cut_into_pieces(line, clauses) }
+  Reading { written: line.written, pieces: split_into_pieces(line, clauses) }
 }
 
-fn cut_into_pieces(line: Line, clauses: [Clause]) -> List<Piece> {
+fn split_into_pieces(line: Line, clauses: [Clause]) -> List<Piece> {
   // No token is dropped, repeated or moved.
   claim result.flat_map(piece => piece.tokens) == line.tokens
   claim every at, piece in result { piece.follows(clauses, line, token_count(result[..at])) }
@@ -218,7 +222,7 @@ fn cut_into_pieces(line: Line, clauses: [Clause]) -> List<Piece> {
   claim are_continued_rightly(result)
   claim every at, token in line.tokens {
     is_covered(line, token.kind, token.column, clauses)
-      or (any cut: Cut { cut.may_take(clauses, line, at) })
+      or (any tail: Tail { may_take(tail, clauses, line, at) })
       or any piece in result { piece.is_plain(token) }
   }
 
@@ -226,25 +230,25 @@ fn cut_into_pieces(line: Line, clauses: [Clause]) -> List<Piece> {
   // for the same long string.
   claim every piece in result { piece.is_continued or piece.is_heard_or_silenced(clauses) }
 
-  cuts = find_cuts(line, clauses)
-  var pieces = List<Piece>(), at = 0, begun = Set<Cut>()
+  tails = find_tails(line, clauses)
+  var pieces = List<Piece>(), at = 0, begun = Set<Tail>()
   while at < line.tokens.size {
     invariant at == token_count(pieces)
     invariant pieces.sum(piece => full_word_count(piece.tokens))
       == full_word_count(line.tokens[..at])
     invariant are_continued_rightly(pieces)
-    invariant every cut: Cut {
-      begun.has(cut) == any piece in pieces { piece.cut == cut }
+    invariant every tail: Tail {
+      begun.has(tail) == any piece in pieces { piece.tail == tail }
     }
 
     invariant every done, token in line.tokens[..at] {
-      cuts[done] is not none
+      tails[done] is not none
         or is_covered(line, token.kind, token.column, clauses)
         or any piece in pieces { piece.is_plain(token) }
     }
 
-    piece = match cuts[at] {
-      some(cut) => cut_piece(line, at, cuts, clauses, not begun.add(cut))
+    piece = match tails[at] {
+      some(tail) => tail_piece(line, at, tails, clauses, not begun.add(tail))
       none => next_piece(line, at, clauses)
     }
 
@@ -265,8 +269,8 @@ spec fn Piece.is_heard_or_silenced(self, clauses: [Clause]) -> Bool {
 
 fn next_piece(line: Line, at: Int, clauses: [Clause]) -> Piece {
   require 0 <= at < line.tokens.size
-  proved require not is_due_a_cut(clauses, line, at)
-  claim result.follows(clauses, line, at) and result.cut is none and not result.is_continued
+  proved require not must_be_taken(clauses, line, at)
+  claim result.follows(clauses, line, at) and result.tail is none and not result.is_continued
   claim result.is_heard_or_silenced(clauses)
 
   (position, end) = winner(line, at, clauses)
@@ -276,27 +280,28 @@ fn next_piece(line: Line, at: Int, clauses: [Clause]) -> Piece {
   Piece { tokens, words: speak(clauses[position].effect, tokens, line), clause: position }
 }
 
-// The tokens that the cut takes from `at` on, up to the next that it doesn't.
-fn cut_piece(line: Line, at: Int, cuts: [Cut?], clauses: [Clause], is_continued: Bool) -> Piece {
-  proved require 0 <= at < cuts.size == line.tokens.size and are_rightly_taken(cuts, clauses, line)
+// The tokens that the tail takes from `at` on, up to the next that it doesn't.
+fn tail_piece(line: Line, at: Int, tails: [Tail?], clauses: [Clause], is_continued: Bool) -> Piece {
+  proved require 0 <= at < tails.size == line.tokens.size
+    and are_rightly_taken(tails, clauses, line)
   claim result.follows(clauses, line, at)
-    and result.cut == cuts[at]
+    and result.tail == tails[at]
     and result.is_continued == is_continued
-  claim every taken in at..at + result.tokens.size { cuts[taken] is not none }
+  claim every taken in at..at + result.tokens.size { tails[taken] is not none }
   claim is_continued or result.is_heard_or_silenced(clauses)
 
-  cut = cuts[at] else panic("no cut takes this token")
+  tail = tails[at] else panic("no tail takes this token")
   var end = at + 1
-  while end < cuts.size and cuts[end] == cut { end += 1 }
+  while end < tails.size and tails[end] == tail { end += 1 }
   tokens = line.tokens[at..end]
-  words: List<Text> = match clauses[cut.clause].effect {
+  words: List<Text> = match clauses[tail.clause].effect {
     :in_full => tokens.flat_map(token => token.words)
     :rename(hers) if not is_continued => hers
     :shorten if not is_continued => ["more"]
     else => []
   }
 
-  Piece { tokens, words, clause: cut.clause, cut, is_continued }
+  Piece { tokens, words, clause: tail.clause, tail, is_continued }
 }
 
 fn speak(effect: Effect, tokens: [Token], line: Line) -> List<Text> {

@@ -135,8 +135,8 @@ fn simple_changes(pieces: [Piece], at: Int, line: Line, book: Rulebook) -> List<
   }
 
   start = pieces[..at].sum(piece => piece.tokens.size)
-  added.retain(exception => match pieces[at].cut {
-    some(cut) => fits_tail(exception, line, cut.start, cut.end)
+  added.retain(exception => match pieces[at].tail {
+    some(tail) => fits_tail(exception, line, tail.start, tail.end)
     none => match_end(exception, line, start) is not none
   })
 

@@ -25,12 +25,12 @@ pub fn slips_in(lines: [Line], at: Size) -> List<Slip> {
   claim every slip in result { slip.line == at }
 
   chars = lines[at].written.char_list()
-  var slips = List<Slip>(), cuts = Set<(Int, Int)>()
+  var slips = List<Slip>(), removals = Set<(Int, Int)>()
   for token in lines[at].tokens {
     column = Size(token.column)
     if token.kind is :symbol(symbol) {
-      (start, end) = cut_for(chars, column)
-      if cuts.add(leftmost_like(chars, start, end)) {
+      (start, end) = stretch_left_out(chars, column)
+      if removals.add(leftmost_like(chars, start, end)) {
         slips.push(Slip { line: at, column, kind: :left_out(symbol), start, end, put: "" })
       }
 
@@ -53,7 +53,7 @@ pub fn slips_in(lines: [Line], at: Size) -> List<Slip> {
 }
 
 // Returns where the characters start and end that go when this symbol is left out.
-fn cut_for(chars: [Char], column: Size) -> (Size, Size) {
+fn stretch_left_out(chars: [Char], column: Size) -> (Size, Size) {
   var start = column, end = column + 1
   while chars.get(start - 1) is some(' ' | '\t') { start -= 1 }
   while chars.get(end) is some(' ' | '\t') { end += 1 }
@@ -62,7 +62,7 @@ fn cut_for(chars: [Char], column: Size) -> (Size, Size) {
   if end > column + 1 { (column, end) } else { (start, end) }
 }
 
-// Two cuts leave the same text just if they slide left to the same place, as those in `==` do.
+// Two removals leave the same text just if they slide left to the same place, as those in `==` do.
 fn leftmost_like(chars: [Char], start: Int, end: Int) -> (Int, Int) {
   var shift = 0
   while shift < start and chars[start - shift - 1] == chars[end - shift - 1] { shift += 1 }

@@ -90,7 +90,7 @@ test "backticks on different lines keep their first and last lines whole, and ot
   expect heard(code, [long_strings(:silence)]) == (lines.join(" | "), 3, 33)
 }
 
-test "such backticks are still quotes to other clauses, and a string beside them is still cut" {
+test "such backticks are still quotes to other clauses, and a string beside them is still shortened" {
   clauses = [long_strings(:shorten), Clause { ..clause("d", say("in")), quoting: :inside }]
   expect heard("'a b c d' `a b c d\n'a b c d'` `a b c d` d", clauses).0
     == "single quote a b c more single quote backtick a b c in"
@@ -205,19 +205,19 @@ test "whatever the other clauses are, lines between backticks are read as with n
   }
 }
 
-test "the samples have tails that are cut, split by symbols, and joined to their closing marks" {
-  var cut = 0, split = 0, joined = 0
+test "the samples have tails that are won, split by symbols, and joined to their closing marks" {
+  var won = 0, split = 0, joined = 0
   for seed in 0..500 {
     (code, clauses) = generated.long_strings_sample(u64(seed))
     pieces = read_all(code, clauses).flat_map(reading => reading.pieces)
-    if pieces.any(piece => piece.cut is not none) { cut += 1 }
+    if pieces.any(piece => piece.tail is not none) { won += 1 }
     if pieces.any(piece => piece.is_continued) { split += 1 }
-    if split_lines(code).any(line => find_cuts(line, clauses).any(taken => {
+    if split_lines(code).any(line => find_tails(line, clauses).any(taken => {
       taken is some(it) and closing_run_start(line, it.start, clauses) < it.end
     })) {
       joined += 1
     }
   }
 
-  expect cut >= 200 and split >= 100 and joined >= 30
+  expect won >= 200 and split >= 100 and joined >= 30
 }

@@ -1,91 +1,76 @@
 // Decides which words the clauses for long strings take. A long string's words after the third are
-// its tail. That isn't one run of tokens, since the symbols among those words are no part of it.
+// its tail.
 import ./clauses { Clause }
-import ./coverage {
-  goes_with, goes_with_free_word, is_after_third_word, is_in_won_tail, is_due_a_cut,
-  is_joined_to_outside, is_tail, is_word, matches_tail, wins_tail, words_before,
-}
 import ./lines { Line }
 import ./matching { fits_tail, winner }
+import ./reading { Tail }
+import ./tail_coverage {
+  are_rightly_taken, goes_with, goes_with_free_word, is_in_won_tail, is_joined_to_outside, is_tail,
+  is_word, matches_tail, may_take, must_be_taken, wins_tail, words_before,
+}
 import ./tokens { Token }
 
 const words_kept = 3
 
-// The position of the clause that has won a tail, and the tokens where that tail starts and ends.
-pub data Cut { clause: Int, start: Int, end: Int }
-
-// Whether its clause has won its tail, and this token is one of that tail's words or goes with one.
-pub spec fn Cut.may_take(self, clauses: [Clause], line: Line, at: Int) -> Bool {
-  wins_tail(clauses, @clause, line, @start, @end)
-    and @start <= at < @end
-    and is_after_third_word(line.tokens, at)
-}
-
-// Returns the cut that takes each token, if one does.
-pub fn find_cuts(line: Line, clauses: [Clause]) -> List<Cut?> {
+// Returns the tail that takes each token, if one does.
+pub fn find_tails(line: Line, clauses: [Clause]) -> List<Tail?> {
   claim result.size == line.tokens.size
   claim every at, taken in result {
-    if taken is some(cut) {
-      cut.may_take(clauses, line, at)
+    if taken is some(tail) {
+      may_take(tail, clauses, line, at)
     } else {
-      not is_due_a_cut(clauses, line, at)
+      not must_be_taken(clauses, line, at)
     }
   }
 
-  var cuts: List<Cut?> = List.filled(line.tokens.size, none)
-  if not clauses.any(clause => clause.target == :long_strings) { return cuts }
+  var tails: List<Tail?> = List.filled(line.tokens.size, none)
+  if not clauses.any(clause => clause.target == :long_strings) { return tails }
   for start in 0..line.tokens.size {
-    invariant cuts.size == line.tokens.size and are_rightly_taken(cuts, clauses, line)
-    invariant every earlier in 0..start { are_taken_from(earlier, cuts, clauses, line) }
+    invariant tails.size == line.tokens.size and are_rightly_taken(tails, clauses, line)
+    invariant every earlier in 0..start { are_taken_from(earlier, tails, clauses, line) }
 
     if not line.tokens[start].is_in_string() { continue }
-    cut = cut_from(line, start, clauses) else continue
-    take_words(edit cuts, cut, line, clauses)
+    tail = tail_won_at(line, start, clauses) else continue
+    take_words(edit tails, tail, line, clauses)
   }
 
-  cuts
-}
-
-pub spec fn are_rightly_taken(cuts: [Cut?], clauses: [Clause], line: Line) -> Bool {
-  every at, taken in cuts {
-    if taken is some(cut) { cut.may_take(clauses, line, at) }
-  }
+  tails
 }
 
 // Whether all that's due is taken from the tail at `start`, if a clause has won one there.
-spec fn are_taken_from(start: Int, cuts: [Cut?], clauses: [Clause], line: Line) -> Bool {
-  every at, taken in cuts {
+spec fn are_taken_from(start: Int, tails: [Tail?], clauses: [Clause], line: Line) -> Bool {
+  every at, taken in tails {
     if is_in_won_tail(clauses, line, start, at) and goes_with_free_word(clauses, line, at) {
       taken is not none
     }
   }
 }
 
-fn take_words(edit cuts: List<Cut?>, cut: Cut, line: Line, clauses: [Clause]) {
-  proved require cuts.size == line.tokens.size
-    and wins_tail(clauses, cut.clause, line, cut.start, cut.end)
-  claim cuts.size == line.tokens.size
-  claim every at, taken in cuts {
-    taken == (old cuts)[at] or (taken == cut and cut.may_take(clauses, line, at))
+fn take_words(edit tails: List<Tail?>, tail: Tail, line: Line, clauses: [Clause]) {
+  proved require tails.size == line.tokens.size
+    and wins_tail(clauses, tail.clause, line, tail.start, tail.end)
+  claim tails.size == line.tokens.size
+  claim every at, taken in tails {
+    taken == (old tails)[at] or (taken == tail and may_take(tail, clauses, line, at))
   }
 
-  claim every at in cut.start..cut.end {
-    if goes_with_free_word(clauses, line, at) { cuts[at] == cut }
+  claim every at in tail.start..tail.end {
+    if goes_with_free_word(clauses, line, at) { tails[at] == tail }
   }
 
-  limit = closing_run_start(line, cut.start, clauses)
-  for at in cut.start..cut.end {
+  limit = closing_run_start(line, tail.start, clauses)
+  for at in tail.start..tail.end {
     invariant words_before(line.tokens, at) >= 3
 
-    if word_for(line.tokens, at) is some(word) and word < limit { cuts[at] = cut }
+    if word_for(line.tokens, at) is some(word) and word < limit { tails[at] = tail }
   }
 }
 
 // The clause that covers the most wins, and then the one that's later in the list.
-fn cut_from(line: Line, start: Int, clauses: [Clause]) -> Cut? {
+fn tail_won_at(line: Line, start: Int, clauses: [Clause]) -> Tail? {
   require 0 <= start < line.tokens.size
-  claim if result is some(cut) {
-    cut.start == start and wins_tail(clauses, cut.clause, line, start, cut.end)
+  claim if result is some(tail) {
+    tail.start == start and wins_tail(clauses, tail.clause, line, start, tail.end)
   }
 
   claim every end in start + 1..=line.tokens.size {
@@ -100,7 +85,7 @@ fn cut_from(line: Line, start: Int, clauses: [Clause]) -> Cut? {
     return none
   }
 
-  Cut { clause, start, end }
+  Tail { clause, start, end }
 }
 
 fn last_to_fit(clauses: [Clause], line: Line, start: Int, end: Int) -> Int? {
