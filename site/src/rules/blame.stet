@@ -94,13 +94,13 @@ pub fn responsible(lines: [Int], readings: [Reading]) -> List<Int> {
 
 spec fn changes_words(clause: Int, reading: Reading) -> Bool {
   any piece in reading.pieces {
-    piece.clause == clause and piece.words != piece.tokens.flat_map(token => token.words)
+    piece.clause() == clause and piece.words != piece.tokens.flat_map(token => token.words)
   }
 }
 
 spec fn Made.describes(self, pieces: [Piece], at: Int) -> Bool {
   0 <= at < pieces.size
-    and pieces[at].clause == @clause
+    and pieces[at].clause() == @clause
     and @change.full.bytes == full_sound_of([pieces[at]])
     and @change.spoken.bytes == spoken_sound_of([pieces[at]])
     and @change.sound_before == spoken_sound_of(pieces[..at]).size
@@ -126,7 +126,7 @@ fn changes_in(reading: Reading) -> List<Made> {
   }
 
   claim every at, piece in reading.pieces {
-    if piece.clause is not none and spoken_sound_of([piece]) != full_sound_of([piece]) {
+    if piece.clause() is not none and spoken_sound_of([piece]) != full_sound_of([piece]) {
       any made in result { made.describes(reading.pieces, at) }
     }
   }
@@ -147,7 +147,7 @@ fn changes_in(reading: Reading) -> List<Made> {
     prove full_sound_of(reading.pieces[..at + 1])
       == full_sound_of(reading.pieces[..at]) + full_sound_of([piece])
     spoken = sound_of(piece.words)
-    if piece.clause is some(clause) {
+    if piece.clause() is some(clause) {
       full = sound_of(piece.full_words())
       if full != spoken {
         changes.push(Made { change: Change { sound_before, full, spoken }, clause })

@@ -25,7 +25,7 @@ pub fn foresee(clause: Clause, book: Rulebook, lines: [Line], now: Review) -> Fo
   }
 
   notes.push(usage_sentence(then.usage().get(position) else Usage {}))
-  if then.readings.find_where(it => it.pieces.any(piece => piece.clause == position))
+  if then.readings.find_where(it => it.pieces.any(piece => piece.clause() == position))
       is some(line) {
     notes.push("Line {line + 1} would be: {wording(then.readings[line].words())}.")
   } else {
@@ -58,20 +58,12 @@ fn ways_beaten(alone: Review, among_others: Review) -> List<Text> {
   var ways = Set<Text>()
   for line, reading in alone.readings {
     winners = piece_spans(among_others.readings[line])
-    var at = 0
-    for piece in reading.pieces {
-      if piece.clause is not none and not piece.is_continued {
-        // A clause that takes a long string's words may leave the blanks before them.
-        contested = if piece.tail is none { at } else { at + piece.tokens.size - 1 }
-        (from, to) = piece.span(at)
-        ways.add(match winners[contested] {
-          (start, _) if start < from => "starting further left"
-          (_, end) if end > to => "being longer"
-          else => "coming later in the list"
-        })
-      }
-
-      at += piece.tokens.size
+    for use in reading.uses() {
+      ways.add(match winners[use.contested] {
+        (start, _) if start < use.start => "starting further left"
+        (_, end) if end > use.end => "being longer"
+        else => "coming later in the list"
+      })
     }
   }
 

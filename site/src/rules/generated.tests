@@ -171,7 +171,7 @@ test "the samples have every kind of clause at work, and plenty of sound-alikes"
     (code, clauses) = sample(u64(seed))
     readings = read_all(code, clauses)
     pieces = readings.flat_map(reading => reading.pieces)
-    used += pieces.filter_map(piece => piece.clause).map(at => Draft.from(clauses[at]))
+    used += pieces.filter_map(piece => piece.clause()).map(at => Draft.from(clauses[at]))
     runs += pieces.count(piece => piece.tokens.count(token => token.kind is :symbol(_)) > 1)
     turned_off += clauses.count(clause => not clause.is_on)
     if not find_clashes(readings).is_empty() { with_clashes += 1 }

@@ -529,8 +529,8 @@ test "every piece has the text, the words and the clause that the plain reader g
       written: it.written(),
       units: it.tokens.size,
       words: it.words,
-      clause: it.clause,
-      tail: it.tail.map(tail => (tail.start, tail.end)),
+      clause: it.clause(),
+      tail: it.tail().map(tail => (tail.start, tail.end)),
     }) == expected[at]
   }
 }

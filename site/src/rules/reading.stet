@@ -14,15 +14,36 @@ const short_name_letters = 4
 // The position of the clause that has won a tail, and the tokens where that tail starts and ends.
 pub data Tail { clause: Int, start: Int, end: Int }
 
-// A run of tokens that's spoken as one. `clause` is the position of the clause that covers it.
+// What decides a piece's words. A clause is given by its position. The symbols in a long string may
+// split its tail into several pieces, and those after the first are the `rest_of_tail`.
+pub type Cover = uncovered | run(clause: Int) | tail(Tail) | rest_of_tail(Tail)
+
+// A run of tokens that's spoken as one.
 pub type Piece {
   pub readonly tokens: List<Token>,
   pub readonly words: List<Text>,
-  pub readonly clause: Int?,
-  pub readonly tail: Tail? = none,          // It has one if it's from the tail of a long string.
-  pub readonly is_continued: Bool = false,  // Whether an earlier piece has the same tail.
+  pub readonly cover: Cover,
 }
-  claim if @clause is none { @words == @tokens.flat_map(token => token.words) }
+  claim if @cover is :uncovered { @words == @tokens.flat_map(token => token.words) }
+
+// The position of the clause that covers it.
+pub fn Piece.clause(self) -> Int? {
+  match @cover {
+    :uncovered => none
+    :run(clause) => clause
+    :tail(tail) | :rest_of_tail(tail) => tail.clause
+  }
+}
+
+pub fn Piece.tail(self) -> Tail? {
+  match @cover {
+    :uncovered | :run(_) => none
+    :tail(tail) | :rest_of_tail(tail) => tail
+  }
+}
+
+// A clause is used once for each run that it covers, and once for each tail.
+pub fn Piece.begins_use(self) -> Bool { @cover is :run(_) | :tail(_) }
 
 pub fn Piece.written(self) -> Text { @tokens.map(token => token.written).join("") }
 
@@ -36,7 +57,7 @@ pub spec fn full_word_count(tokens: [Token]) -> Int { tokens.sum(token => token.
 
 // What a clause would have to apply to, to cover this piece.
 pub fn Piece.target(self) -> Target {
-  if @tail is not none { return :long_strings }
+  if @tail() is not none { return :long_strings }
   if parse_snippets(@written()) is some(snippets) { return :written(snippets) }
   match @tokens[0].kind {
     :indent => :indentation
@@ -47,7 +68,7 @@ pub fn Piece.target(self) -> Target {
 
 // Returns the tokens where its clause's match starts and ends, if the piece starts at `at`.
 pub fn Piece.span(self, at: Int) -> (Int, Int) {
-  if @tail is some(tail) { (tail.start, tail.end) } else { (at, at + @tokens.size) }
+  if @tail() is some(tail) { (tail.start, tail.end) } else { (at, at + @tokens.size) }
 }
 
 // This is the unspoken gap between two words.
@@ -72,6 +93,28 @@ pub fn Reading.full_words(self) -> List<Text> {
   claim result == @pieces.flat_map(piece => piece.tokens.flat_map(token => token.words))
 
   @pieces.flat_map(piece => piece.full_words())
+}
+
+// One use of a clause, with the tokens where its match starts and ends. A rival only beats it by
+// taking the `contested` token.
+pub data Use { start: Int, end: Int, contested: Int }
+
+pub fn Reading.uses(self) -> List<Use> {
+  var found = List<Use>(), at = 0
+  for piece in @pieces {
+    next = at + piece.tokens.size
+    match piece.cover {
+      :run(_) => found.push(Use { start: at, end: next, contested: at })
+
+      // A clause that takes a long string's words may leave the blanks before them.
+      :tail(tail) => found.push(Use { start: tail.start, end: tail.end, contested: next - 1 })
+      :uncovered | :rest_of_tail(_) => {}
+    }
+
+    at = next
+  }
+
+  found
 }
 
 pub fn Reading.sound(self) -> Text {
@@ -127,33 +170,34 @@ spec fn Piece.is_plain(self, token: Token) -> Bool {
 // Whether this is the piece that the clauses ask for at the line's token `start`.
 pub spec fn Piece.follows(self, clauses: [Clause], line: Line, start: Int) -> Bool {
   end = start + @tokens.size
-  0 <= start < end <= line.tokens.size and @tokens == line.tokens[start..end] and match @tail {
-    some(tail) => @clause == tail.clause
-      and may_take(tail, clauses, line, start)
+  0 <= start < end <= line.tokens.size and @tokens == line.tokens[start..end] and match @cover {
+    :uncovered => not must_be_taken(clauses, line, start)
+      and is_unmatched(clauses, line, start)
+      and @is_plain(line.tokens[start])
+    :run(position) => not must_be_taken(clauses, line, start)
+      and wins(clauses, position, line, start, end)
+      and @says_what_is_asked(clauses[position].effect, line)
+    :tail(tail) | :rest_of_tail(tail) => may_take(tail, clauses, line, start)
       and (every at in start..end { may_take(tail, clauses, line, at) })
       and @says_what_is_asked_of_a_tail(clauses[tail.clause].effect)
-    none => not must_be_taken(clauses, line, start) and match @clause {
-      none => is_unmatched(clauses, line, start) and @is_plain(line.tokens[start])
-      some(position) => wins(clauses, position, line, start, end)
-        and @says_what_is_asked(clauses[position].effect, line)
-    }
   }
 }
 
 spec fn Piece.says_what_is_asked_of_a_tail(self, effect: Effect) -> Bool {
   match effect {
-    :rename(words) => if @is_continued { @words.is_empty() } else { @words == words }
-    :shorten => if @is_continued { @words.is_empty() } else { @words == ["more"] }
+    :rename(words) => if @cover is :tail(_) { @words == words } else { @words.is_empty() }
+    :shorten => if @cover is :tail(_) { @words == ["more"] } else { @words.is_empty() }
     :silence => @words.is_empty()
     :in_full => @words == @tokens.flat_map(token => token.words)
   }
 }
 
-// Whether just those pieces are continued that have the same tail as an earlier one.
-spec fn are_continued_rightly(pieces: [Piece]) -> Bool {
+// Whether just those pieces are the rest of a tail that have the same tail as an earlier one.
+spec fn begin_each_tail_once(pieces: [Piece]) -> Bool {
   every at, piece in pieces {
-    piece.is_continued
-      == (piece.tail is not none and any earlier in 0..at { pieces[earlier].tail == piece.tail })
+    (piece.cover is :rest_of_tail(_))
+      == (piece.tail() is not none
+        and any earlier in 0..at { pieces[earlier].tail() == piece.tail() })
   }
 }
 
@@ -185,13 +229,13 @@ pub fn read_line(line: Line, clauses: [Clause]) -> Reading {
     piece.follows(clauses, line, token_count(result.pieces[..at]))
   }
 
-  claim are_continued_rightly(result.pieces)
+  claim begin_each_tail_once(result.pieces)
 
   // A clause for long strings never covers a string's first three words, anything outside quotes or
   // between backticks on different lines, a symbol or the indentation.
   claim every at, piece in result.pieces {
     start = token_count(result.pieces[..at])
-    if piece.clause is some(position) and clauses.get(position)?.target == :long_strings {
+    if piece.clause() is some(position) and clauses.get(position)?.target == :long_strings {
       every token in start..start + piece.tokens.size { not is_out_of_reach(line.tokens, token) }
     }
   }
@@ -219,7 +263,7 @@ fn split_into_pieces(line: Line, clauses: [Clause]) -> List<Piece> {
   claim result.flat_map(piece => piece.tokens) == line.tokens
   claim every at, piece in result { piece.follows(clauses, line, token_count(result[..at])) }
   claim result.sum(piece => full_word_count(piece.tokens)) == full_word_count(line.tokens)
-  claim are_continued_rightly(result)
+  claim begin_each_tail_once(result)
   claim every at, token in line.tokens {
     is_covered(line, token.kind, token.column, clauses)
       or (any tail: Tail { may_take(tail, clauses, line, at) })
@@ -228,7 +272,7 @@ fn split_into_pieces(line: Line, clauses: [Clause]) -> List<Piece> {
 
   // Nothing goes quiet unless a clause that's turned on asks for just that, or has already spoken
   // for the same long string.
-  claim every piece in result { piece.is_continued or piece.is_heard_or_silenced(clauses) }
+  claim every piece in result { piece.is_heard_or_silenced(clauses) }
 
   tails = find_tails(line, clauses)
   var pieces = List<Piece>(), at = 0, begun = Set<Tail>()
@@ -236,9 +280,9 @@ fn split_into_pieces(line: Line, clauses: [Clause]) -> List<Piece> {
     invariant at == token_count(pieces)
     invariant pieces.sum(piece => full_word_count(piece.tokens))
       == full_word_count(line.tokens[..at])
-    invariant are_continued_rightly(pieces)
+    invariant begin_each_tail_once(pieces)
     invariant every tail: Tail {
-      begun.has(tail) == any piece in pieces { piece.tail == tail }
+      begun.has(tail) == any piece in pieces { piece.tail() == tail }
     }
 
     invariant every done, token in line.tokens[..at] {
@@ -248,7 +292,7 @@ fn split_into_pieces(line: Line, clauses: [Clause]) -> List<Piece> {
     }
 
     piece = match tails[at] {
-      some(tail) => tail_piece(line, at, tails, clauses, not begun.add(tail))
+      some(tail) => tail_piece(line, at, tails, clauses, begun.add(tail))
       none => next_piece(line, at, clauses)
     }
 
@@ -261,7 +305,9 @@ fn split_into_pieces(line: Line, clauses: [Clause]) -> List<Piece> {
 
 spec fn Piece.is_heard_or_silenced(self, clauses: [Clause]) -> Bool {
   if @words.is_empty() and any token in @tokens { not token.words.is_empty() } {
-    any at, clause in clauses { @clause == at and clause.is_on and clause.effect is :silence }
+    @cover is :rest_of_tail(_) or any at, clause in clauses {
+      @clause() == at and clause.is_on and clause.effect is :silence
+    }
   } else {
     true
   }
@@ -270,25 +316,25 @@ spec fn Piece.is_heard_or_silenced(self, clauses: [Clause]) -> Bool {
 fn next_piece(line: Line, at: Int, clauses: [Clause]) -> Piece {
   require 0 <= at < line.tokens.size
   proved require not must_be_taken(clauses, line, at)
-  claim result.follows(clauses, line, at) and result.tail is none and not result.is_continued
+  claim result.follows(clauses, line, at) and result.cover is :uncovered | :run(_)
   claim result.is_heard_or_silenced(clauses)
 
   (position, end) = winner(line, at, clauses)
-    else return Piece { tokens: [line.tokens[at]], words: line.tokens[at].words, clause: none }
+    else return Piece { tokens: [line.tokens[at]], words: line.tokens[at].words, cover: :uncovered }
 
   tokens = line.tokens[at..end]
-  Piece { tokens, words: speak(clauses[position].effect, tokens, line), clause: position }
+  Piece { tokens, words: speak(clauses[position].effect, tokens, line), cover: :run(position) }
 }
 
 // The tokens that the tail takes from `at` on, up to the next that it doesn't.
-fn tail_piece(line: Line, at: Int, tails: [Tail?], clauses: [Clause], is_continued: Bool) -> Piece {
+fn tail_piece(line: Line, at: Int, tails: [Tail?], clauses: [Clause], is_first: Bool) -> Piece {
   proved require 0 <= at < tails.size == line.tokens.size
     and are_rightly_taken(tails, clauses, line)
   claim result.follows(clauses, line, at)
-    and result.tail == tails[at]
-    and result.is_continued == is_continued
+    and result.tail() == tails[at]
+    and (result.cover is :rest_of_tail(_)) == not is_first
   claim every taken in at..at + result.tokens.size { tails[taken] is not none }
-  claim is_continued or result.is_heard_or_silenced(clauses)
+  claim result.is_heard_or_silenced(clauses)
 
   tail = tails[at] else panic("no tail takes this token")
   var end = at + 1
@@ -296,12 +342,12 @@ fn tail_piece(line: Line, at: Int, tails: [Tail?], clauses: [Clause], is_continu
   tokens = line.tokens[at..end]
   words: List<Text> = match clauses[tail.clause].effect {
     :in_full => tokens.flat_map(token => token.words)
-    :rename(hers) if not is_continued => hers
-    :shorten if not is_continued => ["more"]
+    :rename(hers) if is_first => hers
+    :shorten if is_first => ["more"]
     else => []
   }
 
-  Piece { tokens, words, clause: tail.clause, tail, is_continued }
+  Piece { tokens, words, cover: if is_first { :tail(tail) } else { :rest_of_tail(tail) } }
 }
 
 fn speak(effect: Effect, tokens: [Token], line: Line) -> List<Text> {

@@ -147,7 +147,7 @@ fn adds_no_silence(then: Review, trial: [Clause], now: Review, hers: [Clause]) -
 spec fn is_silenced(token: Token, reading: Reading, clauses: [Clause]) -> Bool {
   any piece in reading.pieces {
     piece.tokens.has(token)
-      and piece.clause is some(position)
+      and piece.clause() is some(position)
       and clauses.get(position)?.effect == :silence
   }
 }
@@ -157,7 +157,7 @@ fn silenced_tokens(reading: Reading, clauses: [Clause]) -> List<Token> {
 
   var tokens = List<Token>()
   for piece in reading.pieces {
-    if piece.clause is some(position) and clauses[position].effect == :silence {
+    if piece.clause() is some(position) and clauses[position].effect == :silence {
       tokens.extend(piece.tokens)
     }
   }
@@ -178,14 +178,14 @@ fn changes_for(reading: Reading, differing: [Int], line: Line, book: Rulebook) -
   claim every at in differing[..min(differing.size, most_pieces)] {
     result.has(Change.add(Clause { target: reading.pieces[at].target(), effect: :in_full }))
       and every position, clause in book.clauses {
-        if reading.pieces[at].clause == position { result.has(Change.turn_off(position, clause)) }
+        if reading.pieces[at].clause() == position { result.has(Change.turn_off(position, clause)) }
       }
   }
 
   var changes = List<Change>()
   for at in differing[..min(differing.size, most_pieces)] {
     changes += exceptions(reading.pieces, at, line).map(clause => Change.add(clause))
-    if reading.pieces[at].clause is some(position) {
+    if reading.pieces[at].clause() is some(position) {
       changes.push(:turn_off(position, book.clauses[position]))
     }
   }

@@ -135,13 +135,13 @@ fn simple_changes(pieces: [Piece], at: Int, line: Line, book: Rulebook) -> List<
   }
 
   start = pieces[..at].sum(piece => piece.tokens.size)
-  added.retain(exception => match pieces[at].tail {
+  added.retain(exception => match pieces[at].tail() {
     some(tail) => fits_tail(exception, line, tail.start, tail.end)
     none => match_end(exception, line, start) is not none
   })
 
   var changes = added.map(exception => Change.add(exception))
-  if pieces[at].clause is some(position) {
+  if pieces[at].clause() is some(position) {
     changes.push(:turn_off(position, book.clauses[position]))
   }
 

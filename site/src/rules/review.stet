@@ -67,11 +67,11 @@ pub fn Review.percent_saved(self) -> Int {
 
 // A long string counts once, however many pieces its symbols split it into.
 spec fn times_used(pieces: [Piece], position: Int) -> Int {
-  pieces.count(piece => piece.clause == position and not piece.is_continued)
+  pieces.count(piece => piece.clause() == position and piece.cover is not :rest_of_tail(_))
 }
 
 spec fn saved_by(pieces: [Piece], position: Int) -> Int {
-  pieces.sum(piece => if piece.clause == position {
+  pieces.sum(piece => if piece.clause() == position {
     full_word_count(piece.tokens) - piece.words.size
   } else {
     0
@@ -109,8 +109,8 @@ pub fn Review.usage(self) -> Map<Int, Usage> {
               + saved_by(reading.pieces[..at], position)
       }
 
-      edit usage = by_clause.get_or_insert(piece.clause else continue, Usage {})
-      if not piece.is_continued { usage.times += 1 }
+      edit usage = by_clause.get_or_insert(piece.clause() else continue, Usage {})
+      if piece.begins_use() { usage.times += 1 }
       usage.saved += piece.full_words().size - piece.words.size
     }
   }

@@ -159,7 +159,7 @@ fn symbol_name(symbol: Char) -> Text { full_name(symbol).join(" ") }
 pub fn piece_sentence(piece: Piece) -> Text {
   what =
     "{pieces_phrase([piece])}{if piece.tokens[0].is_quoted() { ", inside quotes," } else { "" }}"
-  number = 1 + (piece.clause else return "{what} is spoken in full, since no clause covers it.")
+  number = 1 + (piece.clause() else return "{what} is spoken in full, since no clause covers it.")
   if piece.words.is_empty() { return "{what} is silenced by clause {number}." }
   "{what} is spoken as {quoted(piece.words)} by clause {number}."
 }

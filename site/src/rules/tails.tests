@@ -210,8 +210,8 @@ test "the samples have tails that are won, split by symbols, and joined to their
   for seed in 0..500 {
     (code, clauses) = generated.long_strings_sample(u64(seed))
     pieces = read_all(code, clauses).flat_map(reading => reading.pieces)
-    if pieces.any(piece => piece.tail is not none) { won += 1 }
-    if pieces.any(piece => piece.is_continued) { split += 1 }
+    if pieces.any(piece => piece.tail() is not none) { won += 1 }
+    if pieces.any(piece => piece.cover is :rest_of_tail(_)) { split += 1 }
     if split_lines(code).any(line => find_tails(line, clauses).any(taken => {
       taken is some(it) and closing_run_start(line, it.start, clauses) < it.end
     })) {

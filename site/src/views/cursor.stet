@@ -46,7 +46,7 @@ pub fn move_by_piece(move: Move) {
 
 // Opens the clause that covers the piece, or a new one if none does.
 pub fn edit_clause() {
-  position = @piece?.clause else return new_clause()
+  position = @piece?.clause() else return new_clause()
   editor.open(Draft.from(workspace.book.clauses[position]))
 }
 

@@ -18,7 +18,7 @@ pub view Gloss(reading: Reading, current: Size?, on.pick: Size) {
         id={if current == at { "current-piece" } else { none }}
         class="piece"
         role="presentation"
-        class.is-changed={piece.clause is not none}
+        class.is-changed={piece.clause() is not none}
         class.is-silent={piece.words.is_empty()}
         class.is-current={current == at}
         on.click={

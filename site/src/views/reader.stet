@@ -99,7 +99,7 @@ view Inspector() {
       }
     </p>
     if cursor.piece is some(piece) {
-      if piece.clause is not none {
+      if piece.clause() is not none {
         <button class="small" on.click={cursor.edit_clause()}>"Edit that clause"</button>
       }
       <button class="small" on.click={cursor.new_clause()}>"New clause for this"</button>
