@@ -1,8 +1,8 @@
 // What the page starts with. Some of these clauses go too far, so that there's something to find.
 import ./clauses { Clause }
 import ./coverage { is_unmatched }
+import ./line_reader { read_line }
 import ./lines { Line, are_words_for, changes_indentation, last_indent_of, split_lines }
-import ./reading { read_line }
 import ./rulebook { Rulebook }
 
 pub fn starter_clauses() -> Rulebook {

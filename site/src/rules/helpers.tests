@@ -1,6 +1,7 @@
 import ./clauses { Clause, Effect, Snippets, parse_snippets, parse_words }
+import ./line_reader { read_line }
 import ./lines { split_lines }
-import ./reading { Reading, read_line }
+import ./reading { Reading }
 
 pub fn snippets(typed: Str) -> Snippets { parse_snippets(typed) else panic("no snippets") }
 

@@ -1,8 +1,8 @@
 // Finds the slips that she wouldn't hear, and groups them by kind.
 import ./blame { responsible }
 import ./clauses { Clause }
+import ./line_reader { read_line }
 import ./lines { Line, split_lines }
-import ./reading { read_line }
 import ./slips { Slip, SlipKind, slips_in }
 import ./surroundings { Surroundings, surroundings_of }
 

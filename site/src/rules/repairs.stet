@@ -2,8 +2,9 @@
 import ./clashes { Clash }
 import ./clauses { Clause, Depth, Neighbor, Target, parse_snippets }
 import ./findings { differences_between }
+import ./line_reader { read_line }
 import ./lines { Line }
-import ./reading { Piece, Reading, read_line }
+import ./reading { Piece, Reading }
 import ./review { Review }
 import ./rulebook { Rulebook }
 import ./tokens { Token }

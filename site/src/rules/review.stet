@@ -1,8 +1,9 @@
 // Reads the whole sample by the clauses, and counts the words.
 import ./clashes { Clash, find_clashes }
 import ./clauses { Clause }
+import ./line_reader { read_line }
 import ./lines { Line }
-import ./reading { Piece, Reading, full_word_count, read_line }
+import ./reading { Piece, Reading, full_word_count }
 
 pub type Review {
   pub readonly readings: List<Reading>,
