@@ -13,6 +13,7 @@ pub type Line {
   pub readonly written: Text,
   pub readonly tokens: List<Token>,
   pub readonly indent_width: Int,
+  pub readonly indentation_above: Text,  // That of the last line before it that isn't blank.
   pub readonly step: Step,
 }
   claim every column, c in @written.char_list() {
@@ -47,6 +48,7 @@ pub spec fn last_indent_of(lines: [Line]) -> [Char] {
 spec fn Line.is_measured_from(self, above: [Char]) -> Bool {
   indent = indent_of(@written.char_list())
   @indent_width == columns_of(indent)
+    and @indentation_above.char_list() == above
     and (@step == :same) == (indent == above)
     and (@step == :deeper) == (columns_of(indent) > columns_of(above))
     and (@step == :shallower) == (columns_of(indent) < columns_of(above))
@@ -112,6 +114,7 @@ pub fn split_lines(code: Str) -> List<Line> {
       written,
       tokens,
       indent_width: width(indent),
+      indentation_above: Text.from_chars(last_indent),
       step: step(last_indent, indent),
     })
 

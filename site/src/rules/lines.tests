@@ -46,6 +46,7 @@ test "a lone space is a pause, and all other blanks are counted" {
 test "indentation is compared with the last line that isn't blank" {
   lines = split_lines("a\r\n    b\n\n    c\n  \td\n  e\n")
   expect lines.map(line => line.indent_width) == [0, 4, 0, 4, 4, 2]
+  expect lines.map(line => line.indentation_above) == ["", "", "    ", "    ", "    ", "  \t"]
   expect lines.map(line => line.step) == [:same, :deeper, :shallower, :same, :respelled, :shallower]
 }
 

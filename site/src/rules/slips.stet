@@ -45,7 +45,7 @@ pub fn slips_in(lines: [Line], at: Size) -> List<Slip> {
   }
 
   if lines[at].step != :same and not lines[at].is_blank() {
-    (end, put) = (lines[at].indentation().size, indentation_above(lines, at))
+    (end, put) = (lines[at].indentation().size, lines[at].indentation_above)
     slips.push(Slip { line: at, column: 0, kind: :indentation, start: 0, end, put })
   }
 
@@ -81,10 +81,4 @@ fn without_capitals(token: Token) -> Text? {
   if token.kind != :name or not token.written.char_list().any(unicode.is_upper) { return none }
   lowered = unicode.lower(token.written)
   if lowered == token.written { none } else { lowered }
-}
-
-// Blank lines are skipped, and above the first line is the margin.
-fn indentation_above(lines: [Line], at: Size) -> Text {
-  above = lines[..at].find_last_where(line => not line.is_blank()) else return ""
-  lines[above].indentation()
 }

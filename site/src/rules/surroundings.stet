@@ -13,10 +13,9 @@ pub fn Surroundings.line_with(self, text: Str) -> Line {
 pub fn surroundings_of(lines: [Line]) -> List<Surroundings> {
   claim result.size == lines.size
 
-  var found = List<Surroundings>(), indent = "", above = stand_in_before("")
+  var found = List<Surroundings>(), above = stand_in_before("")
   for line in lines {
-    found.push(Surroundings { above: indent + above, below: "" })
-    if not line.is_blank() { indent = line.indentation() }
+    found.push(Surroundings { above: line.indentation_above + above, below: "" })
     above = stand_in_before("{above}\n{line.written}")
   }
 
