@@ -1,13 +1,8 @@
 // Turns pasted code into lines, with all that a clause can ask about each.
+import ./indentation { Step, columns_of, indent_of, say_indentation_in_full, step, width }
 import ./quotes { find_quoted }
 import ./symbols { class_of, is_symbol_at }
-import ./tokens { Token, blank_words, indent_of, no_indent, tokenize }
-
-pub const tab_width = 4
-
-// How a line's indentation compares with that of the last line that wasn't blank. `respelled` is as
-// wide, but has a different mix of tabs and spaces.
-pub type Step = same | deeper | shallower | respelled
+import ./tokens { Token, no_indent, tokenize }
 
 pub type Line {
   pub readonly written: Text,
@@ -27,15 +22,6 @@ pub fn Line.is_blank(self) -> Bool { @written.is_empty() }
 
 pub fn Line.indentation(self) -> Text {
   if @tokens.first() is some(first) and first.kind == :indent { first.written } else { "" }
-}
-
-// A tab goes to the next multiple of four.
-spec fn columns_of(indent: [Char]) -> Int {
-  claim result >= 0
-
-  blank = indent.last() else return 0
-  before = columns_of(indent[..indent.size - 1])
-  if blank == '\t' { (before / 4 + 1) * 4 } else { before + 1 }
 }
 
 // The indentation of the last of these lines that isn't blank.
@@ -62,21 +48,12 @@ pub spec fn changes_indentation(lines: [Line], at: Int) -> Bool {
   not chars.is_empty() and indent_of(chars) != last_indent_of(lines[..at])
 }
 
-// Whether these words say in full how the line is indented.
-pub spec fn Line.has_indentation(self, words: [Text]) -> Bool {
-  are_words_for(words, indent_of(@written.char_list()))
-}
-
-pub spec fn are_words_for(words: [Text], indent: [Char]) -> Bool {
-  if indent.is_empty() {
-    words == ["no", "indent"]
-  } else {
-    words == blank_words(indent) and not words.is_empty()
-  }
+pub spec fn Line.indentation_is_said_by(self, words: [Text]) -> Bool {
+  say_indentation_in_full(words, indent_of(@written.char_list()))
 }
 
 pub spec fn Line.starts_with_indentation(self) -> Bool {
-  @tokens.first() is some(first) and first.kind == :indent and @has_indentation(first.words)
+  @tokens.first() is some(first) and first.kind == :indent and @indentation_is_said_by(first.words)
 }
 
 pub fn split_lines(code: Str) -> List<Line> {
@@ -128,21 +105,4 @@ pub fn split_lines(code: Str) -> List<Line> {
   }
 
   lines
-}
-
-fn width(indent: [Char]) -> Int {
-  claim result == columns_of(indent)
-
-  var columns = 0
-  for blank in indent {
-    columns += if blank == '\t' { tab_width - columns % tab_width } else { 1 }
-  }
-
-  columns
-}
-
-fn step(from: [Char], to: [Char]) -> Step {
-  if from == to { return :same }
-  if width(to) == width(from) { return :respelled }
-  if width(to) > width(from) { :deeper } else { :shallower }
 }

@@ -8,8 +8,7 @@ import ./reading { Piece }
 import ./review { Review, Usage }
 import ./slips { Slip, SlipKind }
 import ./sounds { sound_of }
-import ./symbols { full_name, spelling_name }
-import ./tokens { blank_words }
+import ./symbols { blank_words, full_name, spelling_name }
 
 pub const no_clause_sentence =
   "No clause is responsible. These sound alike even with every clause turned off."

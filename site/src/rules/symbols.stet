@@ -125,3 +125,19 @@ table names(symbol: Char) -> (Str, Str) {
   '→'        => ("right arrow", "arrow")
   else       => ("", "")
 }
+
+// Counts each run of spaces or of tabs, as in "tab 2 spaces".
+pub fn blank_words(blanks: [Char]) -> List<Text> {
+  claim result.is_empty() == blanks.is_empty()
+
+  var words = List<Text>(), count = 0
+  for at, blank in blanks {
+    count += 1
+    if blanks.get(at + 1) == blank { continue }
+    noun = if blank == '\t' { "tab" } else { "space" }
+    words += if count == 1 { [noun] } else { ["{count}", "{noun}s"] }
+    count = 0
+  }
+
+  words
+}

@@ -1,7 +1,8 @@
 // Splits a line into tokens, which are the smallest things that a clause can speak for.
 import unicode
+import ./indentation { indent_of }
 import ./quotes { Enclosure }
-import ./symbols { class_of, full_name, is_mark, is_of_caseless_script, is_symbol_at }
+import ./symbols { blank_words, class_of, full_name, is_mark, is_of_caseless_script, is_symbol_at }
 
 // A name is split into its parts, so `userId` is the name `user`, a capital and the name `Id`.
 // A return to the margin is an `indent` with nothing written.
@@ -32,10 +33,6 @@ pub spec fn Token.speaks(self, symbol: Char, column: Int) -> Bool {
     and @column == column
     and @written.char_list() == [symbol]
     and @words == full_name(symbol)
-}
-
-pub spec fn indent_of(chars: [Char]) -> [Char] {
-  chars[..chars.find_where(c => c != ' ' and c != '\t') else chars.size]
 }
 
 pub spec fn starts_with_indent(tokens: [Token], indent: [Char]) -> Bool {
@@ -138,22 +135,6 @@ fn is_pause(chars: [Char], at: Int, end: Int, enclosure: Enclosure, previous: Ki
   if chars[at..end] != [' '] or end == chars.size { return false }
   enclosure == :unquoted
     or (previous is some(:name | :number) and next_span(chars, end).0 is :name | :number)
-}
-
-// Counts each run of spaces or of tabs, as in "tab 2 spaces".
-pub fn blank_words(blanks: [Char]) -> List<Text> {
-  claim result.is_empty() == blanks.is_empty()
-
-  var words = List<Text>(), count = 0
-  for at, blank in blanks {
-    count += 1
-    if blanks.get(at + 1) == blank { continue }
-    noun = if blank == '\t' { "tab" } else { "space" }
-    words += if count == 1 { [noun] } else { ["{count}", "{noun}s"] }
-    count = 0
-  }
-
-  words
 }
 
 fn capital_before(name: Token) -> Token? {
