@@ -1,8 +1,8 @@
 // Looks for the hidden slips in the background, so that typing doesn't wait for them.
 import worker
+import ./pasted
 import ./rules/clauses { Clause }
 import ./rules/hidden { Answer, Group, Search }
-import ./views/code_panel
 import ./workspace
 
 const typing_lull = 400ms
@@ -10,15 +10,15 @@ const typing_lull = 400ms
 var last: Answer? = none
 
 // This is none from the moment that the code or the clauses change, until the new answer comes.
-pub live groups: List<Group>? = @last?.groups_for(code_panel.code, workspace.book.clauses)
+pub live groups: List<Group>? = @last?.groups_for(pasted.code, workspace.book.clauses)
 
 task look {
-  restart on code_panel.code, workspace.book
+  restart on pasted.code, workspace.book
 
   // Long code is slow to draw, and that time isn't a lull.
   await next_draw()
   await sleep(typing_lull)
-  (code, clauses) = (code_panel.code, workspace.book.clauses)
+  (code, clauses) = (pasted.code, workspace.book.clauses)
   @last = await search_in_worker(code, clauses) else Answer(code, clauses)
 }
 

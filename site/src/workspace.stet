@@ -2,13 +2,13 @@
 import storage
 import extra/undo as versions
 import widgets/toasts
+import ./pasted
 import ./rules/clauses { Clause }
 import ./rules/examples { starter_clauses }
 import ./rules/lines { split_lines }
 import ./rules/review { Review }
 import ./rules/rulebook { Rulebook }
 import ./rules/sentences { summary }
-import ./views/code_panel
 
 // `made_by` is the change that led to this version, so that Undo can say what it takes back.
 data Version { book: Rulebook, made_by: Text }
@@ -21,7 +21,7 @@ live saved = storage.slot("clauses", starter_clauses(), on.outside_change: @hist
 
 pub live book = @saved.value
 pub live is_unreadable = @saved.is_unreadable
-pub live sample = split_lines(code_panel.code)
+pub live sample = split_lines(pasted.code)
 pub live outcome = Review(@sample, @book.clauses)
 pub live can_undo = @history.can_undo()
 pub live can_redo = @history.can_redo()

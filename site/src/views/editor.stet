@@ -1,5 +1,6 @@
 // The dialog in which a clause is made or changed.
 import widgets/dialog
+import ../pasted
 import ../rules/clauses { Clause, Quoting }
 import ../rules/draft as drafts {
   DepthChoice, Draft, EffectChoice, NeighborChoice, NeighborDraft, Problem, TargetChoice,
@@ -8,7 +9,6 @@ import ../rules/forecast as forecasts { Forecast, foresee, foresee_slips }
 import ../rules/sentences { clause_sentence }
 import ../search
 import ../workspace
-import ./code_panel
 
 // The forecast waits for a lull in typing, so that a screen reader doesn't talk over each key.
 const typing_lull = 500ms
@@ -223,7 +223,7 @@ view SlipPreview(draft: Draft, original: Clause?) {
     await sleep(typing_lull)
     @forecast = Forecast { notes: ["Looking for slips that it would hide…"] }
     await until search.groups is not none
-    (book, code, now) = (workspace.book, code_panel.code, search.groups else panic("no slips yet"))
+    (book, code, now) = (workspace.book, pasted.code, search.groups else panic("no slips yet"))
     @forecast = await search.in_background(() => foresee_slips(clause, book, code, now))
   }
 

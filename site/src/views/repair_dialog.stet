@@ -1,5 +1,6 @@
 // Offers the cheapest ways to tell two lines apart, or a line from its slip.
 import widgets/dialog
+import ../pasted
 import ../rules/lines { split_lines }
 import ../rules/repairs { Change, Repair, suggest_repairs }
 import ../rules/sentences { clause_sentence, kind_name, word_count }
@@ -7,7 +8,6 @@ import ../rules/slip_repairs { SlipRepair, repairs_for }
 import ../rules/slips { Slip }
 import ../search
 import ../workspace
-import ./code_panel
 
 // `first` and `other` are the positions of the two lines.
 pub view RepairDialog(first: Int, other: Int, on.close) {
@@ -36,7 +36,7 @@ pub view SlipRepairDialog(slip: Slip, on.close) {
   var offered: List<SlipRepair>? = none
 
   task find_repairs {
-    (code, book, wanted) = (code_panel.code, workspace.book, slip)
+    (code, book, wanted) = (pasted.code, workspace.book, slip)
     @offered = await search.in_background(() => repairs_for(wanted, split_lines(code), book))
   }
 

@@ -1,11 +1,11 @@
 // The typing mistakes that her clauses would hide, by kind.
+import ../pasted
 import ../rules/hidden { Group }
 import ../rules/sentences { group_heading, kind_name, place_sentence, slip_count, wording }
 import ../rules/slips { Slip, SlipKind }
 import ../search
 import ../workspace
 import ./alikes { Causes }
-import ./code_panel
 import ./gloss { Spliced }
 import ./repair_dialog { SlipRepairDialog }
 
@@ -14,7 +14,7 @@ import ./repair_dialog { SlipRepairDialog }
 var places = Map<SlipKind, (Size, Size)>()
 
 task start_over {
-  restart on code_panel.code
+  restart on pasted.code
 
   @places.clear()
 }

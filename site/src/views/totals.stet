@@ -1,7 +1,7 @@
 // The count of words saved, and whether anything is hidden.
+import ../pasted
 import ../rules/sentences { clash_count, summary, word_count }
 import ../workspace
-import ./code_panel
 
 pub view Totals() {
   live saved = workspace.outcome.saved()
@@ -30,7 +30,7 @@ view Announcer() {
   var news = ""
 
   task announce {
-    restart on code_panel.code
+    restart on pasted.code
 
     @news = ""
     await sleep(1s)
