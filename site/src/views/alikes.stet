@@ -1,14 +1,11 @@
 // The lines that differ in writing but sound the same, with the clauses that are responsible.
 import extra/data_table/pagination
 import ../rules/clashes { Clash }
-import ../rules/draft { Draft }
 import ../rules/findings { Spelling, explain }
 import ../rules/paging { count_pages, on_page }
-import ../rules/sentences {
-  clause_sentence, difference_sentence, lines_phrase, no_clause_sentence, wording,
-}
+import ../rules/sentences { difference_sentence, lines_phrase, wording }
 import ../workspace
-import ./editor
+import ./causes { Causes }
 import ./gloss { Marked }
 import ./repair_dialog { RepairDialog }
 import ./results
@@ -97,36 +94,6 @@ view Contrast(first: Spelling, other: Spelling) {
     </button>
     if @is_repairing {
       <RepairDialog first={first.lines[0]} other={other.lines[0]} on.close={@is_repairing = false}/>
-    }
-  </div>
-}
-
-pub view Causes(positions: [Int]) {
-  <div class="causes">
-    if positions.is_empty() {
-      <p class="cause">{no_clause_sentence}</p>
-    } else {
-      <h4>"Clauses responsible"</h4>
-    }
-    for at in positions {
-      clause = workspace.book.clauses[at]
-      <div class="entry">
-        <p class="cause">"{at + 1}. {clause_sentence(clause)}"</p>
-        <button
-          class="small"
-          aria-label="Edit responsible clause {at + 1}"
-          on.click={editor.open(Draft.from(clause))}
-        >
-          "Edit"
-        </button>
-        <button
-          class="small"
-          aria-label="Turn off clause {at + 1}"
-          on.click={workspace.set_on(clause.id, false)}
-        >
-          "Turn off"
-        </button>
-      </div>
     }
   </div>
 }

@@ -5,6 +5,7 @@ import ../rules/clauses { Clause }
 import ../rules/generated
 import ../rules/helpers as rules { clause, numbers_in, read_all }
 import ../rules/model
+import ../rules/sentences { no_clause_sentence }
 
 with test_tabs
 

@@ -5,7 +5,7 @@ import ../rules/sentences { group_heading, kind_name, place_sentence, slip_count
 import ../rules/slips { Slip, SlipKind }
 import ../search
 import ../workspace
-import ./alikes { Causes }
+import ./causes { Causes }
 import ./gloss { Spliced }
 import ./repair_dialog { SlipRepairDialog }
 
