@@ -6,8 +6,8 @@ import ./hidden { Group }
 import ./lines { Line }
 import ./review { Review, Usage }
 import ./sentences {
-  clause_sentence, difference_sentence, group_heading, lines_phrase, no_clause_sentence,
-  place_sentence, slip_count, summary, usage_sentence, wording,
+  clause_note, clause_sentence, difference_sentence, group_heading, lines_phrase, no_clause_sentence,
+  place_sentence, slip_count, summary, wording,
 }
 
 type Paragraph = List<Text>
@@ -90,7 +90,7 @@ fn clauses_part(review: Review, clauses: [Clause]) -> Paragraph {
   usage = review.usage()
   var rows: Paragraph = ["Clauses"]
   for at, clause in clauses {
-    note = if clause.is_on { usage_sentence(usage.get(at) else Usage {}) } else { "Turned off." }
+    note = clause_note(clause, usage.get(at) else Usage {})
     rows.push("{at + 1}. {clause_sentence(clause)} {note}")
   }
 

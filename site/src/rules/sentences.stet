@@ -84,6 +84,11 @@ table quoting_phrase(quoting: Quoting) -> Str {
   :outside  => "outside quotes"
 }
 
+// What's said after a clause's own sentence, in the list and in the report.
+pub fn clause_note(clause: Clause, usage: Usage) -> Text {
+  if clause.is_on { usage_sentence(usage) } else { "Turned off." }
+}
+
 pub fn usage_sentence(usage: Usage) -> Text {
   if usage.times == 0 { return "Applies nowhere in this code." }
   "Applies {usage.times.with_noun("time", "times")} and {saving_phrase(usage.saved)}."
@@ -96,8 +101,11 @@ fn saving_phrase(saved: Int) -> Text {
 
 pub fn summary(review: Review) -> Text {
   if review.readings.is_empty() { return "There's no code to read yet." }
-  change = "{word_count(review.saved().abs())} {if review.saved() < 0 { "added" } else { "saved" }}"
-  "{change}, {review.spoken_count.with_commas()} spoken. {clash_count(review.clashes.size)}."
+  "{saved_phrase(review)}, {review.spoken_count.with_commas()} spoken. {clash_count(review.clashes.size)}."
+}
+
+pub fn saved_phrase(review: Review) -> Text {
+  "{word_count(review.saved().abs())} {if review.saved() < 0 { "added" } else { "saved" }}"
 }
 
 pub fn clash_count(count: Int) -> Text {

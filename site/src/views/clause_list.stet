@@ -4,7 +4,7 @@ import extra/sortable { Sortable }
 import ../rules/clauses { Clause, Target }
 import ../rules/draft { Draft }
 import ../rules/review { Usage }
-import ../rules/sentences { clause_sentence, usage_sentence }
+import ../rules/sentences { clause_note, clause_sentence }
 import ../workspace
 import ./book_buttons { BookButtons }
 import ./editor
@@ -69,9 +69,7 @@ view Row(clause: Clause, number: Int, usage: Usage) {
     <code class="target" aria-hidden="true">{badge(clause.target)}</code>
     <div id="clause-{clause.id}" class="about">
       <p class="sentence">"{number}. {clause_sentence(clause)}"</p>
-      <p class="usage hint">
-        if clause.is_on { {usage_sentence(usage)} } else { "Turned off." }
-      </p>
+      <p class="usage hint">{clause_note(clause, usage)}</p>
     </div>
     <input
       id="use-{clause.id}"

@@ -1,6 +1,6 @@
 // The count of words saved, and whether anything is hidden.
 import ../pasted
-import ../rules/sentences { clash_count, summary, word_count }
+import ../rules/sentences { clash_count, saved_phrase, summary, word_count }
 import ../workspace
 
 pub view Totals() {
@@ -10,7 +10,7 @@ pub view Totals() {
 
   <section class="totals" aria-labelledby="totals-heading">
     <h2 id="totals-heading" class="sr-only">"Totals"</h2>
-    <p class="saved">"{word_count(@saved.abs())} {if @saved < 0 { "added" } else { "saved" }}"</p>
+    <p class="saved">{saved_phrase(workspace.outcome)}</p>
     <p class="verdict" class.is-alike={@clashes > 0}>{clash_count(@clashes)}</p>
     <div class="bar" aria-hidden="true"><div style.width="{max(@percent, 0)}%"></div></div>
     <p class="counts">
