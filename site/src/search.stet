@@ -5,7 +5,7 @@ import ./rules/clauses { Clause }
 import ./rules/hidden { Answer, Group, Search }
 import ./workspace
 
-const typing_lull = 400ms
+const lull_before_search = 400ms
 
 var last: Answer? = none
 
@@ -17,7 +17,7 @@ task look {
 
   // Long code is slow to draw, and that time isn't a lull.
   await next_draw()
-  await sleep(typing_lull)
+  await sleep(lull_before_search)
   (code, clauses) = (pasted.code, workspace.book.clauses)
   @last = await search_in_worker(code, clauses) else Answer(code, clauses)
 }

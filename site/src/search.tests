@@ -50,7 +50,7 @@ test "a change that comes during the search gets its own answer" {
   tab = open_with("!a", [clause("!", :silence)])
   wait(1s)
   tab.type("Code to read", "!a!")
-  wait(typing_lull + 1ms * each(5, 15, 25))
+  wait(lull_before_search + 1ms * each(5, 15, 25))
   tab.type("Code to read", "!a!1!")
   expect totals(tab).contains("3 hidden slips")
 }

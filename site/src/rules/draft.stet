@@ -2,6 +2,7 @@
 import ./clauses {
   Clause, Columns, Depth, Effect, Neighbor, Quoting, Target, parse_snippets, parse_words,
 }
+import ./rulebook { Rulebook }
 
 pub table TargetChoice | label: Str {
   written              | "Symbols or names"
@@ -105,6 +106,11 @@ pub fn Draft.clause(self) -> Clause fails Problem {
   next = @next.neighbor() else fail Problem.next
   depth = @chosen_depth() else fail Problem.columns
   Clause { id: @id, target, effect, previous, next, depth, quoting: @quoting, is_on: @is_on }
+}
+
+// What saving would put in the book as it now is. `original` is the clause that she opened, if any.
+pub fn Draft.clause_to_save(self, book: Rulebook, original: Clause?) -> Clause fails Problem {
+  book.reconciled(@clause(), original)
 }
 
 fn NeighborDraft.neighbor(self) -> Neighbor? {

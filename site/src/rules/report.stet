@@ -6,8 +6,8 @@ import ./hidden { Group }
 import ./lines { Line }
 import ./review { Review, Usage }
 import ./sentences {
-  clause_note, clause_sentence, difference_sentence, group_heading, lines_phrase, no_clause_sentence,
-  place_sentence, slip_count, summary, wording,
+  clause_note, clause_sentence, difference_sentence, group_heading, lines_phrase,
+  no_clause_sentence, place_sentence, slip_count, summary, wording,
 }
 
 type Paragraph = List<Text>

@@ -12,22 +12,6 @@ input { font-family: var(--font-code); font-variant-ligatures: none }
 select { width: 100% }
 legend { font: 600 1.1rem var(--font-heading) }
 
-.preview {
-  display: grid;
-  align-content: start;
-  min-height: 7.5rem;
-  padding: 0.75rem 1rem;
-  border-radius: var(--radius);
-  background: var(--muted);
-  overflow-wrap: anywhere;
-}
-
-.preview p:first-child:not(:only-of-type) { font-weight: 600 }
-.caution { color: var(--alike-text); font-weight: 600 }
-
-/* At the bottom, a warning could be out of sight behind the buttons. */
-#slip-preview:has(.caution) { order: -1 }
-
 /* The buttons stay in view when the dialog has to scroll. */
 .editor { padding-bottom: 0; scroll-padding-bottom: 5rem }
 footer { position: sticky; bottom: 0; margin-bottom: 0; padding-block: 1rem; background: var(--popover) }

@@ -1,17 +1,11 @@
 // The dialog in which a clause is made or changed.
 import widgets/dialog
-import ../pasted
 import ../rules/clauses { Clause, Quoting }
 import ../rules/draft as drafts {
   DepthChoice, Draft, EffectChoice, NeighborChoice, NeighborDraft, Problem, TargetChoice,
 }
-import ../rules/forecast as forecasts { Forecast, foresee, foresee_slips }
-import ../rules/sentences { clause_sentence }
-import ../search
 import ../workspace
-
-// The forecast waits for a lull in typing, so that a screen reader doesn't talk over each key.
-const typing_lull = 500ms
+import ./preview { Preview }
 
 var opened: Draft? = none
 
@@ -30,8 +24,11 @@ view Form(initial: Draft) {
 
   fn save() {
     @was_submitted = true
-    clause = @draft.clause() catch found { return Window.focus("field-{found.name}") }
-    workspace.save(workspace.book.reconciled(clause, @original))
+    clause = @draft.clause_to_save(workspace.book, @original) catch found {
+      return Window.focus("field-{found.name}")
+    }
+
+    workspace.save(clause)
     @opened = none
   }
 
@@ -190,60 +187,4 @@ view Field(label: Str, about: Problem, problem: Problem?, edit text: Text, hint:
       <p id="note-{about.name}" class="hint">{hint}</p>
     }
   </div>
-}
-
-view Preview(draft: Draft, original: Clause?) {
-  // Only her typing is waited for. The forecast follows all else that it reads, such as the
-  // clauses.
-  var settled = draft
-  live forecast = forecast_for(@settled, original)
-
-  task follow_draft {
-    restart on draft
-
-    await sleep(typing_lull)
-    @settled = draft
-  }
-
-  <div class="preview" role="status" aria-label="What it would do" tabindex="0">
-    <Sentences forecast={@forecast}/>
-    <SlipPreview draft={draft} original={original}/>
-  </div>
-}
-
-// It's a status of its own, so that the rest of the preview isn't read out again when this arrives.
-view SlipPreview(draft: Draft, original: Clause?) {
-  var forecast = Forecast {}
-
-  task follow_draft {
-    restart on draft, workspace.book
-
-    @forecast = Forecast {}
-    clause = workspace.book.reconciled(draft.clause() catch _ { return }, original)
-    await sleep(typing_lull)
-    @forecast = Forecast { notes: ["Looking for slips that it would hide…"] }
-    await until search.groups is not none
-    (book, code, now) = (workspace.book, pasted.code, search.groups else panic("no slips yet"))
-    @forecast = await search.in_background(() => foresee_slips(clause, book, code, now))
-  }
-
-  <div id="slip-preview" role="status"><Sentences forecast={@forecast}/></div>
-}
-
-view Sentences(forecast: Forecast) {
-  for at, warning in forecast.warnings key at { <p class="caution">{warning}</p> }
-  for at, note in forecast.notes key at { <p>{note}</p> }
-}
-
-fn forecast_for(draft: Draft, original: Clause?) -> Forecast {
-  clause = draft.clause() catch _ {
-    return Forecast {
-      notes: ["Once the clause is filled in, this says what it would do."],
-      warnings: [],
-    }
-  }
-
-  saved = workspace.book.reconciled(clause, original)
-  found = foresee(saved, workspace.book, workspace.sample, workspace.outcome)
-  Forecast { ..found, notes: [clause_sentence(clause)] + found.notes }
 }
