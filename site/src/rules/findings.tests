@@ -1,7 +1,7 @@
 import ./clashes { find_clashes }
 import ./clauses { Clause, Effect }
 import ./generated
-import ./helpers { clause, long_strings, read_all, say }
+import ./helpers { capitals, clause, indentation, long_strings, read_all, say, spaces }
 
 fn findings(code: Str, clauses: [Clause]) -> List<Finding> {
   readings = read_all(code, clauses)
@@ -28,7 +28,7 @@ test "a clause that treats both lines alike isn't blamed" {
 }
 
 test "clauses that hide a difference between them are all blamed" {
-  clauses = [Clause { target: :capitals, effect: :silence }, clause("_", :silence)]
+  clauses = [capitals(:silence), clause("_", :silence)]
   expect blamed("userId\nuser_id", clauses) == [[0, 1]]
 }
 
@@ -83,9 +83,9 @@ test "a symbol isn't blamed because a pause has moved past it" {
 }
 
 test "a clause is blamed even if it only applies to a line's repeat" {
-  indent = Clause { target: :indentation, effect: :silence, depth: :deeper }
+  indent = Clause { ..indentation(:silence), depth: :deeper }
   expect blamed("a\n  a\n  a", [indent, Clause { ..indent, depth: :same }]) == [[0, 1]]
-  expect blamed("a,b\na, b\n(`\na, b\n`)", [Clause { target: :spaces, effect: :silence }]) == [[0]]
+  expect blamed("a,b\na, b\n(`\na, b\n`)", [spaces(:silence)]) == [[0]]
 }
 
 test "a clause isn't blamed for a difference that couldn't be heard anyway" {
@@ -165,4 +165,4 @@ test "a clause that ends every line in the same way is never blamed" (seed: u64)
   expect not blamed(ended, clauses + [bystander]).flatten().has(clauses.size)
 }
 
-expect blamed("  a\na", [Clause { target: :indentation, effect: :silence }]) == [[0]]
+expect blamed("  a\na", [indentation(:silence)]) == [[0]]

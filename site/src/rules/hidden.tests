@@ -1,6 +1,6 @@
 import ./examples { Example, starter_clauses }
 import ./generated
-import ./helpers { clause, long_strings, read_all, say }
+import ./helpers { capitals, clause, indentation, long_strings, read_all, say }
 import ./model
 import ./review { Review }
 import ./sentences { kind_name }
@@ -47,19 +47,15 @@ test "a slip is heard if it undoes a quote that opened further up, unless a late
 
 test "indentation and capitals are each one kind" {
   code = "if a:\n    userId = MAX\nb"
-  capitals: List<Text> = ["2:     userid = MAX", "2:     userId = max"]
-  silent = [
-    Clause { target: :indentation, effect: :silence },
-    Clause { target: :capitals, effect: :silence },
-  ]
+  lost: List<Text> = ["2:     userid = MAX", "2:     userId = max"]
+  silent = [indentation(:silence), capitals(:silence)]
   expect listed(code, silent)
-    == ["indentation by 1", "2: userId = MAX", "3:     b", "lost capitals by 2"] + capitals
-  expect listed(code, starter_clauses().clauses) == ["lost capitals by 5"] + capitals
+    == ["indentation by 1", "2: userId = MAX", "3:     b", "lost capitals by 2"] + lost
+  expect listed(code, starter_clauses().clauses) == ["lost capitals by 5"] + lost
 }
 
 test "a lost capital beside a single letter is taken to be heard" {
-  (code, clauses) =
-    ("xPos\nxpos\nfileName\nfilename", [Clause { target: :capitals, effect: :silence }])
+  (code, clauses) = ("xPos\nxpos\nfileName\nfilename", [capitals(:silence)])
   review = Review(split_lines(code), clauses)
   expect review.clashes.map(clash => clash.spellings.values()) == [[[2], [3]]]
   expect (review.saved(), review.spoken_count) == (2, 6)
@@ -67,7 +63,7 @@ test "a lost capital beside a single letter is taken to be heard" {
 }
 
 test "a line of nothing but blanks has a slip of indentation, and so has the line after it" {
-  expect listed("x = 1\n    \ny = 2", [Clause { target: :indentation, effect: :silence }])
+  expect listed("x = 1\n    \ny = 2", [indentation(:silence)])
     == ["indentation by 1", "2: ", "3:     y = 2"]
 }
 

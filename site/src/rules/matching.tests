@@ -1,4 +1,4 @@
-import ./helpers { clause, snippets }
+import ./helpers { capitals, clause, indentation, snippets, spaces }
 import ./lines { split_lines }
 
 // Shows the code with « and » round each run that the clause covers.
@@ -28,9 +28,9 @@ test "a snippet is matched by whole tokens, and the longest is taken" {
 }
 
 test "capitals, spaces and indentation can be covered" {
-  expect marked(Clause { target: :capitals, effect: :silence }, " aB c") == " a«»B c"
-  expect marked(Clause { target: :spaces, effect: :silence }, " aB c") == " aB« »c"
-  expect marked(Clause { target: :indentation, effect: :silence }, " aB c") == "« »aB c"
+  expect marked(capitals(:silence), " aB c") == " a«»B c"
+  expect marked(spaces(:silence), " aB c") == " aB« »c"
+  expect marked(indentation(:silence), " aB c") == "« »aB c"
 }
 
 test "a clause can depend on what comes before" {

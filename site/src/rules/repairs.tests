@@ -2,7 +2,7 @@ import ./clauses { Target }
 import ./examples { starter_clauses }
 import ./findings { explain }
 import ./generated
-import ./helpers { clause, long_strings, say }
+import ./helpers { clause, indentation, long_strings, say }
 import ./lines { split_lines }
 import ./matching { fits_tail, match_end }
 import ./model
@@ -33,7 +33,7 @@ test "a space that was only a pause can be spoken" {
 }
 
 test "a return to the margin is repaired like any other indentation" {
-  clauses = [Clause { target: :indentation, effect: :silence }]
+  clauses = [indentation(:silence)]
   expect suggested("  a\na", clauses)
     == ["2: Speak indentation in full, on a line indented by at least 2 columns.", "4: off 1"]
   expect suggested("  b\n  a\na", clauses)

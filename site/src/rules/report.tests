@@ -35,15 +35,15 @@ test "the report has each set, each of its lines and each clause responsible" (s
 
 test "the report has the plain reader's words for each line, and its totals" (seed: u64) {
   (code, clauses) = generated.sample(seed)
-  spoken = model.read_aloud(code, clauses).map(line => line.flat_map(said => said.words))
-  spoken_count = spoken.flatten().size
+  wordings = model.read_aloud(code, clauses).map(line => line.flat_map(said => said.words))
+  spoken_count = wordings.flatten().size
   saved = model.read_aloud(code, []).flatten().sum(said => said.words.size) - spoken_count
 
   report = read_back(code, clauses)
   expect numbers_in(report[0][0])[..2] == [saved.abs(), spoken_count]
   expect report[0][0].contains(if saved < 0 { "added" } else { "saved" })
   expect report[report.size - 1][1..]
-    == List.filled_by(spoken.size, at => "Line {at + 1}: {wording(spoken[at])}")
+    == List.filled_by(wordings.size, at => "Line {at + 1}: {wording(wordings[at])}")
 }
 
 test "the report has the total of hidden slips, and each kind with its count and clauses" {

@@ -1,7 +1,7 @@
 import ./clauses { Effect }
 import ./examples { starter_clauses }
 import ./generated
-import ./helpers { clause, long_strings, say }
+import ./helpers { capitals, clause, heard, indentation, long_strings, say }
 import ./lines { split_lines }
 import ./model
 
@@ -43,13 +43,6 @@ test "each line of a set points to the first line that's written differently" (s
   expect Review(split_lines(code), clauses).twins() == expected
 }
 
-// Returns the lines' words with a bar between them, and the words saved and spoken.
-fn heard(code: Str, clauses: [Clause]) -> (Text, Int, Int) {
-  review = Review(split_lines(code), clauses)
-  lines = review.readings.map(reading => reading.words().join(" "))
-  (lines.join(" | "), review.saved(), review.spoken_count)
-}
-
 test "with the starters, she hears that a block has ended" {
   starters = starter_clauses().clauses
   expect heard("if dry_run:\n    log(plan)\nwipe(disk)", starters)
@@ -57,8 +50,6 @@ test "with the starters, she hears that a block has ended" {
   expect heard("if dry_run:\n    log(plan)\n    wipe(disk)", starters)
     == ("if dry run colon | 4 spaces log plan | wipe disk", 11, 10)
 }
-
-fn indentation(take effect: Effect) -> Clause { Clause { target: :indentation, effect } }
 
 test "a return to the margin is the line's indentation, past any blank lines" {
   code = "a\n  b\n\nc\nd"
@@ -89,8 +80,7 @@ test "only a clause for indentation changes “no indent”" {
   expect heard(each("  a\n}", "  a\nEnd"), [
     Clause { ..clause("} End", :silence), previous: :edge },
   ]).0 == "2 spaces a | no indent"
-  expect heard("  a\nB", [Clause { target: :capitals, effect: :silence }]).0
-    == "2 spaces a | no indent b"
+  expect heard("  a\nB", [capitals(:silence)]).0 == "2 spaces a | no indent b"
 }
 
 test "“no indent” is inside quotes if the line break before it is" {

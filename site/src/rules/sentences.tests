@@ -1,5 +1,5 @@
 import ./findings { explain }
-import ./helpers { clause, long_strings, say, snippets }
+import ./helpers { capitals, clause, indentation, long_strings, say, snippets, spaces }
 
 test "a clause is described with no symbols" {
   expect clause_sentence(clause("=> -> plus", say("to")))
@@ -58,7 +58,7 @@ test "different things that sound the same are spelled, and aren't said to have 
 }
 
 test "a return to the margin is named in a difference, though nothing is written for it" {
-  silence = Clause { target: :indentation, effect: :silence }
+  silence = indentation(:silence)
   expect difference("  a\na", also: [silence])
     == "Line 1 has “2 spaces”, but line 2 has “no indent”."
   expect difference("  x\n!a\na!", also: [silence])
@@ -74,7 +74,7 @@ fn is_within(part: Str, whole: Str) -> Bool {
   rest.is_empty()
 }
 
-fn heard(phrase: Str) -> Text {
+fn sound_of_phrase(phrase: Str) -> Text {
   words = phrase.replace("“", "").replace("”", "").replace(".", "")
   sound_of(words.words().list().map(word => "{word}"))
 }
@@ -88,15 +88,15 @@ fn is_true_and_audible(sentence: Str, first: Str, second: Str) -> Bool {
 
   (one, some(other)) =
     sentence["Line 1 has ".size..].cut_text(", but line 2 has ") else return false
-  heard(one) != heard(other)
+  sound_of_phrase(one) != sound_of_phrase(other)
 }
 
 test "for every pair of short lines that sound alike, the difference is true and can be heard" {
   set_time_limit(120s)
   clauses: List<Clause> = each(
     [],
-    [clause("+ ++", :shorten), Clause { target: :capitals, effect: :silence }],
-    [clause("+ ++", :silence), Clause { target: :spaces, effect: :silence }],
+    [clause("+ ++", :shorten), capitals(:silence)],
+    [clause("+ ++", :silence), spaces(:silence)],
   )
   parts = "| |+|plus|space|4|for|k|K|\u{212a}|é|e\u{301}".split('|').list()
   lines = Set.of(parts.flat_map(a => parts.flat_map(b => parts.map(c => "({a}{b}{c}")))).keys()

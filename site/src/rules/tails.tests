@@ -2,19 +2,12 @@ import random
 import ./clauses { Depth, Neighbor }
 import ./examples { starter_clauses }
 import ./generated
-import ./helpers { clause, long_strings, read_all, say, snippets }
+import ./helpers { clause, heard, long_strings, read_all, say, snippets, spaces }
 import ./lines { split_lines }
 import ./reading { Piece, Reading }
 import ./review { Review }
 
 const message = `log("could not open the file for writing");`
-
-// Returns the lines' words with a bar between them, and the words saved and spoken.
-fn heard(code: Str, clauses: [Clause]) -> (Text, Int, Int) {
-  review = Review(split_lines(code), clauses)
-  lines = review.readings.map(reading => reading.words().join(" "))
-  (lines.join(" | "), review.saved(), review.spoken_count)
-}
 
 // What's heard between the quote marks, if this text is put in some.
 fn inside(text: Str, clauses: [Clause]) -> Text {
@@ -69,8 +62,8 @@ test "each line of a docstring is counted afresh, and keeps its indentation" {
 
 test "code that's taken for a string between backticks loses no words" {
   go = "sep := `\\`\nif user.admin && count > limit \{\nre := `x`"
-  (code, spoken) = each((go, 31), ("```\nif user.admin and count > limit:\n```", 18))
-  expect heard(code, [long_strings(:silence)]) == (heard(code, []).0, 0, spoken)
+  (code, count) = each((go, 31), ("```\nif user.admin and count > limit:\n```", 18))
+  expect heard(code, [long_strings(:silence)]) == (heard(code, []).0, 0, count)
   expect Review(split_lines(code), [long_strings(:silence)]).usage().is_empty()
   expect read_all(go, [long_strings(:silence)])[1].words().join(" ")
     == "if user dot admin space ampersand ampersand space count space greater than space limit space left brace"
@@ -129,8 +122,7 @@ test "at one place, the clause that covers more wins, and then the later one" {
   expect inside("a b c-d", [other, more]) == "a b c minus more"
   expect inside("a b c-d.", [other, more]) == "a b c minus other"
   expect inside("a b c-d,e", [more, other]) == "a b c minus more comma"
-  expect inside("a b c d", [more, other, Clause { target: :spaces, effect: :in_full }])
-    == "a space b space c more"
+  expect inside("a b c d", [more, other, spaces(:in_full)]) == "a space b space c more"
 }
 
 test "a contraction is two words, and an exception for one word doesn't keep it" {

@@ -9,13 +9,13 @@ with test_tabs
 test "the arrows walk through a line's pieces, and each says why it sounds as it does" {
   tab = open_with("x\n; => 'a'", [clause("=>", say("to")), clause(";", :silence)])
   tab.press_in("Spoken lines", "down")
-  var heard = List<Text>()
+  var said = List<Text>()
   for _ in 0..4 {
     tab.press("right")
-    heard += tab.texts(css("#piece"))
+    said += tab.texts(css("#piece"))
   }
 
-  expect heard == [
+  expect said == [
     "“semicolon” is silenced by clause 2.",
     "“equals greater than” is spoken as “to” by clause 1.",
     "“single quote” is spoken in full, since no clause covers it.",

@@ -1,7 +1,7 @@
 import test_tabs { BrowserTab, css, open_tab }
 import ../helpers { open_with, settle }
-import ../rules/clauses { Clause, Target }
-import ../rules/helpers as rules { clause }
+import ../rules/clauses { Clause }
+import ../rules/helpers as rules { capitals, clause, indentation }
 
 with test_tabs
 
@@ -84,7 +84,7 @@ test "any of hundreds of slips is reached by its number, and new code starts at 
 }
 
 test "the place of lost capitals or indentation is given in words" {
-  silent = [Target.indentation, :capitals].map(target => Clause { target, effect: :silence })
+  silent = [indentation(:silence), capitals(:silence)]
   tab = open_slips("if a:\n    userId = MAX\nb", silent)
   expect tab.texts(css(".place")) == [
     "Line 2. At the start of the line, “4 spaces” becomes no indent.",
