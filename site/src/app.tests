@@ -1,6 +1,6 @@
 import random
 import test_tabs { css, open_tab }
-import ./helpers { open_with, settle }
+import ./helpers { open_with, settle, spoken }
 import ./rules/examples { Example }
 import ./rules/helpers as rules { clause, say }
 
@@ -9,7 +9,7 @@ with test_tabs
 test "pasted code is turned into words, and the words saved are counted" {
   tab = open_tab("/")
   tab.type("Code to read", "f(a <= b);\n\nx = [];")
-  expect tab.texts(css(".spoken")) == [
+  expect spoken(tab) == [
     "Line 1: f a at most b.",
     "Line 2: (nothing is spoken).",
     "Line 3: x equals left bracket right bracket.",
@@ -80,7 +80,7 @@ test "code that can't be saved is still read, with a warning" {
   tab.set_storage_full(true)
   tab.type("Code to read", "a")
   expect tab.is_visible("This browser couldn't save the code, so a reload will lose it.")
-  expect tab.texts(css(".spoken")) == ["Line 1: a."]
+  expect spoken(tab) == ["Line 1: a."]
 }
 
 test "every example has lines that sound alike" {

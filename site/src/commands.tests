@@ -1,5 +1,5 @@
 import test_tabs { css, open_tab, wait }
-import ./helpers { announced, sentences }
+import ./helpers { announced, press_all, sentences }
 
 with test_tabs
 
@@ -52,16 +52,16 @@ test "Ctrl+Z leaves the clauses alone while she's in the code" {
   tab.click("Delete clause 1")
   tab.press_in("Code to read", "ctrl+z")
   expect sentences(tab).size == 6
-  for key in ["tab", "ctrl+z"] { tab.press(key) }
+  press_all(tab, "tab ctrl+z")
   expect sentences(tab).size == 7
 }
 
 test "the palette runs a command, and F1 opens the help" {
   tab = open_tab("/")
-  for key in ["ctrl+k", "a", "l", "i", "k", "e", "enter"] { tab.press(key) }
+  press_all(tab, "ctrl+k a l i k e enter")
   expect tab.is_focused(css("#alikes"))
   tab.press("f1")
   expect tab.is_visible("Announce the totals") and tab.is_visible("Go to the slips")
-  for key in ["escape", "alt+n"] { tab.press(key) }
+  press_all(tab, "escape alt+n")
   expect tab.is_focused("Applies to")
 }

@@ -1,7 +1,7 @@
 // Everything can be built and reviewed by keyboard. These tests only press keys, wherever the focus
 // is. They never click a control or hand it the focus, which would hide one that Tab can't reach.
 import test_tabs { BrowserTab, css, open_tab, role }
-import ./helpers { FakeVoice, announced, open_with, sentences, settle }
+import ./helpers { FakeVoice, announced, open_with, press_all, sentences, settle }
 import ./rules/examples { Example }
 import ./rules/helpers as rules { clause }
 import ./voice { Voice }
@@ -13,10 +13,6 @@ const most_stops = 150
 // The arrow keys choose among the tabs, so only the selected one is a stop.
 const controls = ":is(button, input, select, textarea, summary, a, [role=button], [role=listbox])"
   + ":not(:disabled, [role=tab][aria-selected=false])"
-
-fn press_all(tab: BrowserTab, keys: Str) {
-  for key in keys.words() { tab.press(key) }
-}
 
 // Presses Tab until the target has the focus, and then presses these keys.
 fn use(tab: BrowserTab, target: Str, keys: Str = "enter") {

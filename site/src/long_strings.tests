@@ -1,23 +1,19 @@
 // Follows a clause for long strings through the page. rules/tails.tests has what it does to the
 // words.
-import test_tabs { BrowserTab, css, open_tab, wait }
-import ./helpers { announced, import_file, open_with, sentences, settle, spoken }
+import test_tabs { css, open_tab }
+import ./helpers {
+  announced, import_file, open_with, press_all, press_all_in, sentences, settle, spoken,
+  start_clause,
+}
 import ./rules/helpers as rules { long_strings }
 
 with test_tabs
 
 const silence_sentence = "Silence long strings after three words."
 
-fn start_clause(tab: BrowserTab, effect: Str) {
-  tab.click("New clause")
-  tab.type("Applies to", "Long strings")
-  tab.type("What to do", effect)
-  wait(1s)
-}
-
 test "the clause is built with the keyboard alone, counted and undone" {
   tab = open_with(`log("could not open the file for writing");`, [])
-  for key in "alt+n end tab down down".words() { tab.press(key) }
+  press_all(tab, "alt+n end tab down down")
   tab.press_in("Save clause", "enter")
   expect announced(tab, "Clause 1 added. 4 words saved, 13 spoken.")
   expect sentences(tab) == ["1. {silence_sentence}"]
@@ -30,7 +26,7 @@ test "the clause is built with the keyboard alone, counted and undone" {
 
 test "the editor and the help say what counts as long" {
   tab = open_with("\"one two three\"", [])
-  start_clause(tab, "Shorten")
+  start_clause(tab, long_strings(:shorten))
   expect tab.attribute("Applies to", "aria-describedby") == "target-hint"
   expect tab.has_text(css("#target-hint"), "more than three words")
   expect tab.has_text(css("#effect-hint"), "“more” for a long string")
@@ -42,7 +38,7 @@ test "the editor and the help say what counts as long" {
 
 test "the editor and the help say that backticks across lines are spared, and warn of other quotes" {
   tab = open_with("```\nif user.admin and count > limit:\n```", [])
-  start_clause(tab, "Silence")
+  start_clause(tab, long_strings(:silence))
   expect tab.is_visible("Applies nowhere in this code.")
   expect tab.is_visible("In all: 0 words saved, 18 spoken. No lines sound alike.")
   hint = tab.texts(css("#target-hint"))[0]
@@ -59,7 +55,7 @@ test "the editor and the help say that backticks across lines are spared, and wa
 test "the lines that it makes alike are foreseen, blamed on it and repaired" {
   set_time_limit(120s)
   tab = open_with("\"the file was saved\"\n\"the file was deleted\"", [])
-  start_clause(tab, "Silence")
+  start_clause(tab, long_strings(:silence))
   expect tab.texts(css(".preview .caution")) == ["Lines 1 and 2 would start to sound alike."]
   tab.click("Save clause")
   expect announced(tab, "2 words saved, 14 spoken. 1 set of lines sounds alike.")
@@ -75,7 +71,7 @@ test "the lines that it makes alike are foreseen, blamed on it and repaired" {
 test "its counts and slips are the same after a reload, and after an export and an import" {
   set_time_limit(120s)
   tab = open_with(`"we could not Find it"`, [])
-  start_clause(tab, "Silence")
+  start_clause(tab, long_strings(:silence))
   tab.click("Save clause")
   match each("saved", "reloaded", "imported") {
     "reloaded" => tab.reload()
@@ -97,7 +93,7 @@ test "its counts and slips are the same after a reload, and after an export and 
 
 test "the skipped words are one piece of the reading, which leads to a clause for long strings" {
   tab = open_with("'a b c d e'", [long_strings(:shorten)])
-  for key in ["left", "left"] { tab.press_in("Spoken lines", key) }
+  press_all_in(tab, "Spoken lines", "left left")
   expect tab.texts(css("#piece")) == ["“d e”, inside quotes, is spoken as “more” by clause 1."]
   tab.click("New clause for this")
   expect tab.value("Applies to") == "long_strings"

@@ -1,5 +1,5 @@
 import test_tabs { BrowserTab, css, open_tab, role }
-import ../helpers { announced, import_file, open_with, sentences }
+import ../helpers { announced, import_file, in_another_tab, open_with, sentences }
 import ../rules/clauses { Clause }
 import ../rules/helpers as rules { clause, say }
 
@@ -91,12 +91,8 @@ test "a yes doesn't cover a clause that she wrote in another tab after she was a
   button = each(Replacer.from_file, Replacer.starters, Replacer.nothing)
   button.press(tab)
 
-  other = open_tab("/")
   (opener, lost) = each(("New clause", 2), ("Edit clause 1", 1))
-  other.click(opener)
-  other.type("Which symbols or names", ";")
-  other.type("Words to say", "stop")
-  other.click("Save clause")
+  other = in_another_tab([opener], clause(";", say("stop")))
 
   tab.press_in(button.accept, "enter")
   expect sentences(other).last() == "{lost}. Say “stop” for semicolon."

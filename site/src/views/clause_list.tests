@@ -1,5 +1,5 @@
 import test_tabs { BrowserTab, becomes_true, css, open_tab }
-import ../helpers { announced, open_with, sentences, spoken }
+import ../helpers { announced, open_with, press_all, sentences, spoken }
 import ../rules/helpers as rules { clause, say }
 
 with test_tabs
@@ -21,7 +21,7 @@ test "each clause says what it saves, and can be turned off by the keyboard" {
 test "a clause that's moved down by the keyboard overrides the other" {
   tab = open()
   tab.focus("Use clause 1")
-  for key in ["shift+tab", "space", "down", "space"] { tab.press(key) }
+  press_all(tab, "shift+tab space down space")
   expect sentences(tab) == ["1. Silence left paren or right paren.", "2. Say “of” for left paren."]
   expect spoken(tab) == ["Line 1: f of a of b."]
 }

@@ -1,6 +1,8 @@
 import json
-import test_tabs { BrowserTab, css, open_tab, role, wait }
-import ../helpers { announced, open_with, sentences, spoken }
+import test_tabs { css, open_tab, role, wait }
+import ../helpers {
+  announced, fill_in, in_another_tab, open_with, press_all, sentences, spoken, start_clause,
+}
 import ../rules/helpers as rules { clause, say }
 import ../rules/rulebook { Rulebook }
 
@@ -9,7 +11,7 @@ with test_tabs
 test "a clause is built with the keyboard alone" {
   tab = open_with("a + b", [])
   tab.press_in("New clause", "enter")
-  for key in ["tab", "a", "tab", "tab", "x", "enter"] { tab.press(key) }
+  press_all(tab, "tab a tab tab x enter")
   expect spoken(tab) == ["Line 1: x plus b."]
   expect announced(tab, "Clause 1 added.") and tab.is_focused("New clause")
 }
@@ -58,7 +60,7 @@ test "the preview waits for a whole clause, and counts the sets and kinds past t
   tab.click("New clause")
   expect tab.texts(css(".preview p"))
     == ["Once the clause is filled in, this says what it would do."]
-  fill_in_silence(tab, "! ( ) ;")
+  fill_in(tab, clause("! ( ) ;", :silence))
   wait(1s)
   expect tab.texts(css(".preview .caution")) == [
     "Lines 1 and 2 would start to sound alike.",
@@ -77,10 +79,7 @@ test "she's warned of just the slips that a clause would start to hide" {
     (":", "It would start to hide 1 slip, of colon left out."),
     ("?", "It would hide no more slips."),
   ] {
-    tab.click("New clause")
-    tab.type("Which symbols or names", symbol)
-    tab.type("What to do", "Silence")
-    wait(1s)
+    start_clause(tab, clause(symbol, :silence))
     expect tab.texts(css("#slip-preview p")) == [warning]
     tab.click("Save clause")
   }
@@ -103,24 +102,14 @@ test "the warning about slips goes as soon as it's out of date" {
   expect tab.texts(css("#slip-preview p")) == ["It would hide no more slips."]
 }
 
-fn fill_in_silence(tab: BrowserTab, symbols: Str) {
-  tab.type("What to do", "Silence")
-  tab.type("Which symbols or names", symbols)
-}
-
 test "the forecast follows another tab's clauses, and leaves her typing and the focus alone" {
   set_time_limit(120s)
   tab = open_with("a == b;\na != b;", [])
-  tab.click("New clause")
-  fill_in_silence(tab, "!=")
-  wait(1s)
+  start_clause(tab, clause("!=", :silence))
   alone = "In all: 3 words saved, 8 spoken. No lines sound alike."
   expect tab.is_visible(alone)
 
-  other = open_tab("/")
-  other.click("New clause")
-  fill_in_silence(other, "==")
-  other.click("Save clause")
+  other = in_another_tab(["New clause"], clause("==", :silence))
   wait(1s)
   expect tab.is_visible("Lines 1 and 2 would start to sound alike.")
   expect tab.is_visible("In all: 5 words saved, 6 spoken. 1 set of lines sounds alike.")
@@ -136,30 +125,23 @@ test "whatever another tab does, the forecast catches up with that of an editor 
   set_time_limit(5m)
   tab = open_with("a == b;\na != b;", [clause("==", :silence), clause("!=", say("isn't"))])
   tab.click(each("New clause", "Edit clause 2"))
-  fill_in_silence(tab, "!=")
+  fill_in(tab, clause("!=", :silence))
   wait(1s)
 
-  other = open_tab("/")
-  button = each(
-    "Use clause 1",
-    "Use clause 2",
-    "Delete clause 1",
-    "Delete clause 2",
-    "Edit clause 1",
-    "New clause",
-    "Restore starters",
+  buttons: List<Text> = each(
+    ["Use clause 1"],
+    ["Use clause 2"],
+    ["Delete clause 1"],
+    ["Delete clause 2"],
+    ["Edit clause 1"],
+    ["New clause"],
+    ["Restore starters", "Replace"],
   )
-  other.click(button)
-  if button == "Restore starters" { other.click("Replace") }
-  if other.count(role(:dialog)) == 1 {
-    fill_in_silence(other, ";")
-    other.click("Save clause")
-  }
-
+  _ = in_another_tab(buttons, clause(";", :silence))
   wait(2s)
   (heading, caught_up) = (tab.texts(css("#editor-heading"))[0], tab.texts(css(".preview p")))
   for label in ["Cancel", heading] { tab.click(label) }
-  fill_in_silence(tab, "!=")
+  fill_in(tab, clause("!=", :silence))
   wait(2s)
   expect caught_up == tab.texts(css(".preview p"))
 }
@@ -203,11 +185,7 @@ test "saving doesn't erase a clause that another tab has made meanwhile" {
   tab = open_with("a", [clause("a", say("one"))])
   tab.click("Edit clause 1")
   tab.type("Words to say", "two")
-  other = open_tab("/")
-  for button in ["Delete clause 1", "New clause"] { other.click(button) }
-  other.type("Which symbols or names", ";")
-  other.type("Words to say", "stop")
-  other.click("Save clause")
+  _ = in_another_tab(["Delete clause 1", "New clause"], clause(";", say("stop")))
   tab.click("Save clause")
   expect sentences(tab) == ["1. Say “stop” for semicolon.", "2. Say “two” for “a”."]
 }
@@ -216,16 +194,14 @@ test "whatever another tab does meanwhile, an edit replaces only the clause that
   set_time_limit(120s)
   tab = open_with("a", [clause("a", say("one"))])
   tab.click("Edit clause 1")
-  other = open_tab("/")
-  button = each("Restore starters", "Use clause 1", "Edit clause 1", "New clause", "Delete all")
-  other.click(button)
-  if button == "Restore starters" { other.click("Replace") }
-  if button == "Delete all" { other.click("Delete") }
-  if other.count(role(:dialog)) == 1 {
-    other.type("Which symbols or names", ";")
-    other.type("Words to say", "stop")
-    other.click("Save clause")
-  }
+  buttons: List<Text> = each(
+    ["Restore starters", "Replace"],
+    ["Use clause 1"],
+    ["Edit clause 1"],
+    ["New clause"],
+    ["Delete all", "Delete"],
+  )
+  other = in_another_tab(buttons, clause(";", say("stop")))
 
   var expected = sentences(other).map(sentence => sentence.replace("“one”", "“number two”"))
   if expected == sentences(other) {
@@ -234,7 +210,7 @@ test "whatever another tab does meanwhile, an edit replaces only the clause that
 
   tab.type("Words to say", "number two")
   wait(1s)
-  is_on = button != "Use clause 1"
+  is_on = buttons != ["Use clause 1"]
   expect tab.has_text(css(".preview"), "This clause is turned off.") == not is_on
   tab.click("Save clause")
   expect sentences(tab) == expected and tab.is_checked("Use clause 1") == is_on

@@ -1,6 +1,6 @@
 import random
 import test_tabs { BrowserTab, css, wait }
-import ../helpers { FakeVoice, announced, open_with, spoken }
+import ../helpers { FakeVoice, announced, open_with, press_all, press_all_in, spoken }
 import ../rules/helpers as rules { clause, say }
 import ../voice { Voice }
 
@@ -25,7 +25,7 @@ test "the arrows walk through a line's pieces, and each says why it sounds as it
 
 test "Enter starts a clause for the piece, and later edits that clause" {
   tab = open_with("a*b", [clause(";", :silence)])
-  for key in ["right", "right", "enter"] { tab.press_in("Spoken lines", key) }
+  press_all_in(tab, "Spoken lines", "right right enter")
   tab.type("Words to say", "times")
   tab.press("enter")
   expect spoken(tab) == ["Line 1: a times b."] and tab.is_focused("Spoken lines")
@@ -35,7 +35,7 @@ test "Enter starts a clause for the piece, and later edits that clause" {
 
 test "the arrows stop on a return to the margin, and Enter starts a clause for indentation" {
   tab = open_with("  a\nB", [])
-  for key in ["down", "right", "right", "left"] { tab.press_in("Spoken lines", key) }
+  press_all_in(tab, "Spoken lines", "down right right left")
   expect tab.texts(css("#line-1 .piece code")) == ["⇤", "⇧", "B"]
   expect tab.texts(css("#piece")) == ["“no indent” is spoken in full, since no clause covers it."]
   tab.press("enter")
@@ -53,7 +53,7 @@ test "a click picks a piece" {
 
 test "End reaches the last of many lines, and the cursor stays in code that shrinks" {
   tab = open_with(List.filled_by(300, n => "x + {n}").join("\n"), [])
-  for key in ["end", "left"] { tab.press_in("Spoken lines", key) }
+  press_all_in(tab, "Spoken lines", "end left")
   current = css("[aria-selected=true] .spoken")
   expect tab.texts(current) == ["Line 300: x plus 299."]
   expect tab.attribute("Spoken lines", "aria-activedescendant") == "line-299"
@@ -63,7 +63,7 @@ test "End reaches the last of many lines, and the cursor stays in code that shri
 
 test "her line is still there when she comes back from the sound-alikes" {
   tab = open_with(List.filled_by(300, n => "x + {n}").join("\n"), [])
-  for key in ["alt+r", "end", "alt+a", "alt+r"] { tab.press(key) }
+  press_all(tab, "alt+r end alt+a alt+r")
   expect tab.texts(css("[aria-selected=true] .spoken")) == ["Line 300: x plus 299."]
 }
 
@@ -93,7 +93,7 @@ test "after any key, her line or piece is in view, wherever the list was scrolle
       tab.scroll_by("Spoken lines", 0, [-4000.0, 4000.0][dice.below(2)])
     }
 
-    for key in moves[dice.below(moves.size)].words() { tab.press(key) }
+    press_all(tab, moves[dice.below(moves.size)])
     expect_cursor_in_view(tab)
   }
 }
@@ -115,7 +115,7 @@ test "a very long line is read whole, and drawn where the cursor is" {
 test "Space plays the line by the clauses, and Shift+Space in full"
     with Voice = FakeVoice { is_there: true } {
   tab = open_with("a\nb;\n;", [clause(";", :silence)])
-  for key in ["down", "space", "shift+space", "down", "space"] { tab.press_in("Spoken lines", key) }
+  press_all_in(tab, "Spoken lines", "down space shift+space down space")
   expect Voice.start.calls.map(call => call.args.text) == ["b", "b semicolon"]
   expect announced(tab, "Nothing is spoken for this line.")
   tab.press("escape")

@@ -1,5 +1,5 @@
 import test_tabs { BrowserTab, css, open_tab, role }
-import ../helpers { announced, open_with, settle, spoken }
+import ../helpers { announced, open_slips, open_with, settle, spoken }
 import ../rules/helpers as rules { clause, say }
 
 with test_tabs
@@ -71,9 +71,7 @@ test "lines that differ only in their indentation have repairs" {
 }
 
 fn open_slip_repairs(code: Str, kind: Str, symbol: Str) -> BrowserTab {
-  tab = open_with(code, [clause(symbol, :silence)])
-  tab.press("alt+s")
-  settle()
+  tab = open_slips(code, [clause(symbol, :silence)])
   tab.press_in("Make it heard: {kind}", "enter")
   settle()
   tab

@@ -1,18 +1,10 @@
 import test_tabs { BrowserTab, css, open_tab }
-import ../helpers { open_with, settle }
-import ../rules/clauses { Clause }
+import ../helpers { open_slips, open_with, settle }
 import ../rules/helpers as rules { capitals, clause, indentation }
 
 with test_tabs
 
 const two_bangs = "if a != b:\n    go(!c)"
-
-fn open_slips(code: Str, clauses: [Clause]) -> BrowserTab {
-  tab = open_with(code, clauses)
-  tab.press("alt+s")
-  settle()
-  tab
-}
 
 fn headings(tab: BrowserTab) -> List<Text> { tab.texts(css("#slips-total, .finding h3")) }
 
