@@ -1,6 +1,6 @@
 import random
 import test_tabs { css, open_tab }
-import ./helpers { open_with, settle, spoken }
+import ./helpers { announced, open_with, sentences, settle, spoken }
 import ./rules/examples { Example }
 import ./rules/helpers as rules { clause, say }
 
@@ -19,6 +19,14 @@ test "pasted code is turned into words, and the words saved are counted" {
     "No lines sound alike",
     "18 words in full, and 11 with your clauses. That's 38% less to listen to.",
   ]
+}
+
+test "the page opens with the seven starters" {
+  tab = open_tab("/")
+  settle()
+  tab.press("alt+t")
+  expect sentences(tab).size == 7
+  expect announced(tab, "56 words saved, 69 spoken. 2 sets of lines sound alike. 45 hidden slips")
 }
 
 test "the page's first example ends at the margin" {

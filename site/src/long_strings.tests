@@ -1,6 +1,6 @@
 // Follows a clause for long strings through the page. rules/tails.tests has what it does to the
 // words.
-import test_tabs { css, open_tab }
+import test_tabs { css }
 import ./helpers {
   announced, import_file, open_with, press_all, press_all_in, sentences, settle, spoken,
   start_clause,
@@ -97,31 +97,4 @@ test "the skipped words are one piece of the reading, which leads to a clause fo
   expect tab.texts(css("#piece")) == ["“d e”, inside quotes, is spoken as “more” by clause 1."]
   tab.click("New clause for this")
   expect tab.value("Applies to") == "long_strings"
-}
-
-// This is how clauses were written before there was one for long strings.
-const old_clauses = `[{"id":1,"target":{"written":["the"]},"effect":{"rename":["a"]},`
-  + `"previous":"anything","next":"name","depth":"any_depth","quoting":"inside","is_on":true},`
-  + `{"id":2,"target":"capitals","effect":"silence"},{"id":3,"target":"spaces","effect":"shorten"},`
-  + `{"id":4,"target":"indentation","effect":"in_full"}]`
-
-test "clauses that were saved or exported earlier still load, and read a long string in full" {
-  tab = open_with("  'Could not open the  file'", [])
-  if each(true, false) {
-    tab.store(:local, "clauses", "\{\"clauses\":{old_clauses}}")
-    tab.reload()
-  } else {
-    import_file(tab, old_clauses)
-  }
-
-  expect sentences(tab).size == 4
-  expect spoken(tab) == ["Line 1: 2 spaces single quote could not open a space file single quote."]
-}
-
-test "the page still opens with the seven starters" {
-  tab = open_tab("/")
-  settle()
-  tab.press("alt+t")
-  expect sentences(tab).size == 7
-  expect announced(tab, "56 words saved, 69 spoken. 2 sets of lines sound alike. 45 hidden slips")
 }

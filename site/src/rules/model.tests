@@ -366,7 +366,7 @@ fn Row.breaks_at(self, at: Int) -> Bool {
   @is_plural(at) or (@is_caseless(at) and @is_upper(before) and @is_upper(before - 1))
 }
 
-// Of the scripts that have no capitals, the samples have only Chinese. lines.tests has the others.
+// Of the scripts that have no capitals, the samples have only Chinese. tokens.tests has the others.
 fn Row.is_caseless(self, at: Int) -> Bool { @chars.get(at) is some('\u{4e00}'..='\u{9fff}') }
 
 fn Row.past_accents(self, from: Int, step: Int) -> Int {

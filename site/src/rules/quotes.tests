@@ -1,3 +1,6 @@
+import ./examples { starter_clauses }
+import ./helpers { heard }
+
 // Shows the code with a # for each character that's inside quotes.
 fn masked(code: Str) -> Text {
   chars = code.char_list()
@@ -63,4 +66,22 @@ test "a comment's mark opens nothing if it has no partner in its line" {
 
 test "a string can close after a `//` of its own, and another can open there" {
   expect masked("`\nhttp://a` + `\n`") == "`#########` + `#`"
+}
+
+test "a backtick in a comment doesn't turn the quotes inside out" {
+  (start, words) = each(("//", "slash slash"), ("#", "number sign"))
+  expect heard("{start} press ` to open\nf(a);\ns = `(x)`;", starter_clauses().clauses)
+    == (
+      "{words} press backtick to open | f a | s equals backtick left paren x right paren backtick",
+      6,
+      17,
+    )
+}
+
+test "a quoted `//` or a private name starts no comment, and a comment's own quotes still pair" {
+  starters = starter_clauses().clauses
+  expect heard("this.#t = f(\"//\", `\n(x)\n`);", starters).0
+    .contains("| left paren x right paren |")
+  expect heard("# use `f(x)` here", starters).0
+    == "number sign use backtick f left paren x right paren backtick here"
 }
