@@ -54,6 +54,11 @@ pub fn differences_between(first: Reading, other: Reading) -> List<Difference> {
   compare(place(first), place(other))
 }
 
+// Returns the positions of all the pieces that differ, in the first line and in the other.
+pub fn differing_pieces(differences: [Difference]) -> (List<Int>, List<Int>) {
+  (differences.flat_map(it => it.first), differences.flat_map(it => it.other))
+}
+
 fn place(reading: Reading) -> List<Placed> {
   var placed = List<Placed>(), sound_before = 0
   for piece in reading.pieces {

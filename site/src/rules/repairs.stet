@@ -1,7 +1,7 @@
 // Searches for small changes to the clauses that would tell two lines apart.
 import ./clashes { Clash }
 import ./clauses { Clause, Depth, Neighbor, Target, parse_snippets }
-import ./findings { differences_between }
+import ./findings { Spelling, differing_pieces }
 import ./line_reader { read_line }
 import ./lines { Line }
 import ./reading { Piece, Reading }
@@ -61,37 +61,44 @@ pub spec fn Repair.keeps_its_word(
     and adds_no_silence(then, trial, now, book.clauses)
 }
 
-// Tells apart her lines at these two positions.
+// One of two lines to tell apart, as it's read now. `differing` has the positions of its pieces
+// that the other lacks.
+pub data Side { line: read Line, reading: read Reading, differing: List<Int> }
+
+// Tells apart two spellings of one finding, the first of which is the finding's first.
 pub fn suggest_repairs(
-  first: Int,
-  other: Int,
+  first: Spelling,
+  other: Spelling,
   book: Rulebook,
   lines: [Line],
   now: Review,
 ) -> List<Repair> {
-  require 0 <= first < lines.size and 0 <= other < lines.size
+  require not first.lines.is_empty() and not other.lines.is_empty()
   claim every repair in result {
-    repair.keeps_its_word(lines[first], lines[other], book, lines, now)
+    repair.keeps_its_word(lines[first.lines[0]], lines[other.lines[0]], book, lines, now)
   }
 
-  repairs_between(lines[first], lines[other], book, lines, now)
+  (in_first, in_other) = differing_pieces(other.differences)
+  a = Side { line: lines[first.lines[0]], reading: first.reading, differing: in_first }
+  b = Side { line: lines[other.lines[0]], reading: other.reading, differing: in_other }
+  repairs_between(a, b, book, lines, now)
 }
 
 // Returns the cheapest first. `a` and `b` needn't be among `lines`, on which the cost is counted.
 // `now` is the review of `lines` with the book as it is.
 pub fn repairs_between(
-  a: Line,
-  b: Line,
+  a: Side,
+  b: Side,
   book: Rulebook,
   lines: [Line],
   now: Review,
 ) -> List<Repair> {
-  claim every repair in result { repair.keeps_its_word(a, b, book, lines, now) }
+  claim every repair in result { repair.keeps_its_word(a.line, b.line, book, lines, now) }
 
   var repairs = List<Repair>()
-  for change in changes_to_try(a, b, book) {
+  for change in Set.of(changes_for(a, book) + changes_for(b, book)) {
     trial = change.made_in(book).clauses
-    if read_line(a, trial).sound() == read_line(b, trial).sound() { continue }
+    if read_line(a.line, trial).sound() == read_line(b.line, trial).sound() { continue }
     then = Review(lines, trial)
     if adds_no_clash(then, now) and adds_no_silence(then, trial, now, book.clauses) {
       repairs.push(Repair { change, cost: then.spoken_count - now.spoken_count })
@@ -166,27 +173,21 @@ fn silenced_tokens(reading: Reading, clauses: [Clause]) -> List<Token> {
   tokens
 }
 
-fn changes_to_try(a: Line, b: Line, book: Rulebook) -> Set<Change> {
-  (first, other) = (read_line(a, book.clauses), read_line(b, book.clauses))
-  differences = differences_between(first, other)
-  in_first = changes_for(first, differences.flat_map(it => it.first), a, book)
-  in_other = changes_for(other, differences.flat_map(it => it.other), b, book)
-  Set.of(in_first + in_other)
-}
-
-fn changes_for(reading: Reading, differing: [Int], line: Line, book: Rulebook) -> List<Change> {
+fn changes_for(side: Side, book: Rulebook) -> List<Change> {
   // No kind of piece is passed over: each is tried in full, and with its clause turned off.
-  claim every at in differing[..min(differing.size, most_pieces)] {
-    result.has(Change.add(Clause { target: reading.pieces[at].target(), effect: :in_full }))
+  claim every at in side.differing[..min(side.differing.size, most_pieces)] {
+    result.has(Change.add(Clause { target: side.reading.pieces[at].target(), effect: :in_full }))
       and every position, clause in book.clauses {
-        if reading.pieces[at].clause() == position { result.has(Change.turn_off(position, clause)) }
+        if side.reading.pieces[at].clause() == position {
+          result.has(Change.turn_off(position, clause))
+        }
       }
   }
 
   var changes = List<Change>()
-  for at in differing[..min(differing.size, most_pieces)] {
-    changes += exceptions(reading.pieces, at, line).map(clause => Change.add(clause))
-    if reading.pieces[at].clause() is some(position) {
+  for at in side.differing[..min(side.differing.size, most_pieces)] {
+    changes += exceptions(side.reading.pieces, at, side.line).map(clause => Change.add(clause))
+    if side.reading.pieces[at].clause() is some(position) {
       changes.push(:turn_off(position, book.clauses[position]))
     }
   }

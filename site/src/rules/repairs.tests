@@ -11,8 +11,8 @@ import ./sentences { clause_sentence }
 fn suggested(code: Str, clauses: [Clause]) -> List<Text> {
   (lines, book) = (split_lines(code), Rulebook(clauses))
   now = Review(lines, clauses)
-  alike = now.clashes[0].first_lines()
-  suggest_repairs(alike[0], alike[1], book, lines, now).map(it => match it.change {
+  spellings = explain(now.clashes[0], now.readings).spellings
+  suggest_repairs(spellings[0], spellings[1], book, lines, now).map(it => match it.change {
     :add(exception) => "{it.cost}: {clause_sentence(exception)}"
     :turn_off(at, _) => "{it.cost}: off {at + 1}"
   })
@@ -74,11 +74,12 @@ test "a repair mends its lines, at the cost that it says, and silences nothing m
   (code, clauses) = each(generated.sample(seed), generated.layered_sample(seed))
   (lines, book) = (split_lines(code), Rulebook(clauses))
   now = Review(lines, book.clauses)
-  alike = now.clashes.first()?.first_lines() else return
-  for repair in suggest_repairs(alike[0], alike[1], book, lines, now) {
+  spellings = explain(now.clashes.first() else return, now.readings).spellings
+  for repair in suggest_repairs(spellings[0], spellings[1], book, lines, now) {
     repaired = repair.change.made_in(book).clauses
     then = Review(lines, repaired)
-    expect then.readings[alike[0]].sound() != then.readings[alike[1]].sound()
+    expect then.readings[spellings[0].lines[0]].sound()
+      != then.readings[spellings[1].lines[0]].sound()
     expect now.saved() - then.saved() == repair.cost
     expect not model.silences_more(code, clauses, repaired)
   }
@@ -171,7 +172,7 @@ test "each simple change that works is offered, or one as good is, and the cheap
   for clash in now.clashes {
     [first, other, ..] = explain(clash, now.readings).spellings else panic("not a clash")
     (a, b) = (first.lines[0], other.lines[0])
-    offered = suggest_repairs(a, b, book, lines, now)
+    offered = suggest_repairs(first, other, book, lines, now)
     expect offered == offered.sorted_by(it => it.cost)
 
     var changes = List<Change>()

@@ -1,7 +1,9 @@
 // Searches for small changes to the clauses that would make a slip heard.
+import ./findings { differences_between, differing_pieces }
 import ./hidden { count_hidden }
+import ./line_reader { read_line }
 import ./lines { Line }
-import ./repairs { Repair, repairs_between }
+import ./repairs { Repair, Side, repairs_between }
 import ./review { Review }
 import ./rulebook { Rulebook }
 import ./slips { Slip }
@@ -25,8 +27,13 @@ pub fn repairs_for(slip: Slip, lines: [Line], book: Rulebook) -> List<SlipRepair
     )
   }
 
+  (line, slipped) = (lines[slip.line], slip.line_in(lines))
+  (before, after) = (read_line(line, book.clauses), read_line(slipped, book.clauses))
+  (lost, gained) = differing_pieces(differences_between(before, after))
+  a = Side { line, reading: before, differing: lost }
+  b = Side { line: slipped, reading: after, differing: gained }
   now = Review(lines, book.clauses)
-  repairs_between(lines[slip.line], slip.line_in(lines), book, lines, now).map(repair => {
+  repairs_between(a, b, book, lines, now).map(repair => {
     clauses = repair.change.made_in(book).clauses
     SlipRepair { repair, still_hidden: count_hidden(slip.kind, lines, clauses) }
   })

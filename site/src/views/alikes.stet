@@ -93,7 +93,7 @@ view Contrast(first: Spelling, other: Spelling) {
       "Tell lines {first.lines[0] + 1} and {other.lines[0] + 1} apart"
     </button>
     if @is_repairing {
-      <RepairDialog first={first.lines[0]} other={other.lines[0]} on.close={@is_repairing = false}/>
+      <RepairDialog first={first} other={other} on.close={@is_repairing = false}/>
     }
   </div>
 }

@@ -1,6 +1,7 @@
 // Offers the cheapest ways to tell two lines apart, or a line from its slip.
 import widgets/dialog
 import ../pasted
+import ../rules/findings { Spelling }
 import ../rules/lines { split_lines }
 import ../rules/repairs { Change, Repair, suggest_repairs }
 import ../rules/sentences { clause_sentence, kind_name, word_count }
@@ -9,12 +10,11 @@ import ../rules/slips { Slip }
 import ../search
 import ../workspace
 
-// `first` and `other` are the positions of the two lines.
-pub view RepairDialog(first: Int, other: Int, on.close) {
+pub view RepairDialog(first: Spelling, other: Spelling, on.close) {
   live offered = suggest_repairs(first, other, workspace.book, workspace.sample, workspace.outcome)
 
   <Frame
-    heading="Tell lines {first + 1} and {other + 1} apart"
+    heading="Tell lines {first.lines[0] + 1} and {other.lines[0] + 1} apart"
     note={note_for(@offered.size)}
     on.close={on.close()}
   >
