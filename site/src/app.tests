@@ -1,6 +1,6 @@
 import random
 import test_tabs { css, open_tab }
-import ./helpers { announced, open_with, sentences, settle, spoken }
+import ./helpers { announced, open_with, press_all, sentences, settle, spoken, start_clause }
 import ./rules/examples { Example }
 import ./rules/helpers as rules { clause, say }
 
@@ -19,6 +19,28 @@ test "pasted code is turned into words, and the words saved are counted" {
     "No lines sound alike",
     "18 words in full, and 11 with your clauses. That's 38% less to listen to.",
   ]
+}
+
+test "the README's example runs as shown" {
+  tab = open_tab("/")
+  tab.click("Delete all")
+  tab.type("Code to read", "if (ready) go();\nif (!ready) go();")
+  start_clause(tab, clause("( ) ; !", :silence))
+  tab.click("Save clause")
+  expect announced(tab, "Clause 1 added. 20 words saved, 6 spoken. 1 set of lines sounds alike.")
+  expect spoken(tab) == ["Line 1: if ready go.", "Line 2: if ready go."]
+  tab.press("alt+a")
+  expect tab.texts(css(".finding h3, .difference, .cause")) == [
+    "Lines 1 and 2 sound alike",
+    "Line 2 has “exclamation mark” where line 1 has nothing.",
+    "1. Silence left paren, right paren, semicolon or exclamation mark.",
+  ]
+  tab.click("Tell lines 1 and 2 apart")
+  expect tab.texts(css(".repair"))[0]
+    == "Add a clause: Speak exclamation mark in full. Costs 2 words"
+  press_all(tab, "enter alt+r")
+  expect spoken(tab)[1] == "Line 2: if exclamation mark ready go."
+  expect tab.is_visible("No lines sound alike")
 }
 
 test "the page opens with the seven starters" {
