@@ -27,6 +27,11 @@ pub fn Piece.new(take tokens: List<Token>, take words: List<Text>, cover: Cover)
 
 // The position of the clause that covers it.
 pub fn Piece.clause(self) -> Int? {
+  // The claims about usage, blame and silence go by this, so it has claims of its own.
+  claim (result is none) == (@cover is :uncovered)
+  claim if @cover is :run(position) { result == position }
+  claim if @tail() is some(tail) { result == tail.clause }
+
   match @cover {
     :uncovered => none
     :run(clause) => clause
