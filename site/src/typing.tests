@@ -1,8 +1,8 @@
 // The page reads all of the code again after every key.
 import test_tabs { BrowserTab, becomes_true, css }
-import ./helpers { open_slips, open_with, spoken }
+import ./helpers { open_slips, open_with, settle, spoken }
 import ./rules/examples { Example, starter_clauses }
-import ./rules/helpers as rules { long_strings }
+import ./rules/helpers as rules { indentation, long_strings }
 
 with test_tabs
 
@@ -53,4 +53,17 @@ test "typing a fourth word makes a string long, and the blank before it goes too
   tab.type("Code to read", `"one two three, x"`)
   expect spoken(tab) == ["Line 1: double quote one two three comma more double quote."]
   expect_counts(tab, "1 word", 9)
+}
+
+// A copy would be made again after every key. It takes room as well as time, and room can be
+// measured without a clock. Each of these blanks is a word, so copies would take 400 KB.
+test "the words that no clause changes aren't copied, so they take no more room than silence" {
+  set_time_limit(120s)
+  tab = open_slips("{" \t".repeat(2000)}a\n".repeat(25), [indentation(:silence)])
+  expect_counts(tab, "100,000 words", 25)
+  when_silenced = tab.memory()
+  tab.click("Use clause 1")
+  settle()
+  expect tab.texts(css(".totals .saved")) == ["0 words saved"]
+  expect tab.memory() - when_silenced < 200_000
 }
