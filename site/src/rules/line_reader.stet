@@ -105,9 +105,7 @@ fn next_piece(line: Line, at: Int, clauses: [Clause]) -> Piece {
   claim is_right_piece(result, clauses, line, at) and result.cover is :uncovered | :run(_)
   claim is_heard_or_silenced(result, clauses)
 
-  (position, end) = winner(line, at, clauses)
-    else return Piece([line.tokens[at]], line.tokens[at].words, :uncovered)
-
+  (position, end) = winner(line, at, clauses) else return Piece.uncovered(line.tokens, at)
   tokens = line.tokens[at..end]
   Piece(tokens, speak(clauses[position].effect, tokens, line), :run(position))
 }

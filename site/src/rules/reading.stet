@@ -25,6 +25,14 @@ pub fn Piece.new(take tokens: List<Token>, take words: List<Text>, cover: Cover)
   Piece { tokens, words, cover }
 }
 
+// Most pieces are made here, after every key. The compiler shares the token's words only if they go
+// straight from a list's item into the field. It would copy them for `new`, or from a lone Token.
+pub fn Piece.uncovered(tokens: [Token], at: Int) -> Piece {
+  require 0 <= at < tokens.size
+
+  Piece { tokens: [tokens[at]], words: tokens[at].words, cover: :uncovered }
+}
+
 // The position of the clause that covers it.
 pub fn Piece.clause(self) -> Int? {
   // The claims about usage, blame and silence go by this, so it has claims of its own.
