@@ -65,6 +65,13 @@ pub fn Piece.full_words(self) -> List<Text> {
   @tokens.flat_map(token => token.words)
 }
 
+// It builds no list, since all of the code is counted after every key.
+pub fn Piece.full_count(self) -> Int {
+  claim result == full_word_count(@tokens)
+
+  @tokens.sum(token => token.words.size)
+}
+
 pub spec fn full_word_count(tokens: [Token]) -> Int { tokens.sum(token => token.words.size) }
 
 // What a clause would have to apply to, to cover this piece.

@@ -37,8 +37,8 @@ pub fn Review.new(lines: [Line], clauses: [Clause]) -> Review {
   readings = lines.map(line => read_line(line, clauses))
   Review {
     clashes: find_clashes(readings),
-    full_count: readings.sum(reading => reading.full_words().size),
-    spoken_count: readings.sum(reading => reading.words().size),
+    full_count: readings.sum(reading => reading.pieces.sum(piece => piece.full_count())),
+    spoken_count: readings.sum(reading => reading.pieces.sum(piece => piece.words.size)),
     readings,
   }
 }
@@ -112,7 +112,7 @@ pub fn Review.usage(self) -> Map<Int, Usage> {
 
       edit usage = by_clause.get_or_insert(piece.clause() else continue, Usage {})
       if piece.begins_use() { usage.times += 1 }
-      usage.saved += piece.full_words().size - piece.words.size
+      usage.saved += piece.full_count() - piece.words.size
     }
   }
 
