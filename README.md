@@ -299,6 +299,9 @@ or turns a clause off.
   another tab's changes.
 - **The keyboard** is tested with no clicks. Import is only followed as far as its button, since a
   test can't work the file chooser. Playing aloud is tested with a fake voice.
+- **The speed of typing** is only measured by hand, since no test depends on the clock. All of the
+  code is read again after every key, so a test of the page's memory checks that the words that no
+  clause changes aren't copied.
 
 ## The code
 
